@@ -1,0 +1,23 @@
+// The sticky patches on tiles' edges.
+import json { Json }
+
+pub table Glue | color: u32 {
+  red          | 0xff5470
+  yellow       | 0xffe14d
+  green        | 0x4dea7c
+  blue         | 0x3fb6ff
+  violet       | 0xd67bff
+}
+
+pub type Role = key | lock
+pub data Patch { glue: Glue, role: Role }
+
+pub Glue is Json
+pub Role is Json
+pub Patch is Json
+
+pub fn key(glue: Glue) -> Patch { Patch { glue, role: :key } }
+pub fn lock(glue: Glue) -> Patch { Patch { glue, role: :lock } }
+
+// A key fits a lock of its own color, and nothing else fits.
+pub fn Patch.fits(self, other: Patch) -> Bool { @glue == other.glue and @role != other.role }
