@@ -4,6 +4,8 @@ import ./form { Form }
 import ./piece { Move, Piece }
 import ./point { Point, Turn }
 
+part shape_proofs
+
 // A piece as it looks. Two that cover the same ground are equal, even if one is turned.
 data Outline { center: Point, form: Int, turn: Turn }
 Outline is Ordered
@@ -20,15 +22,13 @@ fn Outline.shifted(self, shift: Point) -> Outline {
   Outline { ..self, center: @center.plus(shift) }
 }
 
-// The assembly from one of the twelve directions, in a fixed order, and measured from its first
-// tile.
+// The assembly from one of the twelve directions, with its tiles in a fixed order.
 fn seen_from(pieces: [Piece], turn: Turn) -> List<Outline> {
-  claim result.size == pieces.size
+  measured_from_first(pieces.map(piece => outline(piece, turn)).sorted())
+}
 
-  outlines = pieces.map(piece => outline(piece, turn)).sorted()
-  first = outlines.first() else return []
-  back = Point {}.minus(first.center)
-  outlines.map(seen => seen.shifted(back))
+fn measured_from_first(outlines: [Outline]) -> List<Outline> {
+  outlines.map(seen => Outline { ..seen, center: seen.center.minus(outlines[0].center) })
 }
 
 pub type Shape { outlines: List<Outline> }
@@ -37,14 +37,23 @@ pub Shape is Ordered
 // Turning an assembly only reorders its twelve views, so the least of them stands for them all.
 pub fn Shape.of(pieces: [Piece]) -> Shape {
   claim result.size() == pieces.size
+  claim is_least_view(result.outlines, pieces)
 
   var least = seen_from(pieces, 0)
   for turn in 1..12 {
+    invariant any earlier in 0..turn { least == seen_from(pieces, earlier) }
+    invariant every earlier in 0..turn { least <= seen_from(pieces, earlier) }
+
     seen = seen_from(pieces, turn)
     if seen < least { least = seen }
   }
 
   Shape { outlines: least }
+}
+
+spec fn is_least_view(outlines: List<Outline>, pieces: [Piece]) -> Bool {
+  (any turn in 0..12 { outlines == seen_from(pieces, turn) })
+    and every turn in 0..12 { outlines <= seen_from(pieces, turn) }
 }
 
 // The number of tiles.
