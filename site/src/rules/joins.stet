@@ -18,7 +18,7 @@ spec fn is_key_in_lock(first: Patch?, second: Patch?) -> Bool {
 
 // Both lists have an item for each site.
 pub type Joins { pub readonly patches: List<Patch?>, pub readonly partners: List<Size?> }
-  where partners.size == patches.size
+  where partners.size == patches.size and patches.size % most_sides == 0
   // Holding is mutual, and is between two different tiles.
   claim every site, partner in @partners {
     if partner is some(other) {
@@ -39,6 +39,7 @@ pub proof fn no_patch_is_held_twice(joins: Joins, first: Size, second: Size, hel
 }
 
 pub fn Joins.new(take patches: List<Patch?>) -> Joins {
+  require patches.size % most_sides == 0
   claim result.patches == patches
   claim every partner in result.partners { partner is none }
 
@@ -47,6 +48,11 @@ pub fn Joins.new(take patches: List<Patch?>) -> Joins {
 }
 
 pub fn Joins.tile_count(self) -> Size { @patches.size / most_sides }
+
+// The tile that's joined to this edge.
+pub fn Joins.neighbor(self, tile: Size, edge: Edge) -> Size? {
+  tile_of(try @partners[site_at(tile, edge)])
+}
 
 // The patch at a site, unless there isn't one or it's taken.
 pub fn Joins.free_patch(self, site: Size) -> Patch? {
