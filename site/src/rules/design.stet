@@ -1,0 +1,52 @@
+// What a player designs: a few kinds of tile, their shares of the pour, and each glue's strength.
+import json { Json }
+import ./form { Form }
+import ./patch { Glue, Patch }
+
+pub const most_kinds = 5
+pub const largest_share = 12
+
+pub type Share = Int where 1 <= it <= largest_share
+
+// A join lasts about a second at its glue's melting point, which is in °C.
+pub table Strength | melting_point: Int {
+  weak             | 55
+  firm             | 75
+  strong           | 95
+}
+
+// `patches` has an item for each edge.
+pub data Kind { form: Form, patches: List<Patch?>, share: Share = 1 }
+  where patches.size == form.sides
+
+// `strengths` has an item for each glue.
+pub data Design { kinds: List<Kind>, strengths: List<Strength> = Glue.all.map(_ => Strength.firm) }
+  where 1 <= kinds.size <= most_kinds and strengths.size == Glue.all.size
+
+pub Strength is Json
+pub Kind is Json
+pub Design is Json
+
+// The patches go on the first edges, and any other edges are bare.
+pub fn Kind.new(form: Form, patches: [Patch?] = [], share: Share = 1) -> Kind {
+  Kind { form, patches: List.filled_by(form.sides, edge => try patches.get(edge)), share }
+}
+
+pub fn Design.strength(self, glue: Glue) -> Strength { @strengths[Int(glue)] }
+
+pub fn Design.has_partner_for(self, patch: Patch) -> Bool {
+  @kinds.any(kind => kind.patches.any(other => other is some(found) and found.fits(patch)))
+}
+
+pub fn Design.uses_glue(self, glue: Glue) -> Bool {
+  @kinds.any(kind => kind.patches.any(patch => patch?.glue == glue))
+}
+
+// The kind of each tile in a pour, dealt out in rounds by their shares.
+pub fn Design.deal(self, tile_count: Size) -> List<Size> {
+  claim result.size == tile_count
+
+  var round = List<Size>()
+  for index, kind in @kinds { round.grow_by(kind.share, index) }
+  List.filled_by(tile_count, tile => round[tile % round.size])
+}

@@ -1,0 +1,12 @@
+import ./patch { key, lock }
+
+test "tiles are dealt by their shares" {
+  dealt = Design { kinds: [Kind(:hexagon), Kind(:triangle, share: 6)] }.deal(71)
+  expect dealt.count(kind => kind == 0) == 11 and dealt.count(kind => kind == 1) == 60
+}
+
+test "a patch has a partner only if some tile has its opposite" {
+  design = Design { kinds: [Kind(:square, [key(:red), key(:blue)]), Kind(:diamond, [lock(:red)])] }
+  expect design.has_partner_for(key(:red)) and not design.has_partner_for(key(:blue))
+  expect design.uses_glue(:blue) and not design.uses_glue(:green)
+}
