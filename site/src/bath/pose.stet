@@ -1,0 +1,58 @@
+// Where a tile is in the bath, and how two tiles press on each other.
+import vectors { vec2 }
+import ../rules/form { Edge, Form }
+import ../rules/point { Vec, direction }
+
+// `facing` is the unit vector that the form's x axis has turned to.
+pub data Pose { form: Form, at: Vec, facing: Vec }
+
+// Two tiles overlap by `depth`, and moving the second that far along `normal` would part them.
+pub data Contact { at: Vec, normal: Vec, depth: F64 }
+
+data Side { corner: Vec, middle: Vec, normal: Vec }
+
+const sides: List<List<Side>> = Form.all.map(form => List.filled_by(form.sides, edge => Side {
+  corner: form.corner(edge).to_vec(),
+  middle: form.middle(edge).to_vec(),
+  normal: direction(form.facing(edge)),
+}))
+
+pub fn Pose.middle(self, edge: Edge) -> Vec { @at + sides[Int(@form)][edge].middle.rotate(@facing) }
+pub fn Pose.normal(self, edge: Edge) -> Vec { sides[Int(@form)][edge].normal.rotate(@facing) }
+
+// Tiles are convex, so they're apart just when some edge of one has all of the other outside it.
+// They count as touching while they're within `margin`.
+pub fn Pose.contact(self, other: Pose, margin: F64) -> Contact? {
+  reach = @form.radius + other.form.radius + margin
+  if (other.at - @at).length_squared() > reach * reach { return none }
+  ours = try @shallowest_dent(other, margin)
+  theirs = try other.shallowest_dent(self, margin)
+  if ours.depth <= theirs.depth { ours } else { Contact { ..theirs, normal: -theirs.normal } }
+}
+
+// The edge that the other tile reaches past the least, or none if it doesn't reach one of them.
+fn Pose.shallowest_dent(self, other: Pose, margin: F64) -> Contact? {
+  var best = Contact { at: @at, normal: @facing, depth: 1e9 }
+  for side in sides[Int(@form)] {
+    (middle, normal) = (@at + side.middle.rotate(@facing), side.normal.rotate(@facing))
+    corner = other.farthest_corner(-normal) - middle
+    depth = margin - corner.dot(normal)
+    if depth <= 0.0 { return none }
+    if depth < best.depth {
+      along = normal.perpendicular()
+      best = Contact { at: middle + along * corner.dot(along).clamp(-0.5, 0.5), normal, depth }
+    }
+  }
+
+  best
+}
+
+fn Pose.farthest_corner(self, toward: Vec) -> Vec {
+  local = toward.rotate(vec2(@facing.x, -@facing.y))
+  var best = Vec.zero()
+  for side in sides[Int(@form)] {
+    if side.corner.dot(local) > best.dot(local) { best = side.corner }
+  }
+
+  @at + best.rotate(@facing)
+}
