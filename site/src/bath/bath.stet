@@ -1,0 +1,95 @@
+// A round dish of tiles that jostle, snap together and melt apart.
+import math { tau }
+import random { Rng }
+import ../rules/design { Design }
+import ../rules/form { most_sides }
+import ../rules/joins { Joins, edge_of, tile_of }
+import ../rules/patch { Glue }
+import ../rules/piece { Move }
+import ../rules/point { Vec, heading }
+import ../rules/shelf { Shelf }
+import ./bodies { Bodies }
+import ./grid { Grid }
+import ./motion { step_seconds }
+import ./pose { Pose }
+
+part melting
+part snapping
+
+// A join that was made or broken a moment ago, for the picture to show.
+pub data Spark { at: Vec, glue: Glue, is_break: Bool, tick: Int }
+
+pub const spark_ticks = 30
+
+// `kinds` has an item for each tile. `rests_until` has one for each site, which is the tick from
+// which it may join again. `reshaped_at` is the tick of each body's last merge.
+pub type Bath {
+  pub readonly design: Design,
+  pub readonly radius: F64,
+  pub readonly kinds: List<Size>,
+  pub readonly joins: Joins,
+  pub readonly bodies: Bodies,
+  pub readonly sparks: List<Spark> = [],
+  pub readonly tick: Int = 0,
+  rests_until: List<Int>,
+  reshaped_at: List<Int>,
+  rng: Rng,
+}
+
+const golden_angle = 2.399963
+
+pub fn Bath.new(design: Design, tile_count: Size, seed: Int) -> Bath {
+  var rng = random.new(seed), kinds = design.deal(tile_count)
+  rng.shuffle(edit kinds)
+
+  // The dish grows with its tiles, so that every design is about as crowded.
+  radius = (kinds.sum(kind => design.kinds[kind].form.area + 0.6) * 0.75).sqrt() + 1.0
+  poses = List.filled_by(tile_count, tile => Pose {
+    form: design.kinds[kinds[tile]].form,
+    at: heading(F64(tile) * golden_angle) * ((F64(tile) + 0.5) / F64(tile_count)).sqrt()
+      * (radius - 1.0),
+    facing: heading(rng.float() * tau),
+  })
+
+  site_count = tile_count * most_sides
+  patches = List.filled_by(
+    site_count,
+    site => try design.kinds[kinds[tile_of(site)]].patches.get(edge_of(site)),
+  )
+  Bath {
+    design,
+    radius,
+    kinds,
+    joins: Joins(patches),
+    bodies: Bodies(poses),
+    rests_until: List.filled(site_count, 0),
+    reshaped_at: List.filled(tile_count, 0),
+    rng,
+  }
+}
+
+// Moves the bath on by a sixtieth of a second.
+pub fn Bath.step(edit self, celsius: F64) {
+  @tick += 1
+  oldest = @tick - spark_ticks
+  @sparks.retain(spark => spark.tick > oldest)
+  for edit body in @bodies.all {
+    if not body.tiles.is_empty() { motion.jostle(edit body, celsius, edit @rng) }
+  }
+
+  @bodies.place_tiles()
+  tiles = motion.collide(edit @bodies, @radius)
+  @seek_partners(tiles)
+  @melt(celsius)
+}
+
+pub fn Bath.shelf(self) -> Shelf { shelf.sort(@joins, @bodies.pieces) }
+
+fn Bath.place_of(self, site: Size) -> Vec { @bodies.poses[tile_of(site)].middle(edge_of(site)) }
+fn Bath.normal_of(self, site: Size) -> Vec { @bodies.poses[tile_of(site)].normal(edge_of(site)) }
+fn Bath.owner_of(self, site: Size) -> Size { @bodies.owners[tile_of(site)] }
+
+fn Bath.add_spark(edit self, site: Size, is_break: Bool = false) {
+  patch = @joins.patches[site] else panic("only a patch can join or break")
+  @sparks.push(Spark { at: @place_of(site), glue: patch.glue, is_break, tick: @tick })
+}

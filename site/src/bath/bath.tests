@@ -1,0 +1,89 @@
+import ../rules/design { Kind }
+import ../rules/patch { key, lock }
+import ../rules/assemblies
+
+fn Bath.run(edit self, seconds: Int, celsius: F64) {
+  for _ in 0..seconds * 60 { @step(celsius) }
+}
+
+fn Bath.join_count(self, glue: Glue) -> Int {
+  @joins.partners.count(partner => partner is some(site) and @joins.patches[site] == key(glue))
+}
+
+// What moves as one is what the joins hold together, joined edges meet, no two tiles of an
+// assembly overlap, and nothing has left the dish.
+fn Bath.check(self) {
+  for assembly in assemblies.find(@joins) {
+    for tile in assembly {
+      expect @bodies.of(tile).tiles.sorted() == assembly.sorted()
+      pose = @bodies.poses[tile]
+      expect pose.at.length() < @radius + 1.0
+      for other in assembly {
+        expect other == tile or pose.contact(@bodies.poses[other], -1e-5) is none
+      }
+    }
+  }
+
+  for site, partner in @joins.partners {
+    if partner is some(other) { expect (@place_of(site) - @place_of(other)).length() < 1e-6 }
+  }
+}
+
+const corners = Design { kinds: [Kind(:square, [key(:red), lock(:red)])] }
+
+test "squares that join at a corner close into blocks of four, which boiling takes apart" {
+  var bath = Bath(corners, 80, 1)
+
+  // In a cooler bath, the loose tiles run out while most blocks still lack one.
+  bath.run(25, 55.0)
+  blocks = assemblies.find(bath.joins).filter(assembly => assembly.size == 4)
+  expect blocks.size >= 10 and bath.shelf().keys().map(shape => shape.size()).max() == 4
+  expect blocks.any(block => block.all(tile => bath.joins.neighbor(tile, 0) is not none))
+
+  bath.run(2, 100.0)
+  expect bath.join_count(:red) < 5
+}
+
+test "heat pulls a weak glue apart, and leaves a strong one" {
+  design = Design {
+    kinds: [
+      Kind(:square, [key(:red)]),
+      Kind(:square, [lock(:red)]),
+      Kind(:square, [key(:yellow)]),
+      Kind(:square, [lock(:yellow)]),
+    ],
+    strengths: [:weak, :strong, :firm, :firm, :firm],
+  }
+
+  var bath = Bath(design, 80, 1)
+  bath.run(20, 15.0)
+  expect bath.join_count(:red) >= 12 and bath.join_count(:yellow) >= 12
+  bath.run(3, 70.0)
+  expect bath.join_count(:red) <= 3 and bath.join_count(:yellow) >= 12
+}
+
+test "tiles whose colors don't match never join" {
+  var bath = Bath(Design { kinds: [Kind(:triangle, [key(:red), lock(:blue), key(:red)])] }, 60, 1)
+  bath.run(5, 30.0)
+  expect bath.shelf().values().map(copies => copies.size) == [60]
+}
+
+test "a tangle of every form stays sound as it grows and melts" {
+  (k, l) = (key(:red), lock(:red))
+  design = Design {
+    kinds: [
+      Kind(:triangle, [k, l, l]),
+      Kind(:square, [k, k, l, l]),
+      Kind(:diamond, [k, l, k, k]),
+      Kind(:hexagon, [k, l, k, l, l, l]),
+    ],
+  }
+
+  var bath = Bath(design, 60, each(1, 2, 3))
+  for celsius in [20.0, 20.0, 20.0, 55.0, 60.0, 65.0, 80.0, 50.0] {
+    bath.run(1, celsius)
+    bath.check()
+  }
+
+  expect bath.join_count(:red) > 10
+}

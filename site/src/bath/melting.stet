@@ -1,0 +1,52 @@
+// How heat pulls joins apart. It breaks them one at a time, so a closed loop usually mends before a
+// second break can open it. That's why a ring outlasts a chain that has the same glue.
+part of bath
+
+// How long a broken join's patches rest. Those that have come apart need time to drift away.
+const mending_ticks = 3
+const parting_ticks = 50
+
+// How many times a second a join would break, at this many degrees above its melting point.
+fn break_rate(degrees_over: F64) -> F64 { (degrees_over / 7.0).exp() }
+
+fn Bath.melt(edit self, celsius: F64) {
+  for site in 0..@joins.partners.size {
+    if @joins.partners[site] is some(partner)
+        and @joins.patches[site] is some(patch)
+        and patch.role == :key {
+      rate = break_rate(celsius - F64(@design.strength(patch.glue).melting_point))
+      if @rng.float() < rate * step_seconds { @break_join(site, partner) }
+    }
+  }
+}
+
+fn Bath.break_join(edit self, key: Size, lock: Size) {
+  @joins.release(key)
+  loosened = @part_without(tile_of(key), tile_of(lock))
+  for site in [key, lock] {
+    @rest(site, if loosened is none { mending_ticks } else { parting_ticks })
+  }
+
+  if loosened is some(tiles) {
+    @bodies.split(tiles)
+    @add_spark(key, is_break: true)
+  }
+}
+
+fn Bath.rest(edit self, site: Size, ticks: Int) { @rests_until[site] = @tick + ticks }
+
+// The tiles that are still joined to the first, or none if they include `other`.
+fn Bath.part_without(self, first: Size, other: Size) -> List<Size>? {
+  var tiles: List<Size> = [first], seen = Set.of([first]), next = 0
+  while next < tiles.size {
+    for edge in 0..most_sides {
+      neighbor = @joins.neighbor(tiles[next], edge) else continue
+      if neighbor == other { return none }
+      if seen.add(neighbor) { tiles.push(neighbor) }
+    }
+
+    next += 1
+  }
+
+  tiles
+}
