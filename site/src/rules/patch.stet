@@ -1,14 +1,7 @@
 // The sticky patches on tiles' edges.
 import json { Json }
 
-pub table Glue | color: u32 {
-  red          | 0xff5470
-  yellow       | 0xffe14d
-  green        | 0x4dea7c
-  blue         | 0x3fb6ff
-  violet       | 0xd67bff
-}
-
+pub type Glue = red | yellow | green | blue | violet
 pub type Role = key | lock
 pub data Patch { glue: Glue, role: Role }
 

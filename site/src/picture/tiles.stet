@@ -1,0 +1,96 @@
+// Tiles, drawn as beveled glass. A key is a knob on an edge, and a lock is the notch that it fills.
+import gpu
+import shading { Quad, Rgb, Rgba, Vec2, black, smoothstep, transparent, vec2, white }
+import ../rules/design { Design, Kind }
+import ../rules/form { Edge, most_sides }
+import ../rules/point { direction }
+import ./colors
+import ./scene { TileSprite }
+
+// A knob's center is this far outside its edge, and a notch's is as far inside.
+pub const knob_offset = 0.07
+pub const knob_radius = 0.14
+
+const toward_light = vec2(-0.6, -0.8)
+
+data EdgeLook { middle: Vec2, normal: Vec2, color: Rgb, is_key: Bool, is_lock: Bool }
+data KindLook { color: Rgb, radius: F32, edges: [EdgeLook; most_sides] }
+
+// How each kind of tile in a design looks.
+pub type Looks { kinds: gpu.Buffer<KindLook> }
+
+pub fn Looks.new(design: Design) -> Looks {
+  Looks { kinds: gpu.Buffer.of(design.kinds.map(kind_look)) }
+}
+
+fn kind_look(kind: Kind) -> KindLook {
+  // A tile with fewer than six edges repeats its first, which changes nothing in the picture.
+  var edges = [edge_look(kind, 0); most_sides]
+  for edge in 1..kind.form.sides { edges[edge] = edge_look(kind, edge) }
+  KindLook { color: colors.of_form(kind.form), radius: F32(kind.form.radius), edges }
+}
+
+fn edge_look(kind: Kind, edge: Edge) -> EdgeLook {
+  patch = kind.patches[edge]
+  EdgeLook {
+    middle: kind.form.middle(edge).to_vec().to_f32(),
+    normal: direction(kind.form.facing(edge)).to_f32(),
+    color: patch.map(found => colors.of_glue(found.glue)) else black,
+    is_key: patch?.role == :key,
+    is_lock: patch?.role == :lock,
+  }
+}
+
+// The quad reaches past the corners, to leave room for keys and for a smooth edge.
+fn Looks.reach(self, tile: TileSprite) -> F32 { @kinds.items()[tile.kind].radius + 0.2 }
+
+pub fn Looks.quad(self, tile: TileSprite) -> Quad {
+  across = tile.facing * (@reach(tile) * (1 + tile.height * tile.height * 2.5))
+  Quad {
+    center: tile.at * (1 - tile.height * tile.height * 0.3),
+    across,
+    down: across.perpendicular(),
+  }
+}
+
+// `blur` is the size of a pixel, in edges.
+pub fn Looks.color_at(self, tile: TileSprite, uv: Vec2, blur: F32) -> Rgba {
+  look = @kinds.items()[tile.kind]
+  at = (uv * 2 - 1) * @reach(tile)
+
+  // These are signed distances, which are negative inside.
+  var polygon: F32 = -9, knobs: F32 = 9, notches: F32 = 9
+  var nearest_normal = Vec2.zero(), paint = transparent
+  for edge in look.edges {
+    (out, along) = ((at - edge.middle).dot(edge.normal), (at - edge.middle).cross(edge.normal))
+    if out > polygon { (polygon, nearest_normal) = (out, edge.normal) }
+    if edge.is_key or edge.is_lock {
+      offset: F32 = if edge.is_key { knob_offset } else { -knob_offset }
+      circle = vec2(out - offset, along).length() - knob_radius
+      if edge.is_key { knobs = min(knobs, circle) } else { notches = min(notches, circle) }
+      strip = max(-out - 0.11, along.abs() - 0.3)
+      cover = smoothstep(blur, -blur, min(circle - 0.07, strip) * 2)
+      if cover > paint.a { paint = edge.color.with_alpha(cover) }
+    }
+  }
+
+  outline = max(min(polygon + 0.015, knobs), -notches)
+  color = glass(look.color, tile, at, -polygon, nearest_normal, blur).mix(paint.rgb(), paint.a)
+  color.with_alpha(smoothstep(blur, -blur, outline * 1.5) * (1 - tile.height))
+}
+
+// The rim catches the light on the side that faces it, so a tile glints as it turns.
+fn glass(tint: Rgb, tile: TileSprite, at: Vec2, inset: F32, normal: Vec2, blur: F32) -> Rgb {
+  lit = normal.rotate(tile.facing).dot(toward_light)
+  face = tint * (0.46 + at.rotate(tile.facing).dot(toward_light) * 0.16 + lit * 0.05)
+  rim = tint * (0.72 + lit * 0.3) + white * (max(lit, 0).powi(8) * 0.25)
+  rim.mix(face, smoothstep(-blur, blur, (inset - 0.11) * 2))
+}
+
+pub fn Looks.shadow_quad(self, tile: TileSprite) -> Quad {
+  Quad.square(tile.at - toward_light * 0.35, @kinds.items()[tile.kind].radius * 1.5)
+}
+
+pub fn shadow_at(tile: TileSprite, uv: Vec2) -> Rgba {
+  black.with_alpha(smoothstep(1, 0.3, (uv * 2 - 1).length()) * 0.5 * (1 - tile.height))
+}
