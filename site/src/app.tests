@@ -1,11 +1,41 @@
-import test_tabs { css, open_blank_tab, wait }
+import test_tabs { BrowserTab, css, open_blank_tab, wait }
 
-test "the page opens on blue water" with test_tabs {
+with test_tabs
+
+fn open_page(has_gpu: Bool = false) -> BrowserTab {
   tab = open_blank_tab()
-  tab.add_gpu()
-  tab.resize(400, 300)
+  if has_gpu { tab.add_gpu() }
+  tab.resize(1100, 600)
+  tab.set_frame_rate(20)
   tab.visit("/")
-  wait(50ms)
+  tab
+}
+
+fn numbers_in(text: Str) -> List<Int> {
+  text.replace(",", "").split(' ').list().filter_map(word => word.to_int())
+}
+
+test "the page opens on blue water" {
+  tab = open_page(has_gpu: true)
+  wait(150ms)
   color = tab.color_at(css("canvas"), 5.0, 5.0)
   expect color.b > color.g > color.r + 10
+}
+
+test "the shelf starts with loose tiles, and its cards add up to the pour as they join" {
+  tab = open_page()
+  expect tab.texts(css(".verdict-loose .shape")) == ["1602 × 1", "532 × 1", "266 × 1"]
+  expect tab.is_visible("2,400 tiles in 3 shapes")
+  for _ in 0..3 {
+    wait(1s)
+    on_cards = tab.texts(css(".shape")).map(numbers_in).sum(numbers => numbers[0] * numbers[1])
+    folded = tab.texts(css(".rest span")).flat_map(numbers_in).sum()
+    expect on_cards + folded == 2400
+    expect tab.texts(css(".shelf .tiles")).flat_map(numbers_in).sum() == 2400
+  }
+
+  expect tab.count(css(".verdict-chain .shape")) == 7
+  tab.click(css(".verdict-chain .rest"))
+  expect tab.count(css(".verdict-chain .shape")) > 20
+  expect tab.has_text(css(".bath"), "This browser has no WebGPU")
 }

@@ -3,12 +3,14 @@
 import ./bath/bath { Bath }
 import ./picture/scene { Scene, Stage }
 import ./rules/design { Design }
+import ./rules/report { Report }
+import ./rules/shape { Shape }
 
-pub unique type Lab { bath: Bath, stage: Stage }
+pub unique type Lab { bath: Bath, stage: Stage, target: Shape? }
 
-export fn pour(design: Design, tile_count: Size, seed: Int) -> Lab {
+export fn pour(design: Design, target: Shape?, tile_count: Size, seed: Int) -> Lab {
   bath = Bath(design, tile_count, seed)
-  Lab { stage: Stage(bath), bath }
+  Lab { stage: Stage(bath), bath, target }
 }
 
 export fn Lab.advance(edit self, steps: Size, celsius: F64) {
@@ -19,3 +21,7 @@ export fn Lab.advance(edit self, steps: Size, celsius: F64) {
 }
 
 export fn Lab.scene(self) -> Scene { @stage.scene(@bath) }
+
+export fn Lab.report(self) -> Report {
+  Report.of(@bath.shelf(), @bath.joins, @bath.design, @target)
+}

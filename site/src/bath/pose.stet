@@ -20,6 +20,10 @@ const sides: List<List<Side>> = Form.all.map(form => List.filled_by(form.sides, 
 pub fn Pose.middle(self, edge: Edge) -> Vec { @at + sides[Int(@form)][edge].middle.rotate(@facing) }
 pub fn Pose.normal(self, edge: Edge) -> Vec { sides[Int(@form)][edge].normal.rotate(@facing) }
 
+pub fn Pose.corners(self) -> List<Vec> {
+  sides[Int(@form)].map(side => @at + side.corner.rotate(@facing))
+}
+
 // Tiles are convex, so they're apart just when some edge of one has all of the other outside it.
 // They count as touching while they're within `margin`.
 pub fn Pose.contact(self, other: Pose, margin: F64) -> Contact? {

@@ -7,8 +7,8 @@ import ./point { Point, Turn }
 part shape_proofs
 
 // A piece as it looks. Two that cover the same ground are equal, even if one is turned.
-data Outline { center: Point, form: Int, turn: Turn }
-Outline is Ordered
+pub data Outline { center: Point, form: Int, turn: Turn }
+pub Outline is Ordered
 
 fn outline(piece: Piece, turn: Turn) -> Outline {
   Outline {
@@ -31,7 +31,8 @@ fn measured_from_first(outlines: [Outline]) -> List<Outline> {
   outlines.map(seen => Outline { ..seen, center: seen.center.minus(outlines[0].center) })
 }
 
-pub type Shape { outlines: List<Outline> }
+// Make one with `Shape.of`. Its field is only public so that it can be copied out of Wasm.
+pub data Shape { outlines: List<Outline> }
 pub Shape is Ordered
 
 // Turning an assembly only reorders its twelve views, so the least of them stands for them all.

@@ -1,0 +1,57 @@
+// The pour that's in the bath now. It's stepped 60 times a second, and drawn on each frame.
+import ../bath/motion { step_seconds }
+import ../lab { Lab }
+import ../picture/water { Water }
+import ../rules/puzzles { Puzzle }
+import ../rules/report { Report }
+import ./screen
+
+pub const tile_count = 2400
+
+const seconds_between_reports = 0.4
+
+pub var celsius = 45
+pub var latest = Report {}
+var is_shelf_held = false
+
+pub fn hold_shelf(is_held: Bool) { @is_shelf_held = is_held }
+
+task play {
+  design = Puzzle.ring.first_try()
+  var bath = lab.pour(design, Puzzle.ring.target(), tile_count, 1)
+  take_stock(edit bath)
+
+  var last_frame = await Window.next_frame()
+  var unspent = step_seconds / 2.0, unreported = 0.0, ripple = 0.0
+  loop {
+    now = await Window.next_frame()
+
+    // A hidden tab gets no frames, and a slow machine mustn't fall ever further behind.
+    seconds = min((now - last_frame) / 1000.0, 3.0 * step_seconds)
+    last_frame = now
+    unspent += seconds
+    steps = (unspent / step_seconds).to_int_clamped(0, 100)
+    unspent -= F64(steps) * step_seconds
+    bath.advance(steps, F64(@celsius))
+
+    unreported += seconds
+    if unreported >= seconds_between_reports {
+      unreported = 0.0
+      take_stock(edit bath)
+    }
+
+    ripple += seconds * (0.4 + F64(@celsius) / 40.0)
+    scene = bath.scene()
+    screen.draw(
+      scene,
+      Water { radius: scene.dish_radius, celsius: F32(@celsius), ripple: F32(ripple) },
+      design,
+    )
+  }
+}
+
+fn take_stock(edit bath: Lab) {
+  var fresh = bath.report()
+  if @is_shelf_held { fresh.keep_order_of(@latest) }
+  @latest = fresh
+}

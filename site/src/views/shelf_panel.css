@@ -1,0 +1,25 @@
+.shelf { grid-area: shelf; border-left: 1px solid var(--line); }
+header { display: flex; align-items: baseline; justify-content: space-between; gap: 0.5rem; }
+.total, .tiles { color: var(--faint); font-size: 0.8rem; }
+
+h3 { font-size: 0.85rem; color: var(--verdict); }
+.link { font-size: 0.75rem; }
+
+.cards { display: grid; grid-template-columns: repeat(4, 1fr); gap: 5px; margin-top: 0.3rem; }
+
+.shape, .rest {
+  display: grid;
+  place-content: center;
+  justify-items: center;
+  min-width: 0;
+  height: 4.6rem;
+  border-radius: 8px 8px 2px 2px;
+  border-bottom: 2px solid color-mix(in srgb, var(--verdict) 55%, transparent);
+  background: var(--raised);
+  color: var(--faint);
+  font-size: 0.72rem;
+}
+
+.shape:hover, .rest:hover { background: var(--line); }
+.shape :global(.sketch) { width: 3.2rem; height: 3.2rem; }
+b { color: var(--foreground); }

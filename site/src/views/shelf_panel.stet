@@ -1,0 +1,62 @@
+// The live shelf.
+import ../rules/report { Card, Section }
+import ../state/session
+import ./sketch { Sketch }
+
+const cards_at_first = 8
+const cards_per_press = 40
+
+pub view ShelfPanel() {
+  live shape_count = session.latest.sections.sum(section => section.cards.size)
+
+  <aside
+    class="panel shelf"
+    aria-label="Shelf"
+    on.pointerenter={session.hold_shelf(true)}
+    on.pointerleave={session.hold_shelf(false)}
+  >
+    <header>
+      <h2>"Shelf"</h2>
+      <p class="total">
+        "{session.latest.tiles().with_commas()} tiles in {@shape_count.with_noun("shape", "shapes")}"
+      </p>
+    </header>
+    for section in session.latest.sections {
+      if not section.cards.is_empty() { <Row section={section}/> }
+    }
+  </aside>
+}
+
+view Row(section: Section) {
+  var room = cards_at_first
+
+  // The button for the rest takes the last place.
+  shown = if section.cards.size > @room { @room - 1 } else { section.cards.size }
+  rest = section.cards[shown..]
+
+  <section class="verdict-{section.verdict.name}">
+    <header data-tip={section.verdict.meaning}>
+      <h3>{section.verdict.title}</h3>
+      if @room > cards_at_first {
+        <button class="link" on.click={@room = cards_at_first}>"Show fewer"</button>
+      }
+      <span class="tiles">{section.tiles().with_noun("tile", "tiles")}</span>
+    </header>
+    <div class="cards">
+      for card in section.cards[..shown] key card.shape { <ShapeCard card={card}/> }
+      if not rest.is_empty() {
+        <button class="plain rest" on.click={@room += cards_per_press}>
+          <b>"{rest.size} more"</b>
+          <span>"{rest.sum(card => card.tiles()).with_commas()} tiles"</span>
+        </button>
+      }
+    </div>
+  </section>
+}
+
+view ShapeCard(card: Card) {
+  <div class="shape">
+    <Sketch shape={card.shape}/>
+    <span><b>"{card.copies}"</b>" × {card.shape.size()}"</span>
+  </div>
+}

@@ -1,0 +1,59 @@
+// Small drawings of shapes, in SVG.
+import vectors { vec2 }
+import ../bath/pose { Pose }
+import ../rules/form { Form }
+import ../rules/point { Vec, direction }
+import ../rules/shape { Shape }
+
+pub view Sketch(shape: Shape) {
+  live poses = upright(shape)
+  live box = Bounds.of(@poses.flat_map(pose => pose.corners()))
+
+  // Small shapes share one scale, so that a lone tile doesn't look as large as a ring.
+  side = max(@box.size().max_abs_component() + 0.4, 4.0)
+  corner = @box.center() - side / 2.0
+
+  <svg class="sketch" viewBox="{corner.x} {corner.y} {side} {side}" aria-hidden="true">
+    for form in Form.all {
+      <path class="form-{form.name}" d={outlines(@poses.filter(pose => pose.form == form))}/>
+    }
+  </svg>
+}
+
+pub fn outlines(poses: [Pose]) -> Text {
+  poses.map(pose => "M{pose.corners().map(coordinates).join("L")}Z").join("")
+}
+
+pub fn coordinates(at: Vec) -> Text { "{at.x.to_fixed(2)} {at.y.to_fixed(2)}" }
+
+// Stands a shape up the way that a person would: balanced, then narrow, and then wide end down.
+fn upright(shape: Shape) -> List<Pose> {
+  poses = shape.pieces().map(piece => Pose {
+    form: piece.form,
+    at: piece.center.to_vec(),
+    facing: direction(piece.turn),
+  })
+
+  turns = List.filled_by(12, turn => direction(turn))
+  best = turns.min_by(turn => awkwardness(poses.map(pose => pose.at.rotate(turn))))
+    else panic("there are twelve")
+  poses.map(pose => Pose { ..pose, at: pose.at.rotate(best), facing: pose.facing.rotate(best) })
+}
+
+// The measures are rounded, so that a tie in one is left for the next to settle.
+fn awkwardness(centers: [Vec]) -> (F64, F64, F64) {
+  box = Bounds.of(centers)
+  lean = vec2(centers.sum(at => at.x), centers.sum(at => at.y)) / F64(centers.size) - box.center()
+  ((lean.x.abs() * 100.0).round(), (box.size().x * 100.0).round(), -lean.y)
+}
+
+data Bounds { low: Vec, high: Vec }
+
+fn Bounds.of(points: [Vec]) -> Bounds {
+  var low = points[0], high = points[0]
+  for point in points { (low, high) = (low.min(point), high.max(point)) }
+  Bounds { low, high }
+}
+
+fn Bounds.size(self) -> Vec { @high - @low }
+fn Bounds.center(self) -> Vec { (@low + @high) / 2.0 }
