@@ -15,10 +15,23 @@ body { margin: 0; background: var(--panel); }
 
 main {
   display: grid;
-  grid-template: "top top top" auto "bench bath shelf" minmax(0, 1fr) / 19rem minmax(0, 1fr) 19.5rem;
+  grid-template: auto minmax(0, 1fr) / minmax(0, 1fr);
   height: 100dvh;
   font-variant-numeric: tabular-nums;
 }
+
+.top { display: flex; align-items: center; gap: 0 0.9rem; padding: 0 0.9rem; border-bottom: 1px solid var(--line); }
+h1 { width: 17.2rem; font-size: 1.3rem; white-space: nowrap; }
+h1 i { color: var(--gold); font-weight: normal; }
+
+.room {
+  display: grid;
+  grid-template: "bench bath shelf" minmax(0, 1fr) / 19rem minmax(0, 1fr) 19.5rem;
+  margin: 0;
+  padding: 0;
+}
+
+.bench { grid-area: bench; border-right: 1px solid var(--line); }
 
 .panel {
   display: flex;

@@ -1,15 +1,28 @@
 // The page: the workbench, the bath and the shelf, side by side.
 import site
+import widgets/tabs
+import widgets/toasts
 import widgets/tooltips
 import ./views/bath_view { BathView }
+import ./views/goal { Goal, PuzzleTabs }
 import ./views/shelf_panel { ShelfPanel }
 
 const config = site.Config { wasm: ["site/src/lab"] }
 
 view Page() {
   <main class="dark">
-    <BathView/>
-    <ShelfPanel/>
+    <header class="top">
+      <h1>"Keys " <i>"looking for"</i> " Locks"</h1>
+      <PuzzleTabs/>
+    </header>
+    <tabs.Panel id="puzzles" class="room">
+      <aside class="panel bench" aria-label="Workbench">
+        <Goal/>
+      </aside>
+      <BathView/>
+      <ShelfPanel/>
+    </tabs.Panel>
+    <toasts.ToastList/>
     <tooltips.Tooltips/>
   </main>
 }

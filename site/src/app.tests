@@ -39,3 +39,18 @@ test "the shelf starts with loose tiles, and its cards add up to the pour as the
   expect tab.count(css(".verdict-chain .shape")) > 20
   expect tab.has_text(css(".bath"), "This browser has no WebGPU")
 }
+
+fn choose(tab: BrowserTab, title: Str) { tab.click(css("[role=tab]", showing: title)) }
+
+test "choosing a puzzle shows its target, and pours its first try" {
+  tab = open_page()
+  choose(tab, "Star")
+  expect tab.texts(css(".goal h2")) == ["Star"]
+  expect tab.attribute(css(".goal .form-diamond"), "d")?.bytes.count(byte => byte == 'M') == 6
+  expect tab.texts(css(".shape")) == ["2400 × 1"]
+
+  // The first try closes up in threes.
+  wait(2s)
+  expect tab.texts(css(".verdict-dead_end .shape")).map(text => numbers_in(text)[1]) == [3]
+  expect tab.texts(css(".yield p")) == ["0% of tiles in targets · goal 75%"]
+}

@@ -13,7 +13,7 @@ pub table Puzzle | title: Str  | goal: Int {
   star           | "Star"      | 75
   sun            | "Sun"       | 75
   pinwheel       | "Pinwheel"  | 75
-  fish           | "Fish"      | 75
+  rocket         | "Rocket"    | 75
   wreath         | "Wreath"    | 54
   snowflake      | "Snowflake" | 36
   ladder         | "Ladder"    | 36
@@ -32,7 +32,7 @@ pub fn Puzzle.target(self) -> Shape? {
     :pinwheel => arms_on(square, [:diamond])
     :wreath => loop_of(6, [(:square, 2), (:triangle, 1)])
     :snowflake => arms_on(hexagon, [:square, :square, :triangle])
-    :fish => fish()
+    :rocket => rocket()
     :ladder => squares(["# #", "###", "# #", "###", "# #"])
     :free => return none
   })
@@ -62,7 +62,7 @@ fn arms_on(hub: Piece, arm: [Form]) -> List<Piece> {
   pieces
 }
 
-fn fish() -> List<Piece> {
+fn rocket() -> List<Piece> {
   body = Piece { form: :hexagon }
   tail = body.neighbor(3, :square)
   [
@@ -116,7 +116,7 @@ pub fn Puzzle.first_try(self) -> Design {
         Kind(:square, [key(:blue), none, lock(:blue)], share: 12),
         Kind(:triangle, [key(:blue)], share: 6),
       ]
-      :fish => [
+      :rocket => [
         Kind(:hexagon, [lock(:red), none, none, lock(:red)]),
         Kind(:triangle, [key(:red)], share: 2),
       ]
@@ -150,7 +150,7 @@ pub fn Puzzle.solution(self) -> Design? {
         Kind(:square, [key(:green), none, lock(:red)], share: 6),
         Kind(:triangle, [key(:red)], share: 6),
       ]
-      :fish => [
+      :rocket => [
         Kind(:hexagon, [lock(:red), none, none, lock(:blue)]),
         Kind(:square, [key(:blue), lock(:red), none, lock(:red)]),
         Kind(:triangle, [key(:red)], share: 3),
@@ -167,7 +167,7 @@ pub fn Puzzle.solution(self) -> Design? {
     // A loop needs joins that can come undone, so that its leftovers are used again. An arm can
     // only lose by that.
     strengths: match self {
-      :sun | :pinwheel | :snowflake | :fish => [:strong, :strong, :strong, :strong, :strong]
+      :sun | :pinwheel | :snowflake | :rocket => [:strong, :strong, :strong, :strong, :strong]
       :ring | :star | :wreath | :ladder | :free => [:firm, :firm, :firm, :firm, :strong]
     },
   }

@@ -1,10 +1,12 @@
 // The pour that's in the bath now. It's stepped 60 times a second, and drawn on each frame.
+import widgets/toasts
 import ../bath/motion { step_seconds }
 import ../lab { Lab }
 import ../picture/water { Water }
 import ../rules/puzzles { Puzzle }
 import ../rules/report { Report }
 import ./screen
+import ./workbench
 
 pub const tile_count = 2400
 
@@ -14,11 +16,28 @@ pub var celsius = 45
 pub var latest = Report {}
 var is_shelf_held = false
 
+// Pours are numbered, and each one's number seeds its randomness.
+pub var poured = workbench.draft
+var pour_number = 1
+
+pub fn pour() {
+  @poured = workbench.draft
+  @pour_number += 1
+}
+
+pub fn open(puzzle: Puzzle) {
+  if puzzle == workbench.puzzle { return }
+  workbench.open(puzzle)
+  pour()
+}
+
 pub fn hold_shelf(is_held: Bool) { @is_shelf_held = is_held }
 
 task play {
-  design = Puzzle.ring.first_try()
-  var bath = lab.pour(design, Puzzle.ring.target(), tile_count, 1)
+  restart on @pour_number
+
+  design = @poured
+  var bath = lab.pour(design, workbench.puzzle.target(), tile_count, @pour_number)
   take_stock(edit bath)
 
   var last_frame = await Window.next_frame()
@@ -54,4 +73,13 @@ fn take_stock(edit bath: Lab) {
   var fresh = bath.report()
   if @is_shelf_held { fresh.keep_order_of(@latest) }
   @latest = fresh
+
+  percent = @latest.percent_finished()
+  if workbench.record_yield(percent) {
+    stars = "★".repeat(workbench.stars(workbench.puzzle))
+    toasts.show(
+      "{stars} {workbench.puzzle.title}: {percent}% of the tiles have found their places.",
+      kind: :success,
+    )
+  }
 }

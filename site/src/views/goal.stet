@@ -1,0 +1,67 @@
+// The row of puzzles, and the card that shows the chosen one's target.
+import widgets/tabs
+import ../rules/puzzles { Puzzle }
+import ../state/session
+import ../state/workbench
+import ./sketch { Sketch }
+import ./words
+
+pub view PuzzleTabs() {
+  <tabs.Tabs
+    id="puzzles"
+    class="puzzles"
+    aria-label="Puzzles"
+    items={Puzzle.all}
+    selected={workbench.puzzle}
+    on.select={session.open(value)}
+  >
+    view label(puzzle) { <TabLabel puzzle={puzzle}/> }
+  </tabs.Tabs>
+}
+
+view TabLabel(puzzle: Puzzle) {
+  live target = puzzle.target()
+  live earned = workbench.stars(puzzle)
+
+  if @target is some(shape) { <Sketch shape={shape}/> }
+  <span class="name">
+    <span>{puzzle.title}</span>
+    if @target is not none {
+      <span class="stars" role="img" aria-label="{@earned} of 3 stars">
+        <b>{"★".repeat(@earned)}</b>{"☆".repeat(3 - @earned)}
+      </span>
+    }
+  </span>
+}
+
+pub view Goal() {
+  live target = workbench.puzzle.target()
+
+  <section class="goal" aria-label="Target">
+    if @target is some(shape) { <Sketch shape={shape}/> }
+    <div class="brief">
+      <h2>{workbench.puzzle.title}</h2>
+      <p>{words.brief(workbench.puzzle)}</p>
+    </div>
+    if @target is not none { <Yield/> }
+  </section>
+}
+
+view Yield() {
+  (percent, goal) = (session.latest.percent_finished(), workbench.puzzle.goal)
+
+  <div class="yield">
+    <div class="track" aria-hidden="true">
+      <div class="filled" style.width="{min(percent * 100 / goal, 100)}%"></div>
+      for star in 1..=3 {
+        <span
+          class.earned={workbench.stars(workbench.puzzle) >= star}
+          style.left="{star * 100 / 3}%"
+        >
+          "★"
+        </span>
+      }
+    </div>
+    <p><b>"{percent}%"</b>" of tiles in targets · goal {goal}%"</p>
+  </div>
+}
