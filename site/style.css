@@ -17,11 +17,12 @@ main {
   display: grid;
   grid-template: auto minmax(0, 1fr) / minmax(0, 1fr);
   height: 100dvh;
+  background: var(--panel);
   font-variant-numeric: tabular-nums;
 }
 
 .top { display: flex; align-items: center; gap: 0 0.9rem; padding: 0 0.9rem; border-bottom: 1px solid var(--line); }
-h1 { width: 17.2rem; font-size: 1.3rem; white-space: nowrap; }
+h1 { margin: 0; width: 17.2rem; font-size: 1.3rem; white-space: nowrap; }
 h1 i { color: var(--gold); font-weight: normal; }
 
 .room {
@@ -49,6 +50,11 @@ h2 { font-size: 1.2rem; }
 .form-square { --tint: #9db4ff; }
 .form-diamond { --tint: #f7a6e4; }
 .form-hexagon { --tint: #62e6dc; }
+.glue-red { --glue: #ff4060; }
+.glue-yellow { --glue: #ffe633; }
+.glue-green { --glue: #35e860; }
+.glue-blue { --glue: #1fa2ff; }
+.glue-violet { --glue: #c257ff; }
 
 .verdict-finished { --verdict: var(--gold); }
 .verdict-promising { --verdict: #6fdca4; }

@@ -4,6 +4,7 @@ import widgets/tabs
 import widgets/toasts
 import widgets/tooltips
 import ./views/bath_view { BathView }
+import ./views/editor { Editor }
 import ./views/goal { Goal, PuzzleTabs }
 import ./views/shelf_panel { ShelfPanel }
 
@@ -18,6 +19,7 @@ view Page() {
     <tabs.Panel id="puzzles" class="room">
       <aside class="panel bench" aria-label="Workbench">
         <Goal/>
+        <Editor/>
       </aside>
       <BathView/>
       <ShelfPanel/>

@@ -1,4 +1,4 @@
-import test_tabs { BrowserTab, css, open_blank_tab, wait }
+import test_tabs { BrowserTab, becomes_true, css, open_blank_tab, wait }
 
 with test_tabs
 
@@ -53,4 +53,40 @@ test "choosing a puzzle shows its target, and pours its first try" {
   wait(2s)
   expect tab.texts(css(".verdict-dead_end .shape")).map(text => numbers_in(text)[1]) == [3]
   expect tab.texts(css(".yield p")) == ["0% of tiles in targets · goal 75%"]
+}
+
+test "an edge goes from a key to a lock to bare, and Undo goes back" {
+  tab = open_page()
+  tab.click("green glue")
+  tab.click("Edge 2 of tile 1: bare")
+  tab.click("Edge 2 of tile 1: green key")
+  tab.click("Edge 2 of tile 1: green lock")
+  expect tab.is_visible("Edge 2 of tile 1: bare") and tab.is_visible("Pour again")
+  tab.click("Undo")
+  expect tab.is_visible("Edge 2 of tile 1: green lock") and tab.is_visible("Pour this design")
+}
+
+test "a design only reaches the bath when it's poured, and then by its shares" {
+  tab = open_page()
+  tab.click("Remove tile 1")
+  tab.click("Add a diamond")
+  tab.click("More of tile 1")
+  tab.click("More of tile 3")
+  expect tab.texts(css(".shape")) != ["1200 × 1", "800 × 1", "400 × 1"]
+  tab.click("Pour this design")
+  expect tab.texts(css(".shape")) == ["1200 × 1", "800 × 1", "400 × 1"]
+}
+
+test "mending the ring earns a star, and both outlast a reload" {
+  tab = open_page()
+  tab.click("Remove tile 3")
+  tab.click("Remove tile 2")
+  tab.click("strong")
+  tab.click("Pour this design")
+  expect becomes_true(20s, () => tab.texts(css(".stars b")).has("★"))
+  expect tab.has_text(css(".toast"), "★ Ring: 2")
+
+  tab.reload()
+  expect tab.texts(css(".stars b")).join("") == "★" and tab.count(css(".kind")) == 1
+  expect tab.attribute("strong", "aria-pressed") == "true"
 }

@@ -23,5 +23,5 @@ export fn Lab.advance(edit self, steps: Size, celsius: F64) {
 export fn Lab.scene(self) -> Scene { @stage.scene(@bath) }
 
 export fn Lab.report(self) -> Report {
-  Report.of(@bath.shelf(), @bath.joins, @bath.design, @target)
+  Report.of(@bath.joins, @bath.bodies.pieces, @bath.design, @target)
 }

@@ -1,7 +1,7 @@
 // What a player designs: a few kinds of tile, their shares of the pour, and each glue's strength.
 import json { Json }
 import ./form { Form }
-import ./patch { Glue, Patch }
+import ./patch { Glue, Patch, key, lock }
 
 pub const most_kinds = 5
 pub const largest_share = 12
@@ -49,4 +49,23 @@ pub fn Design.deal(self, tile_count: Size) -> List<Size> {
   var round = List<Size>()
   for index, kind in @kinds { round.grow_by(kind.share, index) }
   List.filled_by(tile_count, tile => round[tile % round.size])
+}
+
+// ## Editing
+
+// Each press on an edge goes on from a key to a lock to nothing, in the glue that's in hand.
+pub fn Kind.cycle_patch(edit self, edge: Size, glue: Glue) {
+  @patches[edge] = match @patches[edge] {
+    some(held) if held == key(glue) => lock(glue)
+    some(held) if held == lock(glue) => none
+    else => key(glue)
+  }
+}
+
+pub fn Design.add_kind(edit self, form: Form) {
+  if @kinds.size < most_kinds { @kinds.push(Kind(form)) }
+}
+
+pub fn Design.remove_kind(edit self, index: Size) {
+  if @kinds.size > 1 { _ = @kinds.remove(index) }
 }

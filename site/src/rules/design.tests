@@ -1,5 +1,3 @@
-import ./patch { key, lock }
-
 test "tiles are dealt by their shares" {
   dealt = Design { kinds: [Kind(:hexagon), Kind(:triangle, share: 6)] }.deal(71)
   expect dealt.count(kind => kind == 0) == 11 and dealt.count(kind => kind == 1) == 60

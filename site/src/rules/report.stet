@@ -1,9 +1,10 @@
 // The shelf as the page shows it, with each shape under a verdict on what will come of it.
 import ./design { Design }
-import ./form { most_sides }
 import ./joins { Joins, site_at }
+import ./piece { Piece }
+import ./point { Point }
 import ./shape { Shape }
-import ./shelf { Shelf }
+import ./shelf
 
 pub table Verdict | title: Str    | meaning: Str {
   finished        | "Finished"    | "Exactly the target"
@@ -30,10 +31,13 @@ pub fn Report.percent_finished(self) -> Int {
 }
 
 // In each section, the shapes that hold the most tiles come first.
-pub fn Report.of(shelf: Shelf, joins: Joins, design: Design, target: Shape?) -> Report {
+pub fn Report.of(joins: Joins, pieces: [Piece], design: Design, target: Shape?) -> Report {
   var report = Report {}
-  for shape, copies in shelf {
-    verdict = judge(shape, copies.flat_map(tiles => tiles), joins, design, target)
+  for shape, copies in shelf.sort(joins, pieces) {
+    // A shape is listed just once, so its copies are judged together.
+    can_grow = copies.any(tiles => is_open(tiles, joins, pieces, design))
+    branches = copies.any(tiles => tiles.any(tile => join_count(tile, joins) > 2))
+    verdict = judge(shape, target, can_grow, branches)
     report.sections[Int(verdict)].cards.push(Card { shape, copies: copies.size })
   }
 
@@ -41,23 +45,29 @@ pub fn Report.of(shelf: Shelf, joins: Joins, design: Design, target: Shape?) -> 
   report
 }
 
-// A shape is listed just once, so its copies are judged together, by all of their tiles.
-fn judge(shape: Shape, tiles: [Size], joins: Joins, design: Design, target: Shape?) -> Verdict {
+fn judge(shape: Shape, target: Shape?, can_grow: Bool, branches: Bool) -> Verdict {
   if target is some(wanted) and shape == wanted { return :finished }
   if shape.size() == 1 { return :loose }
-  if not tiles.any(tile => is_open(tile, joins, design)) { return :dead_end }
+  if not can_grow { return :dead_end }
   if target is some(wanted) and shape.is_part_of(wanted) { return :promising }
-  if tiles.all(tile => join_count(tile, joins) <= 2) { :chain } else { :clump }
+  if branches { :clump } else { :chain }
 }
 
-fn is_open(tile: Size, joins: Joins, design: Design) -> Bool {
-  for edge in 0..most_sides {
-    if joins.free_patch(site_at(tile, edge)) is some(patch) and design.has_partner_for(patch) {
-      return true
+// Whether some tile could match one of the assembly's free patches. An edge that lies against
+// another doesn't count, or a closed loop would seem open whenever one of its joins was mending.
+fn is_open(tiles: [Size], joins: Joins, pieces: [Piece], design: Design) -> Bool {
+  var is_sticky_at = Map<Point, Bool>()
+  for tile in tiles {
+    for edge in 0..pieces[tile].form.sides {
+      if joins.neighbor(tile, edge) is not none { continue }
+      middle = pieces[tile].middle(edge)
+      is_sticky =
+        joins.free_patch(site_at(tile, edge)) is some(patch) and design.has_partner_for(patch)
+      is_sticky_at[middle] = is_sticky and not is_sticky_at.has(middle)
     }
   }
 
-  false
+  is_sticky_at.any((_, is_sticky) => is_sticky)
 }
 
 fn join_count(tile: Size, joins: Joins) -> Int {

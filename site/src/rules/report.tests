@@ -1,6 +1,5 @@
 import ./design { Kind }
 import ./patch { Patch, key, lock }
-import ./piece { Piece }
 
 const link = Kind(:square, [key(:red), none, lock(:red)])
 const bend = Kind(:square, [key(:red), lock(:red)])
@@ -26,7 +25,7 @@ fn report_on(assemblies: [(Kind, List<Kind>)], target: Shape?) -> Report {
     kinds.flat_map(kind => List.filled_by(6, edge => try kind.patches.get(edge)))
   var joins = Joins(patches)
   for (one, other) in pairs { expect joins.join(one, other) }
-  Report.of(shelf.sort(joins, pieces), joins, Design { kinds: [link, bend, hub, cap] }, target)
+  Report.of(joins, pieces, Design { kinds: [link, bend, hub, cap] }, target)
 }
 
 fn sample() -> Report {
@@ -64,4 +63,16 @@ test "cards can keep an earlier order" {
   var report = sample()
   report.keep_order_of(report_on([(hub, [])], none))
   expect counts(report)[5] == [(1, 1), (1, 2)]
+}
+
+test "a closed loop is a dead end even while one of its joins is mending" {
+  var pieces: List<Piece> = [Piece { form: :square }]
+  var joins = Joins(List.filled_by(24, site => try bend.patches.get(site % 6)))
+  for tile in 0..3 {
+    pieces.push(pieces[tile].neighbor(1, :square))
+    expect joins.join(site_at(tile, 1), site_at(tile + 1, 0))
+  }
+
+  expect counts(Report.of(joins, pieces, Design { kinds: [bend] }, none))[Int(Verdict.dead_end)]
+    == [(4, 1)]
 }

@@ -1,6 +1,7 @@
 // The puzzle that the player is on, and her designs and best yields, which the browser keeps.
 import json { Json }
 import storage
+import extra/undo
 import ../rules/design { Design }
 import ../rules/puzzles { Puzzle }
 
@@ -8,12 +9,38 @@ import ../rules/puzzles { Puzzle }
 data Progress { designs: Map<Text, Design> = Map(), best_percents: Map<Text, u8> = Map() }
 Progress is Json
 
-live progress = storage.slot("progress", Progress {})
+live progress = storage.slot("progress", Progress {}, on.outside_change: @history.clear())
 
 pub var puzzle = Puzzle.ring
 pub live draft = @progress.value.designs.get(@puzzle.name) else @puzzle.first_try()
+pub var history = undo.History<Design>.new()
 
-pub fn open(chosen: Puzzle) { @puzzle = chosen }
+pub fn open(chosen: Puzzle) {
+  @puzzle = chosen
+  @history.clear()
+}
+
+pub fn change(make_change: fn(edit Design)) {
+  var design = copy @draft
+  make_change(edit design)
+  adopt(design)
+}
+
+pub fn adopt(design: Design) {
+  if design == @draft { return }
+  @history.record(@draft)
+  save(design)
+}
+
+pub fn undo_change() {
+  var design = copy @draft
+  if @history.undo(edit design) { save(design) }
+}
+
+fn save(design: Design) {
+  name = @puzzle.name
+  @progress.change(it => it.designs[name] = design)
+}
 
 pub fn stars(of: Puzzle) -> Int { of.stars(best_percent(of)) }
 pub fn best_percent(of: Puzzle) -> Int { @progress.value.best_percents.get(of.name) else 0 }
