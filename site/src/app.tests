@@ -18,7 +18,7 @@ fn numbers_in(text: Str) -> List<Int> {
 test "the page opens on blue water" {
   tab = open_page(has_gpu: true)
   wait(150ms)
-  color = tab.color_at(css("canvas"), 5.0, 5.0)
+  color = tab.color_at(css("canvas"), 100.0, 200.0)
   expect color.b > color.g > color.r + 10
 }
 
@@ -27,7 +27,7 @@ test "the shelf starts with loose tiles, and its cards add up to the pour as the
   expect tab.texts(css(".verdict-loose .shape")) == ["1602 × 1", "532 × 1", "266 × 1"]
   expect tab.is_visible("2,400 tiles in 3 shapes")
   for _ in 0..3 {
-    wait(1s)
+    wait(2s)
     on_cards = tab.texts(css(".shape")).map(numbers_in).sum(numbers => numbers[0] * numbers[1])
     folded = tab.texts(css(".rest span")).flat_map(numbers_in).sum()
     expect on_cards + folded == 2400
@@ -50,7 +50,7 @@ test "choosing a puzzle shows its target, and pours its first try" {
   expect tab.texts(css(".shape")) == ["2400 × 1"]
 
   // The first try closes up in threes.
-  wait(2s)
+  wait(6s)
   expect tab.texts(css(".verdict-dead_end .shape")).map(text => numbers_in(text)[1]) == [3]
   expect tab.texts(css(".yield p")) == ["0% of tiles in targets · goal 75%"]
 }

@@ -36,6 +36,10 @@ pub type Bath {
   rng: Rng,
 }
 
+// Patches turn sticky one by one after the pour, so that the first joins can be watched.
+pub const pour_ticks = 90
+const soaking_ticks = 210
+
 const golden_angle = 2.399963
 
 pub fn Bath.new(design: Design, tile_count: Size, seed: Int) -> Bath {
@@ -62,7 +66,7 @@ pub fn Bath.new(design: Design, tile_count: Size, seed: Int) -> Bath {
     kinds,
     joins: Joins(patches),
     bodies: Bodies(poses),
-    rests_until: List.filled(site_count, 0),
+    rests_until: List.filled_by(site_count, _ => pour_ticks + rng.below(soaking_ticks)),
     reshaped_at: List.filled(tile_count, 0),
     rng,
   }

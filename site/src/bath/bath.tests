@@ -64,7 +64,7 @@ test "heat pulls a weak glue apart, and leaves a strong one" {
 
 test "tiles whose colors don't match never join" {
   var bath = Bath(Design { kinds: [Kind(:triangle, [key(:red), lock(:blue), key(:red)])] }, 60, 1)
-  bath.run(5, 30.0)
+  bath.run(10, 30.0)
   expect bath.shelf().values().map(copies => copies.size) == [60]
 }
 
@@ -80,6 +80,7 @@ test "a tangle of every form stays sound as it grows and melts" {
   }
 
   var bath = Bath(design, 60, each(1, 2, 3))
+  bath.run(4, 20.0)
   for celsius in [20.0, 20.0, 20.0, 55.0, 60.0, 65.0, 80.0, 50.0] {
     bath.run(1, celsius)
     bath.check()

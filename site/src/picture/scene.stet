@@ -1,6 +1,6 @@
 // Turns the bath into sprites for the GPU.
 import shading { Rgb, Vec2, saturate }
-import ../bath/bath { Bath, spark_ticks }
+import ../bath/bath { Bath, pour_ticks, spark_ticks }
 import ./colors
 
 // `height` falls from 1 to 0 as the tile is poured in.
@@ -14,7 +14,6 @@ pub data Scene { dish_radius: F32, tiles: List<TileSprite>, sparks: List<SparkSp
 // The sprites trail a few steps behind their tiles, which turns the jump of a snap into a glide.
 pub type Stage { tiles: List<TileSprite> }
 
-const pour_ticks = 70
 const fall_ticks = 20
 
 pub fn Stage.new(bath: Bath) -> Stage {
@@ -33,13 +32,13 @@ pub fn Stage.follow(edit self, bath: Bath) {
     sprite.facing = sprite.facing.mix(pose.facing.to_f32(), 0.25)
 
     // The tiles are numbered from the middle of the dish outward, and land in that order.
-    lands_at = fall_ticks + tile * pour_ticks / bath.kinds.size
+    lands_at = fall_ticks + tile * (pour_ticks - fall_ticks) / bath.kinds.size
     sprite.height = saturate(F32(lands_at - bath.tick) / F32(fall_ticks))
   }
 }
 
 pub fn Stage.scene(self, bath: Bath) -> Scene {
-  sparks = bath.sparks.filter(spark => spark.tick > pour_ticks).map(spark => SparkSprite {
+  sparks = bath.sparks.map(spark => SparkSprite {
     at: spark.at.to_f32(),
     color: colors.of_glue(spark.glue),
     age: F32(bath.tick - spark.tick) / F32(spark_ticks),

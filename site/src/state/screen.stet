@@ -1,18 +1,27 @@
-// The canvas, and the GPU that draws on it.
+// The canvas, its camera, and the GPU that draws on it.
 import browser
 import gpu
 import graphics
-import shading { Camera2d, vec2 }
+import vectors { vec2 }
+import extra/gestures { Motion }
+import ../picture/camera { Camera }
 import ../picture/picture
 import ../picture/scene { Scene }
 import ../picture/tiles { Looks }
 import ../picture/water { Water }
 import ../rules/design { Design }
+import ../rules/point { Vec }
 
 var canvas: HTMLCanvasElement? = none
 pub var has_gpu: Bool? = none
+pub var lens = Camera(0.0)
 
 pub fn attach(element: HTMLCanvasElement) { @canvas = element }
+
+pub fn look_at_new_dish(radius: F64) { @lens = Camera(radius) }
+pub fn glide(seconds: F64) { @lens.glide(seconds) }
+pub fn zoom(scale: F64) { @lens.zoom(scale) }
+pub fn follow(motion: Motion, size: Vec) { @lens.follow(motion, size) }
 
 // A browser may take its GPU away, as after a long sleep, and then have none for a while.
 task find_gpu {
@@ -31,7 +40,7 @@ task find_gpu {
 pub fn draw(scene: Scene, water: Water, design: Design) {
   if @has_gpu == true and @canvas is some(canvas) {
     graphics.resize_to_display(canvas)
-    size = vec2(F32(canvas.width) / F32(max(canvas.height, 1)), 1) * 36
-    picture.draw(canvas, Camera2d { top_left: size * -0.5, size }, water, scene, Looks(design))
+    frame = @lens.frame(vec2(F64(canvas.width), F64(canvas.height)))
+    picture.draw(canvas, frame, water, scene, Looks(design))
   }
 }

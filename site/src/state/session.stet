@@ -38,6 +38,7 @@ task play {
 
   design = @poured
   var bath = lab.pour(design, workbench.puzzle.target(), tile_count, @pour_number)
+  screen.look_at_new_dish(bath.scene().dish_radius)
   take_stock(edit bath)
 
   var last_frame = await Window.next_frame()
@@ -60,6 +61,7 @@ task play {
     }
 
     ripple += seconds * (0.4 + F64(@celsius) / 40.0)
+    screen.glide(seconds)
     scene = bath.scene()
     screen.draw(
       scene,
