@@ -90,3 +90,20 @@ test "mending the ring earns a star, and both outlast a reload" {
   expect tab.texts(css(".stars b")).join("") == "★" and tab.count(css(".kind")) == 1
   expect tab.attribute("strong", "aria-pressed") == "true"
 }
+
+fn loose_tiles(tab: BrowserTab) -> Int {
+  tab.texts(css(".verdict-loose .tiles")).flat_map(numbers_in).sum()
+}
+
+test "the bath can be hurried, paused and boiled" {
+  tab = open_page()
+  tab.click("Fast forward")
+  wait(2s)
+  tab.click("Pause")
+  tab.type("Heat", "100")
+  wait(1s)
+  expect loose_tiles(tab) < 600 and tab.is_visible("100 °C")
+  tab.click("Pause")
+  wait(1s)
+  expect loose_tiles(tab) > 2200
+}

@@ -1,6 +1,7 @@
 // One pour of tiles, from the bath's first step to what the page shows of it. The page runs this
 // module as Wasm, so the bath stays here, and only sprites and reports are copied out.
 import ./bath/bath { Bath }
+import ./bath/conditions { Conditions }
 import ./picture/scene { Scene, Stage }
 import ./rules/design { Design }
 import ./rules/report { Report }
@@ -13,14 +14,15 @@ export fn pour(design: Design, target: Shape?, tile_count: Size, seed: Int) -> L
   Lab { stage: Stage(bath), bath, target }
 }
 
-export fn Lab.advance(edit self, steps: Size, celsius: F64) {
+export fn Lab.advance(edit self, steps: Size, water: Conditions) {
   for _ in 0..steps {
-    @bath.step(celsius)
-    @stage.follow(@bath)
+    @bath.step(water)
+    @stage.follow(@bath, water)
   }
 }
 
-export fn Lab.scene(self) -> Scene { @stage.scene(@bath) }
+export fn Lab.scene(self, water: Conditions) -> Scene { @stage.scene(@bath, water) }
+export fn Lab.dish_radius(self) -> F64 { @bath.radius }
 
 export fn Lab.report(self) -> Report {
   Report.of(@bath.joins, @bath.bodies.pieces, @bath.design, @target)

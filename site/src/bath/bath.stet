@@ -9,6 +9,7 @@ import ../rules/piece { Move }
 import ../rules/point { Vec, heading }
 import ../rules/shelf { Shelf }
 import ./bodies { Bodies }
+import ./conditions { Conditions }
 import ./grid { Grid }
 import ./motion { step_seconds }
 import ./pose { Pose }
@@ -73,18 +74,19 @@ pub fn Bath.new(design: Design, tile_count: Size, seed: Int) -> Bath {
 }
 
 // Moves the bath on by a sixtieth of a second.
-pub fn Bath.step(edit self, celsius: F64) {
+pub fn Bath.step(edit self, water: Conditions) {
   @tick += 1
   oldest = @tick - spark_ticks
   @sparks.retain(spark => spark.tick > oldest)
   for edit body in @bodies.all {
-    if not body.tiles.is_empty() { motion.jostle(edit body, celsius, edit @rng) }
+    if not body.tiles.is_empty() { motion.jostle(edit body, water, edit @rng) }
   }
 
+  motion.keep_in_dish(edit @bodies, @radius)
   @bodies.place_tiles()
   tiles = motion.collide(edit @bodies, @radius)
   @seek_partners(tiles)
-  @melt(celsius)
+  @melt(water)
 }
 
 pub fn Bath.shelf(self) -> Shelf { shelf.sort(@joins, @bodies.pieces) }

@@ -1,9 +1,11 @@
+import vectors { vec2 }
 import ../rules/design { Kind }
 import ../rules/patch { key, lock }
 import ../rules/assemblies
+import ./conditions { Hand }
 
-fn Bath.run(edit self, seconds: Int, celsius: F64) {
-  for _ in 0..seconds * 60 { @step(celsius) }
+fn Bath.run(edit self, seconds: Int, celsius: F64, hand: Hand? = none) {
+  for _ in 0..seconds * 60 { @step(Conditions { celsius, hand }) }
 }
 
 fn Bath.join_count(self, glue: Glue) -> Int {
@@ -87,4 +89,32 @@ test "a tangle of every form stays sound as it grows and melts" {
   }
 
   expect bath.join_count(:red) > 10
+}
+
+// The percentage of the tiles near a point that are joined to others.
+fn Bath.percent_joined(self, near: Vec) -> Int {
+  nearby = @bodies.all.filter(body => (body.at - near).length() < 7.0).map(body => body.tiles.size)
+  nearby.filter(size => size > 1).sum() * 100 / nearby.sum()
+}
+
+const left = vec2(-12.0, 0.0)
+
+test "a flame melts only what's near it" {
+  var bath = Bath(corners, 400, 1)
+  bath.run(12, 30.0)
+  bath.run(1, 30.0, Hand { tool: :flame, at: left, radius: 14.0 })
+  expect bath.percent_joined(left) < 30 and bath.percent_joined(-left) > 90
+}
+
+test "ice lets tiles join in a boiling bath" {
+  var bath = Bath(corners, 400, 1)
+  bath.run(8, 100.0, Hand { tool: :ice, at: left, radius: 14.0 })
+  expect bath.percent_joined(left) > 70 and bath.percent_joined(-left) < 20
+}
+
+test "a spoon sweeps tiles its way, and the wildest stirring keeps them in the dish" {
+  var bath = Bath(corners, 200, 1)
+  bath.run(6, 30.0, Hand { tool: :spoon, at: left, radius: 30.0, velocity: vec2(-900.0, 0.0) })
+  expect bath.bodies.poses.count(pose => pose.at.x < 0.0) > 150
+  bath.check()
 }

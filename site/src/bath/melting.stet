@@ -9,11 +9,12 @@ const parting_ticks = 50
 // How many times a second a join would break, at this many degrees above its melting point.
 fn break_rate(degrees_over: F64) -> F64 { (degrees_over / 7.0).exp() }
 
-fn Bath.melt(edit self, celsius: F64) {
+fn Bath.melt(edit self, water: Conditions) {
   for site in 0..@joins.partners.size {
     if @joins.partners[site] is some(partner)
         and @joins.patches[site] is some(patch)
         and patch.role == :key {
+      celsius = water.celsius_at(@place_of(site))
       rate = break_rate(celsius - F64(@design.strength(patch.glue).melting_point))
       if @rng.float() < rate * step_seconds { @break_join(site, partner) }
     }

@@ -2,8 +2,9 @@
 import random { Rng }
 import vectors { vec2 }
 import ./bodies { Bodies, Body }
+import ./conditions { Conditions }
 import ./grid { Grid }
-import ./pose { Contact }
+import ./pose { Contact, Pose }
 
 pub const step_seconds = 1.0 / 60.0
 
@@ -18,11 +19,12 @@ const stiffness = 14.0
 
 // Moves a body on by one step. Real water would leave a large assembly almost still, so that it
 // would seldom meet another, and these kicks fade more gently with size.
-pub fn jostle(edit body: Body, celsius: F64, edit rng: Rng) {
-  kick = (0.75 + celsius / 55.0) / body.mass.sqrt().sqrt()
+pub fn jostle(edit body: Body, water: Conditions, edit rng: Rng) {
+  kick = (0.75 + water.celsius_at(body.at) / 55.0) / body.mass.sqrt().sqrt()
   arm = (body.inertia / body.mass).sqrt() + 0.6
   kept = 1.0 - drag * step_seconds
-  body.velocity = body.velocity * kept + vec2(rng.float() - 0.5, rng.float() - 0.5) * (kick * 1.6)
+  body.velocity = water.stirred(body.at, body.velocity) * kept
+    + vec2(rng.float() - 0.5, rng.float() - 0.5) * (kick * 1.6)
   body.spin = body.spin * kept + (rng.float() - 0.5) * kick * 1.4 / arm
   body.at += body.velocity * step_seconds
   body.angle += body.spin * step_seconds
@@ -41,14 +43,6 @@ pub fn collide(edit bodies: Bodies, dish_radius: F64) -> Grid {
     })
 
     grid.add(tile, pose.at)
-    depth = pose.at.length() + pose.form.radius - dish_radius
-    if depth > 0.0 {
-      bounce_off_dish(edit bodies.of(tile), Contact {
-        at: pose.at,
-        normal: -pose.at.normalize_or_zero(),
-        depth,
-      })
-    }
   }
 
   grid
@@ -63,12 +57,22 @@ fn bounce(edit bodies: Bodies, first: Size, second: Size, contact: Contact) {
   bodies.of(second).push(at, impulse)
 }
 
-fn bounce_off_dish(edit body: Body, contact: Contact) {
-  Contact { at, normal, .. } = contact
-  body.push(
-    at,
-    normal * (missing_speed(body.velocity_at(at).dot(normal), contact) / body.give(at, normal)),
-  )
+// The rim doesn't give as a tile does, so no crowd can squeeze anything through it.
+pub fn keep_in_dish(edit bodies: Bodies, dish_radius: F64) {
+  for tile in 0..bodies.pieces.size {
+    Pose { form, at, .. } = bodies.of(tile).pose_of(bodies.pieces[tile])
+    depth = at.length() + form.radius - dish_radius
+    if depth > 0.0 {
+      bounce_off_rim(edit bodies.of(tile), Contact { at, normal: -at.normalize_or_zero(), depth })
+    }
+  }
+}
+
+fn bounce_off_rim(edit body: Body, contact: Contact) {
+  Contact { at, normal, depth } = contact
+  speed = missing_speed(body.velocity_at(at).dot(normal), contact)
+  body.push(at, normal * (speed / body.give(at, normal)))
+  body.at += normal * depth
 }
 
 // How much faster two things that touch should be parting.

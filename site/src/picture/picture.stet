@@ -5,11 +5,11 @@ import graphics
 import shading { Camera2d, Quad, Rgba, Vec2, black, smoothstep, white }
 import ./scene { Scene, SparkSprite }
 import ./tiles { Looks }
-import ./water { Water }
 
-pub fn draw(canvas: HTMLCanvasElement, camera: Camera2d, water: Water, scene: Scene, looks: Looks) {
+pub fn draw(canvas: HTMLCanvasElement, camera: Camera2d, scene: Scene, looks: Looks) {
   frame = graphics.Frame.new(canvas)
   blur = camera.size.y / F32(frame.height)
+  water = scene.water
   sprites = gpu.Buffer.of(scene.tiles)
   frame.render_to_screen(black, (edit pass) => {
     pass.camera = camera

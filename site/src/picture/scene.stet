@@ -1,7 +1,10 @@
 // Turns the bath into sprites for the GPU.
 import shading { Rgb, Vec2, saturate }
 import ../bath/bath { Bath, pour_ticks, spark_ticks }
+import ../bath/conditions { Conditions }
+import ../bath/motion { step_seconds }
 import ./colors
+import ./water { Water }
 
 // `height` falls from 1 to 0 as the tile is poured in.
 pub data TileSprite { at: Vec2, facing: Vec2, kind: u32, height: F32 = 1 }
@@ -9,10 +12,10 @@ pub data TileSprite { at: Vec2, facing: Vec2, kind: u32, height: F32 = 1 }
 // `age` goes from 0 to 1.
 pub data SparkSprite { at: Vec2, color: Rgb, age: F32, is_break: Bool }
 
-pub data Scene { dish_radius: F32, tiles: List<TileSprite>, sparks: List<SparkSprite> }
+pub data Scene { water: Water, tiles: List<TileSprite>, sparks: List<SparkSprite> }
 
 // The sprites trail a few steps behind their tiles, which turns the jump of a snap into a glide.
-pub type Stage { tiles: List<TileSprite> }
+pub type Stage { tiles: List<TileSprite>, ripple: F64 = 0.0 }
 
 const fall_ticks = 20
 
@@ -25,7 +28,8 @@ pub fn Stage.new(bath: Bath) -> Stage {
   }
 }
 
-pub fn Stage.follow(edit self, bath: Bath) {
+pub fn Stage.follow(edit self, bath: Bath, conditions: Conditions) {
+  @ripple += step_seconds * (0.4 + conditions.celsius / 40.0)
   for tile, edit sprite in @tiles {
     pose = bath.bodies.poses[tile]
     sprite.at = sprite.at.mix(pose.at.to_f32(), 0.25)
@@ -37,7 +41,7 @@ pub fn Stage.follow(edit self, bath: Bath) {
   }
 }
 
-pub fn Stage.scene(self, bath: Bath) -> Scene {
+pub fn Stage.scene(self, bath: Bath, conditions: Conditions) -> Scene {
   sparks = bath.sparks.map(spark => SparkSprite {
     at: spark.at.to_f32(),
     color: colors.of_glue(spark.glue),
@@ -45,5 +49,5 @@ pub fn Stage.scene(self, bath: Bath) -> Scene {
     is_break: spark.is_break,
   })
 
-  Scene { dish_radius: F32(bath.radius), tiles: @tiles, sparks }
+  Scene { water: Water(bath.radius, conditions, @ripple), tiles: @tiles, sparks }
 }

@@ -1,5 +1,6 @@
 // The dish and its water, whose color shows how warm it is.
-import shading { Rgb, Vec2, exp, noise, rgb, smoothstep, vec2 }
+import shading { Rgb, Vec2, black, direction, exp, noise, rgb, smoothstep, vec2 }
+import ../bath/conditions { Conditions, Tool }
 
 const bench = rgb(0.003, 0.005, 0.009)
 const icy = rgb(0.008, 0.035, 0.11)
@@ -8,13 +9,42 @@ const warm = rgb(0.035, 0.014, 0.05)
 const boiling = rgb(0.13, 0.016, 0.008)
 
 // `ripple` is a clock that runs faster in warmer water.
-pub data Water { radius: F32, celsius: F32, ripple: F32 }
+pub data Water { radius: F32, celsius: F32, ripple: F32, touch: Touch }
+
+// How a tool shows: it lights the water around it, and may twist it.
+pub data Touch { at: Vec2 = Vec2.zero(), radius: F32 = 1, light: Rgb = black, twist: F32 = 0 }
+
+table light_of(tool: Tool) -> Rgb {
+  :spoon => rgb(0.02, 0.09, 0.12)
+  :flame => rgb(0.9, 0.14, 0.01)
+  :ice   => rgb(0.1, 0.25, 0.6)
+}
+
+pub fn Water.new(radius: F64, conditions: Conditions, ripple: F64) -> Water {
+  touch = conditions.hand.map(hand => Touch {
+    at: hand.at.to_f32(),
+    radius: F32(hand.radius),
+    light: light_of(hand.tool),
+    twist: if hand.tool == :spoon { 5 } else { 0 },
+  })
+
+  Water {
+    radius: F32(radius),
+    celsius: F32(conditions.celsius),
+    ripple: F32(ripple),
+    touch: touch else Touch {},
+  }
+}
 
 pub fn Water.color_at(self, at: Vec2, blur: F32) -> Rgb {
+  nearness = smoothstep(1.3, 0, (at - @touch.at).length() / @touch.radius).powi(2)
+  twisted = @touch.at + (at - @touch.at).rotate(direction(nearness * @touch.twist))
+  shimmer = caustics(twisted * 0.16, @ripple)
+
   past_rim = at.length() - @radius
   tint = tint_at(@celsius)
-  depth = 0.55 + 0.6 * smoothstep(0, -0.6 * @radius, past_rim)
-  inside = tint * (depth + caustics(at * 0.13, @ripple) * 0.75)
+  depth = 0.5 + 0.4 * smoothstep(0, -0.6 * @radius, past_rim)
+  inside = (tint + @touch.light * nearness) * (depth + shimmer * 0.9)
   outside = bench + tint * (exp(-max(past_rim, 0) * 0.12) * 0.4)
   inside.mix(outside, smoothstep(-blur, blur, past_rim)) + glass_rim(at, past_rim, blur)
 }

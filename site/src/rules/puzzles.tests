@@ -1,4 +1,5 @@
 import ../bath/bath { Bath }
+import ../bath/conditions { Conditions }
 
 const with_targets = Puzzle.all.filter(puzzle => puzzle != :free)
 
@@ -7,7 +8,7 @@ fn stars_earned(puzzle: Puzzle, design: Design, seconds: Int) -> Int {
   target = puzzle.target() else panic("it has a target")
   var bath = Bath(design, 456, 1), stars = 0
   for _ in 0..seconds {
-    for _ in 0..60 { bath.step(45.0) }
+    for _ in 0..60 { bath.step(Conditions { celsius: 45.0 }) }
     copies = bath.shelf().get(target)?.size else 0
     stars = max(stars, puzzle.stars(copies * target.size() * 100 / 456))
     if stars == 3 { break }

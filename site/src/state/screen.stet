@@ -8,7 +8,6 @@ import ../picture/camera { Camera }
 import ../picture/picture
 import ../picture/scene { Scene }
 import ../picture/tiles { Looks }
-import ../picture/water { Water }
 import ../rules/design { Design }
 import ../rules/point { Vec }
 
@@ -37,10 +36,10 @@ task find_gpu {
 }
 
 // Nothing stays on the GPU between frames, so losing it loses nothing.
-pub fn draw(scene: Scene, water: Water, design: Design) {
+pub fn draw(scene: Scene, design: Design) {
   if @has_gpu == true and @canvas is some(canvas) {
     graphics.resize_to_display(canvas)
     frame = @lens.frame(vec2(F64(canvas.width), F64(canvas.height)))
-    picture.draw(canvas, frame, water, scene, Looks(design))
+    picture.draw(canvas, frame, scene, Looks(design))
   }
 }

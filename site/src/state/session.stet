@@ -2,9 +2,9 @@
 import widgets/toasts
 import ../bath/motion { step_seconds }
 import ../lab { Lab }
-import ../picture/water { Water }
 import ../rules/puzzles { Puzzle }
 import ../rules/report { Report }
+import ./controls
 import ./screen
 import ./workbench
 
@@ -12,7 +12,6 @@ pub const tile_count = 2400
 
 const seconds_between_reports = 0.4
 
-pub var celsius = 45
 pub var latest = Report {}
 var is_shelf_held = false
 
@@ -23,6 +22,7 @@ var pour_number = 1
 pub fn pour() {
   @poured = workbench.draft
   @pour_number += 1
+  controls.set_paused(false)
 }
 
 pub fn open(puzzle: Puzzle) {
@@ -38,21 +38,22 @@ task play {
 
   design = @poured
   var bath = lab.pour(design, workbench.puzzle.target(), tile_count, @pour_number)
-  screen.look_at_new_dish(bath.scene().dish_radius)
+  screen.look_at_new_dish(bath.dish_radius())
   take_stock(edit bath)
 
   var last_frame = await Window.next_frame()
-  var unspent = step_seconds / 2.0, unreported = 0.0, ripple = 0.0
+  var unspent = step_seconds / 2.0, unreported = 0.0
   loop {
     now = await Window.next_frame()
 
     // A hidden tab gets no frames, and a slow machine mustn't fall ever further behind.
     seconds = min((now - last_frame) / 1000.0, 3.0 * step_seconds)
     last_frame = now
-    unspent += seconds
+    unspent += seconds * controls.pace
     steps = (unspent / step_seconds).to_int_clamped(0, 100)
     unspent -= F64(steps) * step_seconds
-    bath.advance(steps, F64(@celsius))
+    conditions = controls.next_conditions(seconds)
+    bath.advance(steps, conditions)
 
     unreported += seconds
     if unreported >= seconds_between_reports {
@@ -60,14 +61,8 @@ task play {
       take_stock(edit bath)
     }
 
-    ripple += seconds * (0.4 + F64(@celsius) / 40.0)
     screen.glide(seconds)
-    scene = bath.scene()
-    screen.draw(
-      scene,
-      Water { radius: scene.dish_radius, celsius: F32(@celsius), ripple: F32(ripple) },
-      design,
-    )
+    screen.draw(bath.scene(conditions), design)
   }
 }
 

@@ -1,0 +1,33 @@
+.toolbar {
+  position: absolute;
+  inset: auto 0.5rem 0.7rem;
+  display: flex;
+  align-items: center;
+  gap: 0.6rem;
+  max-width: 36rem;
+  margin: auto;
+  padding: 0.35rem;
+  border: 1px solid var(--line);
+  border-radius: 14px;
+  background: #0e1622ee;
+}
+
+.buttons { display: flex; }
+button[aria-pressed="true"] { background: var(--gold); color: var(--panel); }
+
+.thermostat { display: flex; flex: 1; align-items: center; min-width: 0; }
+.degrees { width: 3.3rem; text-align: right; }
+.scale { position: relative; flex: 1; }
+.melts { position: absolute; top: -3px; display: flex; gap: 1px; translate: -50%; }
+.melts i { width: 6px; height: 6px; border-radius: 50%; background: var(--glue); }
+
+input {
+  appearance: none;
+  display: block;
+  width: 100%;
+  height: 1.5rem;
+  margin: 0;
+  background: linear-gradient(90deg, #4a8dff, #3fc9c0 40%, #c06ad8 68%, #ff5a36) center / 100% 5px no-repeat;
+}
+
+input::-webkit-slider-thumb { appearance: none; width: 1rem; height: 1rem; border-radius: 50%; background: white; }
