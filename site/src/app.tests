@@ -107,3 +107,18 @@ test "the bath can be hurried, paused and boiled" {
   wait(1s)
   expect loose_tiles(tab) > 2200
 }
+
+test "a shape can be picked from the shelf, or by tapping it in the bath" {
+  tab = open_page()
+  wait(1s)
+  tab.click("Pause")
+  tab.click("266 copies of 1 tile")
+  expect tab.texts(css(".caption span")) == ["Not joined to anything"]
+  tab.click("Light everything")
+  expect tab.count(css(".caption")) == 0
+
+  // The camera has gone to one of those triangles.
+  wait(3s)
+  tab.click(css("canvas"))
+  expect tab.texts(css(".caption b")) == ["266 copies of 1 tile"]
+}

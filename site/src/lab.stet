@@ -21,9 +21,16 @@ export fn Lab.advance(edit self, steps: Size, water: Conditions) {
   }
 }
 
-export fn Lab.scene(self, water: Conditions) -> Scene { @stage.scene(@bath, water) }
 export fn Lab.dish_radius(self) -> F64 { @bath.radius }
 
-export fn Lab.report(self) -> Report {
-  Report.of(@bath.joins, @bath.bodies.pieces, @bath.design, @target)
+export fn Lab.next_scene(edit self, seconds: F64, water: Conditions) -> Scene {
+  @stage.fade_lights(seconds)
+  @stage.scene(@bath, water)
+}
+
+// Sorts the shelf, and lights the tiles to match it.
+export fn Lab.take_stock(edit self, picked: Shape?) -> Report {
+  report = Report.of(@bath.joins, @bath.bodies.pieces, @bath.design, @target)
+  @stage.mark(report.card_for(@target), report.card_for(picked))
+  report
 }

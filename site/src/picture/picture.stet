@@ -20,6 +20,7 @@ pub fn draw(canvas: HTMLCanvasElement, camera: Camera2d, scene: Scene, looks: Lo
       tile => looks.shadow_quad(tile),
       (pixel, tile) => tiles.shadow_at(tile, pixel.uv),
     )
+    pass.draw_quads(sprites, :add, tiles.glow_quad, (pixel, tile) => tiles.glow_at(tile, pixel.uv))
     pass.draw_quads(
       sprites,
       :alpha,

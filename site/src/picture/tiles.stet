@@ -1,6 +1,6 @@
 // Tiles, drawn as beveled glass. A key is a knob on an edge, and a lock is the notch that it fills.
 import gpu
-import shading { Quad, Rgb, Rgba, Vec2, black, smoothstep, transparent, vec2, white }
+import shading { Quad, Rgb, Rgba, Vec2, black, rgb, smoothstep, transparent, vec2, white }
 import ../rules/design { Design, Kind }
 import ../rules/form { Edge, most_sides }
 import ../rules/point { direction }
@@ -11,6 +11,7 @@ import ./scene { TileSprite }
 pub const knob_offset = 0.07
 pub const knob_radius = 0.14
 
+const gold = rgb(1.7, 0.95, 0.17)
 const toward_light = vec2(-0.6, -0.8)
 
 data EdgeLook { middle: Vec2, normal: Vec2, color: Rgb, is_key: Bool, is_lock: Bool }
@@ -75,9 +76,15 @@ pub fn Looks.color_at(self, tile: TileSprite, uv: Vec2, blur: F32) -> Rgba {
   }
 
   outline = max(min(polygon + 0.015, knobs), -notches)
-  color = glass(look.color, tile, at, -polygon, nearest_normal, blur).mix(paint.rgb(), paint.a)
-  color.with_alpha(smoothstep(blur, -blur, outline * 1.5) * (1 - tile.height))
+  tint = look.color.mix(gold, tile.gold * 0.92) + white * flash(tile)
+  color = glass(tint, tile, at, -polygon, nearest_normal, blur).mix(paint.rgb(), paint.a)
+  color.with_alpha(smoothstep(blur, -blur, outline * 1.5) * opacity(tile))
 }
+
+fn opacity(tile: TileSprite) -> F32 { (1 - tile.height) * (1 - tile.dim * 0.9) }
+
+// This peaks while a tile is turning to gold, or back.
+fn flash(tile: TileSprite) -> F32 { tile.gold * (1 - tile.gold) * 4 }
 
 // The rim catches the light on the side that faces it, so a tile glints as it turns.
 fn glass(tint: Rgb, tile: TileSprite, at: Vec2, inset: F32, normal: Vec2, blur: F32) -> Rgb {
@@ -92,5 +99,14 @@ pub fn Looks.shadow_quad(self, tile: TileSprite) -> Quad {
 }
 
 pub fn shadow_at(tile: TileSprite, uv: Vec2) -> Rgba {
-  black.with_alpha(smoothstep(1, 0.3, (uv * 2 - 1).length()) * 0.5 * (1 - tile.height))
+  black.with_alpha(smoothstep(1, 0.3, (uv * 2 - 1).length()) * 0.5 * opacity(tile))
+}
+
+pub fn glow_quad(tile: TileSprite) -> Quad {
+  Quad.square(tile.at, tile.gold * 2.8 + flash(tile) * 3)
+}
+
+pub fn glow_at(tile: TileSprite, uv: Vec2) -> Rgba {
+  rgb(1, 0.42, 0.04)
+    .with_alpha(smoothstep(1, 0, (uv * 2 - 1).length()).powi(2) * 0.11 * opacity(tile))
 }

@@ -1,4 +1,5 @@
 // The shelf as the page shows it, with each shape under a verdict on what will come of it.
+import ./assemblies { Assembly }
 import ./design { Design }
 import ./joins { Joins, site_at }
 import ./piece { Piece }
@@ -15,8 +16,8 @@ pub table Verdict | title: Str    | meaning: Str {
   loose           | "Loose tiles" | "Not joined to anything"
 }
 
-pub data Card { shape: Shape, copies: Size }
-pub fn Card.tiles(self) -> Int { @copies * @shape.size() }
+pub data Card { shape: Shape, verdict: Verdict, copies: List<Assembly> }
+pub fn Card.tiles(self) -> Int { @copies.size * @shape.size() }
 
 pub data Section { key verdict: Verdict, cards: List<Card> = [] }
 pub fn Section.tiles(self) -> Int { @cards.sum(card => card.tiles()) }
@@ -30,6 +31,16 @@ pub fn Report.percent_finished(self) -> Int {
   @sections[Int(Verdict.finished)].tiles() * 100 / max(@tiles(), 1)
 }
 
+fn Report.cards(self) -> List<Card> { @sections.flat_map(section => section.cards) }
+
+pub fn Report.card_for(self, shape: Shape?) -> Card? {
+  @cards().first_where(card => card.shape == shape)
+}
+
+pub fn Report.card_with(self, tile: Size) -> Card? {
+  @cards().first_where(card => card.copies.any(tiles => tiles.has(tile)))
+}
+
 // In each section, the shapes that hold the most tiles come first.
 pub fn Report.of(joins: Joins, pieces: [Piece], design: Design, target: Shape?) -> Report {
   var report = Report {}
@@ -38,7 +49,7 @@ pub fn Report.of(joins: Joins, pieces: [Piece], design: Design, target: Shape?) 
     can_grow = copies.any(tiles => is_open(tiles, joins, pieces, design))
     branches = copies.any(tiles => tiles.any(tile => join_count(tile, joins) > 2))
     verdict = judge(shape, target, can_grow, branches)
-    report.sections[Int(verdict)].cards.push(Card { shape, copies: copies.size })
+    report.sections[Int(verdict)].cards.push(Card { shape, verdict, copies })
   }
 
   for edit section in report.sections { section.cards.sort_by(card => (-card.tiles(), card.shape)) }

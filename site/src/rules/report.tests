@@ -45,7 +45,7 @@ fn sample() -> Report {
 
 // Each card as its size and its number of copies.
 fn counts(report: Report) -> List<List<(Size, Size)>> {
-  report.sections.map(section => section.cards.map(card => (card.shape.size(), card.copies)))
+  report.sections.map(section => section.cards.map(card => (card.shape.size(), card.copies.size)))
 }
 
 test "each shape goes under its verdict" {

@@ -3,7 +3,8 @@ import widgets/toasts
 import ../bath/motion { step_seconds }
 import ../lab { Lab }
 import ../rules/puzzles { Puzzle }
-import ../rules/report { Report }
+import ../rules/report { Card, Report }
+import ../rules/shape { Shape }
 import ./controls
 import ./screen
 import ./workbench
@@ -13,7 +14,12 @@ pub const tile_count = 2400
 const seconds_between_reports = 0.4
 
 pub var latest = Report {}
+var seconds_until_report = 0.0
 var is_shelf_held = false
+
+// The shape that's lit up in the bath, for as long as any copy of it lasts.
+pub var picked: Shape? = none
+pub live picked_card = @latest.card_for(@picked)
 
 // Pours are numbered, and each one's number seeds its randomness.
 pub var poured = workbench.draft
@@ -22,6 +28,7 @@ var pour_number = 1
 pub fn pour() {
   @poured = workbench.draft
   @pour_number += 1
+  @picked = none
   controls.set_paused(false)
 }
 
@@ -33,6 +40,11 @@ pub fn open(puzzle: Puzzle) {
 
 pub fn hold_shelf(is_held: Bool) { @is_shelf_held = is_held }
 
+pub fn pick(card: Card?) {
+  @picked = card?.shape
+  @seconds_until_report = 0.0
+}
+
 task play {
   restart on @pour_number
 
@@ -42,7 +54,7 @@ task play {
   take_stock(edit bath)
 
   var last_frame = await Window.next_frame()
-  var unspent = step_seconds / 2.0, unreported = 0.0
+  var unspent = step_seconds / 2.0
   loop {
     now = await Window.next_frame()
 
@@ -55,21 +67,20 @@ task play {
     conditions = controls.next_conditions(seconds)
     bath.advance(steps, conditions)
 
-    unreported += seconds
-    if unreported >= seconds_between_reports {
-      unreported = 0.0
-      take_stock(edit bath)
-    }
+    @seconds_until_report -= seconds
+    if @seconds_until_report <= 0.0 { take_stock(edit bath) }
 
     screen.glide(seconds)
-    screen.draw(bath.scene(conditions), design)
+    screen.draw(bath.next_scene(seconds, conditions), design)
   }
 }
 
 fn take_stock(edit bath: Lab) {
-  var fresh = bath.report()
+  var fresh = bath.take_stock(@picked)
   if @is_shelf_held { fresh.keep_order_of(@latest) }
   @latest = fresh
+  @seconds_until_report = seconds_between_reports
+  if @picked_card is none { @picked = none }
 
   percent = @latest.percent_finished()
   if workbench.record_yield(percent) {

@@ -2,3 +2,19 @@
 canvas { position: absolute; inset: 0; width: 100%; height: 100%; touch-action: none; }
 .no-gpu { position: absolute; inset: 40% 2rem auto; text-align: center; }
 .zoom { position: absolute; top: 0; right: 0; width: 10rem; height: 3.6rem; }
+
+.caption {
+  position: absolute;
+  top: 0.7rem;
+  left: 0.7rem;
+  display: flex;
+  align-items: center;
+  gap: 0.6rem;
+  padding: 0.4rem;
+  border: 1px solid var(--line);
+  border-radius: 14px;
+  background: #0e1622ee;
+}
+
+.caption :global(.sketch) { width: 3.6rem; height: 3.6rem; }
+.caption span { display: block; color: var(--verdict); font-size: 0.8rem; }

@@ -1,17 +1,26 @@
 // The canvas that shows the bath.
 import browser
+import icons { Icon }
 import vectors { vec2 }
 import extra/gestures
 import extra/zoomable/buttons
 import ../rules/point { Vec }
+import ../rules/report { Card }
 import ../state/controls
 import ../state/screen
+import ../state/session
+import ./sketch { Sketch }
 import ./toolbar { Toolbar }
+import ./words
 
 fn size_of(event: PointerEvent) -> Vec { vec2(event.width, event.height) }
 
 fn point_under(event: PointerEvent) -> Vec {
   screen.lens.point_under(vec2(event.x, event.y), size_of(event))
+}
+
+fn card_under(event: PointerEvent) -> Card? {
+  session.latest.card_with(try screen.tile_at(point_under(event)))
 }
 
 pub view BathView() {
@@ -28,6 +37,11 @@ pub view BathView() {
     if controls.tool is none or motion.pointer_count > 1 { screen.follow(motion, size_of(event)) }
   }
 
+  fn lift(event: PointerEvent) {
+    controls.press(none)
+    if @pointers.lift(event) { session.pick(card_under(event)) }
+  }
+
   <section class="bath" aria-label="Bath">
     <canvas
       role="img"
@@ -38,10 +52,7 @@ pub view BathView() {
         hold_tool(event)
       }
       on.pointermove={drag(event)}
-      on.pointerup={
-        @pointers.lift(event)
-        controls.press(none)
-      }
+      on.pointerup={lift(event)}
       on.pointercancel={
         @pointers.cancel(event)
         controls.press(none)
@@ -55,6 +66,7 @@ pub view BathView() {
         on.zoom={screen.zoom(value)}
       />
     </div>
+    if session.picked_card is some(card) { <Caption card={card}/> }
     <Toolbar/>
     if screen.has_gpu == false {
       <p class="no-gpu">
@@ -62,4 +74,14 @@ pub view BathView() {
       </p>
     }
   </section>
+}
+
+view Caption(card: Card) {
+  <div class="caption verdict-{card.verdict.name}">
+    <Sketch shape={card.shape}/>
+    <p><b>{words.tally(card)}</b><span>{card.verdict.meaning}</span></p>
+    <button class="icon ghost" aria-label="Light everything" on.click={session.pick(none)}>
+      <Icon name={icons.x}/>
+    </button>
+  </div>
 }

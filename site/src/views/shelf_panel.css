@@ -21,5 +21,6 @@ h3 { font-size: 0.85rem; color: var(--verdict); }
 }
 
 .shape:hover, .rest:hover { background: var(--line); }
+.shape[aria-pressed="true"] { box-shadow: inset 0 0 0 2px var(--verdict); }
 .shape :global(.sketch) { width: 3.2rem; height: 3.2rem; }
 b { color: var(--foreground); }

@@ -1,7 +1,9 @@
 // The live shelf.
 import ../rules/report { Card, Section }
+import ../state/screen
 import ../state/session
 import ./sketch { Sketch }
+import ./words
 
 const cards_at_first = 8
 const cards_per_press = 40
@@ -55,8 +57,21 @@ view Row(section: Section) {
 }
 
 view ShapeCard(card: Card) {
-  <div class="shape">
+  live is_picked = session.picked == card.shape
+
+  fn toggle() {
+    if @is_picked { return session.pick(none) }
+    session.pick(card)
+    screen.look_at(card.copies)
+  }
+
+  <button
+    class="plain shape"
+    aria-label={words.tally(card)}
+    aria-pressed={@is_picked}
+    on.click={toggle()}
+  >
     <Sketch shape={card.shape}/>
-    <span><b>"{card.copies}"</b>" × {card.shape.size()}"</span>
-  </div>
+    <span><b>"{card.copies.size}"</b>" × {card.shape.size()}"</span>
+  </button>
 }

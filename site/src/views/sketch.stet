@@ -1,6 +1,7 @@
 // Small drawings of shapes, in SVG.
 import vectors { vec2 }
 import ../bath/pose { Pose }
+import ../picture/bounds { Bounds }
 import ../rules/form { Form }
 import ../rules/point { Vec, direction }
 import ../rules/shape { Shape }
@@ -46,14 +47,3 @@ fn awkwardness(centers: [Vec]) -> (F64, F64, F64) {
   lean = vec2(centers.sum(at => at.x), centers.sum(at => at.y)) / F64(centers.size) - box.center()
   ((lean.x.abs() * 100.0).round(), (box.size().x * 100.0).round(), -lean.y)
 }
-
-data Bounds { low: Vec, high: Vec }
-
-fn Bounds.of(points: [Vec]) -> Bounds {
-  var low = points[0], high = points[0]
-  for point in points { (low, high) = (low.min(point), high.max(point)) }
-  Bounds { low, high }
-}
-
-fn Bounds.size(self) -> Vec { @high - @low }
-fn Bounds.center(self) -> Vec { (@low + @high) / 2.0 }

@@ -1,5 +1,10 @@
-// What the page says about each puzzle.
+// What the page says about puzzles and shapes.
 import ../rules/puzzles { Puzzle }
+import ../rules/report { Card }
+
+pub fn tally(card: Card) -> Text {
+  "{card.copies.size.with_noun("copy", "copies")} of {card.shape.size().with_noun("tile", "tiles")}"
+}
 
 pub table brief(puzzle: Puzzle) -> Str {
   :ring      => "Six hexagons around a hole. This design makes a few, and a lot of junk. Mend it, and pour again."
