@@ -24,7 +24,7 @@ test "the page opens on blue water" {
 
 test "the shelf starts with loose tiles, and its cards add up to the pour as they join" {
   tab = open_page()
-  expect tab.texts(css(".verdict-loose .shape")) == ["1602 × 1", "532 × 1", "266 × 1"]
+  expect tab.texts(css(".verdict-loose .shape")) == ["1920 × 1", "320 × 1", "160 × 1"]
   expect tab.is_visible("2,400 tiles in 3 shapes")
   for _ in 0..3 {
     wait(2s)
@@ -112,7 +112,7 @@ test "a shape can be picked from the shelf, or by tapping it in the bath" {
   tab = open_page()
   wait(1s)
   tab.click("Pause")
-  tab.click("266 copies of 1 tile")
+  tab.click("160 copies of 1 tile")
   expect tab.texts(css(".caption span")) == ["Not joined to anything"]
   tab.click("Light everything")
   expect tab.count(css(".caption")) == 0
@@ -120,5 +120,27 @@ test "a shape can be picked from the shelf, or by tapping it in the bath" {
   // The camera has gone to one of those triangles.
   wait(3s)
   tab.click(css("canvas"))
-  expect tab.texts(css(".caption b")) == ["266 copies of 1 tile"]
+  expect tab.texts(css(".caption b")) == ["160 copies of 1 tile"]
+}
+
+test "a hint offers a solution, which Undo takes back" {
+  tab = open_page()
+  choose(tab, "Sun")
+  tab.click("Hint")
+  expect tab.has_text(css("dialog"), "enough rays to go around")
+  tab.click("Show me a solution")
+  expect tab.texts(css(".shape")) == ["2057 × 1", "343 × 1"]
+  tab.click("Undo")
+  expect tab.texts(css(".share span")) == ["1 part", "1 part"]
+}
+
+test "free play has no goal, and each recipe brings its own heat" {
+  tab = open_page()
+  choose(tab, "Free play")
+  expect tab.count(css(".yield")) == 0 and tab.is_visible("68 °C")
+  tab.click("Vines")
+  expect tab.count(css(".kind")) == 5 and tab.is_visible("45 °C")
+  expect not tab.is_visible("Add a tile")
+  tab.click("Surprise me")
+  expect tab.is_visible("Add a tile")
 }

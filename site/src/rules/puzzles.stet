@@ -5,6 +5,7 @@ import ./form { Edge, Form }
 import ./patch { key, lock }
 import ./piece { Piece }
 import ./point { Point, steps_per_edge }
+import ./recipes { Recipe }
 import ./shape { Shape }
 
 // `goal` is the percentage of the tiles that have to be in finished targets, for three stars.
@@ -94,7 +95,7 @@ pub fn Puzzle.first_try(self) -> Design {
   Design {
     kinds: match self {
       :ring => [
-        Kind(:hexagon, [key(:red), none, lock(:red)], share: 6),
+        Kind(:hexagon, [key(:red), none, lock(:red)], share: 12),
         Kind(:square, [key(:red), none, lock(:red)], share: 2),
         Kind(:triangle, [lock(:red)]),
       ]
@@ -124,11 +125,7 @@ pub fn Puzzle.first_try(self) -> Design {
         Kind(:square, [key(:red), lock(:blue), lock(:red)], share: 2),
         Kind(:square, [key(:blue), none, key(:blue)]),
       ]
-      :free => [
-        Kind(:hexagon, [some(lock(:red)); 6]),
-        Kind(:square, [key(:red), lock(:blue), key(:red), lock(:blue)], share: 3),
-        Kind(:triangle, [some(key(:blue)); 3], share: 2),
-      ]
+      :free => return Recipe.mosaic.design()
     },
   }
 }

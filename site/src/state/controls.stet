@@ -5,7 +5,9 @@ import ./screen
 
 pub type Celsius = Int where 0 <= it <= 100
 
-pub var celsius: Celsius = 45
+pub const usual_celsius = 45
+
+pub var celsius: Celsius = usual_celsius
 pub var is_paused = false
 pub var is_hurried = false
 

@@ -3,6 +3,7 @@ import widgets/toasts
 import ../bath/motion { step_seconds }
 import ../lab { Lab }
 import ../rules/puzzles { Puzzle }
+import ../rules/recipes { Recipe }
 import ../rules/report { Card, Report }
 import ../rules/shape { Shape }
 import ./controls
@@ -35,6 +36,8 @@ pub fn pour() {
 pub fn open(puzzle: Puzzle) {
   if puzzle == workbench.puzzle { return }
   workbench.open(puzzle)
+  recipe = Recipe.all.first_where(recipe => recipe.design() == workbench.draft)
+  controls.set_celsius(recipe?.celsius else controls.usual_celsius)
   pour()
 }
 

@@ -17,4 +17,5 @@ canvas { position: absolute; inset: 0; width: 100%; height: 100%; touch-action: 
 }
 
 .caption :global(.sketch) { width: 3.6rem; height: 3.6rem; }
+.caption p { margin: 0; }
 .caption span { display: block; color: var(--verdict); font-size: 0.8rem; }

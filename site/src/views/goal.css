@@ -8,10 +8,12 @@ b, .track .earned { color: var(--gold); }
 .goal { display: flex; flex-wrap: wrap; align-items: center; gap: 0.7rem; }
 .goal :global(.sketch) { width: 6.2rem; height: 6.2rem; filter: drop-shadow(0 0 9px #ffc94d55); }
 .brief { flex: 1; }
-p { color: var(--faint); font-size: 0.85rem; line-height: 1.35; }
+p { margin: 0; color: var(--faint); font-size: 0.85rem; line-height: 1.35; }
 
-.yield { width: 100%; }
-.track { position: relative; height: 6px; margin: 0.3rem 0.5rem 0.6rem 0; border-radius: 3px; background: var(--line); }
+.goal :global(.recipes) { --gap: 5px; }
+
+.yield { display: grid; grid-template-columns: 1fr auto; align-items: baseline; width: 100%; }
+.track { grid-column: span 2; position: relative; height: 6px; margin: 0.3rem 0.5rem 0.6rem 0; border-radius: 3px; background: var(--line); }
 .filled { height: 100%; border-radius: 3px; background: var(--gold); transition: width 0.4s linear; }
 
 .track span {

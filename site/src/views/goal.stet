@@ -3,6 +3,7 @@ import widgets/tabs
 import ../rules/puzzles { Puzzle }
 import ../state/session
 import ../state/workbench
+import ./ideas { Hint, Recipes }
 import ./sketch { Sketch }
 import ./words
 
@@ -43,7 +44,7 @@ pub view Goal() {
       <h2>{workbench.puzzle.title}</h2>
       <p>{words.brief(workbench.puzzle)}</p>
     </div>
-    if @target is not none { <Yield/> }
+    if @target is not none { <Yield/> } else { <Recipes/> }
   </section>
 }
 
@@ -63,5 +64,6 @@ view Yield() {
       }
     </div>
     <p><b>"{percent}%"</b>" of tiles in targets · goal {goal}%"</p>
+    <Hint/>
   </div>
 }

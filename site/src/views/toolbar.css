@@ -30,4 +30,6 @@ input {
   background: linear-gradient(90deg, #4a8dff, #3fc9c0 40%, #c06ad8 68%, #ff5a36) center / 100% 5px no-repeat;
 }
 
-input::-webkit-slider-thumb { appearance: none; width: 1rem; height: 1rem; border-radius: 50%; background: white; }
+/* The look fills the track up to the thumb, which would hide the gradient. */
+input::-webkit-slider-runnable-track { background: none; }
+input::-webkit-slider-thumb { border-image: none; box-shadow: none; background: white; }

@@ -17,3 +17,15 @@ pub table brief(puzzle: Puzzle) -> Str {
   :ladder    => "Two rails and two rungs. The hard part is getting it to stop."
   :free      => "There's no target here. Grow crystals, vines or something that nobody has seen."
 }
+
+pub table hint(puzzle: Puzzle) -> Str {
+  :ring      => "The hexagon already bends the right way, and the other tiles only get in between. If half-built rings linger, warm the bath until they trade tiles. A closed ring can stand more heat than an open one."
+  :star      => "The diamonds wheel around whichever corner is between the key and the lock. Three blunt corners fill a circle, and so do six sharp ones."
+  :sun       => "Every side of the hexagon needs a lock, and the pour needs enough rays to go around. A ray hangs by just one join, so use strong glue or cool water."
+  :pinwheel  => "Look closely at the dead ends on the shelf. Tiles can't flip over, so the edge that has the key decides which way a sail leans."
+  :rocket    => "The two ends of the hull need different colors, so that one takes a nose and the other an engine. Noses and fins can be the same tile."
+  :wreath    => "With one color, a triangle can go in either way around, so the chain bends left and right. Two colors can make every bend go the same way."
+  :snowflake => "Colors can do the counting. Make an inner square and an outer one, with another color at each step along the arm. It takes strong glue and a few minutes, so fast forward."
+  :ladder    => "Build the loop of eight squares first, and give it four legs. A half turn leaves a ladder the same, so two kinds of corner, a rung, a rail and a leg are enough."
+  :free      => "Crystals grow best just below their melting point, where a misplaced tile soon falls off."
+}

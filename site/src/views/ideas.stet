@@ -1,0 +1,51 @@
+// Help for a player who's stuck: a hint and a solution for a puzzle, and recipes for free play.
+import widgets/dialog
+import ../rules/design { Design }
+import ../rules/recipes { Recipe }
+import ../state/controls
+import ../state/session
+import ../state/workbench
+import ./words
+
+fn try_out(design: Design, celsius: Int = controls.usual_celsius) {
+  workbench.adopt(design)
+  controls.set_celsius(celsius)
+  session.pour()
+}
+
+pub view Hint() {
+  var is_open = false
+
+  fn close_and_try(design: Design) {
+    @is_open = false
+    try_out(design)
+  }
+
+  <button class="link" on.click={@is_open = true}>"Hint"</button>
+  if @is_open {
+    <dialog.Dialog aria-label="A hint" on.close={@is_open = false}>
+      <h2>"A hint for the {workbench.puzzle.name}"</h2>
+      <p>{words.hint(workbench.puzzle)}</p>
+      <footer>
+        <button on.click={close_and_try(workbench.puzzle.first_try())}>"Start over"</button>
+        if workbench.puzzle.solution() is some(solution) {
+          <button on.click={close_and_try(solution)}>"Show me a solution"</button>
+        }
+        <button class="primary" autofocus on.click={@is_open = false}>"Let me try"</button>
+      </footer>
+    </dialog.Dialog>
+  }
+}
+
+pub view Recipes() {
+  <div class="row recipes" role="group" aria-label="Recipes">
+    for recipe in Recipe.all {
+      <button class="small" on.click={try_out(recipe.design(), recipe.celsius)}>
+        {recipe.title}
+      </button>
+    }
+    <button class="small" on.click={try_out(recipes.surprise(Random.below(1_000_000)))}>
+      "Surprise me"
+    </button>
+  </div>
+}
