@@ -137,7 +137,7 @@ test "a hint offers a solution, which Undo takes back" {
 test "free play has no goal, and each recipe brings its own heat" {
   tab = open_page()
   choose(tab, "Free play")
-  expect tab.count(css(".yield")) == 0 and tab.is_visible("68 °C")
+  expect tab.count(css(".yield")) == 0 and tab.is_visible("76 °C")
   tab.click("Vines")
   expect tab.count(css(".kind")) == 5 and tab.is_visible("45 °C")
   expect not tab.is_visible("Add a tile")

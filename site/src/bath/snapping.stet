@@ -6,7 +6,10 @@ part of bath
 const pull_reach = 2.4
 const snap_reach = 0.6
 
-const pull_strength = 0.5
+// Each step adds this much to the speed at which two patches close. The impulse has a limit, or
+// large crystals that can't line up would cling together anyway.
+const pull_speed = 0.5
+const strongest_pull = 1.2
 
 // A snap may move no tile farther than this, or a long chain would whip through its neighbors.
 const longest_jump = 1.8
@@ -50,7 +53,7 @@ fn Bath.pull(edit self, key: Size, lock: Size) {
   (from, to) = (@place_of(key), @place_of(lock))
   along = (to - from).normalize_or_zero()
   give = @bodies.of(tile_of(key)).give(from, along) + @bodies.of(tile_of(lock)).give(to, along)
-  impulse = along * (pull_strength / give)
+  impulse = along * min(pull_speed / give, strongest_pull)
   @bodies.of(tile_of(key)).push(from, impulse)
   @bodies.of(tile_of(lock)).push(to, -impulse)
 }

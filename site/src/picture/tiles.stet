@@ -69,8 +69,8 @@ pub fn Looks.color_at(self, tile: TileSprite, uv: Vec2, blur: F32) -> Rgba {
       offset: F32 = if edge.is_key { knob_offset } else { -knob_offset }
       circle = vec2(out - offset, along).length() - knob_radius
       if edge.is_key { knobs = min(knobs, circle) } else { notches = min(notches, circle) }
-      strip = max(-out - 0.11, along.abs() - 0.3)
-      cover = smoothstep(blur, -blur, min(circle - 0.07, strip) * 2)
+      strip = max(-out - 0.08, along.abs() - 0.25)
+      cover = smoothstep(blur, -blur, min(circle - 0.055, strip) * 2)
       if cover > paint.a { paint = edge.color.with_alpha(cover) }
     }
   }

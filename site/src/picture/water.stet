@@ -5,8 +5,8 @@ import ../bath/conditions { Conditions, Tool }
 const bench = rgb(0.003, 0.005, 0.009)
 const icy = rgb(0.008, 0.035, 0.11)
 const mild = rgb(0.003, 0.028, 0.048)
-const warm = rgb(0.035, 0.014, 0.05)
-const boiling = rgb(0.13, 0.016, 0.008)
+const warm = rgb(0.016, 0.01, 0.075)
+const boiling = rgb(0.12, 0.008, 0.012)
 
 // `ripple` is a clock that runs faster in warmer water.
 pub data Water { radius: F32, celsius: F32, ripple: F32, touch: Touch }

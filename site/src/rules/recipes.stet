@@ -6,9 +6,9 @@ import ./patch { Glue, Patch, key, lock }
 
 // Each grows best at its own heat.
 pub table Recipe | title: Str  | celsius: Int {
-  mosaic         | "Mosaic"    | 68
-  lace           | "Lace"      | 58
-  quilt          | "Quilt"     | 68
+  mosaic         | "Mosaic"    | 76
+  lace           | "Lace"      | 60
+  quilt          | "Quilt"     | 76
   vines          | "Vines"     | 45
   bracelets      | "Bracelets" | 50
 }

@@ -12,7 +12,7 @@ h3 { font-size: 0.85rem; color: var(--verdict); }
   place-content: center;
   justify-items: center;
   min-width: 0;
-  height: 4.6rem;
+  height: 4.9rem;
   border-radius: 8px 8px 2px 2px;
   border-bottom: 2px solid color-mix(in srgb, var(--verdict) 55%, transparent);
   background: var(--raised);
