@@ -13,10 +13,14 @@ import ./workbench
 pub const tile_count = 2400
 
 const seconds_between_reports = 0.4
+const reports_in_trend = 150
 
 pub var latest = Report {}
 var seconds_until_report = 0.0
 var is_shelf_held = false
+
+// The number of tiles in each section, for each recent report.
+pub var trend = List<List<Int>>()
 
 // The shape that's lit up in the bath, for as long as any copy of it lasts.
 pub var picked: Shape? = none
@@ -30,6 +34,7 @@ pub fn pour() {
   @poured = workbench.draft
   @pour_number += 1
   @picked = none
+  @trend.clear()
   controls.set_paused(false)
 }
 
@@ -84,7 +89,16 @@ fn take_stock(edit bath: Lab) {
   @latest = fresh
   @seconds_until_report = seconds_between_reports
   if @picked_card is none { @picked = none }
+  if not controls.is_paused { extend_trend() }
+  award_stars()
+}
 
+fn extend_trend() {
+  @trend.push(@latest.sections.map(section => section.tiles()))
+  if @trend.size > reports_in_trend { _ = @trend.remove(0) }
+}
+
+fn award_stars() {
   percent = @latest.percent_finished()
   if workbench.record_yield(percent) {
     stars = "★".repeat(workbench.stars(workbench.puzzle))

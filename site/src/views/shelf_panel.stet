@@ -3,6 +3,7 @@ import ../rules/report { Card, Section }
 import ../state/screen
 import ../state/session
 import ./sketch { Sketch }
+import ./trend { Trend }
 import ./words
 
 const cards_at_first = 8
@@ -23,6 +24,7 @@ pub view ShelfPanel() {
         "{session.latest.tiles().with_commas()} tiles in {@shape_count.with_noun("shape", "shapes")}"
       </p>
     </header>
+    <Trend/>
     for section in session.latest.sections {
       if not section.cards.is_empty() { <Row section={section}/> }
     }
