@@ -1,5 +1,5 @@
 // The shelf as the page shows it, with each shape under a verdict on what will come of it.
-import ./assemblies { Assembly }
+import ./assemblies { Assembly, times_listed }
 import ./design { Design }
 import ./joins { Joins, site_at }
 import ./piece { Piece }
@@ -43,17 +43,48 @@ pub fn Report.card_with(self, tile: Size) -> Card? {
 
 // In each section, the shapes that hold the most tiles come first.
 pub fn Report.of(joins: Joins, pieces: [Piece], design: Design, target: Shape?) -> Report {
-  var report = Report {}
-  for shape, copies in shelf.sort(joins, pieces) {
+  claim every tile in 0..joins.tile_count() { result.times_shown(tile) == 1 }
+  claim result.tiles_shown() == joins.tile_count()
+
+  sorted = shelf.sort(joins, pieces)
+  cards = sorted.map((shape, copies) => {
     // A shape is listed just once, so its copies are judged together.
     can_grow = copies.any(tiles => is_open(tiles, joins, pieces, design))
     branches = copies.any(tiles => tiles.any(tile => join_count(tile, joins) > 2))
-    verdict = judge(shape, target, can_grow, branches)
-    report.sections[Int(verdict)].cards.push(Card { shape, verdict, copies })
+    Card { shape, verdict: judge(shape, target, can_grow, branches), copies }
+  })
+
+  prove cards.map(card => card.copies) == sorted.values()
+  in_sections(cards.sorted_by(card => (-card.tiles(), card.shape)))
+}
+
+fn in_sections(cards: [Card]) -> Report {
+  claim every tile: Size {
+    result.times_shown(tile) == cards.sum(card => times_listed(card.copies, tile))
   }
 
-  for edit section in report.sections { section.cards.sort_by(card => (-card.tiles(), card.shape)) }
+  claim result.tiles_shown() == cards.sum(card => card.copies.sum(tiles => tiles.size))
+
+  var report = Report {}
+  for at, card in cards {
+    invariant every tile: Size {
+      report.times_shown(tile) == cards[..at].sum(one => times_listed(one.copies, tile))
+    }
+
+    invariant report.tiles_shown() == cards[..at].sum(one => one.copies.sum(tiles => tiles.size))
+
+    report.sections[Int(card.verdict)].cards.push(card)
+  }
+
   report
+}
+
+pub spec fn Report.times_shown(self, tile: Size) -> Int {
+  @sections.sum(section => section.cards.sum(card => times_listed(card.copies, tile)))
+}
+
+pub spec fn Report.tiles_shown(self) -> Int {
+  @sections.sum(section => section.cards.sum(card => card.copies.sum(tiles => tiles.size)))
 }
 
 fn judge(shape: Shape, target: Shape?, can_grow: Bool, branches: Bool) -> Verdict {
