@@ -30,7 +30,7 @@ pub fn draw(canvas: HTMLCanvasElement, camera: Camera2d, scene: Scene, looks: Lo
     pass.draw_quads(
       gpu.Buffer.of(scene.sparks),
       :add,
-      spark => Quad.square(spark.at, 1.2),
+      spark => Quad.square(spark.at, 1.4),
       (pixel, spark) => spark_color(spark, pixel.uv * 2 - 1),
     )
   })
@@ -39,7 +39,7 @@ pub fn draw(canvas: HTMLCanvasElement, camera: Camera2d, scene: Scene, looks: Lo
 // A snap flashes and sends out a ring. A break throws off a few specks.
 fn spark_color(spark: SparkSprite, at: Vec2) -> Rgba {
   left = 1 - spark.age
-  ring = smoothstep(0.09, 0, (at.length() - (1 - left * left) * 0.9).abs()) * left * left
+  ring = smoothstep(0.13, 0, (at.length() - (1 - left * left) * 0.87).abs()) * left * left
   if spark.is_break {
     return spark.color.with_alpha(
       ring * smoothstep(0.5, 1, (at.y.atan2(at.x) * 7 + spark.at.x * 9).cos())
@@ -47,5 +47,5 @@ fn spark_color(spark: SparkSprite, at: Vec2) -> Rgba {
   }
 
   flash = smoothstep(0.5, 0, at.length()).powi(2) * left.powi(4)
-  spark.color.mix(white, flash).with_alpha(ring * 0.5 + flash)
+  spark.color.mix(white, flash).with_alpha(ring + flash)
 }
