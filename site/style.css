@@ -69,3 +69,15 @@ h2 { font-size: 1.2rem; }
   stroke-width: 0.09;
   stroke-linejoin: round;
 }
+
+/* On a narrow screen the bath comes first, and the page scrolls on to the panels. */
+@media (max-width: 979px) {
+  main { height: auto; min-height: 100dvh; }
+  .top { flex-wrap: wrap; }
+  h1 { width: 100%; padding-top: 0.5rem; }
+  .room { grid-template: "bath bath" 58dvh "bench shelf" auto / minmax(0, 1fr) minmax(0, 1fr); }
+}
+
+@media (max-width: 640px) {
+  .room { grid-template: "bath" 54dvh "bench" auto "shelf" minmax(100dvh, auto) / minmax(0, 1fr); }
+}

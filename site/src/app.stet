@@ -7,6 +7,7 @@ import ./views/bath_view { BathView }
 import ./views/editor { Editor }
 import ./views/goal { Goal, PuzzleTabs }
 import ./views/shelf_panel { ShelfPanel }
+import ./state/workbench
 
 const config = site.Config { wasm: ["site/src/lab"] }
 
@@ -19,7 +20,7 @@ view Page() {
     <tabs.Panel id="puzzles" class="room">
       <aside class="panel bench" aria-label="Workbench">
         <Goal/>
-        <Editor/>
+        <Editor key={workbench.puzzle}/>
       </aside>
       <BathView/>
       <ShelfPanel/>

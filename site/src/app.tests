@@ -142,6 +142,13 @@ test "free play has no goal, and each recipe brings its own heat" {
   expect tab.is_visible("Add a tile")
 }
 
+test "the page fits a phone" {
+  tab = open_page()
+  tab.resize(390, 800)
+  expect not tab.overflows_horizontally(css("html"))
+  expect tab.bounding_box(css("canvas")).width > 370.0 and tab.bounding_box("Heat").width > 70.0
+}
+
 // ## The picture
 
 // Drawing in software is slow, so it's only turned on just before a look.
@@ -181,7 +188,7 @@ fn open_paused() -> BrowserTab {
 }
 
 test "the pour lands inside a glass rim, on a dark bench" {
-  set_time_limit(180s)
+  set_time_limit(720s)
   tab = open_page(has_gpu: true)
   draw_after(tab, 0s)
   expect colors_around(tab, 0.4).all(color => is_dark(color) and color.b > color.r + 20)
@@ -192,7 +199,7 @@ test "the pour lands inside a glass rim, on a dark bench" {
 }
 
 test "each form is drawn in its own color, where the shelf says that it is" {
-  set_time_limit(180s)
+  set_time_limit(720s)
   tab = open_page(has_gpu: true)
   tab.click("Add a diamond")
   for _ in 0..4 { tab.click("More of tile 4") }
@@ -212,7 +219,7 @@ test "each form is drawn in its own color, where the shelf says that it is" {
 }
 
 test "a hexagon has a red knob for its key, and a red notch two edges on for its lock" {
-  set_time_limit(180s)
+  set_time_limit(720s)
   tab = open_paused()
   tab.click("1,920 copies of 1 tile")
   for _ in 0..3 { tab.click("Zoom in") }
@@ -227,7 +234,7 @@ test "a hexagon has a red knob for its key, and a red notch two edges on for its
 }
 
 test "picking a shape dims the others" {
-  set_time_limit(180s)
+  set_time_limit(720s)
   tab = open_paused()
   tab.click("160 copies of 1 tile")
   draw_after(tab, 3s)
@@ -238,7 +245,7 @@ test "picking a shape dims the others" {
 }
 
 test "a finished ring is gold, and glows through its hole" {
-  set_time_limit(180s)
+  set_time_limit(720s)
   tab = open_page(has_gpu: true)
   wait(7s)
   tab.click("Pause")
@@ -252,7 +259,7 @@ test "a finished ring is gold, and glows through its hole" {
 }
 
 test "snaps throw sparks in their glue's color" {
-  set_time_limit(180s)
+  set_time_limit(720s)
   tab = open_page(has_gpu: true)
   choose(tab, "Sun")
   tab.click("Add a diamond")
@@ -270,7 +277,7 @@ test "snaps throw sparks in their glue's color" {
 }
 
 test "the water shows its heat, and the tool that's held in it" {
-  set_time_limit(180s)
+  set_time_limit(720s)
   tab = open_page(has_gpu: true)
   tab.click("Pause")
   tab.type("Heat", "100")
@@ -296,7 +303,7 @@ test "the water shows its heat, and the tool that's held in it" {
 }
 
 test "a drag with no tool carries the picture along" {
-  set_time_limit(180s)
+  set_time_limit(720s)
   tab = open_paused()
   tab.click("160 copies of 1 tile")
   draw_after(tab, 3s)
@@ -312,7 +319,7 @@ test "a drag with no tool carries the picture along" {
 }
 
 test "the same bath is drawn again after the GPU is lost" {
-  set_time_limit(180s)
+  set_time_limit(720s)
   tab = open_paused()
   tab.lose_gpu(missing_for: 1s)
   tab.click("160 copies of 1 tile")

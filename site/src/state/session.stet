@@ -36,6 +36,9 @@ pub fn pour() {
   @picked = none
   @trend.clear()
   controls.set_paused(false)
+
+  // On a phone, the workbench is below the bath.
+  Window.scroll_into_view("bath")
 }
 
 pub fn open(puzzle: Puzzle) {

@@ -42,7 +42,7 @@ pub view BathView() {
     if @pointers.lift(event) { session.pick(card_under(event)) }
   }
 
-  <section class="bath" aria-label="Bath">
+  <section id="bath" class="bath" aria-label="Bath">
     <canvas
       role="img"
       aria-label="A warm bath full of tiles, which jostle and snap together."

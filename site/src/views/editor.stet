@@ -11,7 +11,7 @@ import ./kind_card { KindCard }
 import ./sketch { Sketch }
 
 pub view Editor() {
-  var glue = Glue.red
+  var glue = Glue.all.first_where(used => workbench.draft.uses_glue(used)) else Glue.red
 
   <Glues in_hand={edit @glue}/>
   <div class="kinds">

@@ -24,3 +24,11 @@ p { margin: 0; color: var(--faint); font-size: 0.85rem; line-height: 1.35; }
   font-size: 1.25rem;
   text-shadow: 0 0 3px var(--panel), 0 0 3px var(--panel);
 }
+
+/* Where there's no room for the titles, the sketches stand for them. */
+@media (max-width: 1270px) {
+  .puzzles :global([role="tab"]) { gap: 0; padding: 0 0.5rem; }
+  .title:not(:only-child) { position: absolute; width: 1px; overflow: hidden; clip-path: inset(50%); }
+  .name { position: relative; }
+  .stars { writing-mode: vertical-lr; }
+}

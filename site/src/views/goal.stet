@@ -26,7 +26,7 @@ view TabLabel(puzzle: Puzzle) {
 
   if @target is some(shape) { <Sketch shape={shape}/> }
   <span class="name">
-    <span>{puzzle.title}</span>
+    <span class="title">{puzzle.title}</span>
     if @target is not none {
       <span class="stars" role="img" aria-label="{@earned} of 3 stars">
         <b>{"★".repeat(@earned)}</b>{"☆".repeat(3 - @earned)}

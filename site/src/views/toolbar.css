@@ -33,3 +33,8 @@ input {
 /* The look fills the track up to the thumb, which would hide the gradient. */
 input::-webkit-slider-runnable-track { background: none; }
 input::-webkit-slider-thumb { border-image: none; box-shadow: none; background: white; }
+
+@media (max-width: 1100px) {
+  .toolbar { gap: 0.3rem; }
+  button { width: 2.1rem; min-width: 0; padding: 0; }
+}
