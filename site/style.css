@@ -11,6 +11,9 @@
   --gold: #ffc94d;
 }
 
+/* The look's own surfaces are gray, and these suit the water better. */
+main.dark { --card: #172333; --popover: #172333; --secondary: #25364c; --muted: #25364c; --accent: #25364c; }
+
 body { margin: 0; background: var(--panel); }
 
 main {

@@ -255,7 +255,9 @@ test "a finished ring is gold, and glows through its hole" {
   draw_after(tab, 4s)
   expect colors_around(tab, 1.85 / 8.0).count(is_gold) >= 30
   hole = middle_color(tab)
-  expect hole.r > hole.b and not is_gold(hole)
+
+  // Plain water has almost no red in it.
+  expect hole.r > 40 and is_dark(hole)
 }
 
 test "snaps throw sparks in their glue's color" {

@@ -1,6 +1,6 @@
 import vectors { vec2 }
 import ../rules/design { Kind }
-import ../rules/patch { key, lock }
+import ../rules/patch { Patch, key, lock }
 import ../rules/assemblies
 import ./conditions { Hand }
 
@@ -116,5 +116,19 @@ test "a spoon sweeps tiles its way, and the wildest stirring keeps them in the d
   var bath = Bath(corners, 200, 1)
   bath.run(6, 30.0, Hand { tool: :spoon, at: left, radius: 30.0, velocity: vec2(-900.0, 0.0) })
   expect bath.bodies.poses.count(pose => pose.at.x < 0.0) > 150
+  bath.check()
+}
+
+// Each number picks an edge's patch. There are only two glues, so that most designs have matches.
+fn kind_from(form: form.Form, picks: [u8]) -> Kind {
+  choices: List<Patch?> = [none, key(:red), lock(:red), key(:blue), lock(:blue)]
+  Kind(form, picks.map(pick => choices[pick % 5]))
+}
+
+test "any design stays sound at any heat" (kinds: [(form.Form, [u8; 6]); 3], seed: Int, heat: u8) {
+  set_time_limit(120s)
+  var bath =
+    Bath(Design { kinds: kinds[..].map(((form, picks)) => kind_from(form, picks)) }, 24, seed)
+  bath.run(7, F64(heat % 101))
   bath.check()
 }

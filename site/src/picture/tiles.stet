@@ -103,10 +103,10 @@ pub fn shadow_at(tile: TileSprite, uv: Vec2) -> Rgba {
 }
 
 pub fn glow_quad(tile: TileSprite) -> Quad {
-  Quad.square(tile.at, tile.gold * 2.8 + flash(tile) * 3)
+  Quad.square(tile.at, tile.gold * 3 + flash(tile) * 3)
 }
 
 pub fn glow_at(tile: TileSprite, uv: Vec2) -> Rgba {
-  rgb(1, 0.42, 0.04)
-    .with_alpha(smoothstep(1, 0, (uv * 2 - 1).length()).powi(2) * 0.11 * opacity(tile))
+  rgb(1, 0.55, 0.06)
+    .with_alpha(smoothstep(1, 0, (uv * 2 - 1).length()).powi(2) * 0.05 * opacity(tile))
 }

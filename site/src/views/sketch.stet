@@ -27,7 +27,7 @@ pub fn outlines(poses: [Pose]) -> Text {
 
 pub fn coordinates(at: Vec) -> Text { "{at.x.to_fixed(2)} {at.y.to_fixed(2)}" }
 
-// Stands a shape up the way that a person would: balanced, then narrow, and then wide end down.
+// Stands a shape up the way that a person would: balanced, square to the page, tall, and wide end down.
 fn upright(shape: Shape) -> List<Pose> {
   poses = shape.pieces().map(piece => Pose {
     form: piece.form,
@@ -42,8 +42,9 @@ fn upright(shape: Shape) -> List<Pose> {
 }
 
 // The measures are rounded, so that a tie in one is left for the next to settle.
-fn awkwardness(centers: [Vec]) -> (F64, F64, F64) {
+fn awkwardness(centers: [Vec]) -> (Bool, F64, F64, F64) {
   box = Bounds.of(centers)
   lean = vec2(centers.sum(at => at.x), centers.sum(at => at.y)) / F64(centers.size) - box.center()
-  ((lean.x.abs() * 100.0).round(), (box.size().x * 100.0).round(), -lean.y)
+  size = box.size()
+  (lean.x.abs() > 0.001, (size.x * size.y * 100.0).round(), (size.x * 100.0).round(), -lean.y)
 }
