@@ -102,9 +102,7 @@ pub fn shadow_at(tile: TileSprite, uv: Vec2) -> Rgba {
   black.with_alpha(smoothstep(1, 0.3, (uv * 2 - 1).length()) * 0.5 * opacity(tile))
 }
 
-pub fn glow_quad(tile: TileSprite) -> Quad {
-  Quad.square(tile.at, tile.gold * 3 + flash(tile) * 3)
-}
+pub fn glow_quad(tile: TileSprite) -> Quad { Quad.square(tile.at, tile.gold * 3 + flash(tile) * 3) }
 
 pub fn glow_at(tile: TileSprite, uv: Vec2) -> Rgba {
   rgb(1, 0.55, 0.06)

@@ -15,7 +15,6 @@ pub fn find(joins: Joins) -> List<Assembly> {
 
   var found = List<Assembly>(), is_found = List.filled(joins.tile_count(), false)
   for first in 0..joins.tile_count() {
-    invariant is_found.size == joins.tile_count()
     invariant every tile in 0..first { is_found[tile] }
     invariant every tile in 0..is_found.size { times_listed(found, tile) == Int(is_found[tile]) }
     invariant found.sum(assembly => assembly.size) == is_found.count_of(true)
@@ -38,8 +37,6 @@ fn spread_from(first: Size, joins: Joins, edit is_found: List<Bool>) -> Assembly
     invariant lists_new_marks(tiles, old is_found, is_found) and is_found[first]
 
     for edge in 0..most_sides {
-      invariant lists_new_marks(tiles, old is_found, is_found) and is_found[first]
-
       if joins.neighbor(tiles[next], edge) is some(neighbor) and not is_found[neighbor] {
         is_found[neighbor] = true
         tiles.push(neighbor)

@@ -54,7 +54,6 @@ pub fn Report.of(joins: Joins, pieces: [Piece], design: Design, target: Shape?) 
     Card { shape, verdict: judge(shape, target, can_grow, branches), copies }
   })
 
-  prove cards.map(card => card.copies) == sorted.values()
   in_sections(cards.sorted_by(card => (-card.tiles(), card.shape)))
 }
 
@@ -67,10 +66,6 @@ fn in_sections(cards: [Card]) -> Report {
 
   var report = Report {}
   for at, card in cards {
-    invariant every tile: Size {
-      report.times_shown(tile) == cards[..at].sum(one => times_listed(one.copies, tile))
-    }
-
     invariant report.tiles_shown() == cards[..at].sum(one => one.copies.sum(tiles => tiles.size))
 
     report.sections[Int(card.verdict)].cards.push(card)

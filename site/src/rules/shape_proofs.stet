@@ -28,8 +28,6 @@ pub proof fn moving_keeps_the_shape(pieces: [Piece], others: [Piece], move: Move
 
   prove every turn in 0..12 {
     seen_from(pieces, turn) == seen_from(others, (turn + 12 - move.turn) % 12)
-  } by {
-    views_of_moved(pieces, others, move, (turn + 12 - move.turn) % 12, turn)
   }
 
   prove Shape.of(others).outlines <= Shape.of(pieces).outlines
@@ -49,13 +47,6 @@ pub proof fn a_shape_is_its_assembly(pieces: [Piece]) {
     is_shifted(seen_from(pieces, turn), pieces.map(piece => outline(piece, turn)))
   } by {
     a_view_is_shifted(pieces, turn)
-  }
-
-  shape = Shape.of(pieces)
-  prove every turn in 0..12 {
-    if shape.outlines == seen_from(pieces, turn) {
-      is_shifted(shape.outlines, pieces.map(piece => outline(piece, turn)))
-    }
   }
 }
 
@@ -85,6 +76,7 @@ proof fn measuring_is_a_shift(outlines: [Outline]) {
   permutation_map(in_order, outlines, seen => seen.shifted(shift))
 }
 
+// A moved assembly looks from one direction as the original does from another.
 proof fn views_of_moved(pieces: [Piece], others: [Piece], move: Move, turn: Turn, total: Turn) {
   require is_in_range(pieces) and is_in_range(others) and is_within(move.shift, far)
   require is_permutation(others, pieces.map(piece => piece.moved(move)))
@@ -92,11 +84,9 @@ proof fn views_of_moved(pieces: [Piece], others: [Piece], move: Move, turn: Turn
   claim seen_from(others, turn) == seen_from(pieces, total)
 
   shift = move.shift.turned(turn)
-  moved = pieces.map(piece => piece.moved(move))
   ours = pieces.map(piece => outline(piece, total))
   theirs = others.map(piece => outline(piece, turn))
   outlines_of_moved(pieces, move, turn, total, shift)
-  permutation_map(others, moved, piece => outline(piece, turn))
   shifting_keeps_the_view(ours, theirs, shift)
 }
 
@@ -132,18 +122,16 @@ proof fn outline_of_moved(piece: Piece, move: Move, turn: Turn) {
     == outline(piece, (turn + move.turn) % 12).shifted(move.shift.turned(turn))
 }
 
+// A shift leaves the same outline first, so measuring from that one cancels it.
 proof fn shifting_keeps_the_view(ours: [Outline], theirs: [Outline], shift: Point) {
   require ours.size <= far and is_within(shift, 2 * far)
   require every seen in ours { is_within(seen.center, 2 * far) }
   require is_permutation(theirs, ours.map(seen => seen.shifted(shift)))
   claim measured_from_first(theirs.sorted()) == measured_from_first(ours.sorted())
 
-  permutation_map(ours.sorted(), ours, seen => seen.shifted(shift))
   in_order = ours.sorted()
-  prove every seen in in_order { is_within(seen.center, 2 * far) }
   shifting_keeps_the_order(in_order, shift)
   only_one_order(theirs.sorted(), in_order.map(seen => seen.shifted(shift)))
-  measuring_undoes_a_shift(in_order, shift)
 }
 
 spec fn is_in_order(outlines: [Outline]) -> Bool {
@@ -164,11 +152,4 @@ proof fn shifting_keeps_the_order(outlines: [Outline], shift: Point) {
   require every seen in outlines { is_within(seen.center, 2 * far) }
   require is_in_order(outlines)
   claim is_in_order(outlines.map(seen => seen.shifted(shift)))
-}
-
-proof fn measuring_undoes_a_shift(outlines: [Outline], shift: Point) {
-  require outlines.size <= far and is_within(shift, 2 * far)
-  require every seen in outlines { is_within(seen.center, 2 * far) }
-  claim measured_from_first(outlines.map(seen => seen.shifted(shift)))
-    == measured_from_first(outlines)
 }

@@ -27,7 +27,8 @@ pub fn outlines(poses: [Pose]) -> Text {
 
 pub fn coordinates(at: Vec) -> Text { "{at.x.to_fixed(2)} {at.y.to_fixed(2)}" }
 
-// Stands a shape up the way that a person would: balanced, square to the page, tall, and wide end down.
+// Stands a shape up the way that a person would: balanced, square to the page, tall, and wide end
+// down.
 fn upright(shape: Shape) -> List<Pose> {
   poses = shape.pieces().map(piece => Pose {
     form: piece.form,
