@@ -5,7 +5,7 @@ import ./joins { Joins, site_at }
 import ./piece { Piece }
 import ./point { Point }
 import ./shape { Shape }
-import ./shelf
+import ./shelf { are_copies_of }
 
 pub table Verdict | title: Str    | meaning: Str {
   finished        | "Finished"    | "Exactly the target"
@@ -43,8 +43,7 @@ pub fn Report.card_with(self, tile: Size) -> Card? {
 
 // In each section, the shapes that hold the most tiles come first.
 pub fn Report.of(joins: Joins, pieces: [Piece], design: Design, target: Shape?) -> Report {
-  claim every tile in 0..joins.tile_count() { result.times_shown(tile) == 1 }
-  claim result.tiles_shown() == joins.tile_count()
+  claim result.is_true_to(joins, pieces)
 
   sorted = shelf.sort(joins, pieces)
   cards = sorted.map((shape, copies) => {
@@ -54,7 +53,13 @@ pub fn Report.of(joins: Joins, pieces: [Piece], design: Design, target: Shape?) 
     Card { shape, verdict: judge(shape, target, can_grow, branches), copies }
   })
 
-  in_sections(cards.sorted_by(card => (-card.tiles(), card.shape)))
+  prove every card in cards { are_copies_of(card.shape, card.copies, joins, pieces) }
+  prove cards.all_distinct(card => card.shape)
+  prove every shape: Shape { cards.count(card => card.shape == shape) <= 1 }
+  in_order = cards.sorted_by(card => (-card.tiles(), card.shape))
+  prove every card in in_order { are_copies_of(card.shape, card.copies, joins, pieces) }
+  prove every shape: Shape { in_order.count(card => card.shape == shape) <= 1 }
+  in_sections(in_order)
 }
 
 fn in_sections(cards: [Card]) -> Report {
@@ -63,15 +68,60 @@ fn in_sections(cards: [Card]) -> Report {
   }
 
   claim result.tiles_shown() == cards.sum(card => card.copies.sum(tiles => tiles.size))
+  claim every shape: Shape {
+    result.cards_with(shape) == cards.count(card => card.shape == shape)
+  }
+
+  claim result.sections.size == Verdict.all.size
+  claim every at, section in result.sections {
+    Int(section.verdict) == at and section.cards == cards.filter(card => Int(card.verdict) == at)
+  }
 
   var report = Report {}
   for at, card in cards {
+    invariant every place, section in report.sections {
+      Int(section.verdict) == place
+        and section.cards == cards[..at].filter(one => Int(one.verdict) == place)
+    }
+
     invariant report.tiles_shown() == cards[..at].sum(one => one.copies.sum(tiles => tiles.size))
 
     report.sections[Int(card.verdict)].cards.push(card)
   }
 
   report
+}
+
+// All that a reader of the shelf relies on, apart from the verdicts.
+pub spec fn Report.is_true_to(self, joins: Joins, pieces: [Piece]) -> Bool {
+  @shows_each_tile_once(joins.tile_count())
+    and @has_true_cards(joins, pieces)
+    and @has_one_card_per_shape()
+    and @is_filed_by_verdict()
+}
+
+spec fn Report.shows_each_tile_once(self, tile_count: Size) -> Bool {
+  @tiles_shown() == tile_count and every tile in 0..tile_count { @times_shown(tile) == 1 }
+}
+
+spec fn Report.has_true_cards(self, joins: Joins, pieces: [Piece]) -> Bool {
+  every section in @sections {
+    every card in section.cards { are_copies_of(card.shape, card.copies, joins, pieces) }
+  }
+}
+
+spec fn Report.has_one_card_per_shape(self) -> Bool {
+  every shape: Shape { @cards_with(shape) <= 1 }
+}
+
+spec fn Report.cards_with(self, shape: Shape) -> Int {
+  @sections.sum(section => section.cards.count(card => card.shape == shape))
+}
+
+spec fn Report.is_filed_by_verdict(self) -> Bool {
+  @sections.size == Verdict.all.size and every at, section in @sections {
+    Int(section.verdict) == at and every card in section.cards { card.verdict == section.verdict }
+  }
 }
 
 pub spec fn Report.times_shown(self, tile: Size) -> Int {
