@@ -19,22 +19,58 @@ fn numbers_in(text: Str) -> List<Int> {
   text.replace(",", "").split(' ').list().filter_map(word => word.to_int())
 }
 
+fn expect_figures_to_add_up(tab: BrowserTab) {
+  on_cards = tab.texts(css(".shape")).map(numbers_in).sum(numbers => numbers[0] * numbers[1])
+  folded = tab.texts(css(".rest span")).flat_map(numbers_in).sum()
+  expect on_cards + folded == 2400
+  expect tab.texts(css(".shelf .tiles")).flat_map(numbers_in).sum() == 2400
+
+  shapes = tab.count(css(".shape")) + tab.texts(css(".rest b")).flat_map(numbers_in).sum()
+  expect tab.texts(css(".total")).flat_map(numbers_in) == [2400, shapes]
+}
+
 test "the shelf starts with loose tiles, and its cards add up to the pour as they join" {
   tab = open_page()
   expect tab.texts(css(".verdict-loose .shape")) == ["1920 × 1", "320 × 1", "160 × 1"]
   expect tab.is_visible("2,400 tiles in 3 shapes")
   for _ in 0..3 {
     wait(2s)
-    on_cards = tab.texts(css(".shape")).map(numbers_in).sum(numbers => numbers[0] * numbers[1])
-    folded = tab.texts(css(".rest span")).flat_map(numbers_in).sum()
-    expect on_cards + folded == 2400
-    expect tab.texts(css(".shelf .tiles")).flat_map(numbers_in).sum() == 2400
+    expect_figures_to_add_up(tab)
   }
 
   expect tab.count(css(".verdict-chain .shape")) == 7
   tab.click(css(".verdict-chain .rest"))
   expect tab.count(css(".verdict-chain .shape")) > 20
   expect tab.has_text(css(".bath"), "This browser has no WebGPU")
+}
+
+// The number of tiles on each card that's showing among the chains.
+fn tiles_in_chains(tab: BrowserTab) -> List<Int> {
+  tab.texts(css(".verdict-chain .shape")).map(numbers_in).map(numbers => numbers[0] * numbers[1])
+}
+
+fn sizes_on_the_way(tab: BrowserTab) -> List<Int> {
+  tab.texts(css(".verdict-promising .shape")).map(text => numbers_in(text)[1])
+}
+
+test "under the pointer, the cards keep their places while their figures go on changing" {
+  tab = open_page()
+  wait(3s)
+  tab.hover(css(".shelf"))
+  (sizes, figures) = (sizes_on_the_way(tab), tab.texts(css(".verdict-promising .shape")))
+  expect sizes[..3] == [2, 3, 4]
+
+  wait(5s)
+  expect sizes_on_the_way(tab) == [2, 3, 4, 5]
+  expect tab.texts(css(".verdict-promising .shape"))[0] != figures[0]
+  expect_figures_to_add_up(tab)
+
+  // Once the pointer has left, the cards with the most tiles come first again.
+  tab.hover(css("h1"))
+  wait(500ms)
+  expect sizes_on_the_way(tab) != [2, 3, 4, 5]
+  expect tiles_in_chains(tab).size == 7
+  expect tiles_in_chains(tab) == tiles_in_chains(tab).sorted().reversed()
 }
 
 fn choose(tab: BrowserTab, title: Str) { tab.click(css("[role=tab]", showing: title)) }

@@ -7,6 +7,8 @@ import ./point { Point }
 import ./shape { Shape }
 import ./shelf { are_copies_of }
 
+part report_proofs
+
 pub table Verdict | title: Str    | meaning: Str {
   finished        | "Finished"    | "Exactly the target"
   promising       | "On the way"  | "Part of the target, with a patch still free"
@@ -17,14 +19,28 @@ pub table Verdict | title: Str    | meaning: Str {
 }
 
 pub data Card { shape: Shape, verdict: Verdict, copies: List<Assembly> }
-pub fn Card.tiles(self) -> Int { @copies.size * @shape.size() }
+
+pub fn Card.tiles(self) -> Int {
+  claim if @has_equal_copies() { result == @tiles_shown() }
+
+  @copies.size * @shape.size()
+}
 
 pub data Section { key verdict: Verdict, cards: List<Card> = [] }
-pub fn Section.tiles(self) -> Int { @cards.sum(card => card.tiles()) }
+
+pub fn Section.tiles(self) -> Int {
+  claim if @has_equal_copies() { result == @tiles_shown() }
+
+  @cards.sum(card => card.tiles())
+}
 
 pub data Report { sections: List<Section> = Verdict.all.map(verdict => Section { verdict }) }
 
-pub fn Report.tiles(self) -> Int { @sections.sum(section => section.tiles()) }
+pub fn Report.tiles(self) -> Int {
+  claim if @has_equal_copies() { result == @tiles_shown() }
+
+  @sections.sum(section => section.tiles())
+}
 
 // The percentage of the tiles that are in finished targets, rounded down.
 pub fn Report.percent_finished(self) -> Int {
@@ -34,6 +50,14 @@ pub fn Report.percent_finished(self) -> Int {
 fn Report.cards(self) -> List<Card> { @sections.flat_map(section => section.cards) }
 
 pub fn Report.card_for(self, shape: Shape?) -> Card? {
+  claim if result is some(card) {
+    card.shape == shape and any section in @sections { section.cards.has(card) }
+  } else {
+    every section in @sections {
+      every card in section.cards { card.shape != shape }
+    }
+  }
+
   @cards().first_where(card => card.shape == shape)
 }
 
@@ -55,10 +79,10 @@ pub fn Report.of(joins: Joins, pieces: [Piece], design: Design, target: Shape?) 
 
   prove every card in cards { are_copies_of(card.shape, card.copies, joins, pieces) }
   prove cards.all_distinct(card => card.shape)
-  prove every shape: Shape { cards.count(card => card.shape == shape) <= 1 }
+  prove every shape: Shape { cards.sum(card => Int(card.shape == shape)) <= 1 }
   in_order = cards.sorted_by(card => (-card.tiles(), card.shape))
   prove every card in in_order { are_copies_of(card.shape, card.copies, joins, pieces) }
-  prove every shape: Shape { in_order.count(card => card.shape == shape) <= 1 }
+  prove every shape: Shape { in_order.sum(card => Int(card.shape == shape)) <= 1 }
   in_sections(in_order)
 }
 
@@ -69,7 +93,7 @@ fn in_sections(cards: [Card]) -> Report {
 
   claim result.tiles_shown() == cards.sum(card => card.copies.sum(tiles => tiles.size))
   claim every shape: Shape {
-    result.cards_with(shape) == cards.count(card => card.shape == shape)
+    result.cards_with(shape) == cards.sum(card => Int(card.shape == shape))
   }
 
   claim result.sections.size == Verdict.all.size
@@ -84,52 +108,16 @@ fn in_sections(cards: [Card]) -> Report {
         and section.cards == cards[..at].filter(one => Int(one.verdict) == place)
     }
 
+    invariant every shape: Shape {
+      report.cards_with(shape) == cards[..at].sum(one => Int(one.shape == shape))
+    }
+
     invariant report.tiles_shown() == cards[..at].sum(one => one.copies.sum(tiles => tiles.size))
 
     report.sections[Int(card.verdict)].cards.push(card)
   }
 
   report
-}
-
-// All that a reader of the shelf relies on, apart from the verdicts.
-pub spec fn Report.is_true_to(self, joins: Joins, pieces: [Piece]) -> Bool {
-  @shows_each_tile_once(joins.tile_count())
-    and @has_true_cards(joins, pieces)
-    and @has_one_card_per_shape()
-    and @is_filed_by_verdict()
-}
-
-spec fn Report.shows_each_tile_once(self, tile_count: Size) -> Bool {
-  @tiles_shown() == tile_count and every tile in 0..tile_count { @times_shown(tile) == 1 }
-}
-
-spec fn Report.has_true_cards(self, joins: Joins, pieces: [Piece]) -> Bool {
-  every section in @sections {
-    every card in section.cards { are_copies_of(card.shape, card.copies, joins, pieces) }
-  }
-}
-
-spec fn Report.has_one_card_per_shape(self) -> Bool {
-  every shape: Shape { @cards_with(shape) <= 1 }
-}
-
-spec fn Report.cards_with(self, shape: Shape) -> Int {
-  @sections.sum(section => section.cards.count(card => card.shape == shape))
-}
-
-spec fn Report.is_filed_by_verdict(self) -> Bool {
-  @sections.size == Verdict.all.size and every at, section in @sections {
-    Int(section.verdict) == at and every card in section.cards { card.verdict == section.verdict }
-  }
-}
-
-pub spec fn Report.times_shown(self, tile: Size) -> Int {
-  @sections.sum(section => section.cards.sum(card => times_listed(card.copies, tile)))
-}
-
-pub spec fn Report.tiles_shown(self) -> Int {
-  @sections.sum(section => section.cards.sum(card => card.copies.sum(tiles => tiles.size)))
 }
 
 fn judge(shape: Shape, target: Shape?, can_grow: Bool, branches: Bool) -> Verdict {
@@ -163,6 +151,8 @@ fn join_count(tile: Size, joins: Joins) -> Int {
 
 // Keeps the cards where an earlier report had them, so that they don't dodge a pointer.
 pub fn Report.keep_order_of(edit self, earlier: Report) {
+  claim @is_reordering_of(old self)
+
   for at, edit section in @sections {
     var places = Map<Shape, Int>()
     for place, card in earlier.sections[at].cards { places[card.shape] = place }
