@@ -4,6 +4,7 @@ import ./form { Form }
 import ./piece { Move, Piece }
 import ./point { Point, Turn }
 
+part likeness_proofs
 part shape_proofs
 
 // A piece as it looks. Two that cover the same ground are equal, even if one is turned.

@@ -50,3 +50,7 @@ test "an L has a bend and a bar in it, but no block and no J" {
   expect not squares(each([0, 1, 1], [0, 2, 3])).is_part_of(ell)
   expect not Shape.of([Piece { form: :triangle }]).is_part_of(ell)
 }
+
+test "the corners that the proofs go by are the ones that are drawn" (form: Form) {
+  expect drawn_corners[Int(form)] == List.filled_by(form.sides, edge => form.corner(edge))
+}

@@ -34,7 +34,7 @@ pub proof fn moving_keeps_the_shape(pieces: [Piece], others: [Piece], move: Move
   prove Shape.of(pieces).outlines <= Shape.of(others).outlines
 }
 
-// A shape is its assembly's own outlines, turned and shifted, so unlike assemblies never share one.
+// A shape is its assembly's own outlines, turned and shifted. likeness_proofs goes on from here.
 pub proof fn a_shape_is_its_assembly(pieces: [Piece]) {
   require is_in_range(pieces) and pieces.size > 0
   claim if Shape.of(pieces) returns shape {
