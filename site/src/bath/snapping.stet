@@ -39,14 +39,19 @@ fn Bath.approach(edit self, key: Size, lock: Size, tiles: Grid) {
   distance = (@place_of(lock) - @place_of(key)).length()
   alignment = -@normal_of(key).dot(@normal_of(lock))
   if @owner_of(key) == @owner_of(lock) {
-    // An assembly is rigid, so it only closes a loop where two patches already meet.
-    if distance < 1e-6 { _ = @joins.join(key, lock) }
+    if distance < snap_reach { @close_loop(key, lock) }
   } else if distance < snap_reach and alignment > 0.5 {
     is_key_smaller = @bodies.of(tile_of(key)).mass <= @bodies.of(tile_of(lock)).mass
     if is_key_smaller { @snap(key, lock, tiles) } else { @snap(lock, key, tiles) }
   } else if distance < pull_reach and alignment > 0.0 {
     @pull(key, lock)
   }
+}
+
+// An assembly is rigid, so it only closes a loop where two patches already meet.
+fn Bath.close_loop(edit self, key: Size, lock: Size) {
+  (piece, other) = (@bodies.pieces[tile_of(key)], @bodies.pieces[tile_of(lock)])
+  if piece.meets(edge_of(key), other, edge_of(lock)) { _ = @joins.join(key, lock) }
 }
 
 fn Bath.pull(edit self, key: Size, lock: Size) {

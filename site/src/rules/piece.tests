@@ -9,6 +9,7 @@ test "docked edges lie corner to corner" (
   for edge in 0..form.sides {
     for host_edge in 0..host_form.sides {
       docked = guest.moved(guest.docking(edge, host, host_edge))
+      expect docked.meets(edge, host, host_edge) and not guest.meets(edge, host, host_edge)
       expect docked.corner(edge) == host.corner((host_edge + 1) % host_form.sides)
       expect docked.corner((edge + 1) % form.sides) == host.corner(host_edge)
     }
