@@ -1,11 +1,14 @@
 // A round dish of tiles that jostle, snap together and melt apart.
 import math { tau }
 import random { Rng }
+import ../rules/assemblies { is_whole }
 import ../rules/design { Design }
 import ../rules/form { most_sides }
 import ../rules/joins { Joins, edge_of, tile_of }
 import ../rules/patch { Glue }
-import ../rules/piece { Move }
+import ../rules/piece {
+  Move, Piece, docks, edges_meet, meeting_is_mutual, moving_keeps_edges_together,
+}
 import ../rules/point { Vec, heading }
 import ../rules/shelf { Shelf }
 import ./bodies { Bodies }
@@ -35,6 +38,26 @@ pub type Bath {
   rests_until: List<Int>,
   reshaped_at: List<Int>,
   rng: Rng,
+}
+  claim @bodies.are_sound()
+  claim places_agree(@joins, @bodies.owners, @bodies.pieces)
+
+// Joined tiles are in the same body, and their joined edges meet exactly. Every shape rests on
+// this.
+spec fn places_agree(joins: Joins, owners: [Size], pieces: [Piece]) -> Bool {
+  owners.size == joins.tile_count()
+    and pieces.size == joins.tile_count()
+    and every site, partner in joins.partners {
+      if partner is some(held) {
+        owners[tile_of(site)] == owners[tile_of(held)] and sites_meet(site, held, pieces)
+      }
+    }
+}
+
+spec fn sites_meet(site: Size, other: Size, pieces: [Piece]) -> Bool {
+  require tile_of(site) < pieces.size and tile_of(other) < pieces.size
+
+  edges_meet(pieces[tile_of(site)], edge_of(site), pieces[tile_of(other)], edge_of(other))
 }
 
 // Patches turn sticky one by one after the pour, so that the first joins can be watched.

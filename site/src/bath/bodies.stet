@@ -1,8 +1,10 @@
 // Each assembly moves as one rigid body. Its tiles keep exact places within it, and only the body's
 // own place in the bath is in floats.
-import ../rules/piece { Move, Piece }
+import ../rules/piece { Move, Piece, is_moved }
 import ../rules/point { Vec, direction, heading }
 import ./pose { Pose }
+
+part bodies_specs
 
 // `at` is the center of mass in the bath, and `pivot` is the same point among the exact pieces.
 pub data Body {
@@ -51,6 +53,8 @@ pub type Bodies {
 
 // Every tile starts loose.
 pub fn Bodies.new(take poses: List<Pose>) -> Bodies {
+  claim result.are_sound() and result.owners.size == old poses.size
+
   count = poses.size
   var bodies = Bodies {
     all: List.filled_by(count, tile => {
@@ -62,7 +66,17 @@ pub fn Bodies.new(take poses: List<Pose>) -> Bodies {
     poses,
   }
 
-  for id in 0..count { bodies.rebalance(id) }
+  for id in 0..count {
+    invariant bodies.all.size == count
+      and bodies.owners.size == count
+      and bodies.pieces.size == count
+    invariant every tile in 0..count {
+      bodies.owners[tile] == tile and bodies.all[tile].tiles == [tile]
+    }
+
+    bodies.rebalance(id)
+  }
+
   bodies
 }
 
@@ -75,8 +89,23 @@ pub fn Bodies.place_tiles(edit self) {
 
 // Moves the guest's tiles into the host.
 pub fn Bodies.merge(edit self, guest: Size, host: Size, move: Move) {
+  proved require @are_sound() and guest != host and @owners.get(host) == host
+  claim @are_sound() and @are_merged(old self, guest, host, move)
+
   tiles = replace(edit @all[guest].tiles, [])
-  for tile in tiles { @pieces[tile] = @pieces[tile].moved(move) }
+  for at, tile in tiles {
+    invariant every other, piece in old @pieces {
+      if tiles[..at].has(other) {
+        is_moved(piece, move, @pieces[other])
+      } else {
+        @pieces[other] == piece
+      }
+    }
+
+    prove tiles.count_of(tile) <= 1
+    prove not tiles[..at].has(tile)
+    @pieces[tile] = @pieces[tile].moved(move)
+  }
 
   guest_share = @all[guest].mass / (@all[guest].mass + @all[host].mass)
   @all[host].velocity = @all[host].velocity.mix(@all[guest].velocity, guest_share)
@@ -85,19 +114,50 @@ pub fn Bodies.merge(edit self, guest: Size, host: Size, move: Move) {
 }
 
 // Makes some of one body's tiles into a body of their own. No tile moves.
-pub fn Bodies.split(edit self, take part: List<Size>) {
+pub fn Bodies.split(edit self, part: [Size]) {
+  proved require @are_sound() and @has_as_part(part)
+  claim @are_sound() and @pieces == old @pieces
+  claim every one, owner in old @owners {
+    every other, other_owner in old @owners {
+      (@owners[one] == @owners[other])
+        == (owner == other_owner and part.has(one) == part.has(other))
+    }
+  }
+
   id = @owners[part[0]]
   leaving = Set.of(part)
   rest = replace(edit @all[id].tiles, []).filter(tile => not leaving.has(tile))
   whole = copy @all[id]
-  for tiles in [part, rest] {
-    @all[tiles[0]] = Body { ..whole, tiles }
-    @rebalance(tiles[0])
+  prove every tile: Size {
+    rest.has(tile) == (@owners.get(tile) == id and not part.has(tile))
   }
+
+  @set_apart(part, whole)
+  @set_apart(rest, whole)
+  prove part.has(part[0]) and rest.has(rest[0])
+  prove every tile, owner in old @owners {
+    @owners[tile] == if owner != id { owner } else if part.has(tile) { part[0] } else { rest[0] }
+  }
+}
+
+fn Bodies.set_apart(edit self, tiles: [Size], whole: Body) {
+  claim tiles.size > 0
+    and @pieces == old @pieces
+    and are_given_to(tiles[0], tiles, old @owners, @owners)
+  claim @all.size == old @all.size
+  claim every id, body in @all {
+    body.tiles == if id == tiles[0] { tiles } else { (old @all)[id].tiles }
+  }
+
+  @all[tiles[0]] = Body { ..whole, tiles }
+  @rebalance(tiles[0])
 }
 
 // Works out all that depends on which tiles a body has.
 fn Bodies.rebalance(edit self, id: Size) {
+  claim id < @all.size and have_same_tiles(@all, old @all) and @pieces == old @pieces
+  claim are_given_to(id, @all[id].tiles, old @owners, @owners)
+
   edit body = @all[id]
   var mass = 0.0, moment = Vec.zero()
   for tile in body.tiles {
@@ -112,7 +172,18 @@ fn Bodies.rebalance(edit self, id: Size) {
     piece = @pieces[tile]
     body.inertia += piece.form.area
       * (piece.form.area / 5.0 + (piece.center.to_vec() - pivot).length_squared())
-    @owners[tile] = id
     @poses[tile] = body.pose_of(piece)
+  }
+
+  give_to(id, body.tiles, edit @owners)
+}
+
+fn give_to(id: Size, tiles: [Size], edit owners: List<Size>) {
+  claim are_given_to(id, tiles, old owners, owners)
+
+  for at, tile in tiles {
+    invariant are_given_to(id, tiles[..at], old owners, owners)
+
+    owners[tile] = id
   }
 }

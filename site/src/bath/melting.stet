@@ -38,9 +38,30 @@ fn Bath.rest(edit self, site: Size, ticks: Int) { @rests_until[site] = @tick + t
 
 // The tiles that are still joined to the first, or none if they include `other`.
 fn Bath.part_without(self, first: Size, other: Size) -> List<Size>? {
+  proved require first < @joins.tile_count()
+  claim if result is some(tiles) {
+    tiles.first() == first and is_whole(tiles, @joins) and @bodies.has_as_part(tiles)
+  }
+
   var tiles: List<Size> = [first], seen = Set.of([first]), next = 0
   while next < tiles.size {
+    invariant tiles.first() == first and @bodies.has_as_part(tiles)
+    invariant every tile: Size { seen.has(tile) == tiles.has(tile) }
+    invariant every site, partner in @joins.partners {
+      if partner is some(held) and tiles[..next].has(tile_of(site)) { seen.has(tile_of(held)) }
+    }
+
     for edge in 0..most_sides {
+      invariant tiles.first() == first and @bodies.has_as_part(tiles)
+      invariant every tile: Size { seen.has(tile) == tiles.has(tile) }
+      invariant every site, partner in @joins.partners {
+        if partner is some(held)
+            and (tiles[..next].has(tile_of(site))
+              or (tile_of(site) == tiles[next] and edge_of(site) < edge)) {
+          seen.has(tile_of(held))
+        }
+      }
+
       neighbor = @joins.neighbor(tiles[next], edge) else continue
       if neighbor == other { return none }
       if seen.add(neighbor) { tiles.push(neighbor) }

@@ -20,6 +20,8 @@ const stiffness = 14.0
 // Moves a body on by one step. Real water would leave a large assembly almost still, so that it
 // would seldom meet another, and these kicks fade more gently with size.
 pub fn jostle(edit body: Body, water: Conditions, edit rng: Rng) {
+  claim body.tiles == old body.tiles
+
   kick = (0.75 + water.celsius_at(body.at) / 55.0) / body.mass.sqrt().sqrt()
   arm = (body.inertia / body.mass).sqrt() + 0.6
   kept = 1.0 - drag * step_seconds
@@ -32,6 +34,8 @@ pub fn jostle(edit body: Body, water: Conditions, edit rng: Rng) {
 
 // Pushes apart all the tiles that overlap, and returns a grid that has every tile in it.
 pub fn collide(edit bodies: Bodies, dish_radius: F64) -> Grid {
+  claim bodies.are_built_as(old bodies)
+
   var grid = Grid(dish_radius, 2.0 + margin, bodies.poses.size)
   for tile in 0..bodies.poses.size {
     pose = bodies.poses[tile]
@@ -49,6 +53,8 @@ pub fn collide(edit bodies: Bodies, dish_radius: F64) -> Grid {
 }
 
 fn bounce(edit bodies: Bodies, first: Size, second: Size, contact: Contact) {
+  claim bodies.are_built_as(old bodies)
+
   Contact { at, normal, .. } = contact
   parting_speed = (bodies.of(second).velocity_at(at) - bodies.of(first).velocity_at(at)).dot(normal)
   give = bodies.of(first).give(at, normal) + bodies.of(second).give(at, normal)
@@ -59,6 +65,8 @@ fn bounce(edit bodies: Bodies, first: Size, second: Size, contact: Contact) {
 
 // The rim doesn't give as a tile does, so no crowd can squeeze anything through it.
 pub fn keep_in_dish(edit bodies: Bodies, dish_radius: F64) {
+  claim bodies.are_built_as(old bodies)
+
   for tile in 0..bodies.pieces.size {
     Pose { form, at, .. } = bodies.of(tile).pose_of(bodies.pieces[tile])
     depth = at.length() + form.radius - dish_radius

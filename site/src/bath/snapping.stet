@@ -50,6 +50,8 @@ fn Bath.approach(edit self, key: Size, lock: Size, tiles: Grid) {
 
 // An assembly is rigid, so it only closes a loop where two patches already meet.
 fn Bath.close_loop(edit self, key: Size, lock: Size) {
+  proved require @bodies.owners.get(tile_of(key)) == @bodies.owners.get(tile_of(lock))
+
   (piece, other) = (@bodies.pieces[tile_of(key)], @bodies.pieces[tile_of(lock)])
   if piece.meets(edge_of(key), other, edge_of(lock)) { _ = @joins.join(key, lock) }
 }
@@ -64,20 +66,81 @@ fn Bath.pull(edit self, key: Size, lock: Size) {
 }
 
 fn Bath.snap(edit self, guest_site: Size, host_site: Size, tiles: Grid) {
+  proved require @bodies.owners.get(tile_of(guest_site)) != @bodies.owners.get(tile_of(host_site))
+
   (guest, host) = (@owner_of(guest_site), @owner_of(host_site))
 
   // The grid doesn't yet know where the tiles of this step's earlier snaps have gone.
   if @reshaped_at[host] == @tick { return }
   (piece, host_piece) = (@bodies.pieces[tile_of(guest_site)], @bodies.pieces[tile_of(host_site)])
   move = piece.docking(edge_of(guest_site), host_piece, edge_of(host_site))
+  spec joins = @joins
+  spec bodies = @bodies
   match @fit(guest, host, move, tiles) {
     :not_yet => return
     // Without a rest, the two would cling to each other for good.
     :impossible => @rest(guest_site, parting_ticks)
     :snug => if @joins.join(guest_site, host_site) {
       @bodies.merge(guest, host, move)
+      proof snapping_keeps_places(joins, bodies, guest_site, host_site, move, @joins, @bodies)
       @reshaped_at[host] = @tick
       @add_spark(host_site)
+    }
+  }
+}
+
+// The new join meets because the move docks it, and the guest's own joins all make the same move.
+proof fn snapping_keeps_places(
+  joins: Joins,
+  bodies: Bodies,
+  guest_site: Size,
+  host_site: Size,
+  move: Move,
+  joined: Joins,
+  merged: Bodies,
+) {
+  require places_agree(joins, bodies.owners, bodies.pieces)
+  require guest_site < joins.partners.size and host_site < joins.partners.size
+  require bodies.owners[tile_of(guest_site)] != bodies.owners[tile_of(host_site)]
+  require docks(
+    bodies.pieces[tile_of(guest_site)],
+    edge_of(guest_site),
+    move,
+    bodies.pieces[tile_of(host_site)],
+    edge_of(host_site),
+  )
+  require joined.partners
+    == joins.partners.with_item_at(guest_site, host_site).with_item_at(host_site, guest_site)
+  require merged.are_merged(
+    bodies,
+    bodies.owners[tile_of(guest_site)],
+    bodies.owners[tile_of(host_site)],
+    move,
+  )
+  claim places_agree(joined, merged.owners, merged.pieces)
+
+  (before, after) = (bodies.pieces, merged.pieces)
+  prove sites_meet(guest_site, host_site, after)
+  meeting_is_mutual(
+    after[tile_of(guest_site)],
+    edge_of(guest_site),
+    after[tile_of(host_site)],
+    edge_of(host_site),
+  )
+  prove every site, partner in joins.partners {
+    if partner is some(held) { sites_meet(site, held, after) }
+  } by {
+    if partner is some(other)
+        and bodies.owners[tile_of(site)] == bodies.owners[tile_of(guest_site)] {
+      moving_keeps_edges_together(
+        before[tile_of(site)],
+        edge_of(site),
+        before[tile_of(other)],
+        edge_of(other),
+        move,
+        after[tile_of(site)],
+        after[tile_of(other)],
+      )
     }
   }
 }

@@ -28,7 +28,7 @@ spec fn are_joined(one: Size, other: Size, joins: Joins) -> Bool {
 }
 
 // No join leads out of these tiles.
-spec fn is_whole(tiles: [Size], joins: Joins) -> Bool {
+pub spec fn is_whole(tiles: [Size], joins: Joins) -> Bool {
   every site, partner in joins.partners {
     if partner is some(held) and tiles.has(tile_of(site)) { tiles.has(tile_of(held)) }
   }
