@@ -2,7 +2,8 @@ import vectors { vec2 }
 import ../rules/design { Kind }
 import ../rules/patch { Patch, key, lock }
 import ../rules/assemblies
-import ./conditions { Hand }
+import ../rules/recipes { Recipe }
+import ./conditions { Hand, Tool }
 
 fn Bath.run(edit self, seconds: Int, celsius: F64, hand: Hand? = none) {
   for _ in 0..seconds * 60 { @step(Conditions { celsius, hand }) }
@@ -16,8 +17,9 @@ fn Bath.join_count(self, glue: Glue) -> Int {
 // assembly overlap, and nothing has left the dish.
 fn Bath.check(self) {
   for assembly in assemblies.find(@joins) {
+    expect @bodies.of(assembly[0]).tiles.sorted() == assembly.sorted()
     for tile in assembly {
-      expect @bodies.of(tile).tiles.sorted() == assembly.sorted()
+      expect @bodies.owners[tile] == @bodies.owners[assembly[0]]
       pose = @bodies.poses[tile]
       expect pose.at.length() < @radius + 1.0
       for other in assembly {
@@ -28,6 +30,14 @@ fn Bath.check(self) {
 
   for site, partner in @joins.partners {
     if partner is some(other) { expect (@place_of(site) - @place_of(other)).length() < 1e-6 }
+  }
+
+  // Each tile has the form and the patches of the kind that it's drawn as.
+  for tile, index in @kinds {
+    kind = @design.kinds[index]
+    expect @bodies.pieces[tile].form == kind.form
+    expect @joins.patches[tile * 6..tile * 6 + kind.form.sides] == kind.patches
+    expect @joins.patches[tile * 6 + kind.form.sides..tile * 6 + 6].all(patch => patch is none)
   }
 }
 
@@ -70,9 +80,9 @@ test "tiles whose colors don't match never join" {
   expect bath.shelf().values().map(copies => copies.size) == [60]
 }
 
-test "a tangle of every form stays sound as it grows and melts" {
+fn tangle() -> Design {
   (k, l) = (key(:red), lock(:red))
-  design = Design {
+  Design {
     kinds: [
       Kind(:triangle, [k, l, l]),
       Kind(:square, [k, k, l, l]),
@@ -80,8 +90,10 @@ test "a tangle of every form stays sound as it grows and melts" {
       Kind(:hexagon, [k, l, k, l, l, l]),
     ],
   }
+}
 
-  var bath = Bath(design, 60, each(1, 2, 3))
+test "a tangle of every form stays sound as it grows and melts" {
+  var bath = Bath(tangle(), 60, each(1, 2, 3))
   bath.run(4, 20.0)
   for celsius in [20.0, 20.0, 20.0, 55.0, 60.0, 65.0, 80.0, 50.0] {
     bath.run(1, celsius)
@@ -89,6 +101,35 @@ test "a tangle of every form stays sound as it grows and melts" {
   }
 
   expect bath.join_count(:red) > 10
+}
+
+test "a full pour stays sound as it grows large, is stirred, burned and chilled, and boils away" {
+  set_time_limit(300s)
+
+  // Vines cap their own tips, so they stay smaller than a crystal.
+  (design, celsius, large) = each(
+    (tangle(), 60.0, 60),
+    (Recipe.mosaic.design(), 70.0, 60),
+    (Recipe.vines.design(), 45.0, 20),
+  )
+  var bath = Bath(design, 2400, 1)
+  for _ in 0..6 {
+    bath.run(2, celsius)
+    bath.check()
+  }
+
+  expect bath.bodies.all.any(body => body.tiles.size > large)
+  for tool in Tool.all {
+    bath.run(1, celsius, Hand { tool, at: left, radius: 30.0, velocity: vec2(-900.0, 0.0) })
+    bath.check()
+  }
+
+  for _ in 0..3 {
+    bath.run(1, 100.0)
+    bath.check()
+  }
+
+  expect bath.bodies.all.all(body => body.tiles.size < large / 2)
 }
 
 // The percentage of the tiles near a point that are joined to others.
