@@ -18,6 +18,20 @@ Patches that face each other are drawn together, and snap if the two assemblies 
 
 A shape is its tiles' outlines, whatever their patches are. A mirror image is a different shape.
 
+### Verdicts
+A shape has one card, so its copies are judged together, and it gets the first verdict that fits.
+
+| Verdict | When |
+|-|-|
+| Finished | It's the target, even if it could still grow |
+| Loose tiles | It's one tile |
+| Dead ends | None of its copies can grow |
+| On the way | It can be laid on some of the target's tiles, without flipping it |
+| Clumps | In some copy, a tile has three or more joins |
+| Chains | Anything else, which is a string or a loop |
+
+A copy can grow if it has a free patch that some kind in the design matches, on an edge that doesn't lie against another of its own. That doesn't ask whether such a tile is left or has room, or whether it would lead toward the target.
+
 ### Proved
 - **Each patch holds at most one partner, and only a matching one:** a key and a lock of the same color, on different tiles. Asking to join two such free patches always works, and neither joining nor releasing disturbs any other join (rules/joins.stet).
 - **The shelf accounts for every tile exactly once,** and lists nothing else. That still holds once its shapes have been put on cards and into sections (rules/shelf.stet, rules/report.stet).

@@ -30,6 +30,9 @@ export fn Lab.next_scene(edit self, seconds: F64, water: Conditions) -> Scene {
 
 // Sorts the shelf, and lights the tiles to match it.
 export fn Lab.take_stock(edit self, picked: Shape?) -> Report {
+  claim result.is_true_to(@bath.joins, @bath.bodies.pieces)
+  claim result.has_right_verdicts(@bath.joins, @bath.bodies.pieces, @bath.design, @target)
+
   report = Report.of(@bath.joins, @bath.bodies.pieces, @bath.design, @target)
   @stage.mark(report.card_for(@target), report.card_for(picked))
   report

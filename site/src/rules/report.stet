@@ -12,7 +12,7 @@ part report_proofs
 pub table Verdict | title: Str    | meaning: Str {
   finished        | "Finished"    | "Exactly the target"
   promising       | "On the way"  | "Part of the target, with a patch still free"
-  chain           | "Chains"      | "Strings of tiles that are still open at an end"
+  chain           | "Chains"      | "Strings and loops with a patch still free"
   clump           | "Clumps"      | "Branching growths with patches still free"
   dead_end        | "Dead ends"   | "No free patch that any tile matches"
   loose           | "Loose tiles" | "Not joined to anything"
@@ -68,6 +68,7 @@ pub fn Report.card_with(self, tile: Size) -> Card? {
 // In each section, the shapes that hold the most tiles come first.
 pub fn Report.of(joins: Joins, pieces: [Piece], design: Design, target: Shape?) -> Report {
   claim result.is_true_to(joins, pieces)
+  claim result.has_right_verdicts(joins, pieces, design, target)
 
   sorted = shelf.sort(joins, pieces)
   cards = sorted.map((shape, copies) => {
@@ -80,9 +81,11 @@ pub fn Report.of(joins: Joins, pieces: [Piece], design: Design, target: Shape?) 
   prove every card in cards { are_copies_of(card.shape, card.copies, joins, pieces) }
   prove cards.all_distinct(card => card.shape)
   prove every shape: Shape { cards.sum(card => Int(card.shape == shape)) <= 1 }
+  prove every card in cards { card.has_right_verdict(joins, pieces, design, target) }
   in_order = cards.sorted_by(card => (-card.tiles(), card.shape))
   prove every card in in_order { are_copies_of(card.shape, card.copies, joins, pieces) }
   prove every shape: Shape { in_order.sum(card => Int(card.shape == shape)) <= 1 }
+  prove every card in in_order { card.has_right_verdict(joins, pieces, design, target) }
   in_sections(in_order)
 }
 

@@ -1,5 +1,6 @@
 import ./design { Kind }
 import ./patch { Patch, key, lock }
+import ./puzzles { Puzzle }
 
 const link = Kind(:square, [key(:red), none, lock(:red)])
 const bend = Kind(:square, [key(:red), lock(:red)])
@@ -53,6 +54,32 @@ test "each shape goes under its verdict" {
   expect sample().tiles() == 18 and sample().percent_finished() == 0
 }
 
+fn verdicts(report: Report) -> List<(Verdict, Size)> {
+  report.cards().map(card => (card.verdict, card.copies.size))
+}
+
+test "a shape is a dead end only if none of its copies can grow, whichever comes first" {
+  closed: (Kind, List<Kind>) = (Kind(:square, [lock(:red)]), [Kind(:square, [key(:red)])])
+  open: (Kind, List<Kind>) = (link, [link])
+  expect verdicts(report_on([closed, closed], none)) == [(Verdict.dead_end, 2)]
+
+  mixed = each([closed, open], [open, closed])
+  expect verdicts(report_on(mixed, none)) == [(Verdict.chain, 2)]
+  expect verdicts(report_on(mixed, Puzzle.ladder.target())) == [(Verdict.promising, 2)]
+}
+
+test "the target is finished even if it could grow, and no longer once it has" {
+  triangle = Piece { form: :triangle }
+  target = Shape.of([triangle, triangle.neighbor(0, :square)])
+  expect verdicts(report_on([(hub, [link]), (hub, [link, link])], target))
+    == [(Verdict.finished, 1), (Verdict.chain, 1)]
+}
+
+test "an empty bath has no cards and no yield" {
+  report = report_on([], Puzzle.ring.target())
+  expect report.cards().is_empty() and report.percent_finished() == 0
+}
+
 test "the yield counts tiles, and not assemblies" {
   square = Piece { form: :square }
   report = report_on([(link, [link]), (cap, [])], Shape.of([square, square.neighbor(1, :square)]))
@@ -65,14 +92,23 @@ test "cards can keep an earlier order" {
   expect counts(report)[5] == [(1, 1), (1, 2)]
 }
 
-test "a closed loop is a dead end even while one of its joins is mending" {
+// Four squares in a block, with one of the four joins missing.
+fn report_on_block(kind: Kind) -> Report {
   var pieces: List<Piece> = [Piece { form: :square }]
-  var joins = Joins(List.filled_by(24, site => try bend.patches.get(site % 6)))
+  var joins = Joins(List.filled_by(24, site => try kind.patches.get(site % 6)))
   for tile in 0..3 {
     pieces.push(pieces[tile].neighbor(1, :square))
     expect joins.join(site_at(tile, 1), site_at(tile + 1, 0))
   }
 
-  expect counts(Report.of(joins, pieces, Design { kinds: [bend] }, none))[Int(Verdict.dead_end)]
-    == [(4, 1)]
+  Report.of(joins, pieces, Design { kinds: [kind] }, none)
+}
+
+test "a closed loop is a dead end even while one of its joins is mending" {
+  expect counts(report_on_block(bend))[Int(Verdict.dead_end)] == [(4, 1)]
+}
+
+test "a closed loop is a chain if a tile could join its side" {
+  block = report_on_block(Kind(:square, [key(:red), lock(:red), lock(:red)]))
+  expect verdicts(block) == [(Verdict.chain, 1)]
 }

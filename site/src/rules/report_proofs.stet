@@ -33,6 +33,43 @@ spec fn Report.is_filed_by_verdict(self) -> Bool {
   }
 }
 
+pub spec fn Report.has_right_verdicts(
+  self,
+  joins: Joins,
+  pieces: [Piece],
+  design: Design,
+  target: Shape?,
+) -> Bool {
+  every section in @sections {
+    every card in section.cards { card.has_right_verdict(joins, pieces, design, target) }
+  }
+}
+
+// This takes `is_open`, `join_count` and `is_part_of` on trust. Tests compare them with a model.
+spec fn Card.has_right_verdict(
+  self,
+  joins: Joins,
+  pieces: [Piece],
+  design: Design,
+  target: Shape?,
+) -> Bool {
+  is_unfinished = @shape != target and @shape.size() != 1
+  can_grow = any tiles in @copies { is_open(tiles, joins, pieces, design) }
+  is_part = target is some(wanted) and @shape.is_part_of(wanted)
+  branches = any tiles in @copies {
+    any tile in tiles { join_count(tile, joins) >= 3 }
+  }
+
+  match @verdict {
+    :finished => @shape == target
+    :loose => @shape != target and @shape.size() == 1
+    :dead_end => is_unfinished and not can_grow
+    :promising => is_unfinished and can_grow and is_part
+    :clump => is_unfinished and can_grow and not is_part and branches
+    :chain => is_unfinished and can_grow and not is_part and not branches
+  }
+}
+
 pub spec fn Report.times_shown(self, tile: Size) -> Int {
   @sections.sum(section => section.cards.sum(card => times_listed(card.copies, tile)))
 }
