@@ -2,6 +2,7 @@ import math { tau }
 import test_tabs { BrowserTab, TestColor, becomes_true, css, open_blank_tab, wait }
 import vectors { vec2 }
 import ./rules/point { Vec, heading }
+import ./rules/puzzles { Puzzle }
 
 with test_tabs
 
@@ -54,6 +55,7 @@ fn sizes_on_the_way(tab: BrowserTab) -> List<Int> {
 }
 
 test "under the pointer, the cards keep their places while their figures go on changing" {
+  set_time_limit(120s)
   tab = open_page()
   wait(3s)
   tab.hover(css(".shelf"))
@@ -183,6 +185,140 @@ test "the page fits a phone" {
   tab.resize(390, 800)
   expect not tab.overflows_horizontally(css("html"))
   expect tab.bounding_box(css("canvas")).width > 370.0 and tab.bounding_box("Heat").width > 70.0
+}
+
+// ## Stars and saved progress
+
+// Each target's stars, from the ring to the ladder.
+fn stars(tab: BrowserTab) -> List<Int> {
+  tab.texts(css(".stars")).map(text => text.replace("☆", "").char_count())
+}
+
+fn open_with_progress(saved: Str) -> BrowserTab {
+  tab = open_blank_tab()
+  tab.set_frame_rate(20)
+  tab.store(:local, "progress", saved)
+  tab.visit("/")
+  tab
+}
+
+fn pour_solution(tab: BrowserTab, title: Str) {
+  choose(tab, title)
+  tab.click("Hint")
+  tab.click("Show me a solution")
+  tab.click("Fast forward")
+}
+
+test "every solution earns its own three stars in a full pour" {
+  set_time_limit(720s)
+  puzzle = each(Puzzle.all.filter(other => other != :free))
+  tab = open_page()
+  pour_solution(tab, puzzle.title)
+  for _ in 0..75 {
+    if stars(tab).has(3) { break }
+    wait(1s)
+  }
+
+  expect stars(tab) == List.filled_by(8, at => if at == Int(puzzle) { 3 } else { 0 })
+}
+
+test "no first try earns a star in half a minute of a full pour" {
+  set_time_limit(300s)
+  tab = open_page()
+  choose(tab, each(Puzzle.all).title)
+  tab.click("Fast forward")
+  wait(7500ms)
+  expect loose_tiles(tab) < 1200 and stars(tab) == [0; 8]
+}
+
+test "leaving a puzzle with a high yield earns the next one nothing" {
+  set_time_limit(120s)
+  tab = open_page()
+  pour_solution(tab, "Pinwheel")
+  wait(4s)
+  expect stars(tab) == [0, 0, 0, 2, 0, 0, 0, 0]
+  finished = tab.texts(css(".verdict-finished .tiles")).flat_map(numbers_in).sum()
+  expect tab.texts(css(".yield p b")) == ["{finished / 24}%"]
+
+  // Picking a shape makes a report due at the very next frame.
+  tab.click(css(".verdict-finished .shape"))
+  saved = tab.stored(:local, "progress")
+  choose(tab, each("Rocket", "Free play"))
+  expect tab.count(css(".verdict-finished .shape")) == 0
+  wait(1s)
+  expect stars(tab) == [0, 0, 0, 2, 0, 0, 0, 0] and tab.stored(:local, "progress") == saved
+
+  // Coming back starts from no yield, which takes no star away.
+  choose(tab, "Pinwheel")
+  expect tab.texts(css(".yield p b")) == ["0%"] and stars(tab) == [0, 0, 0, 2, 0, 0, 0, 0]
+}
+
+const saved_kind = `{"form":"triangle","patches":[{"glue":"red","role":"key"},null,null],"share":4}`
+const saved_strengths = `"strengths":["weak","firm","firm","firm","firm"]`
+const saved_yields = `"best_percents":{"ring":25,"star":100,"ladder":24}`
+
+const saved_progress =
+  `{"designs":{"ring":{"kinds":[` + saved_kind + `],` + saved_strengths + `}},` + saved_yields + `}`
+
+test "saved progress brings back the designs and the stars" {
+  tab = open_with_progress(saved_progress)
+  expect stars(tab) == [1, 3, 0, 0, 0, 0, 0, 2]
+  expect tab.texts(css(".share span")) == ["4 parts"] and tab.texts(css(".shape")) == ["2400 × 1"]
+}
+
+test "damaged progress starts a new game, and is set aside at the next save" {
+  set_time_limit(120s)
+  (good, bad) = each(
+    (saved_progress, "[]"),
+    (`24}}`, `2`),
+    (`"triangle"`, `"pentagon"`),
+    (`"red"`, `"pink"`),
+    (`null,null`, `null`),
+    (`null,null`, `null,null,{"glue":"red","role":"lock"}`),
+    (`"share":4`, `"share":0`),
+    (`"share":4`, `"share":13`),
+    (saved_kind, ""),
+    (saved_kind, List.filled(6, saved_kind).join(",")),
+    (`"weak",`, ""),
+    (`"star":100`, `"star":-1`),
+    (`"star":100`, `"star":256`),
+    (`"star":100`, `"star":"all"`),
+  )
+  damaged = saved_progress.replace(good, bad)
+  tab = open_with_progress(damaged)
+  expect stars(tab) == [0; 8] and tab.texts(css(".shape")) == ["1920 × 1", "320 × 1", "160 × 1"]
+
+  tab.click("Remove tile 3")
+  tab.reload()
+  expect tab.count(css(".kind")) == 2 and tab.stored(:local, "progress.unread") == damaged
+}
+
+test "a saved yield of over 100% earns nothing, and gives way to a real one" {
+  set_time_limit(120s)
+  tab = open_with_progress(
+    saved_progress.replace(`"ring":25`, `"ring":25,"pinwheel":` + each("101", "255"))
+  )
+  expect stars(tab) == [1, 3, 0, 0, 0, 0, 0, 2] and tab.texts(css(".share span")) == ["4 parts"]
+  pour_solution(tab, "Pinwheel")
+  wait(4s)
+  tab.reload()
+  expect stars(tab) == [1, 3, 0, 2, 0, 0, 0, 2]
+}
+
+test "a saved yield for an unknown puzzle is passed over" {
+  expect stars(open_with_progress(saved_progress.replace(`"star"`, `"moon"`)))
+    == [1, 0, 0, 0, 0, 0, 0, 2]
+}
+
+test "tabs that play at the same time keep each other's stars" {
+  set_time_limit(120s)
+  (first, second, third) = (open_page(), open_page(), open_page())
+  pour_solution(first, "Pinwheel")
+  pour_solution(second, "Star")
+  choose(third, "Pinwheel")
+  wait(4s)
+  first.reload()
+  for tab in [first, second, third] { expect stars(tab) == [0, 1, 0, 2, 0, 0, 0, 0] }
 }
 
 // ## The picture

@@ -22,7 +22,13 @@ pub table Puzzle | title: Str  | goal: Int {
 }
 
 // Each third of the goal earns a star.
-pub fn Puzzle.stars(self, percent: Int) -> Int { min(percent * 3 / @goal, 3) }
+pub fn Puzzle.stars(self, percent: Int) -> Int {
+  require percent >= 0
+  claim every star in 1..=3 { (result >= star) == (3 * percent >= star * @goal) }
+  claim 0 <= result <= 3 and (percent > 0 or result == 0) and (percent < 100 or result == 3)
+
+  min(percent * 3 / @goal, 3)
+}
 
 pub fn Puzzle.target(self) -> Shape? {
   (square, hexagon) = (Piece { form: :square }, Piece { form: :hexagon })

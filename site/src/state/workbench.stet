@@ -4,6 +4,7 @@ import storage
 import extra/undo
 import ../rules/design { Design }
 import ../rules/puzzles { Puzzle }
+import ../rules/yields
 
 // Each map's keys are the names of puzzles.
 data Progress { designs: Map<Text, Design> = Map(), best_percents: Map<Text, u8> = Map() }
@@ -43,13 +44,14 @@ fn save(design: Design) {
 }
 
 pub fn stars(of: Puzzle) -> Int { of.stars(best_percent(of)) }
-pub fn best_percent(of: Puzzle) -> Int { @progress.value.best_percents.get(of.name) else 0 }
+pub fn best_percent(of: Puzzle) -> Int { yields.best(@progress.value.best_percents, of) }
 
 // Returns true if this yield earns a new star.
 pub fn record_yield(percent: Int) -> Bool {
-  (name, is_new_star) = (@puzzle.name, @puzzle.stars(percent) > stars(@puzzle))
+  (played, is_new_star) = (@puzzle, @puzzle.stars(percent) > stars(@puzzle))
   if percent > best_percent(@puzzle) {
-    @progress.change(it => it.best_percents[name] = u8(percent))
+    // Another tab may have saved a better yield, which this one hasn't heard of yet.
+    @progress.change(it => yields.record(edit it.best_percents, played, percent))
   }
 
   is_new_star
