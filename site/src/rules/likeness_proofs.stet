@@ -134,6 +134,15 @@ proof fn one_view_coincides(
   require is_in_range(ours) and every piece in theirs { is_within(piece.center, 4 * far) }
   require is_view(outlines, ours, our_move) and is_view(outlines, theirs, their_move)
   claim coincide(ours, our_move, theirs, their_move)
+
+  prove every one in ours { one.moved(our_move) returns _ }
+  prove every other in theirs { other.moved(their_move) returns _ }
+  prove every other in theirs {
+    any one in ours {
+      outline(one.moved(our_move), 0) == outline(other.moved(their_move), 0)
+    }
+  }
+
   prove every one in ours {
     every other in theirs {
       if outline(one.moved(our_move), 0) == outline(other.moved(their_move), 0) {
