@@ -6,9 +6,7 @@ import ../rules/design { Design }
 import ../rules/form { most_sides }
 import ../rules/joins { Joins, edge_of, tile_of }
 import ../rules/patch { Glue }
-import ../rules/piece {
-  Move, Piece, docks, edges_meet, meeting_is_mutual, moving_keeps_edges_together,
-}
+import ../rules/piece { Move, Piece, docks, edges_meet, moving_keeps_edges_together }
 import ../rules/point { Vec, heading }
 import ../rules/shelf { Shelf }
 import ./bodies { Bodies }

@@ -66,16 +66,7 @@ pub fn Bodies.new(take poses: List<Pose>) -> Bodies {
     poses,
   }
 
-  for id in 0..count {
-    invariant bodies.all.size == count
-      and bodies.owners.size == count
-      and bodies.pieces.size == count
-    invariant every tile in 0..count {
-      bodies.owners[tile] == tile and bodies.all[tile].tiles == [tile]
-    }
-
-    bodies.rebalance(id)
-  }
+  for id in 0..count { bodies.rebalance(id) }
 
   bodies
 }
@@ -102,7 +93,6 @@ pub fn Bodies.merge(edit self, guest: Size, host: Size, move: Move) {
       }
     }
 
-    prove tiles.count_of(tile) <= 1
     prove not tiles[..at].has(tile)
     @pieces[tile] = @pieces[tile].moved(move)
   }
@@ -134,7 +124,6 @@ pub fn Bodies.split(edit self, part: [Size]) {
 
   @set_apart(part, whole)
   @set_apart(rest, whole)
-  prove part.has(part[0]) and rest.has(rest[0])
   prove every tile, owner in old @owners {
     @owners[tile] == if owner != id { owner } else if part.has(tile) { part[0] } else { rest[0] }
   }
@@ -181,9 +170,5 @@ fn Bodies.rebalance(edit self, id: Size) {
 fn give_to(id: Size, tiles: [Size], edit owners: List<Size>) {
   claim are_given_to(id, tiles, old owners, owners)
 
-  for at, tile in tiles {
-    invariant are_given_to(id, tiles[..at], old owners, owners)
-
-    owners[tile] = id
-  }
+  for tile in tiles { owners[tile] = id }
 }

@@ -120,13 +120,6 @@ proof fn snapping_keeps_places(
   claim places_agree(joined, merged.owners, merged.pieces)
 
   (before, after) = (bodies.pieces, merged.pieces)
-  prove sites_meet(guest_site, host_site, after)
-  meeting_is_mutual(
-    after[tile_of(guest_site)],
-    edge_of(guest_site),
-    after[tile_of(host_site)],
-    edge_of(host_site),
-  )
   prove every site, partner in joins.partners {
     if partner is some(held) { sites_meet(site, held, after) }
   } by {

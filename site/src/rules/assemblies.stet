@@ -44,7 +44,8 @@ pub fn find(joins: Joins) -> List<Assembly> {
     invariant every tile in 0..first { is_found[tile] }
     invariant every tile in 0..is_found.size { times_listed(found, tile) == Int(is_found[tile]) }
     invariant found.sum(assembly => assembly.size) == is_found.count_of(true)
-    invariant every assembly in found { is_assembly(assembly, joins) }
+
+    // No join leads back into an earlier assembly, so each search finds the whole of its own.
     invariant marks_both_ends(is_found, joins)
 
     if not is_found[first] { found.push(spread_from(first, joins, edit is_found)) }
@@ -72,7 +73,6 @@ fn spread_from(first: Size, joins: Joins, edit is_found: List<Bool>) -> Assembly
 
     for edge in 0..most_sides {
       invariant lists_new_marks(tiles, old is_found, is_found) and is_found[first]
-      invariant holds_together(tiles, joins)
       invariant every site, partner in joins.partners {
         if partner is some(held)
             and (tiles[..next].has(tile_of(site))

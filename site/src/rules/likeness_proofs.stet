@@ -111,8 +111,6 @@ proof fn like_tiles_make_the_same_view(ours: [Piece], theirs: [Piece], turn: Tur
   prove every at in 0..ours.size { outline(ours[at], turn) == outline(theirs[at], turn) } by {
     outlines_tell_looks(ours[at], theirs[at], turn)
   }
-
-  equal_by_items(ours.map(piece => outline(piece, turn)), theirs.map(piece => outline(piece, turn)))
 }
 
 spec fn is_view(outlines: [Outline], pieces: [Piece], move: Move) -> Bool {
@@ -159,18 +157,11 @@ proof fn a_view_is_drawn(shape: Shape, pieces: [Piece], move: Move) {
   require shape.pieces() returns _
   claim coincide(pieces, move, shape.pieces(), stay)
 
-  prove every seen in shape.outlines {
-    0 <= seen.form < 4
-      and is_within(seen.center, 4 * far)
-      and seen.turn < Form.all[seen.form].period
-  }
-
   drawn = shape.pieces()
   prove every at, piece in drawn {
     is_within(piece.center, 4 * far) and outline(piece.moved(stay), 0) == shape.outlines[at]
   }
 
-  prove is_view(shape.outlines, drawn, stay)
   one_view_coincides(shape.outlines, pieces, move, drawn, stay)
 }
 
@@ -233,19 +224,13 @@ proof fn outlines_tell_looks(one: Piece, other: Piece, turn: Turn) {
 
 proof fn the_period_is_right(form: Form, turn: Turn, other_turn: Turn) {
   spec is_multiple = turn % form.period == other_turn % form.period
-  claim if is_multiple { have_same_corners(form, turn, other_turn) } by {
-    cases form
-    cases turn
-    cases other_turn
-  }
+  claim if is_multiple { have_same_corners(form, turn, other_turn) }
 
   claim if not is_multiple { not have_same_corners(form, turn, other_turn) }
 
+  // After any other turn, the first corner lands where no corner was.
   prove every at in 0..drawn_corners[Int(form)].size {
     is_multiple
       or drawn_corners[Int(form)][0].turned(turn) != drawn_corners[Int(form)][at].turned(other_turn)
-  } by {
-    cases form
-    cases at
   }
 }

@@ -12,7 +12,6 @@ pub data Move { turn: Turn, shift: Point }
 pub fn Piece.moved(self, move: Move) -> Piece {
   claim is_moved(self, move, result)
 
-  proof the_table_of_turns_is_right(@center, move.turn)
   Piece {
     form: @form,
     center: @center.turned(move.turn).plus(move.shift),

@@ -47,10 +47,6 @@ pub spec fn docks(guest: Piece, edge: Edge, move: Move, host: Piece, host_edge: 
   }
 }
 
-pub proof fn meeting_is_mutual(one: Piece, edge: Edge, other: Piece, other_edge: Edge) {
-  claim edges_meet(one, edge, other, other_edge) == edges_meet(other, other_edge, one, edge)
-}
-
 pub proof fn moving_keeps_edges_together(
   one: Piece,
   edge: Edge,
@@ -94,14 +90,11 @@ proof fn turns_add_up(start: Spot, first: Int, second: Int) {
   if second > 0 { turns_add_up(start, first, second - 1) }
 }
 
-proof fn a_full_turn(start: Spot) {
-  claim start.turned(12) == start by { unfold start.turned(12) 13 }
-}
+proof fn a_full_turn(start: Spot) { claim start.turned(12) == start }
 
 // `Point.turned` gives what that many turns of 30° would.
 pub proof fn the_table_of_turns_is_right(point: Point, turn: Turn) {
   claim if point.turned(turn) returns turned { spot(turned) == spot(point).turned(turn) } by {
-    cases turn
     unfold spot(point).turned(turn) 12
   }
 }

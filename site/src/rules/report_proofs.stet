@@ -151,12 +151,4 @@ proof fn reordering_keeps_a_sum(before: Report, after: Report, measure: fn(Card)
   } by {
     permutation_sum(section.cards, before.sections[at].cards, measure)
   }
-
-  equal_sums(after.sections, before.sections, section => section.cards.sum(measure))
-}
-
-proof fn equal_sums(first: [Section], second: [Section], measure: fn(Section) -> Int) {
-  require first.size == second.size
-  require every at in 0..first.size { measure(first[at]) == measure(second[at]) }
-  claim first.sum(measure) == second.sum(measure)
 }
