@@ -35,6 +35,8 @@ pub fn sort(joins: Joins, pieces: [Piece]) -> Shelf {
 }
 
 fn shape_of(assembly: [Size], pieces: [Piece]) -> Shape {
+  claim result == Shape.of(assembly.map(tile => pieces[tile]))
+
   Shape.of(assembly.map(tile => pieces[tile]))
 }
 
