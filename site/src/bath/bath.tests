@@ -2,6 +2,8 @@ import vectors { vec2 }
 import ../rules/design { Kind }
 import ../rules/patch { Patch, key, lock }
 import ../rules/assemblies
+import ../rules/joins { site_at }
+import ../rules/point { direction }
 import ../rules/recipes { Recipe }
 import ./conditions { Hand, Tool }
 
@@ -130,6 +132,31 @@ test "a full pour stays sound as it grows large, is stirred, burned and chilled,
   }
 
   expect bath.bodies.all.all(body => body.tiles.size < large / 2)
+}
+
+test "of two tiles that reach one gap in the same step, only the first snaps in" {
+  kind = Kind(:hexagon, [key(:red), lock(:red), lock(:red), none, none, lock(:red)])
+  first = Piece { form: :hexagon }
+  second = first.neighbor(1, :hexagon)
+  pieces = [first, second, first.neighbor(2, :hexagon), second.neighbor(5, :hexagon)]
+  var bath = Bath(Design { kinds: [kind] }, 4, 1)
+  bath.bodies = Bodies(pieces[..].map(piece => Pose {
+    form: :hexagon,
+    at: piece.center.to_vec(),
+    facing: direction(piece.turn),
+  }))
+
+  // A step's grid is made before its snaps, so it can miss a tile that has jumped from another
+  // cell.
+  var grid = Grid(bath.radius, 2.0, 4)
+  for tile in 0..2 { grid.add(tile, bath.bodies.poses[tile].at) }
+  bath.tick = 1
+  bath.snap(site_at(1, 0), site_at(0, 1), grid)
+  bath.tick = 2
+  bath.snap(site_at(2, 0), site_at(0, 2), grid)
+  bath.snap(site_at(3, 0), site_at(1, 5), grid)
+  expect assemblies.find(bath.joins) == [[0, 1, 2], [3]]
+  bath.check()
 }
 
 // The percentage of the tiles near a point that are joined to others.
