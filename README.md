@@ -32,19 +32,38 @@ A shape has one card, so its copies are judged together, and it gets the first v
 
 A copy can grow if it has a free patch that some kind in the design matches, on an edge that doesn't lie against another of its own. That doesn't ask whether such a tile is left or has room, or whether it would lead toward the target.
 
+### Stars and saving
+The yield is the percentage of the tiles that are in finished targets, rounded down, and a puzzle's stars go by its best yield so far. Any design can earn them. The ring's first try does make some rings, and earns one star after about three minutes.
+
+A saved yield from 101% to 255% counts as none. If the save can't be read, or has any other value that's out of range, the game starts afresh, and the next save sets the old text aside under "progress.unread".
+
 ### Proved
 - **Each patch holds at most one partner, and only a matching one:** a key and a lock of the same color, on different tiles. Asking to join two such free patches always works, and neither joining nor releasing disturbs any other join (rules/joins.stet).
-- **The shelf accounts for every tile exactly once,** and lists nothing else. That still holds once its shapes have been put on cards and into sections (rules/shelf.stet, rules/report.stet).
-- **Assemblies that differ only by rotation or position have the same shape,** in whatever order their tiles are listed. A shape is always its assembly's own outlines, turned and shifted, and the shelf files each assembly under its shape (rules/shape_proofs.stet, rules/shelf.stet).
+- **Joined edges meet exactly,** and joined tiles belong to the same rigid body, after every snap and break, in a pour of any size (bath/bath.stet, rules/piece_proofs.stet).
+- **The shelf accounts for every tile exactly once,** and lists nothing else. Each assembly on it is held together by joins, and no join leads out of one (rules/assemblies.stet, rules/shelf.stet).
+- **Assemblies that differ only by rotation or position have the same shape,** in whatever order their tiles are listed, and even if a tile has been turned on the spot so that it looks as it did (rules/shape_proofs.stet, rules/likeness_proofs.stet).
+- **Unlike assemblies never share a shape.** Two that share one have as many tiles, and can be turned and shifted until each tile lies on one with the same form and corners. So can an assembly and the pieces that its sketch is drawn from (rules/likeness_proofs.stet).
+- **The cards are true.** Between them they show every tile once. Each has at least one copy, every copy is a whole assembly of the card's shape, and no shape is on two cards. The figures for a card, a section, the whole shelf and the yield count the tiles that are really there. Holding the cards still under the pointer changes only their order (lab.stet, rules/report.stet, rules/report_proofs.stet).
+- **Verdicts follow the table above,** given the answers to whether a copy can grow, whether it branches and whether it's part of the target. Finding those answers is only tested (rules/report_proofs.stet).
+- **Each third of the goal earns a star.** Recording a yield never takes a star away, or changes another puzzle's (rules/puzzles.stet, rules/yields.stet).
 
-The last rule is about tiles' exact places within an assembly, which are whole numbers and turns of 30°. Where an assembly is floating, and at what angle, never reaches the shelf. The proofs are about calls that return, and don't rule out a panic.
+### Where the proofs stop
+- They're about calls that return, and don't rule out a panic.
+- Shapes go by tiles' exact places within an assembly, which are whole numbers and turns of 30°. The proofs about shapes take those numbers up to a trillion. Nothing is proved about the floats that say where an assembly is in the bath.
+- They take each form's corners and edges as given.
+- A bath in which nothing ever snapped or melted would satisfy them.
+- They end at the values that the page is given, and don't cover what it prints or draws, or which puzzle it credits with a yield.
+
+### Checked as it runs
+A design has one to five kinds, shares from 1 to 12, an item for each edge and a strength for each glue. That's checked when one is loaded.
 
 ### Only tested
-- The shelf groups two tiles just when joins lead from one to the other. Mirror images are told apart, and each shape gets the right verdict, such as "dead end".
-- The exact geometry agrees with trigonometry. In the bath, joined edges meet, an assembly moves as one and never overlaps itself, and nothing leaves the dish.
+- The shelf's shapes and verdicts agree with a slow model that goes by the corners floating in the bath, on full pours and on small ones of generated designs. Mirror images are told apart.
+- The exact geometry agrees with trigonometry. In the bath, joined edges float together, a body is just one assembly and never overlaps itself, each tile has its kind's patches, and nothing leaves the dish. That includes pours of 2,400 that are stirred and boiled.
 - Heat breaks weak glue before strong, and the spoon, the flame and the ice do what they say.
-- In a small pour, every solution earns three stars, and no first try earns one in its first half minute.
-- The figures that the page prints add up to the pour, and the editor, Undo and saving work.
+- On the page, with all 2,400 tiles, every solution earns three stars within five minutes of the bath's time, and no first try earns one in its first half minute. Each of those pours is tried with one seed.
+- Leaving a puzzle earns the next one nothing, tabs keep each other's stars, and damaged saves are treated as above.
+- The figures that the page prints add up to the pour, cards keep their places under the pointer, and the editor, Undo and saving work.
 - The picture has the dish, each form, keys and locks, gold, sparks and the tools' lights. It has only been run on a software GPU.
 
 Separate assemblies push each other apart softly, so they can overlap a little in a crush.
@@ -54,7 +73,7 @@ It's all in site/src.
 
 | | |
 |-|-|
-| rules/ | Geometry, joins, shapes, the shelf, designs and puzzles |
+| rules/ | Geometry, joins, shapes, the shelf, designs, puzzles and yields |
 | bath/ | Jostling, collisions, snapping and melting |
 | lab.stet | One pour, which the page runs as Wasm |
 | picture/ | The camera and the shaders |
