@@ -112,3 +112,23 @@ test "a closed loop is a chain if a tile could join its side" {
   block = report_on_block(Kind(:square, [key(:red), lock(:red), lock(:red)]))
   expect verdicts(block) == [(Verdict.chain, 1)]
 }
+
+// An arc of hexagons from the ring's first try. A triangle caps its key, and its lock is free.
+fn report_on_capped_arc(hexagons: Size) -> Report {
+  design = Puzzle.ring.first_try()
+  kinds = List.filled_by(hexagons + 1, tile => design.kinds[if tile == 0 { 2 } else { 0 }])
+  var joins = Joins(kinds.flat_map(kind => List.filled_by(6, edge => try kind.patches.get(edge))))
+  var pieces: List<Piece> = [Piece { form: :triangle }]
+  for tile in 0..hexagons {
+    edge = if tile == 0 { 0 } else { 2 }
+    pieces.push(pieces[tile].neighbor(edge, :hexagon))
+    expect joins.join(site_at(tile, edge), site_at(tile + 1, 0))
+  }
+
+  Report.of(joins, pieces, design, Puzzle.ring.target())
+}
+
+test "an arc is a dead end once its cap leaves no room at its free lock" {
+  expect verdicts(report_on_capped_arc(4)) == [(Verdict.chain, 1)]
+  expect verdicts(report_on_capped_arc(5)) == [(Verdict.dead_end, 1)]
+}
