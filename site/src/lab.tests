@@ -52,17 +52,49 @@ fn are_alike(one: Drawing, other: Drawing) -> Bool {
   one.size == other.size and lies_on(one, other)
 }
 
+// Cuts away what's outside each edge of the other tile, and measures what's left.
+fn shared_area(tile: [Vec], other: [Vec]) -> F64 {
+  var left: List<Vec> = copy tile
+  for at, start in other {
+    along = other[(at + 1) % other.size] - start
+    var kept = List<Vec>()
+    for index, from in left {
+      to = left[(index + 1) % left.size]
+      (from_depth, to_depth) = (along.cross(from - start), along.cross(to - start))
+      if from_depth > 0.0 { kept.push(from) }
+      if (from_depth > 0.0) != (to_depth > 0.0) {
+        kept.push(from.mix(to, from_depth / (from_depth - to_depth)))
+      }
+    }
+
+    left = kept
+  }
+
+  List.filled_by(left.size, at => left[at].cross(left[(at + 1) % left.size])).sum() / 2.0
+}
+
+// The corners of a new tile, one of whose edges runs between these two points.
+fn laid_along(form: Form, edge: Size, from: Vec, to: Vec) -> List<Vec> {
+  corners = Pose { form, at: Vec.zero(), facing: direction(0) }.corners()
+  along = corners[(edge + 1) % corners.size] - corners[edge]
+  turn = (to - from).rotate(vec2(along.x, -along.y))
+  corners.map(corner => from + (corner - corners[edge]).rotate(turn))
+}
+
+// Tries every edge of every kind against every patch. A joined patch has its partner in the way.
 fn can_grow(tiles: [Size], bath: Bath) -> Bool {
   drawing = drawing_of(tiles, bath)
   for at, tile in tiles {
     for edge, found in bath.design.kinds[bath.kinds[tile]].patches {
       patch = found else continue
       wanted = if patch.role == :key { lock(patch.glue) } else { key(patch.glue) }
-      ends = [drawing[at][edge], drawing[at][(edge + 1) % drawing[at].size]]
-      if bath.joins.partners[tile * 6 + edge] is none
-          and bath.design.kinds.any(kind => kind.patches.has(wanted))
-          and drawing.count(corners => has_corners(corners, ends)) == 1 {
-        return true
+      (start, end) = (drawing[at][edge], drawing[at][(edge + 1) % drawing[at].size])
+      for kind in bath.design.kinds {
+        for its_edge, offered in kind.patches {
+          if offered != wanted { continue }
+          newcomer = laid_along(kind.form, its_edge, end, start)
+          if drawing.all(corners => shared_area(newcomer, corners) < 1e-9) { return true }
+        }
       }
     }
   }
@@ -127,4 +159,21 @@ test "the shelf agrees with the model for any design and target" (
   var lab = pour(design, puzzle.target(), 36, seed)
   _ = lab.compare_after(6, 30.0)
   _ = lab.compare_after(1, 70.0)
+}
+
+// With one key and one lock on each kind, tiles form strings, and many curl into their own way.
+test "the shelf agrees with the model on strings that curl up" (
+  links: [(Form, u8); 2],
+  cap: Form,
+  seed: Int,
+) {
+  set_time_limit(120s)
+  kinds = links[..].map(((form, pick)) => {
+    var kind = Kind(form, [key(:red)], share: 5)
+    kind.patches[1 + pick % (form.sides - 1)] = lock(:red)
+    kind
+  })
+
+  var lab = pour(Design { kinds: kinds + [Kind(cap, [lock(:red)])] }, none, 36, seed)
+  _ = lab.compare_after(10, 30.0)
 }
