@@ -30,7 +30,7 @@ A shape has one card, so its copies are judged together, and it gets the first v
 | Clumps | In some copy, a tile has three or more joins |
 | Chains | Anything else, which is a string or a loop |
 
-A copy can grow if it has a free patch that some kind in the design matches, on an edge that doesn't lie against another of its own. That doesn't ask whether such a tile is left or has room, or whether it would lead toward the target.
+A copy can grow if some kind in the design matches one of its free patches, and could lie there without overlapping it. That doesn't ask whether such a tile is left or can get there, or whether it would lead toward the target.
 
 ### Stars and saving
 The yield is the percentage of the tiles that are in finished targets, rounded down, and a puzzle's stars go by its best yield so far. Any design can earn them. The ring's first try does make some rings, and earns one star after about three minutes.

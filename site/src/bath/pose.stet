@@ -1,10 +1,16 @@
 // Where a tile is in the bath, and how two tiles press on each other.
 import vectors { vec2 }
 import ../rules/form { Edge, Form }
+import ../rules/piece { Piece }
 import ../rules/point { Vec, direction }
 
 // `facing` is the unit vector that the form's x axis has turned to.
 pub data Pose { form: Form, at: Vec, facing: Vec }
+
+// Where a piece is within its own assembly.
+pub fn Pose.of(piece: Piece) -> Pose {
+  Pose { form: piece.form, at: piece.center.to_vec(), facing: direction(piece.turn) }
+}
 
 // Two tiles overlap by `depth`, and moving the second that far along `normal` would part them.
 pub data Contact { at: Vec, normal: Vec, depth: F64 }
@@ -33,6 +39,9 @@ pub fn Pose.contact(self, other: Pose, margin: F64) -> Contact? {
   theirs = try other.shallowest_dent(self, margin)
   if ours.depth <= theirs.depth { ours } else { Contact { ..theirs, normal: -theirs.normal } }
 }
+
+// Tiles that only touch don't overlap, however their places have been rounded.
+pub fn Pose.overlaps(self, other: Pose) -> Bool { @contact(other, -1e-6) is not none }
 
 // The edge that the other tile reaches past the least, or none if it doesn't reach one of them.
 fn Pose.shallowest_dent(self, other: Pose, margin: F64) -> Contact? {

@@ -148,7 +148,7 @@ fn Bath.fit(self, guest: Size, host: Size, move: Move, tiles: Grid) -> Fit {
     tiles.each_near(landing.at, other => {
       owner = @bodies.owners[other]
       depth = landing.contact(@bodies.poses[other], 0.0)?.depth else 0.0
-      if owner == host and depth > 1e-6 { is_blocked = true }
+      if owner == host and landing.overlaps(@bodies.poses[other]) { is_blocked = true }
       if owner != guest and depth > deepest_shove { is_awkward = true }
     })
 

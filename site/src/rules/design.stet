@@ -34,8 +34,16 @@ pub fn Kind.new(form: Form, patches: [Patch?] = [], share: Share = 1) -> Kind {
 
 pub fn Design.strength(self, glue: Glue) -> Strength { @strengths[Int(glue)] }
 
-pub fn Design.has_partner_for(self, patch: Patch) -> Bool {
-  @kinds.any(kind => kind.patches.any(other => other is some(found) and found.fits(patch)))
+// Each edge in the design that fits this patch, with the form that it's on.
+pub fn Design.partners_for(self, patch: Patch) -> List<(Form, Size)> {
+  var partners = List<(Form, Size)>()
+  for kind in @kinds {
+    for edge, other in kind.patches {
+      if other is some(found) and found.fits(patch) { partners.push((kind.form, edge)) }
+    }
+  }
+
+  partners
 }
 
 pub fn Design.uses_glue(self, glue: Glue) -> Bool {

@@ -5,6 +5,7 @@ test "tiles are dealt by their shares" {
 
 test "a patch has a partner only if some tile has its opposite" {
   design = Design { kinds: [Kind(:square, [key(:red), key(:blue)]), Kind(:diamond, [lock(:red)])] }
-  expect design.has_partner_for(key(:red)) and not design.has_partner_for(key(:blue))
+  expect design.partners_for(key(:red)) == [(Form.diamond, 0)]
+  expect design.partners_for(key(:blue)).is_empty()
   expect design.uses_glue(:blue) and not design.uses_glue(:green)
 }

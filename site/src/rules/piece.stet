@@ -54,8 +54,8 @@ pub fn Piece.docking(self, edge: Edge, host: Piece, host_edge: Edge) -> Move {
   move
 }
 
-// A new piece whose first edge lies against one of this one's.
-pub fn Piece.neighbor(self, edge: Edge, form: Form) -> Piece {
+// A new piece, with `its_edge` lying against an edge of this one.
+pub fn Piece.neighbor(self, edge: Edge, form: Form, its_edge: Edge = 0) -> Piece {
   loose = Piece { form }
-  loose.moved(loose.docking(0, self, edge))
+  loose.moved(loose.docking(its_edge, self, edge))
 }

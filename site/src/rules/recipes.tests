@@ -5,7 +5,7 @@ test "every patch in a surprise has a partner" (seed: Int) {
   made = surprise(seed)
   for kind in made.kinds {
     patches = kind.patches.filter_map(patch => patch)
-    expect patches.size >= 2 and patches.all(patch => made.has_partner_for(patch))
+    expect patches.size >= 2 and patches.all(patch => not made.partners_for(patch).is_empty())
   }
 }
 

@@ -1,9 +1,9 @@
 // The shelf as the page shows it, with each shape under a verdict on what will come of it.
+import ../bath/pose { Pose }
 import ./assemblies { Assembly, times_listed }
 import ./design { Design }
 import ./joins { Joins, site_at }
 import ./piece { Piece }
-import ./point { Point }
 import ./shape { Shape }
 import ./shelf { are_copies_of }
 
@@ -11,10 +11,10 @@ part report_proofs
 
 pub table Verdict | title: Str    | meaning: Str {
   finished        | "Finished"    | "Exactly the target"
-  promising       | "On the way"  | "Part of the target, with a patch still free"
-  chain           | "Chains"      | "Strings and loops with a patch still free"
-  clump           | "Clumps"      | "Branching growths with patches still free"
-  dead_end        | "Dead ends"   | "No free patch that any tile matches"
+  promising       | "On the way"  | "Part of the target, with room to grow"
+  chain           | "Chains"      | "Strings and loops with room to grow"
+  clump           | "Clumps"      | "Branching shapes with room to grow"
+  dead_end        | "Dead ends"   | "No free patch where any tile fits"
   loose           | "Loose tiles" | "Not joined to anything"
 }
 
@@ -131,21 +131,20 @@ fn judge(shape: Shape, target: Shape?, can_grow: Bool, branches: Bool) -> Verdic
   if branches { :clump } else { :chain }
 }
 
-// Whether some tile could match one of the assembly's free patches. An edge that lies against
-// another doesn't count, or a closed loop would seem open whenever one of its joins was mending.
+// Whether some kind of tile matches one of the assembly's free patches, and has room to join it.
 fn is_open(tiles: [Size], joins: Joins, pieces: [Piece], design: Design) -> Bool {
-  var is_sticky_at = Map<Point, Bool>()
+  poses = tiles.map(tile => Pose.of(pieces[tile]))
   for tile in tiles {
     for edge in 0..pieces[tile].form.sides {
-      if joins.neighbor(tile, edge) is not none { continue }
-      middle = pieces[tile].middle(edge)
-      is_sticky =
-        joins.free_patch(site_at(tile, edge)) is some(patch) and design.has_partner_for(patch)
-      is_sticky_at[middle] = is_sticky and not is_sticky_at.has(middle)
+      patch = joins.free_patch(site_at(tile, edge)) else continue
+      for (form, its_edge) in design.partners_for(patch) {
+        landing = Pose.of(pieces[tile].neighbor(edge, form, its_edge))
+        if not poses.any(pose => landing.overlaps(pose)) { return true }
+      }
     }
   }
 
-  is_sticky_at.any((_, is_sticky) => is_sticky)
+  false
 }
 
 fn join_count(tile: Size, joins: Joins) -> Int {

@@ -30,12 +30,7 @@ pub fn coordinates(at: Vec) -> Text { "{at.x.to_fixed(2)} {at.y.to_fixed(2)}" }
 // Stands a shape up the way that a person would: balanced, square to the page, tall, and wide end
 // down.
 fn upright(shape: Shape) -> List<Pose> {
-  poses = shape.pieces().map(piece => Pose {
-    form: piece.form,
-    at: piece.center.to_vec(),
-    facing: direction(piece.turn),
-  })
-
+  poses = shape.pieces().map(piece => Pose.of(piece))
   turns = List.filled_by(12, turn => direction(turn))
   best = turns.min_by(turn => awkwardness(poses.map(pose => pose.at.rotate(turn))))
     else panic("there are twelve")
