@@ -293,6 +293,11 @@ test "damaged progress starts a new game, and is set aside at the next save" {
   expect tab.count(css(".kind")) == 2 and tab.stored(:local, "progress.unread") == damaged
 }
 
+test "one bad number in a save costs no other star, and no design" {
+  tab = open_with_progress(saved_progress.replace(`"star":100`, `"star":256`))
+  expect stars(tab) == [1, 0, 0, 0, 0, 0, 0, 2] and tab.texts(css(".share span")) == ["4 parts"]
+}
+
 test "a saved yield of over 100% earns nothing, and gives way to a real one" {
   set_time_limit(120s)
   tab = open_with_progress(
