@@ -298,6 +298,44 @@ test "one bad number in a save costs no other star, and no design" {
   expect stars(tab) == [1, 0, 0, 0, 0, 0, 0, 2] and tab.texts(css(".share span")) == ["4 parts"]
 }
 
+// None of these is a design, a yield, or a table of either.
+const junk: List<Text> = ["null", "-1", "256", "0.5", `"all"`, "true", "[7]", `{"kinds":[]}`]
+
+// About half of the picks leave the text as it is.
+fn spoil(text: Str, pick: u8) -> Text { junk.get(pick % 16) else text }
+
+test "whichever entries of a save are damaged, all the others are kept" (picks: [(u8, u8); 8]) {
+  set_time_limit(300s)
+  design = `{"kinds":[` + saved_kind + "]}"
+  var designs = List<Text>(), percents = List<Text>()
+  for at, (design_pick, yield_pick) in picks {
+    designs.push("\"{Puzzle.all[at].name}\":{spoil(design, design_pick)}")
+    percents.push("\"{Puzzle.all[at].name}\":{spoil("100", yield_pick)}")
+  }
+
+  tab = open_with_progress(
+    `{"designs":{` + designs.join(",") + `},"best_percents":{` + percents.join(",") + "}}"
+  )
+
+  // What was kept has to outlast the next save too.
+  tab.click("strong")
+  tab.reload()
+  for at, (design_pick, yield_pick) in picks {
+    choose(tab, Puzzle.all[at].title)
+    expect (tab.texts(css(".share span")) == ["4 parts"]) == (spoil(design, design_pick) == design)
+    expect stars(tab)[at] == if spoil("100", yield_pick) == "100" { 3 } else { 0 }
+  }
+}
+
+test "damage to all the yields costs no design, and damage to all the designs costs no star" {
+  bad = each(junk)
+  tab = open_with_progress(saved_progress.replace(saved_yields, `"best_percents":` + bad))
+  expect stars(tab) == [0; 8] and tab.texts(css(".share span")) == ["4 parts"]
+  tab.store(:local, "progress", `{"designs":` + "{bad},{saved_yields}}")
+  tab.reload()
+  expect stars(tab) == [1, 3, 0, 0, 0, 0, 0, 2] and tab.count(css(".kind")) == 3
+}
+
 test "a saved yield of over 100% earns nothing, and gives way to a real one" {
   set_time_limit(120s)
   tab = open_with_progress(
