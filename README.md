@@ -35,7 +35,7 @@ A copy can grow if some kind in the design matches one of its free patches, and 
 ### Stars and saving
 The yield is the percentage of the tiles that are in finished targets, rounded down, and a puzzle's stars go by its best yield so far. Any design can earn them. The ring's first try does make some rings, and earns one star after about three minutes.
 
-A saved yield from 101% to 255% counts as none. If the save can't be read, or has any other value that's out of range, the game starts afresh, and the next save sets the old text aside under "progress.unread".
+A saved design or yield that's damaged, or a yield of over 100%, counts as none, and the rest of the save is kept. If that drops an entry, the next save sets the old text aside under "progress.replaced". A save that isn't a JSON object starts the game afresh, and is set aside under "progress.unread".
 
 ### Proved
 - **Each patch holds at most one partner, and only a matching one:** a key and a lock of the same color, on different tiles. Asking to join two such free patches always works, and neither joining nor releasing disturbs any other join (rules/joins.stet).

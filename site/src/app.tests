@@ -266,11 +266,25 @@ test "saved progress brings back the designs and the stars" {
   expect tab.texts(css(".share span")) == ["4 parts"] and tab.texts(css(".shape")) == ["2400 × 1"]
 }
 
-test "damaged progress starts a new game, and is set aside at the next save" {
+// Saves a change to the ring's design, and checks that the damaged text can still be had.
+fn expect_to_be_set_aside(tab: BrowserTab, damaged: Str, under: Str) {
+  earned = stars(tab)
+  tab.click("strong")
+  tab.reload()
+  expect stars(tab) == earned
+  expect tab.attribute("strong", "aria-pressed") == "true" and tab.stored(:local, under) == damaged
+}
+
+test "a save that can't be read at all starts a new game, and is set aside at the next save" {
+  damaged = each("[]", saved_progress.replace(`24}}`, "2"))
+  tab = open_with_progress(damaged)
+  expect stars(tab) == [0; 8] and tab.texts(css(".shape")) == ["1920 × 1", "320 × 1", "160 × 1"]
+  expect_to_be_set_aside(tab, damaged, "progress.unread")
+}
+
+test "a damaged design gives way to the first try, and is set aside at the next save" {
   set_time_limit(120s)
   (good, bad) = each(
-    (saved_progress, "[]"),
-    (`24}}`, `2`),
     (`"triangle"`, `"pentagon"`),
     (`"red"`, `"pink"`),
     (`null,null`, `null`),
@@ -280,55 +294,23 @@ test "damaged progress starts a new game, and is set aside at the next save" {
     (saved_kind, ""),
     (saved_kind, List.filled(6, saved_kind).join(",")),
     (`"weak",`, ""),
-    (`"star":100`, `"star":-1`),
-    (`"star":100`, `"star":256`),
-    (`"star":100`, `"star":"all"`),
   )
   damaged = saved_progress.replace(good, bad)
   tab = open_with_progress(damaged)
-  expect stars(tab) == [0; 8] and tab.texts(css(".shape")) == ["1920 × 1", "320 × 1", "160 × 1"]
-
-  tab.click("Remove tile 3")
-  tab.reload()
-  expect tab.count(css(".kind")) == 2 and tab.stored(:local, "progress.unread") == damaged
+  expect stars(tab) == [1, 3, 0, 0, 0, 0, 0, 2]
+  expect tab.texts(css(".shape")) == ["1920 × 1", "320 × 1", "160 × 1"]
+  expect_to_be_set_aside(tab, damaged, "progress.replaced")
 }
 
 test "one bad number in a save costs no other star, and no design" {
-  tab = open_with_progress(saved_progress.replace(`"star":100`, `"star":256`))
+  damaged = saved_progress.replace(`"star":100`, `"star":` + each("-1", "256", `"all"`))
+  tab = open_with_progress(damaged)
   expect stars(tab) == [1, 0, 0, 0, 0, 0, 0, 2] and tab.texts(css(".share span")) == ["4 parts"]
-}
-
-// None of these is a design, a yield, or a table of either.
-const junk: List<Text> = ["null", "-1", "256", "0.5", `"all"`, "true", "[7]", `{"kinds":[]}`]
-
-// About half of the picks leave the text as it is.
-fn spoil(text: Str, pick: u8) -> Text { junk.get(pick % 16) else text }
-
-test "whichever entries of a save are damaged, all the others are kept" (picks: [(u8, u8); 8]) {
-  set_time_limit(300s)
-  design = `{"kinds":[` + saved_kind + "]}"
-  var designs = List<Text>(), percents = List<Text>()
-  for at, (design_pick, yield_pick) in picks {
-    designs.push("\"{Puzzle.all[at].name}\":{spoil(design, design_pick)}")
-    percents.push("\"{Puzzle.all[at].name}\":{spoil("100", yield_pick)}")
-  }
-
-  tab = open_with_progress(
-    `{"designs":{` + designs.join(",") + `},"best_percents":{` + percents.join(",") + "}}"
-  )
-
-  // What was kept has to outlast the next save too.
-  tab.click("strong")
-  tab.reload()
-  for at, (design_pick, yield_pick) in picks {
-    choose(tab, Puzzle.all[at].title)
-    expect (tab.texts(css(".share span")) == ["4 parts"]) == (spoil(design, design_pick) == design)
-    expect stars(tab)[at] == if spoil("100", yield_pick) == "100" { 3 } else { 0 }
-  }
+  expect_to_be_set_aside(tab, damaged, "progress.replaced")
 }
 
 test "damage to all the yields costs no design, and damage to all the designs costs no star" {
-  bad = each(junk)
+  bad = each("null", "-1", "256", "0.5", `"all"`, "true", "[7]", `{"kinds":[]}`)
   tab = open_with_progress(saved_progress.replace(saved_yields, `"best_percents":` + bad))
   expect stars(tab) == [0; 8] and tab.texts(css(".share span")) == ["4 parts"]
   tab.store(:local, "progress", `{"designs":` + "{bad},{saved_yields}}")

@@ -1,16 +1,17 @@
 // The puzzle that the player is on, and her designs and best yields, which the browser keeps.
-import json { Json }
 import storage
 import extra/undo
 import ../rules/design { Design }
+import ../rules/progress { Progress, read_progress }
 import ../rules/puzzles { Puzzle }
 import ../rules/yields
 
-// Each map's keys are the names of puzzles.
-data Progress { designs: Map<Text, Design> = Map(), best_percents: Map<Text, u8> = Map() }
-Progress is Json
-
-live progress = storage.slot("progress", Progress {}, on.outside_change: @history.clear())
+live progress = storage.slot(
+  "progress",
+  Progress {},
+  from_text: read_progress,
+  on.outside_change: @history.clear(),
+)
 
 pub var puzzle = Puzzle.ring
 pub live draft = @progress.value.designs.get(@puzzle.name) else @puzzle.first_try()
