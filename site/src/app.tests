@@ -169,6 +169,18 @@ test "a hint offers a solution, which Undo takes back" {
   expect tab.texts(css(".share span")) == ["1 part", "1 part"]
 }
 
+test "a design that a solution has replaced can be had back after a look at another puzzle" {
+  tab = open_page()
+  tab.click("Add a diamond")
+  tab.click("Hint")
+  tab.click("Show me a solution")
+  choose(tab, "Star")
+  choose(tab, "Ring")
+  expect tab.is_enabled("Undo")
+  tab.click("Undo")
+  expect tab.texts(css(".share span")) == ["12 parts", "2 parts", "1 part", "1 part"]
+}
+
 test "free play has no goal, and each recipe brings its own heat" {
   tab = open_page()
   choose(tab, "Free play")
