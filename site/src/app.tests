@@ -358,6 +358,71 @@ test "tabs that play at the same time keep each other's stars" {
   for tab in [first, second, third] { expect stars(tab) == [0, 1, 0, 2, 0, 0, 0, 0] }
 }
 
+// ## Keeping designs
+
+// Everything that the workbench shows of the design.
+fn design_shown(tab: BrowserTab) -> Text {
+  (_, some(rest)) = tab.screen().cut_text("[Edge 1 of tile 1") else panic("it has a tile")
+  rest.cut_text("Press an edge").0
+}
+
+type Interruption = other_puzzle | other_tab | reload | pour
+
+fn interrupt(tab: BrowserTab, title: Str, interruption: Interruption) {
+  match interruption {
+    :other_puzzle => {
+      choose(tab, "Star")
+      tab.click("Add a square")
+    }
+    :other_tab => {
+      other = open_page()
+      other.click("weak")
+      other.close()
+    }
+    :reload => tab.reload()
+    :pour => tab.click(css(".pour"))
+  }
+
+  choose(tab, title)
+}
+
+test "Undo goes back through every design that a puzzle has had, whatever came in between" {
+  set_time_limit(300s)
+  (title, replacement) = each(
+    ("Sun", "Show me a solution"),
+    ("Sun", "Start over"),
+    ("Sun", "Remove tile 1"),
+    ("Free play", "Vines"),
+    ("Free play", "Surprise me"),
+  )
+  tab = open_page()
+  choose(tab, title)
+  first_try = design_shown(tab)
+  tab.click("Add a diamond")
+  her_own = design_shown(tab)
+  if replacement is "Show me a solution" | "Start over" { tab.click("Hint") }
+  tab.click(replacement)
+
+  interruption = each(Interruption.all)
+  for design in [her_own, first_try] {
+    interrupt(tab, title, interruption)
+    expect tab.is_enabled("Undo") and design_shown(tab) != design
+    tab.click("Undo")
+    expect design_shown(tab) == design
+  }
+
+  expect tab.is_disabled("Undo")
+}
+
+test "a tab that missed another's save doesn't lose that design by saving over it" {
+  tab = open_page()
+  tab.store(:local, "progress", saved_progress, is_heard: false)
+  tab.click("Add a diamond")
+  expect tab.count(css(".kind")) == 4 and tab.is_enabled("Undo")
+  tab.click("Undo")
+  expect tab.texts(css(".share span")) == ["4 parts"]
+}
+
 // ## The picture
 
 // Drawing in software is slow, so it's only turned on just before a look.
