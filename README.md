@@ -35,7 +35,9 @@ A copy can grow if some kind in the design matches one of its free patches, and 
 ### Stars and saving
 The yield is the percentage of the tiles that are in finished targets, rounded down, and a puzzle's stars go by its best yield so far. Any design can earn them. The ring's first try does make some rings, and earns one star after about three minutes.
 
-A saved design or yield that's damaged, or a yield of over 100%, counts as none, and the rest of the save is kept. If that drops an entry, the next save sets the old text aside under "progress.replaced". A save that isn't a JSON object starts the game afresh, and is set aside under "progress.unread".
+Each puzzle's last hundred designs are saved for Undo, so one that a solution or a recipe has replaced can be had back after a reload, or from another tab. There's no Redo.
+
+A saved design, history or yield that's damaged, or a yield of over 100%, counts as none, and the rest of the save is kept. If that drops an entry, the next save sets the old text aside under "progress.replaced". A save that isn't a JSON object starts the game afresh, and is set aside under "progress.unread".
 
 ### Proved
 - **Each patch holds at most one partner, and only a matching one:** a key and a lock of the same color, on different tiles. Asking to join two such free patches always works, and neither joining nor releasing disturbs any other join (rules/joins.stet).
@@ -46,6 +48,7 @@ A saved design or yield that's damaged, or a yield of over 100%, counts as none,
 - **The cards are true.** Between them they show every tile once. Each has at least one copy, every copy is a whole assembly of the card's shape, and no shape is on two cards. The figures for a card, a section, the whole shelf and the yield count the tiles that are really there. Holding the cards still under the pointer changes only their order (lab.stet, rules/report.stet, rules/report_proofs.stet).
 - **Verdicts follow the table above,** given the answers to whether a copy can grow, whether it branches and whether it's part of the target. Finding those answers is only tested (rules/report_proofs.stet).
 - **Each third of the goal earns a star.** Recording a yield never takes a star away, or changes another puzzle's (rules/puzzles.stet, rules/yields.stet).
+- **Replacing a design keeps the old one, and Undo brings it back.** Only the oldest of a hundred is forgotten, and neither step changes a yield or another puzzle's designs. Saving them and reading them back is only tested (rules/progress.stet).
 
 ### Where the proofs stop
 - They're about calls that return, and don't rule out a panic.
@@ -79,8 +82,9 @@ It's all in site/src.
 | picture/ | The camera and the shaders |
 | state/, views/ | The page's vars and its markup |
 
-The page uses Stet's look, icons, tabs, dialog, toasts, tooltips, gestures, undo and zoom buttons. It leaves these parts:
+The page uses Stet's look, icons, tabs, dialog, toasts, tooltips, gestures and zoom buttons. It leaves these parts:
 - data_table, since the shelf is a gallery of pictures and has no columns.
 - The Zoomable frame, which scales markup. The bath is redrawn through a camera, so it uses extra/gestures.
+- undo, since the history is part of the save, which tabs share.
 - panes, since the panels have fixed widths and stack on a phone.
 - shortcuts and menus, since there are few commands, and each has its own button.

@@ -1,10 +1,70 @@
 // All that the browser keeps for a player.
 import json { Json, RawJson }
 import ./design { Design }
+import ./puzzles { Puzzle }
 
-// Each map's keys are the names of puzzles.
-pub data Progress { designs: Map<Text, Design> = Map(), best_percents: Map<Text, u8> = Map() }
+// With this many for every puzzle, a save takes at most 1.2 of the 5 MB that a browser allows.
+const most_undos = 100
+
+// Each map's keys are the names of puzzles. A puzzle's earlier designs are oldest first.
+pub type Progress {
+  designs: Map<Text, Design> = Map(),
+  earlier_designs: Map<Text, List<Design>> = Map(),
+  pub best_percents: Map<Text, u8> = Map(),
+}
+
 pub Progress is Json { is_saved = true }
+
+pub fn Progress.new() -> Progress { Progress {} }
+
+pub fn Progress.design(self, puzzle: Puzzle) -> Design {
+  @designs.get(puzzle.name) else puzzle.first_try()
+}
+
+fn Progress.history(self, puzzle: Puzzle) -> [Design] { @earlier_designs.get(puzzle.name) else [] }
+
+pub fn Progress.can_undo(self, puzzle: Puzzle) -> Bool { not @history(puzzle).is_empty() }
+
+pub fn Progress.adopt(edit self, puzzle: Puzzle, design: Design) {
+  claim @design(puzzle) == design and @differs_only_in(puzzle, old self)
+
+  // The design that's replaced is kept, and only the oldest of a full history is forgotten.
+  claim if design == old @design(puzzle) {
+    identical(self, old self)
+  } else {
+    @history(puzzle)
+      == (old @history(puzzle))[Int(old @history(puzzle).size >= 100)..] + [old @design(puzzle)]
+  }
+
+  replaced = @design(puzzle)
+  if design == replaced { return }
+  var history: List<Design> = @history(puzzle)
+  if history.size >= most_undos { _ = history.remove(0) }
+  history.push(replaced)
+  @earlier_designs[puzzle.name] = history
+  @designs[puzzle.name] = design
+}
+
+pub fn Progress.undo(edit self, puzzle: Puzzle) {
+  claim @differs_only_in(puzzle, old self)
+  claim if old @history(puzzle).is_empty() {
+    identical(self, old self)
+  } else {
+    @history(puzzle) + [@design(puzzle)] == old @history(puzzle)
+  }
+
+  var history: List<Design> = @history(puzzle)
+  @designs[puzzle.name] = history.pop() else return
+  @earlier_designs[puzzle.name] = history
+}
+
+// Every yield is as it was, and so are the other puzzles' designs and histories.
+spec fn Progress.differs_only_in(self, puzzle: Puzzle, before: Progress) -> Bool {
+  @best_percents == before.best_percents and every other: Puzzle {
+    other == puzzle
+      or (@design(other) == before.design(other) and @history(other) == before.history(other))
+  }
+}
 
 // A damaged save is read an entry at a time, so that a bad one costs no other.
 pub fn read_progress(text: Str) -> Progress? {
@@ -12,6 +72,7 @@ pub fn read_progress(text: Str) -> Progress? {
   tables = try json.try_decode<Map<Text, RawJson>>(text)
   Progress {
     designs: sound_entries<Design>(tables, "designs"),
+    earlier_designs: sound_entries<List<Design>>(tables, "earlier_designs"),
     best_percents: sound_entries<u8>(tables, "best_percents"),
   }
 }

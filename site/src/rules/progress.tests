@@ -1,23 +1,63 @@
-import ./puzzles { Puzzle }
+import ./design { Kind, Strength }
+import ./patch { lock }
 import ./recipes { surprise }
 
-// None of these is a design, a yield, or a table of either.
+// None of these is a design, a list of designs or a yield.
 const junk: List<Text> = ["null", "-1", "256", "0.5", `"all"`, "true", "[7]", `{"kinds":[]}`]
 
 fn table_of(entries: [Text]) -> Text { `{` + entries.join(",") + `}` }
 
 // About half of the picks leave their entries sound.
-test "whichever entries of a save are damaged, all the others are kept" (picks: [(u8, u8); 9]) {
-  var designs = List<Text>(), percents = List<Text>(), sound = Progress {}
-  for at, (design_pick, yield_pick) in picks {
-    (name, design, percent) = (Puzzle.all[at].name, surprise(at), u8(at * 10))
-    (bad_design, bad_yield) = (junk.get(design_pick % 16), junk.get(yield_pick % 16))
-    designs.push("\"{name}\":{bad_design else json.encode(design)}")
-    percents.push("\"{name}\":{bad_yield else json.encode(percent)}")
-    if bad_design is none { sound.designs[name] = design }
-    if bad_yield is none { sound.best_percents[name] = percent }
+fn add_entry<T: Json + Copy + Owned>(
+  name: Str,
+  value: T,
+  pick: u8,
+  edit texts: List<Text>,
+  edit sound: Map<Text, T>,
+) {
+  bad = junk.get(pick % 16)
+  texts.push("\"{name}\":{bad else json.encode(value)}")
+  if bad is none { sound[name] = value }
+}
+
+test "whichever entries of a save are damaged, all the others are kept" (picks: [[u8; 3]; 9]) {
+  var designs = List<Text>(), earlier = List<Text>(), percents = List<Text>(), sound = Progress()
+  for at, pick in picks {
+    name = Puzzle.all[at].name
+    history: List<Design> = [surprise(at + 10), surprise(at + 20)]
+    add_entry(name, surprise(at), pick[0], edit designs, edit sound.designs)
+    add_entry(name, history, pick[1], edit earlier, edit sound.earlier_designs)
+    add_entry(name, u8(at * 10), pick[2], edit percents, edit sound.best_percents)
   }
 
-  text = table_of([`"designs":` + table_of(designs), `"best_percents":` + table_of(percents)])
+  text = table_of([
+    `"designs":` + table_of(designs),
+    `"earlier_designs":` + table_of(earlier),
+    `"best_percents":` + table_of(percents),
+  ])
   expect read_progress(text) == sound
+}
+
+// No design takes more text than these, and each step's differs from the one before.
+fn largest_design(step: Int) -> Design {
+  Design {
+    kinds: List.filled(5, Kind(:hexagon, [some(lock(:yellow)); 6], share: 10 + step % 3)),
+    strengths: List.filled(5, Strength.strong),
+  }
+}
+
+test "Undo goes back a hundred steps in each puzzle, and the fullest save fits a browser" {
+  var progress = Progress()
+  for puzzle in Puzzle.all {
+    for step in 0..=110 { progress.adopt(puzzle, largest_design(step)) }
+  }
+
+  text = json.encode(progress)
+  expect text.size < 1_200_000 and read_progress(text) == progress
+  for step in reverse 10..110 {
+    progress.undo(:sun)
+    expect progress.design(:sun) == largest_design(step)
+  }
+
+  expect not progress.can_undo(:sun) and progress.can_undo(:star)
 }

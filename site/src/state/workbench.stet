@@ -1,26 +1,17 @@
 // The puzzle that the player is on, and her designs and best yields, which the browser keeps.
 import storage
-import extra/undo
 import ../rules/design { Design }
 import ../rules/progress { Progress, read_progress }
 import ../rules/puzzles { Puzzle }
 import ../rules/yields
 
-live progress = storage.slot(
-  "progress",
-  Progress {},
-  from_text: read_progress,
-  on.outside_change: @history.clear(),
-)
+live progress = storage.slot("progress", Progress(), from_text: read_progress)
 
 pub var puzzle = Puzzle.ring
-pub live draft = @progress.value.designs.get(@puzzle.name) else @puzzle.first_try()
-pub var history = undo.History<Design>.new()
+pub live draft = @progress.value.design(@puzzle)
+pub live can_undo = @progress.value.can_undo(@puzzle)
 
-pub fn open(chosen: Puzzle) {
-  @puzzle = chosen
-  @history.clear()
-}
+pub fn open(chosen: Puzzle) { @puzzle = chosen }
 
 pub fn change(make_change: fn(edit Design)) {
   var design = copy @draft
@@ -29,19 +20,13 @@ pub fn change(make_change: fn(edit Design)) {
 }
 
 pub fn adopt(design: Design) {
-  if design == @draft { return }
-  @history.record(@draft)
-  save(design)
+  played = @puzzle
+  @progress.change(it => it.adopt(played, design))
 }
 
 pub fn undo_change() {
-  var design = copy @draft
-  if @history.undo(edit design) { save(design) }
-}
-
-fn save(design: Design) {
-  name = @puzzle.name
-  @progress.change(it => it.designs[name] = design)
+  played = @puzzle
+  @progress.change(it => it.undo(played))
 }
 
 pub fn stars(of: Puzzle) -> Int { of.stars(best_percent(of)) }

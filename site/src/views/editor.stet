@@ -26,7 +26,7 @@ pub view Editor() {
       class="icon"
       aria-label="Undo"
       data-tip="Undo"
-      disabled={not workbench.history.can_undo()}
+      disabled={not workbench.can_undo}
       on.click={workbench.undo_change()}
     >
       <Icon name={icons.undo_2}/>
