@@ -158,6 +158,31 @@ test "a shape can be picked from the shelf, or by tapping it in the bath" {
   expect tab.texts(css(".caption b")) == ["160 copies of 1 tile"]
 }
 
+// Pauses with a loose triangle in the middle of the view.
+fn open_over_a_triangle() -> BrowserTab {
+  tab = open_page()
+  wait(1s)
+  tab.click("Pause")
+  tab.click("160 copies of 1 tile")
+  tab.click("Light everything")
+  wait(3s)
+  tab
+}
+
+fn press_for(tab: BrowserTab, time: Duration) {
+  tab.hover(css("canvas"))
+  tab.pointer_down()
+  wait(time)
+  tab.pointer_up()
+}
+
+test "holding the flame to a spot doesn't pick the shape that's there" {
+  tab = open_over_a_triangle()
+  tab.click("Melt a spot")
+  press_for(tab, 2s)
+  expect tab.count(css(".caption")) == 0
+}
+
 test "a hint offers a solution, which Undo takes back" {
   tab = open_page()
   choose(tab, "Sun")
