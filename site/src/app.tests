@@ -183,6 +183,37 @@ test "holding the flame to a spot doesn't pick the shape that's there" {
   expect tab.count(css(".caption")) == 0
 }
 
+type Press = quick | held | dragged | right_button
+
+test "a press in the bath changes what's picked only if it does nothing else" {
+  set_time_limit(300s)
+  tool = each("Move the view", "Stir", "Melt a spot", "Chill a spot")
+  tab = open_over_a_triangle()
+  tab.click(tool)
+  for press in Press.all {
+    match press {
+      :quick => press_for(tab, 150ms)
+      :held => press_for(tab, 600ms)
+      :dragged => {
+        tab.hover(css("canvas"))
+        tab.pointer_down()
+        tab.point_at(css("canvas"), 100.0, 200.0)
+        box = tab.bounding_box(css("canvas"))
+        tab.point_at(css("canvas"), box.width / 2.0, box.height / 2.0)
+        tab.pointer_up()
+      }
+      :right_button => tab.right_click(css("canvas"))
+    }
+
+    if press == :quick or (press == :held and tool == "Move the view") {
+      expect tab.texts(css(".caption b")) == ["160 copies of 1 tile"]
+      tab.click("Light everything")
+    }
+
+    expect tab.count(css(".caption")) == 0
+  }
+}
+
 test "a hint offers a solution, which Undo takes back" {
   tab = open_page()
   choose(tab, "Sun")
