@@ -13,6 +13,9 @@ import ./sketch { Sketch }
 import ./toolbar { Toolbar }
 import ./words
 
+// A tool that's held any longer is being used, and picks nothing.
+const longest_tap_ms = 350.0
+
 fn size_of(event: PointerEvent) -> Vec { vec2(event.width, event.height) }
 
 fn point_under(event: PointerEvent) -> Vec {
@@ -25,10 +28,19 @@ fn card_under(event: PointerEvent) -> Card? {
 
 pub view BathView() {
   var pointers = gestures.Pointers.new()
+  var pressed_since = 0.0
 
   // One pointer holds the tool, and a second puts it away to pinch.
   fn hold_tool(event: PointerEvent) {
     controls.press(if @pointers.count() == 1 { point_under(event) } else { none })
+  }
+
+  // Any button but the main one is the browser's.
+  fn press(event: PointerEvent) {
+    if event.button != 0 { return }
+    @pointers.press(event)
+    @pressed_since = event.time_stamp
+    hold_tool(event)
   }
 
   fn drag(event: PointerEvent) {
@@ -39,7 +51,8 @@ pub view BathView() {
 
   fn lift(event: PointerEvent) {
     controls.press(none)
-    if @pointers.lift(event) { session.pick(card_under(event)) }
+    has_used_tool = controls.tool is not none and event.time_stamp - @pressed_since > longest_tap_ms
+    if @pointers.lift(event) and not has_used_tool { session.pick(card_under(event)) }
   }
 
   <section id="bath" class="bath" aria-label="Bath">
@@ -47,10 +60,7 @@ pub view BathView() {
       role="img"
       aria-label="A warm bath full of tiles, which jostle and snap together."
       on.mount={screen.attach(element)}
-      on.pointerdown={
-        @pointers.press(event)
-        hold_tool(event)
-      }
+      on.pointerdown={press(event)}
       on.pointermove={drag(event)}
       on.pointerup={lift(event)}
       on.pointercancel={
