@@ -255,6 +255,14 @@ test "the page fits a phone" {
   expect tab.bounding_box(css("canvas")).width > 370.0 and tab.bounding_box("Heat").width > 70.0
 }
 
+// ## With only a keyboard
+
+test "Tab stops at the bath" {
+  tab = open_page()
+  tab.press_in("Pour again", "tab")
+  expect tab.is_focused(css("canvas"))
+}
+
 // ## Stars and saved progress
 
 // Each target's stars, from the ring to the ladder.
