@@ -263,6 +263,56 @@ test "Tab stops at the bath" {
   expect tab.is_focused(css("canvas"))
 }
 
+// Pours are seeded, so two baths that are worked alike have the same shelf.
+test "holding Space does to the bath just what holding the mouse in its middle does" {
+  set_time_limit(300s)
+  tool = each("Stir", "Melt a spot", "Chill a spot")
+  (by_mouse, by_keys, untouched) = (open_page(), open_page(), open_page())
+  wait(2s)
+  by_mouse.click(tool)
+  by_keys.press_in(tool, "enter")
+  by_keys.focus(css("canvas"))
+  by_keys.key_down("space")
+  press_for(by_mouse, 1s)
+  by_keys.key_up("space")
+  wait(1s)
+  expect by_keys.texts(css(".shape")) == by_mouse.texts(css(".shape"))
+  expect by_keys.texts(css(".shape")) != untouched.texts(css(".shape"))
+}
+
+test "each arrow key moves the view as a drag of a tenth of the bath does" {
+  set_time_limit(120s)
+  tab = open_over_a_triangle()
+  tab.click("Move the view")
+  box = tab.bounding_box(css("canvas"))
+  for (key, x, y) in [
+    ("right", 0.1, 0.0), ("down", 0.0, 0.1), ("left", -0.1, 0.0), ("up", 0.0, -0.1),
+  ] {
+    tab.point_at(css("canvas"), 200.0, 200.0)
+    tab.pointer_down()
+    tab.point_at(css("canvas"), 200.0 + x * box.width, 200.0 + y * box.width)
+    tab.pointer_up()
+
+    // The key goes after the triangle, and brings it back to the middle.
+    tab.press_in(css("canvas"), key)
+    tab.click(css("canvas"))
+    expect tab.texts(css(".caption b")) == ["160 copies of 1 tile"]
+    tab.click("Light everything")
+  }
+}
+
+test "whatever a tip tells a mouse, the keyboard can find out" {
+  tab = open_page()
+  expect tab.count(css("[data-tip]:not(button, [tabindex], .melts, .shelf header)")) == 0
+
+  // Those last two say what a button or the caption does.
+  expect tab.attribute(css(".melts:nth-child(2)"), "data-tip") == "Melts near 75 °C"
+  expect tab.attribute("firm", "data-tip") == "The red glue melts near 75 °C"
+  tab.press_in("160 copies of 1 tile", "enter")
+  expect tab.texts(css(".caption span")).first()
+    == tab.attribute(css(".verdict-loose header"), "data-tip")
+}
+
 // ## Stars and saved progress
 
 // Each target's stars, from the ring to the ladder.
