@@ -9,7 +9,7 @@ A puzzle about things that build themselves. Put keys and locks on the edges of 
 ## What you can do
 - **Design** up to five kinds of triangle, square, diamond and hexagon. Press an edge for a key, again for a lock, and again to clear it. Set each kind's share of the pour, and make each of the five glues weak, firm or strong.
 - **Solve eight targets,** from a ring to a ladder. Each starts with a design that goes wrong, and has a hint and a solution. Finished targets turn to gold, and each third of the goal earns a star. The browser keeps your designs and stars.
-- **Work the bath.** Set its heat, stir it, or hold a flame or ice to one spot. Pause it, hurry it, or zoom with the wheel or a pinch.
+- **Work the bath.** Set its heat, stir it, or hold a flame or ice to one spot. Pause it, hurry it, or zoom with the wheel or a pinch. While the bath has the focus, the arrow keys move the view, and Space holds the tool in its middle.
 - **Read the shelf,** where "12 × 6" means twelve copies of a shape that has six tiles. Pick a shape there, or tap one in the bath, to light up all of its copies.
 - **Play freely,** with recipes for crystals, lace and vines, or a random design.
 

@@ -274,7 +274,9 @@ test "holding Space does to the bath just what holding the mouse in its middle d
   by_keys.focus(css("canvas"))
   by_keys.key_down("space")
   press_for(by_mouse, 1s)
-  by_keys.key_up("space")
+
+  // Leaving the bath lets go of the tool too.
+  if each(true, false) { by_keys.key_up("space") } else { by_keys.press("tab") }
   wait(1s)
   expect by_keys.texts(css(".shape")) == by_mouse.texts(css(".shape"))
   expect by_keys.texts(css(".shape")) != untouched.texts(css(".shape"))

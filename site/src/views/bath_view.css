@@ -3,6 +3,21 @@ canvas { position: absolute; inset: 0; width: 100%; height: 100%; touch-action: 
 .no-gpu { position: absolute; inset: 40% 2rem auto; text-align: center; }
 .zoom { position: absolute; top: 0; right: 0; width: 10rem; height: 3.6rem; }
 
+canvas:focus-visible { outline-offset: -3px; }
+canvas:not(:focus-visible) + .keys { display: none; }
+
+.keys {
+  position: absolute;
+  inset: auto 0.5rem 4.2rem;
+  width: fit-content;
+  margin: auto;
+  padding: 0.3rem 0.7rem;
+  border-radius: 8px;
+  background: #0e1622ee;
+  font-size: 0.8rem;
+  pointer-events: none;
+}
+
 .caption {
   position: absolute;
   top: 0.7rem;

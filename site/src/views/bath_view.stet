@@ -1,6 +1,7 @@
 // The canvas that shows the bath.
 import browser
 import icons { Icon }
+import page
 import vectors { vec2 }
 import extra/gestures
 import extra/zoomable/buttons
@@ -29,6 +30,7 @@ fn card_under(event: PointerEvent) -> Card? {
 pub view BathView() {
   var pointers = gestures.Pointers.new()
   var pressed_since = 0.0
+  var is_space_down = false
 
   // One pointer holds the tool, and a second puts it away to pinch.
   fn hold_tool(event: PointerEvent) {
@@ -55,9 +57,25 @@ pub view BathView() {
     if @pointers.lift(event) and not has_used_tool { session.pick(card_under(event)) }
   }
 
+  // Space holds the tool in the middle of the view.
+  fn set_space(is_down: Bool) {
+    @is_space_down = is_down
+    controls.press(if is_down { screen.lens.view.center } else { none })
+  }
+
+  fn move_by_key(event: KeyEvent) {
+    box = page.rect("#bath") else panic("the bath has the focus")
+    motion = gestures.key(event, box.width, box.height) else return
+    event.prevent_default()
+    screen.follow(motion, vec2(box.width, box.height))
+    if @is_space_down { controls.press(screen.lens.view.center) }
+  }
+
   <section id="bath" class="bath" aria-label="Bath">
     <canvas
-      role="img"
+      role="application"
+      tabindex="0"
+      aria-describedby="bath-keys"
       aria-label="A warm bath full of tiles, which jostle and snap together."
       on.mount={screen.attach(element)}
       on.pointerdown={press(event)}
@@ -68,7 +86,12 @@ pub view BathView() {
         controls.press(none)
       }
       on.wheel.prevent={screen.follow(gestures.wheel(event, always_zooms: true), size_of(event))}
+      on.keydown={move_by_key(event)}
+      on.keydown.space.prevent={set_space(true)}
+      on.keyup={if event.key == " " { set_space(false) }}
+      on.blur={set_space(false)}
     ></canvas>
+    <p id="bath-keys" class="keys">"Arrows move the view. Hold Space to use the tool in its middle."</p>
     <div class="zoom">
       <buttons.Buttons
         can_zoom_in={screen.lens.can_zoom_in()}

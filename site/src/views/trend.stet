@@ -8,6 +8,7 @@ pub view Trend() {
     viewBox="0 0 100 100"
     preserveAspectRatio="none"
     role="img"
+    tabindex="0"
     aria-label="Each section's share of the tiles, over the last minute"
     data-tip="Each section's share of the tiles, over the last minute"
   >
