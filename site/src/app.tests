@@ -255,6 +255,13 @@ test "the page fits a phone" {
   expect tab.bounding_box(css("canvas")).width > 370.0 and tab.bounding_box("Heat").width > 70.0
 }
 
+test "on a phone, the caption leaves the zoom buttons clear" {
+  tab = open_page()
+  tab.resize(360, 740)
+  tab.click("160 copies of 1 tile")
+  expect not tab.bounding_box(css(".caption")).overlaps(tab.bounding_box("Zoom in"))
+}
+
 // ## With only a keyboard
 
 test "Tab stops at the bath" {
