@@ -262,6 +262,27 @@ test "on a phone, the caption leaves the zoom buttons clear" {
   expect not tab.bounding_box(css(".caption")).overlaps(tab.bounding_box("Zoom in"))
 }
 
+test "at any size, nothing that floats covers a control when Tab reaches it" {
+  set_time_limit(300s)
+  (width, height) = each((1280, 620), (980, 600), (700, 500), (320, 640))
+  tab = open_page()
+  tab.resize(width, height)
+
+  // The ladder's solution fills the workbench.
+  pour_solution(tab, "Ladder")
+  wait(1s)
+  tab.click("Pause")
+  tab.click(css(".verdict-promising .shape:first-child"))
+  tab.focus("Hint")
+  while not tab.is_focused(css(".trend")) {
+    tab.press("tab")
+    if tab.is_focused(css("canvas")) { continue }
+    control = tab.bounding_box(css(":focus"))
+    floating = css(":is(.bench footer, .caption, .toolbar, .zoom button):not(:focus-within)")
+    expect not tab.bounding_boxes(floating).any(box => box.overlaps(control))
+  }
+}
+
 // ## With only a keyboard
 
 test "Tab stops at the bath" {
