@@ -1,4 +1,4 @@
-.bath { grid-area: bath; position: relative; background: #090f17; }
+.bath { grid-area: bath; position: relative; container-type: inline-size; background: #090f17; }
 canvas { position: absolute; inset: 0; width: 100%; height: 100%; touch-action: none; }
 .no-gpu { position: absolute; inset: 40% 2rem auto; text-align: center; }
 .zoom { position: absolute; top: 0; right: 0; width: 10rem; height: 3.6rem; }
@@ -34,3 +34,8 @@ canvas:not(:focus-visible) + .keys { display: none; }
 .caption :global(.sketch) { width: 3.6rem; height: 3.6rem; }
 .caption p { margin: 0; }
 .caption span { display: block; color: var(--verdict); font-size: 0.8rem; }
+
+/* Where there's no room beside the zoom buttons, the caption goes below them. */
+@container (max-width: 32rem) {
+  .caption { top: 3.6rem; margin-right: 0.7rem; }
+}

@@ -22,6 +22,9 @@
 .new-kind :global(.sketch) { display: block; width: 3.2rem; height: 3.2rem; }
 .new-kind span, .tip { color: var(--faint); font-size: 0.8rem; line-height: 1.35; }
 
+/* A control that gets the focus is scrolled clear of the footer. */
+.kinds :global(button), .glues button { scroll-margin-bottom: 6rem; }
+
 footer {
   position: sticky;
   bottom: -0.9rem;
