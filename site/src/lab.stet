@@ -10,11 +10,18 @@ import ./rules/shape { Shape }
 pub unique type Lab { bath: Bath, stage: Stage, target: Shape? }
 
 export fn pour(design: Design, target: Shape?, tile_count: Size, seed: Int) -> Lab {
+  claim result.bath.kinds.size == tile_count
+  claim result.bath.design == design and result.target == target
+
   bath = Bath(design, tile_count, seed)
   Lab { stage: Stage(bath), bath, target }
 }
 
 export fn Lab.advance(edit self, steps: Size, water: Conditions) {
+  // No tile comes, goes or changes its kind.
+  claim @bath.kinds == old @bath.kinds
+  claim @bath.design == old @bath.design and @target == old @target
+
   for _ in 0..steps {
     @bath.step(water)
     @stage.follow(@bath, water)
@@ -30,6 +37,7 @@ export fn Lab.next_scene(edit self, seconds: F64, water: Conditions) -> Scene {
 
 // Sorts the shelf, and lights the tiles to match it.
 export fn Lab.take_stock(edit self, picked: Shape?) -> Report {
+  claim result.tiles_shown() == @bath.kinds.size
   claim result.is_true_to(@bath.joins, @bath.bodies.pieces)
   claim result.has_right_verdicts(@bath.joins, @bath.bodies.pieces, @bath.design, @target)
 

@@ -5,7 +5,7 @@ import ../rules/assemblies { is_whole }
 import ../rules/design { Design }
 import ../rules/form { most_sides }
 import ../rules/joins { Joins, edge_of, tile_of }
-import ../rules/patch { Glue }
+import ../rules/patch { Glue, Patch }
 import ../rules/piece { Move, Piece, docks, edges_meet, moving_keeps_edges_together }
 import ../rules/point { Vec, heading }
 import ../rules/shelf { Shelf }
@@ -39,6 +39,15 @@ pub type Bath {
 }
   claim @bodies.are_sound()
   claim places_agree(@joins, @bodies.owners, @bodies.pieces)
+  claim are_as_designed(@joins.patches, @kinds, @design)
+
+// Every tile has just the patches that the player gave its kind, so those are what joins match.
+spec fn are_as_designed(patches: [Patch?], kinds: [Size], design: Design) -> Bool {
+  patches.size == kinds.size * 6 and every site, patch in patches {
+    kinds[site / 6] < design.kinds.size
+      and patch == (design.kinds[kinds[site / 6]].patches.get(site % 6) else none)
+  }
+}
 
 // Joined tiles are in the same body, and their joined edges meet exactly. Every shape rests on
 // this.
@@ -65,6 +74,8 @@ const soaking_ticks = 210
 const golden_angle = 2.399963
 
 pub fn Bath.new(design: Design, tile_count: Size, seed: Int) -> Bath {
+  claim result.design == design and result.kinds.size == tile_count
+
   var rng = random.new(seed), kinds = design.deal(tile_count)
   rng.shuffle(edit kinds)
 
@@ -96,6 +107,8 @@ pub fn Bath.new(design: Design, tile_count: Size, seed: Int) -> Bath {
 
 // Moves the bath on by a sixtieth of a second.
 pub fn Bath.step(edit self, water: Conditions) {
+  claim @design == old @design and @kinds == old @kinds
+
   @tick += 1
   oldest = @tick - spark_ticks
   @sparks.retain(spark => spark.tick > oldest)
