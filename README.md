@@ -6,6 +6,11 @@ A puzzle about things that build themselves. Put keys and locks on the edges of 
     stet test
     stet prove
 
+## Open questions
+The spec doesn't settle these.
+- **Should a design that the player didn't make earn stars?** It does now. The ring's first try earns one after three minutes, or within a minute at 58 °C, and "Show me a solution" earns all three. Stars could be withheld from both.
+- **Should a shape be a dead end once the tiles that it needs have run out?** It isn't now, since heat can free more. So the sun's first try, which can never finish, lists hexagons with one or two rays as "On the way".
+
 ## What you can do
 - **Design** up to five kinds of triangle, square, diamond and hexagon. Press an edge for a key, again for a lock, and again to clear it. Set each kind's share of the pour, and make each of the five glues weak, firm or strong.
 - **Solve eight targets,** from a ring to a ladder. Each starts with a design that goes wrong, and has a hint and a solution. Finished targets turn to gold, and each third of the goal earns a star. The browser keeps your designs and stars.
@@ -33,7 +38,7 @@ A shape has one card, so its copies are judged together, and it gets the first v
 A copy can grow if some kind in the design matches one of its free patches, and could lie there without overlapping it. That doesn't ask whether such a tile is left or can get there, or whether it would lead toward the target.
 
 ### Stars and saving
-The yield is the percentage of the tiles that are in finished targets, rounded down, and a puzzle's stars go by its best yield so far. Any design can earn them. The ring's first try does make some rings, and earns one star after about three minutes.
+The yield is the percentage of the tiles that are in finished targets, rounded down, and a puzzle's stars go by its best yield so far. Any design can earn them.
 
 Each puzzle's last hundred designs are saved for Undo, so one that a solution or a recipe has replaced can be had back after a reload, or from another tab. There's no Redo.
 
@@ -41,6 +46,7 @@ A saved design, history or yield that's damaged, or a yield of over 100%, counts
 
 ### Proved
 - **Each patch holds at most one partner, and only a matching one:** a key and a lock of the same color, on different tiles. Asking to join two such free patches always works, and neither joining nor releasing disturbs any other join (rules/joins.stet).
+- **The bath holds what was poured.** It has as many tiles as were asked for, each has just its kind's patches, and none comes, goes or changes its kind. Dealing the kinds by their shares is only tested (bath/bath.stet, lab.stet).
 - **Joined edges meet exactly,** and joined tiles belong to the same rigid body, after every snap and break, in a pour of any size (bath/bath.stet, rules/piece_proofs.stet).
 - **The shelf accounts for every tile exactly once,** and lists nothing else. Each assembly on it is held together by joins, and no join leads out of one (rules/assemblies.stet, rules/shelf.stet).
 - **Assemblies that differ only by rotation or position have the same shape,** in whatever order their tiles are listed, and even if a tile has been turned on the spot so that it looks as it did (rules/shape_proofs.stet, rules/likeness_proofs.stet).
@@ -62,11 +68,12 @@ A design has one to five kinds, shares from 1 to 12, an item for each edge and a
 
 ### Only tested
 - The shelf's shapes and verdicts agree with a slow model that goes by the corners floating in the bath, on full pours and on small ones of generated designs. Mirror images are told apart.
-- The exact geometry agrees with trigonometry. In the bath, joined edges float together, a body is just one assembly and never overlaps itself, each tile has its kind's patches, and nothing leaves the dish. That includes pours of 2,400 that are stirred and boiled.
+- The exact geometry agrees with trigonometry. In the bath, joined edges float together, a body is just one assembly and never overlaps itself, each tile has its kind's form, and nothing leaves the dish. That includes pours of 2,400 that are stirred and boiled.
 - Heat breaks weak glue before strong, and the spoon, the flame and the ice do what they say.
 - On the page, with all 2,400 tiles, every solution earns three stars within five minutes of the bath's time, and no first try earns one in its first half minute. Each of those pours is tried with one seed.
 - Leaving a puzzle earns the next one nothing, tabs keep each other's stars, and damaged saves are treated as above.
 - The figures that the page prints add up to the pour, cards keep their places under the pointer, and the editor, Undo and saving work.
+- Using a tool picks no shape, the keyboard works the bath as a mouse does, and no panel covers a control at four sizes of window.
 - The picture has the dish, each form, keys and locks, gold, sparks and the tools' lights. It has only been run on a software GPU.
 
 Separate assemblies push each other apart softly, so they can overlap a little in a crush.

@@ -91,7 +91,9 @@ pub view BathView() {
       on.keyup={if event.key == " " { set_space(false) }}
       on.blur={set_space(false)}
     ></canvas>
-    <p id="bath-keys" class="keys">"Arrows move the view. Hold Space to use the tool in its middle."</p>
+    <p id="bath-keys" class="keys">
+      "Arrows move the view. Hold Space to use the tool in its middle."
+    </p>
     <div class="zoom">
       <buttons.Buttons
         can_zoom_in={screen.lens.can_zoom_in()}
