@@ -6,11 +6,6 @@ A puzzle about things that build themselves. Put keys and locks on the edges of 
     stet test
     stet prove
 
-## Open questions
-The spec doesn't settle these.
-- **Should a design that the player didn't make earn stars?** It does now. The ring's first try earns one after three minutes, or within a minute at 58 °C, and "Show me a solution" earns all three. Stars could be withheld from both.
-- **Should a shape be a dead end once the tiles that it needs have run out?** It isn't now, since heat can free more. So the sun's first try, which can never finish, lists hexagons with one or two rays as "On the way".
-
 ## What you can do
 - **Design** up to five kinds of triangle, square, diamond and hexagon. Press an edge for a key, again for a lock, and again to clear it. Set each kind's share of the pour, and make each of the five glues weak, firm or strong.
 - **Solve eight targets,** from a ring to a ladder. Each starts with a design that goes wrong, and has a hint and a solution. Finished targets turn to gold, and each third of the goal earns a star. The browser keeps your designs and stars.
@@ -35,7 +30,7 @@ A shape has one card, so its copies are judged together, and it gets the first v
 | Clumps | In some copy, a tile has three or more joins |
 | Chains | Anything else, which is a string or a loop |
 
-A copy can grow if some kind in the design matches one of its free patches, and could lie there without overlapping it. That doesn't ask whether such a tile is left or can get there, or whether it would lead toward the target.
+A copy can grow if some kind in the design matches one of its free patches, and could lie there without overlapping it. That doesn't ask whether such a tile is left, since heat can free more, or whether it can get there or would lead toward the target.
 
 ### Stars and saving
 The yield is the percentage of the tiles that are in finished targets, rounded down, and a puzzle's stars go by its best yield so far. Any design can earn them.
