@@ -387,6 +387,44 @@ test "no first try earns a star in half a minute of a full pour" {
   expect loose_tiles(tab) < 1200 and stars(tab) == [0; 8]
 }
 
+fn yield_shown(tab: BrowserTab) -> Int {
+  tab.texts(css(".yield p b"))[0].replace("%", "").to_int() else panic("it's a number")
+}
+
+const call_to_change = "Change the design to earn stars."
+
+test "the ring's first try earns no star however well it does, and a mended design does" {
+  set_time_limit(300s)
+  tab = open_page()
+  tab.type("Heat", "58")
+  tab.click("Fast forward")
+  wait(30s)
+  expect yield_shown(tab) > 25 and tab.count(css(".verdict-finished .shape")) == 1
+  expect stars(tab) == [0; 8] and tab.count(css(".toast")) == 0 and tab.is_visible(call_to_change)
+
+  // What counts is the design in the bath, and not the one on the workbench.
+  tab.click("Remove tile 3")
+  tab.click("Remove tile 2")
+  wait(1s)
+  expect yield_shown(tab) > 25 and stars(tab) == [0; 8] and tab.is_visible(call_to_change)
+
+  // A page that's loaded now finds no star in the save.
+  other = open_page()
+  expect stars(other) == [0; 8]
+  other.close()
+
+  tab.click("Pour this design")
+  expect not tab.is_visible(call_to_change)
+  expect becomes_true(20s, () => yield_shown(tab) >= 25)
+  expect tab.name_of(css("[aria-selected=true] .stars")) == "1 of 3 stars"
+
+  tab.click("Undo")
+  tab.click("Undo")
+  expect not tab.is_visible(call_to_change)
+  tab.click("Pour this design")
+  expect tab.is_visible(call_to_change) and stars(tab) == [1, 0, 0, 0, 0, 0, 0, 0]
+}
+
 test "leaving a puzzle with a high yield earns the next one nothing" {
   set_time_limit(120s)
   tab = open_page()
