@@ -1,3 +1,4 @@
+import json
 import math { tau }
 import test_tabs { BrowserTab, TestColor, becomes_true, css, open_blank_tab, wait }
 import vectors { vec2 }
@@ -423,6 +424,51 @@ test "the ring's first try earns no star however well it does, and a mended desi
   expect not tab.is_visible(call_to_change)
   tab.click("Pour this design")
   expect tab.is_visible(call_to_change) and stars(tab) == [1, 0, 0, 0, 0, 0, 0, 0]
+}
+
+fn has_best_yield(tab: BrowserTab) -> Bool {
+  saved = tab.stored(:local, "progress") else return false
+  json.parse(saved).at("best_percents").at("ring").has_value()
+}
+
+type WayBack = undo | start_over | by_hand | other_tab | reload | not_at_all
+
+test "a first try sets no best yield however she came back to it, and the least change does" {
+  set_time_limit(300s)
+  way = each(WayBack.all)
+  tab = open_page()
+
+  // No tile has this glue, so the bath can't tell the difference.
+  tab.click("violet glue")
+  tab.click("weak")
+  tab.click("Pour this design")
+  match way {
+    :undo => tab.click("Undo")
+    :start_over => {
+      tab.click("Hint")
+      tab.click("Start over")
+    }
+    :by_hand => tab.click("firm")
+    :other_tab => {
+      other = open_page()
+      other.click("Undo")
+      other.close()
+    }
+    :reload => {
+      tab.click("Undo")
+      tab.reload()
+    }
+    :not_at_all => {}
+  }
+
+  tab.click(css(".pour"))
+
+  // The workbench now has the opposite of what's in the bath.
+  tab.click(if way == :not_at_all { "Undo" } else { "Add a diamond" })
+  tab.click("Fast forward")
+  expect becomes_true(10s, () => yield_shown(tab) > 0)
+  expect has_best_yield(tab) == (way == :not_at_all)
+  expect tab.is_visible(call_to_change) == (way != :not_at_all)
 }
 
 test "leaving a puzzle with a high yield earns the next one nothing" {

@@ -2,6 +2,7 @@
 import json { Json, RawJson }
 import ./design { Design }
 import ./puzzles { Puzzle }
+import ./yields
 
 // With this many for every puzzle, a save takes at most 1.2 of the 5 MB that a browser allows.
 const most_undos = 100
@@ -10,7 +11,7 @@ const most_undos = 100
 pub type Progress {
   designs: Map<Text, Design> = Map(),
   earlier_designs: Map<Text, List<Design>> = Map(),
-  pub best_percents: Map<Text, u8> = Map(),
+  best_percents: Map<Text, u8> = Map(),
 }
 
 pub Progress is Json { is_saved = true }
@@ -65,6 +66,42 @@ spec fn Progress.differs_only_in(self, puzzle: Puzzle, before: Progress) -> Bool
       or (@design(other) == before.design(other) and @history(other) == before.history(other))
   }
 }
+
+// ## Stars
+
+fn Progress.best_percent(self, puzzle: Puzzle) -> Int { yields.best(@best_percents, puzzle) }
+
+pub fn Progress.stars(self, puzzle: Puzzle) -> Int { puzzle.stars(@best_percent(puzzle)) }
+
+pub fn Progress.is_new_best(self, puzzle: Puzzle, poured: Design, percent: Int) -> Bool {
+  percent > @best_percent(puzzle)
+}
+
+// This is the only way to earn a star. Returns true if it earns a new one.
+pub fn Progress.record(edit self, puzzle: Puzzle, poured: Design, percent: Int) -> Bool {
+  require 0 <= percent <= 100
+
+  // A first try changes nothing, and any other design's yield counts.
+  claim if poured == puzzle.first_try() {
+    identical(self, old self)
+  } else {
+    @best_percent(puzzle) == max(old @best_percent(puzzle), percent)
+  }
+
+  claim result == (@stars(puzzle) > old @stars(puzzle))
+  claim every other: Puzzle { other == puzzle or @best_percent(other) == old @best_percent(other) }
+  claim @designs == old @designs and @earlier_designs == old @earlier_designs
+
+  // No star is ever taken away.
+  claim every any_puzzle: Puzzle { @stars(any_puzzle) >= old @stars(any_puzzle) }
+
+  if not @is_new_best(puzzle, poured, percent) { return false }
+  had = @stars(puzzle)
+  yields.record(edit @best_percents, puzzle, percent)
+  @stars(puzzle) > had
+}
+
+// ## Reading a save
 
 // A damaged save is read an entry at a time, so that a bad one costs no other.
 pub fn read_progress(text: Str) -> Progress? {

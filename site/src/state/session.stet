@@ -103,7 +103,7 @@ fn extend_trend() {
 
 fn award_stars() {
   percent = @latest.percent_finished()
-  if workbench.record_yield(percent) {
+  if workbench.record_yield(@poured, percent) {
     stars = "★".repeat(workbench.stars(workbench.puzzle))
     toasts.show(
       "{stars} {workbench.puzzle.title}: {percent}% of the tiles have found their places.",

@@ -3,7 +3,6 @@ import storage
 import ../rules/design { Design }
 import ../rules/progress { Progress, read_progress }
 import ../rules/puzzles { Puzzle }
-import ../rules/yields
 
 live progress = storage.slot("progress", Progress(), from_text: read_progress)
 
@@ -29,16 +28,13 @@ pub fn undo_change() {
   @progress.change(it => it.undo(played))
 }
 
-pub fn stars(of: Puzzle) -> Int { of.stars(best_percent(of)) }
-pub fn best_percent(of: Puzzle) -> Int { yields.best(@progress.value.best_percents, of) }
+pub fn stars(of: Puzzle) -> Int { @progress.value.stars(of) }
 
 // Returns true if this yield earns a new star.
-pub fn record_yield(percent: Int) -> Bool {
-  (played, is_new_star) = (@puzzle, @puzzle.stars(percent) > stars(@puzzle))
-  if percent > best_percent(@puzzle) {
-    // Another tab may have saved a better yield, which this one hasn't heard of yet.
-    @progress.change(it => yields.record(edit it.best_percents, played, percent))
-  }
+pub fn record_yield(poured: Design, percent: Int) -> Bool {
+  played = @puzzle
+  if not @progress.value.is_new_best(played, poured, percent) { return false }
 
-  is_new_star
+  // Another tab may have saved a better yield, which this one hasn't heard of yet.
+  @progress.change(it => it.record(played, poured, percent))
 }
