@@ -33,7 +33,9 @@ A shape has one card, so its copies are judged together, and it gets the first v
 A copy can grow if some kind in the design matches one of its free patches, and could lie there without overlapping it. That doesn't ask whether such a tile is left, since heat can free more, or whether it can get there or would lead toward the target.
 
 ### Stars and saving
-The yield is the percentage of the tiles that are in finished targets, rounded down, and a puzzle's stars go by its best yield so far. Any design can earn them.
+The yield is the percentage of the tiles that are in finished targets, rounded down, and a puzzle's stars go by its best yield so far.
+
+A pour of a puzzle's first try, exactly as given, earns no star and sets no best yield. Its yield and its gold still show, with a line that says to change the design. That goes by the design that was poured, however you came back to it. **Any difference at all makes a design yours,** even one that the bath can't feel, such as the strength of a glue that no tile has. Stars that a first try earned in an older save stay.
 
 Each puzzle's last hundred designs are saved for Undo, so one that a solution or a recipe has replaced can be had back after a reload, or from another tab. There's no Redo.
 
@@ -49,6 +51,7 @@ A saved design, history or yield that's damaged, or a yield of over 100%, counts
 - **The cards are true.** Between them they show every tile once. Each has at least one copy, every copy is a whole assembly of the card's shape, and no shape is on two cards. The figures for a card, a section, the whole shelf and the yield count the tiles that are really there. Holding the cards still under the pointer changes only their order (lab.stet, rules/report.stet, rules/report_proofs.stet).
 - **Verdicts follow the table above,** given the answers to whether a copy can grow, whether it branches and whether it's part of the target. Finding those answers is only tested (rules/report_proofs.stet).
 - **Each third of the goal earns a star.** Recording a yield never takes a star away, or changes another puzzle's (rules/puzzles.stet, rules/yields.stet).
+- **An unchanged first try earns nothing,** and any other design's yield counts (rules/progress.stet).
 - **Replacing a design keeps the old one, and Undo brings it back.** Only the oldest of a hundred is forgotten, and neither step changes a yield or another puzzle's designs. Saving them and reading them back is only tested (rules/progress.stet).
 
 ### Where the proofs stop
@@ -56,7 +59,7 @@ A saved design, history or yield that's damaged, or a yield of over 100%, counts
 - Shapes go by tiles' exact places within an assembly, which are whole numbers and turns of 30°. The proofs about shapes take those numbers up to a trillion. Nothing is proved about the floats that say where an assembly is in the bath.
 - They take each form's corners and edges as given.
 - A bath in which nothing ever snapped or melted would satisfy them.
-- They end at the values that the page is given, and don't cover what it prints or draws, or which puzzle it credits with a yield.
+- They end at the values that the page is given, and don't cover what it prints or draws, or which puzzle and design it credits with a yield.
 
 ### Checked as it runs
 A design has one to five kinds, shares from 1 to 12, an item for each edge and a strength for each glue. That's checked when one is loaded.
@@ -65,7 +68,8 @@ A design has one to five kinds, shares from 1 to 12, an item for each edge and a
 - The shelf's shapes and verdicts agree with a slow model that goes by the corners floating in the bath, on full pours and on small ones of generated designs. Mirror images are told apart.
 - The exact geometry agrees with trigonometry. In the bath, joined edges float together, a body is just one assembly and never overlaps itself, each tile has its kind's form, and nothing leaves the dish. That includes pours of 2,400 that are stirred and boiled.
 - Heat breaks weak glue before strong, and the spoon, the flame and the ice do what they say.
-- On the page, with all 2,400 tiles, every solution earns three stars within five minutes of the bath's time, and no first try earns one in its first half minute. Each of those pours is tried with one seed.
+- On the page, with all 2,400 tiles, every solution earns three stars within five minutes of the bath's time, and no first try yields enough for one in its first half minute. Each of those pours is tried with one seed.
+- The page credits a yield to the design that was poured, and not to the one on the workbench.
 - Leaving a puzzle earns the next one nothing, tabs keep each other's stars, and damaged saves are treated as above.
 - The figures that the page prints add up to the pour, cards keep their places under the pointer, and the editor, Undo and saving work.
 - Using a tool picks no shape, the keyboard works the bath as a mouse does, and no panel covers a control at four sizes of window.

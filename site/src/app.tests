@@ -88,7 +88,7 @@ test "choosing a puzzle shows its target, and pours its first try" {
   // The first try closes up in threes.
   wait(6s)
   expect tab.texts(css(".verdict-dead_end .shape")).map(text => numbers_in(text)[1]) == [3]
-  expect tab.texts(css(".yield p")) == ["0% of tiles in targets · goal 75%"]
+  expect tab.texts(css(".yield p")) == ["0% of tiles in targets · goal 75%", call_to_change]
 }
 
 test "an edge goes from a key to a lock to bare, and Undo goes back" {
@@ -379,13 +379,19 @@ test "every solution earns its own three stars in a full pour" {
   expect stars(tab) == List.filled_by(8, at => if at == Int(puzzle) { 3 } else { 0 })
 }
 
-test "no first try earns a star in half a minute of a full pour" {
+test "no first try yields enough for a star in half a minute of a full pour" {
   set_time_limit(300s)
+  puzzle = each(Puzzle.all)
   tab = open_page()
-  choose(tab, each(Puzzle.all).title)
+  choose(tab, puzzle.title)
   tab.click("Fast forward")
-  wait(7500ms)
+  for _ in 0..25 {
+    wait(300ms)
+    if puzzle != :free { expect 3 * yield_shown(tab) < puzzle.goal }
+  }
+
   expect loose_tiles(tab) < 1200 and stars(tab) == [0; 8]
+  expect tab.is_visible(call_to_change) == (puzzle != :free)
 }
 
 fn yield_shown(tab: BrowserTab) -> Int {

@@ -74,7 +74,7 @@ fn Progress.best_percent(self, puzzle: Puzzle) -> Int { yields.best(@best_percen
 pub fn Progress.stars(self, puzzle: Puzzle) -> Int { puzzle.stars(@best_percent(puzzle)) }
 
 pub fn Progress.is_new_best(self, puzzle: Puzzle, poured: Design, percent: Int) -> Bool {
-  percent > @best_percent(puzzle)
+  percent > @best_percent(puzzle) and poured != puzzle.first_try()
 }
 
 // This is the only way to earn a star. Returns true if it earns a new one.

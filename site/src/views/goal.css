@@ -13,6 +13,7 @@ p { margin: 0; color: var(--faint); font-size: 0.85rem; line-height: 1.35; }
 .goal :global(.recipes) { --gap: 5px; }
 
 .yield { display: grid; grid-template-columns: 1fr auto; align-items: baseline; width: 100%; }
+.first-try { grid-column: span 2; color: var(--foreground); }
 .track { grid-column: span 2; position: relative; height: 6px; margin: 0.3rem 0.5rem 0.6rem 0; border-radius: 3px; background: var(--line); }
 .filled { height: 100%; border-radius: 3px; background: var(--gold); transition: width 0.4s linear; }
 

@@ -65,5 +65,8 @@ view Yield() {
     </div>
     <p><b>"{percent}%"</b>" of tiles in targets · goal {goal}%"</p>
     <Hint/>
+    if session.poured == workbench.puzzle.first_try() {
+      <p class="first-try">"Change the design to earn stars."</p>
+    }
   </div>
 }
