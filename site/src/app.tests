@@ -344,6 +344,33 @@ test "whatever a tip tells a mouse, the keyboard can find out" {
     == tab.attribute(css(".verdict-loose header"), "data-tip")
 }
 
+fn tab_to(tab: BrowserTab, target: Str) {
+  tab.press_in("Pour again", "tab")
+  for _ in 0..60 {
+    if tab.is_focused(target) { return }
+    tab.press("tab")
+  }
+
+  panic("Tab doesn't reach it")
+}
+
+test "the keyboard keeps its place among the chains, and they sort again when it leaves" {
+  set_time_limit(300s)
+  tab = open_page()
+  wait(4s)
+  tab_to(tab, css(".verdict-chain .shape:nth-child({each(3, 5, 7)})"))
+  for _ in 0..50 {
+    wait(200ms)
+    expect tab.count(css(".shape:focus")) == 1
+  }
+
+  expect_figures_to_add_up(tab)
+  expect tiles_in_chains(tab) != tiles_in_chains(tab).sorted().reversed()
+  tab.focus(css("canvas"))
+  wait(500ms)
+  expect tiles_in_chains(tab) == tiles_in_chains(tab).sorted().reversed()
+}
+
 // ## Stars and saved progress
 
 // Each target's stars, from the ring to the ladder.
