@@ -4,6 +4,7 @@ import test_tabs { BrowserTab, TestColor, becomes_true, css, open_blank_tab, wai
 import vectors { vec2 }
 import ./rules/point { Vec, heading }
 import ./rules/puzzles { Puzzle }
+import ./rules/report { Verdict }
 
 with test_tabs
 
@@ -369,6 +370,104 @@ test "the keyboard keeps its place among the chains, and they sort again when it
   tab.focus(css("canvas"))
   wait(500ms)
   expect tiles_in_chains(tab) == tiles_in_chains(tab).sorted().reversed()
+}
+
+// `card` selects the card that has the focus, by its section and its sketch, in any tab.
+data Focus { section: Text, index: Int, card: Text? }
+
+fn focus_on_shelf(tab: BrowserTab) -> Focus {
+  sections = Verdict.all.map(verdict => ".shelf .verdict-{verdict.name}")
+  section = sections.first_where(one => tab.count(css("{one} button:focus")) == 1)
+    else panic("the shelf has lost the focus")
+  index = tab.count(css(".shape:has(~ :focus)"))
+  if tab.count(css(".shape:focus")) == 0 { return Focus { section, index, card: none } }
+
+  var card = "{section} .shape"
+  for form in ["hexagon", "square", "triangle"] {
+    card.add(":has(.form-{form}[d='{tab.attribute(css(":focus .form-{form}"), "d") else ""}'])")
+  }
+
+  Focus { section, index, card }
+}
+
+fn unfold(tab: BrowserTab, section: Str) {
+  while tab.count(css("{section} .rest")) == 1 { tab.fire_event(css("{section} .rest"), "click") }
+}
+
+// Pours are seeded, so a second tab, under the pointer and unfolded, says what's on the shelf.
+test "wherever the keyboard is on the shelf, it stays there, or goes nearby if its card must go" {
+  set_time_limit(300s)
+  (start, celsius) = each(
+    (".verdict-chain .shape:nth-child(3)", "45"),
+    (".verdict-chain .shape:nth-child(7)", "45"),
+    (".verdict-chain .shape:nth-child(5)", "100"),
+    (".verdict-chain .rest", "100"),
+    (".verdict-dead_end .shape:nth-child(8):last-child", "45"),
+  )
+  (by_keys, by_mouse) = (open_page(), open_page())
+  wait(4s)
+  expect becomes_true(20s, () => by_keys.count(css(start)) == 1)
+  for tab in [by_keys, by_mouse] { tab.type("Heat", celsius) }
+  by_mouse.hover(css(".shelf h2"))
+  tab_to(by_keys, css(start))
+
+  var before = focus_on_shelf(by_keys)
+  for _ in 0..25 {
+    wait(400ms)
+    unfold(by_mouse, before.section)
+    after = focus_on_shelf(by_keys)
+    cards = css("{before.section} .shape")
+    shown = by_keys.texts(cards)
+    expect shown == by_mouse.texts(cards)[..shown.size]
+    if before.card is some(card) and by_mouse.count(css(card)) == 1 {
+      expect after.card == card
+    } else if by_keys.count(css(".rest:focus")) == 0 and not shown.is_empty() {
+      expect after.section == before.section and after.index == min(before.index, shown.size - 1)
+    }
+
+    before = after
+  }
+
+  expect_figures_to_add_up(by_keys)
+}
+
+test "a button that unfolds or folds a section hands the keyboard's focus to a card there" {
+  tab = open_page()
+  wait(4s)
+  tab.click("Pause")
+  tab_to(tab, css(".verdict-chain .rest"))
+  var index = 0
+  while tab.count(css(".rest:focus")) == 1 {
+    index = focus_on_shelf(tab).index
+    tab.press("enter")
+  }
+
+  expect tab.is_focused(css(".verdict-chain .shape:nth-child({index + 1})"))
+  tab.press_in("Show fewer", "enter")
+  expect tab.is_focused(css(".verdict-chain .shape:first-child"))
+}
+
+type Visit = chart | click | tab_then_click | click_then_key | tab_then_hover
+
+test "the cards are held once the pointer has left only if the keyboard is on the shelf" {
+  set_time_limit(300s)
+  visit = each(Visit.all)
+  tab = open_page()
+  wait(4s)
+  card = css(".verdict-promising .shape:first-child")
+  if visit == :chart { tab_to(tab, css(".trend")) }
+  if visit is :tab_then_click | :tab_then_hover { tab_to(tab, card) }
+  if visit is :click | :tab_then_click | :click_then_key {
+    tab.click(card)
+  } else {
+    tab.hover(card)
+  }
+
+  if visit == :click_then_key { tab.press("enter") }
+  tab.hover(css("h1"))
+  wait(3s)
+  is_sorted = tiles_in_chains(tab) == tiles_in_chains(tab).sorted().reversed()
+  expect is_sorted == (visit is :click | :tab_then_click)
 }
 
 // ## Stars and saved progress
