@@ -32,6 +32,11 @@ A shape has one card, so its copies are judged together, and it gets the first v
 
 A copy can grow if some kind in the design matches one of its free patches, and could lie there without overlapping it. That doesn't ask whether such a tile is left, since heat can free more, or whether it can get there or would lead toward the target.
 
+### Holding the shelf
+In each section, the cards with the most tiles come first. While the pointer or the keyboard's focus is on the shelf, they keep their order and their figures go on changing. The focus that a click leaves behind doesn't count, until a key is pressed there.
+
+The card that the keyboard is on is never folded into "more". If that card or button has to go, the focus passes to the card that takes its place, or else to its section's last. If the whole section has gone, it passes to the next card on the shelf, or else to the last.
+
 ### Stars and saving
 The yield is the percentage of the tiles that are in finished targets, rounded down, and a puzzle's stars go by its best yield so far.
 
@@ -48,7 +53,7 @@ A saved design, history or yield that's damaged, or a yield of over 100%, counts
 - **The shelf accounts for every tile exactly once,** and lists nothing else. Each assembly on it is held together by joins, and no join leads out of one (rules/assemblies.stet, rules/shelf.stet).
 - **Assemblies that differ only by rotation or position have the same shape,** in whatever order their tiles are listed, and even if a tile has been turned on the spot so that it looks as it did (rules/shape_proofs.stet, rules/likeness_proofs.stet).
 - **Unlike assemblies never share a shape.** Two that share one have as many tiles, and can be turned and shifted until each tile lies on one with the same form and corners. So can an assembly and the pieces that its sketch is drawn from (rules/likeness_proofs.stet).
-- **The cards are true.** Between them they show every tile once. Each has at least one copy, every copy is a whole assembly of the card's shape, and no shape is on two cards. The figures for a card, a section, the whole shelf and the yield count the tiles that are really there. Holding the cards still under the pointer changes only their order (lab.stet, rules/report.stet, rules/report_proofs.stet).
+- **The cards are true.** Between them they show every tile once. Each has at least one copy, every copy is a whole assembly of the card's shape, and no shape is on two cards. The figures for a card, a section, the whole shelf and the yield count the tiles that are really there. Holding the cards still changes only their order (lab.stet, rules/report.stet, rules/report_proofs.stet).
 - **Verdicts follow the table above,** given the answers to whether a copy can grow, whether it branches and whether it's part of the target. Finding those answers is only tested (rules/report_proofs.stet).
 - **Each third of the goal earns a star.** Recording a yield never takes a star away, or changes another puzzle's (rules/puzzles.stet, rules/yields.stet).
 - **An unchanged first try earns nothing,** and any other design's yield counts (rules/progress.stet).
@@ -71,7 +76,7 @@ A design has one to five kinds, shares from 1 to 12, an item for each edge and a
 - On the page, with all 2,400 tiles, every solution earns three stars within five minutes of the bath's time, and no first try yields enough for one in its first half minute. Each of those pours is tried with one seed.
 - The page credits a yield to the design that was poured, and not to the one on the workbench.
 - Leaving a puzzle earns the next one nothing, tabs keep each other's stars, and damaged saves are treated as above.
-- The figures that the page prints add up to the pour, cards keep their places under the pointer, and the editor, Undo and saving work.
+- The figures that the page prints add up to the pour, cards keep their places under the pointer and the keyboard, the focus passes on as above, and the editor, Undo and saving work.
 - Using a tool picks no shape, the keyboard works the bath as a mouse does, and no panel covers a control at four sizes of window.
 - The picture has the dish, each form, keys and locks, gold, sparks and the tools' lights. It has only been run on a software GPU.
 

@@ -8,6 +8,7 @@ import ../rules/report { Card, Report }
 import ../rules/shape { Shape }
 import ./controls
 import ./screen
+import ./shelf_focus
 import ./workbench
 
 pub const tile_count = 2400
@@ -17,7 +18,7 @@ const reports_in_trend = 150
 
 pub var latest = Report {}
 var seconds_until_report = 0.0
-var is_shelf_held = false
+var is_pointer_on_shelf = false
 
 // The number of tiles in each section, for each recent report.
 pub var trend = List<List<Int>>()
@@ -49,7 +50,7 @@ pub fn open(puzzle: Puzzle) {
   pour()
 }
 
-pub fn hold_shelf(is_held: Bool) { @is_shelf_held = is_held }
+pub fn set_pointer_on_shelf(is_on: Bool) { @is_pointer_on_shelf = is_on }
 
 pub fn pick(card: Card?) {
   @picked = card?.shape
@@ -88,7 +89,8 @@ task play {
 
 fn take_stock(edit bath: Lab) {
   var fresh = bath.take_stock(@picked)
-  if @is_shelf_held { fresh.keep_order_of(@latest) }
+  if @is_pointer_on_shelf or shelf_focus.is_on_shelf() { fresh.keep_order_of(@latest) }
+  shelf_focus.keep_place()
   @latest = fresh
   @seconds_until_report = seconds_between_reports
   if @picked_card is none { @picked = none }

@@ -1,7 +1,9 @@
 // The live shelf.
+import page
 import ../rules/report { Card, Section }
 import ../state/screen
 import ../state/session
+import ../state/shelf_focus { Place }
 import ./sketch { Sketch }
 import ./trend { Trend }
 import ./words
@@ -15,8 +17,11 @@ pub view ShelfPanel() {
   <aside
     class="panel shelf"
     aria-label="Shelf"
-    on.pointerenter={session.hold_shelf(true)}
-    on.pointerleave={session.hold_shelf(false)}
+    on.pointerenter={session.set_pointer_on_shelf(true)}
+    on.pointerleave={session.set_pointer_on_shelf(false)}
+    on.focusin={shelf_focus.set_by_keyboard(page.exists(".shelf :focus-visible"))}
+    on.pointerdown={shelf_focus.set_by_keyboard(false)}
+    on.keydown={if not (event.alt or event.ctrl or event.meta) { shelf_focus.set_by_keyboard(true) }}
   >
     <header>
       <h2>"Shelf"</h2>
@@ -34,22 +39,29 @@ pub view ShelfPanel() {
 view Row(section: Section) {
   var room = cards_at_first
 
-  // The button for the rest takes the last place.
-  shown = if section.cards.size > @room { @room - 1 } else { section.cards.size }
+  fn make_room(cards: Int) {
+    shelf_focus.keep_place()
+    @room = cards
+  }
+
+  // The button for the rest takes the last place, unless the keyboard is on the card that's there.
+  last_place = Place { verdict: section.verdict, index: @room - 1, is_card: true }
+  is_last_folded = section.cards.size > @room and shelf_focus.place != last_place
+  shown = if is_last_folded { @room - 1 } else { min(section.cards.size, @room) }
   rest = section.cards[shown..]
 
   <section class="verdict-{section.verdict.name}">
     <header data-tip={section.verdict.meaning}>
       <h3>{section.verdict.title}</h3>
       if @room > cards_at_first {
-        <button class="link" on.click={@room = cards_at_first}>"Show fewer"</button>
+        <button class="link" on.click={make_room(cards_at_first)}>"Show fewer"</button>
       }
       <span class="tiles">{section.tiles().with_noun("tile", "tiles")}</span>
     </header>
     <div class="cards">
       for card in section.cards[..shown] key card.shape { <ShapeCard card={card}/> }
       if not rest.is_empty() {
-        <button class="plain rest" on.click={@room += cards_per_press}>
+        <button class="plain rest" on.click={make_room(@room + cards_per_press)}>
           <b>"{rest.size} more"</b>
           <span>"{rest.sum(card => card.tiles()).with_commas()} tiles"</span>
         </button>

@@ -1,0 +1,56 @@
+// The keyboard's place on the shelf. The browser knows where the focus is, so this asks it.
+import ../rules/report { Verdict }
+
+// `index` counts the section's cards that come before the focused button.
+pub data Place { verdict: Verdict, index: Size, is_card: Bool }
+
+// A click gives a card the focus too, but that isn't the keyboard's.
+var is_by_keyboard = false
+
+// Where the keyboard was when the cards last changed.
+pub var place: Place? = none
+
+pub fn set_by_keyboard(is_on: Bool) { @is_by_keyboard = is_on }
+
+pub fn is_on_shelf() -> Bool { focus_among(".shelf :is(button, [tabindex])") is not none }
+
+// Call this when the cards change. If that removes the focused button, a nearby card gets the
+// focus.
+pub action keep_place() {
+  restart if running
+
+  @place = Verdict.all.filter_map(verdict => place_in(verdict)).first()
+  had = @place else return
+  await next_draw()
+  if Window.find(".shelf button", "class").any(((_, has_focus)) => has_focus) { return }
+  counts = Verdict.all.map(verdict => Window.find(within(verdict, ".shape"), "class").size)
+  Window.focus_match(".shelf .shape", nearest_card(counts, had.verdict, had.index))
+}
+
+fn within(verdict: Verdict, selector: Str) -> Text { ".shelf .verdict-{verdict.name} {selector}" }
+
+fn focus_among(selector: Str) -> Size? {
+  if not @is_by_keyboard { return none }
+  Window.find(selector, "class").find_where(((_, has_focus)) => has_focus)
+}
+
+fn place_in(verdict: Verdict) -> Place? {
+  _ = try focus_among(within(verdict, "button"))
+  Place {
+    verdict,
+    index: focus_among(within(verdict, ".cards button")) else 0,
+    is_card: focus_among(within(verdict, ".shape")) is not none,
+  }
+}
+
+// Given how many cards each section shows, this counts along the whole shelf to the card that's at
+// that index now. Failing that, it's the section's last, the next section's first, or the very
+// last.
+fn nearest_card(counts: [Int], verdict: Verdict, index: Size) -> Int {
+  before = counts[..Int(verdict)].sum()
+  min(before + min(index, max(counts[Int(verdict)] - 1, 0)), counts.sum() - 1)
+}
+
+expect [0, 2, 3].map(index => nearest_card([1, 4, 3, 0, 2, 0], :chain, index)) == [5, 7, 7]
+expect nearest_card([1, 4, 3, 0, 2, 0], :clump, 5) == 8
+expect nearest_card([1, 4, 3, 0, 2, 0], :loose, 1) == 9
