@@ -654,6 +654,31 @@ test "a save that can't be read at all starts a new game, and is set aside at th
   expect_to_be_set_aside(tab, damaged, "progress.unread")
 }
 
+const afresh_message = "Your saved game couldn't be read, so the game starts afresh."
+const rest_kept_message = "Part of your saved game couldn't be read. The rest was kept."
+
+fn messages(tab: BrowserTab) -> List<Text> { tab.texts(css(".toast")) }
+
+const older_save = `{` + saved_yields + `}`
+
+test "a damaged save brings a message that says what was kept, and stays until it's dismissed" {
+  set_time_limit(120s)
+  (damaged, message, kept) = each(
+    (older_save.first_bytes(older_save.size - 3), afresh_message, [0; 8]),
+    (older_save.replace("100", "256"), rest_kept_message, [1, 0, 0, 0, 0, 0, 0, 2]),
+  )
+  tab = open_with_progress(damaged)
+  expect stars(tab) == kept and messages(tab) == [message]
+  tab.click("Pause")
+  tab.click("strong")
+  choose(tab, "Star")
+  wait(20s)
+  expect messages(tab) == [message]
+  tab.click("Dismiss")
+  wait(1s)
+  expect messages(tab).is_empty()
+}
+
 test "a damaged design gives way to the first try, and is set aside at the next save" {
   set_time_limit(120s)
   (good, bad) = each(
