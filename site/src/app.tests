@@ -638,12 +638,20 @@ test "saved progress brings back the designs and the stars" {
   expect tab.texts(css(".share span")) == ["4 parts"] and tab.texts(css(".shape")) == ["2400 × 1"]
 }
 
-// Saves a change to the ring's design, and checks that the damaged text can still be had.
+const afresh_message = "Your saved game couldn't be read, so the game starts afresh."
+const rest_kept_message = "Part of your saved game couldn't be read. The rest was kept."
+
+fn messages(tab: BrowserTab) -> List<Text> { tab.texts(css(".toast")) }
+
+// Checks that she's told, saves a change to the ring's design, and checks that the damaged text can
+// still be had.
 fn expect_to_be_set_aside(tab: BrowserTab, damaged: Str, under: Str) {
   earned = stars(tab)
+  expect messages(tab)
+    == [if under == "progress.unread" { afresh_message } else { rest_kept_message }]
   tab.click("strong")
   tab.reload()
-  expect stars(tab) == earned
+  expect stars(tab) == earned and messages(tab).is_empty()
   expect tab.attribute("strong", "aria-pressed") == "true" and tab.stored(:local, under) == damaged
 }
 
@@ -653,11 +661,6 @@ test "a save that can't be read at all starts a new game, and is set aside at th
   expect stars(tab) == [0; 8] and tab.texts(css(".shape")) == ["1920 × 1", "320 × 1", "160 × 1"]
   expect_to_be_set_aside(tab, damaged, "progress.unread")
 }
-
-const afresh_message = "Your saved game couldn't be read, so the game starts afresh."
-const rest_kept_message = "Part of your saved game couldn't be read. The rest was kept."
-
-fn messages(tab: BrowserTab) -> List<Text> { tab.texts(css(".toast")) }
 
 const older_save = `{` + saved_yields + `}`
 
@@ -676,6 +679,52 @@ test "a damaged save brings a message that says what was kept, and stays until i
   expect messages(tab) == [message]
   tab.click("Dismiss")
   wait(1s)
+  expect messages(tab).is_empty()
+
+  // Her change has mended the save, so the same damage is news again.
+  tab.store(:local, "progress", damaged)
+  expect messages(tab) == [message]
+}
+
+test "whatever part of a save is lost, she's told so once, even if it happens as she plays" {
+  set_time_limit(300s)
+  (good, bad, message) = each(
+    (saved_progress, "", afresh_message),
+    (saved_progress, "null", afresh_message),
+    (`24}}`, `24}}}`, afresh_message),
+    (`"star":100`, `"star":101`, rest_kept_message),
+    (`"star":100`, `"star":null`, rest_kept_message),
+    (`"star":100`, `"star":100,"star":0`, rest_kept_message),
+    (saved_yields, `"best_percents":null`, rest_kept_message),
+    (`"best_percents"`, `"best_pertents"`, rest_kept_message),
+    (`"share"`, `"shore"`, rest_kept_message),
+    (`{"designs"`, `{"earlier_designs":{"sun":[7]},"designs"`, rest_kept_message),
+  )
+  damaged = saved_progress.replace(good, bad)
+  tab = open_with_progress(damaged)
+  expect messages(tab) == [message]
+
+  // Another tab's saves don't bring it back, even where they keep the damaged entry.
+  tab.click("Dismiss")
+  other = open_page()
+  other.click("strong")
+  other.click("weak")
+  wait(1s)
+  expect messages(tab).is_empty()
+
+  tab.store(:local, "progress", saved_progress)
+  expect messages(tab).is_empty()
+  tab.store(:local, "progress", damaged)
+  expect messages(tab) == [message]
+}
+
+test "a sound save, an older one or none at all brings no message" {
+  tab = open_page()
+  tab.store(:local, "progress", each(none, some("\{}"), some(older_save), some(saved_progress)))
+  tab.reload()
+  expect messages(tab).is_empty()
+  tab.click("strong")
+  tab.reload()
   expect messages(tab).is_empty()
 }
 
@@ -728,8 +777,8 @@ test "a saved yield of over 100% earns nothing, and gives way to a real one" {
 }
 
 test "a saved yield for an unknown puzzle is passed over" {
-  expect stars(open_with_progress(saved_progress.replace(`"star"`, `"moon"`)))
-    == [1, 0, 0, 0, 0, 0, 0, 2]
+  tab = open_with_progress(saved_progress.replace(`"star"`, `"moon"`))
+  expect stars(tab) == [1, 0, 0, 0, 0, 0, 0, 2] and messages(tab).is_empty()
 }
 
 test "tabs that play at the same time keep each other's stars" {

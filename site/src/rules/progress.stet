@@ -89,7 +89,10 @@ pub fn Progress.record(edit self, puzzle: Puzzle, poured: Design, percent: Int) 
   }
 
   claim result == (@stars(puzzle) > old @stars(puzzle))
-  claim every other: Puzzle { other == puzzle or @best_percent(other) == old @best_percent(other) }
+  claim every other: Puzzle {
+    other == puzzle or @best_percent(other) == old @best_percent(other)
+  }
+
   claim @designs == old @designs and @earlier_designs == old @earlier_designs
 
   // No star is ever taken away.

@@ -151,7 +151,8 @@ fn join_count(tile: Size, joins: Joins) -> Int {
   joins.partners[site_at(tile, 0)..site_at(tile + 1, 0)].count(partner => partner is not none)
 }
 
-// Keeps the cards where an earlier report had them, so that they don't dodge a pointer or the focus.
+// Keeps the cards where an earlier report had them, so that they don't dodge a pointer or the
+// focus.
 pub fn Report.keep_order_of(edit self, earlier: Report) {
   claim @is_reordering_of(old self)
 
