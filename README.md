@@ -44,7 +44,9 @@ A pour of a puzzle's first try, exactly as given, earns no star and sets no best
 
 Each puzzle's last hundred designs are saved for Undo, so one that a solution or a recipe has replaced can be had back after a reload, or from another tab. There's no Redo.
 
-A saved design, history or yield that's damaged, or a yield of over 100%, counts as none, and the rest of the save is kept. If that drops an entry, the next save sets the old text aside under "progress.replaced". A save that isn't a JSON object starts the game afresh, and is set aside under "progress.unread".
+A saved design, history or yield that's damaged, or a yield of over 100%, counts as none, and the rest of the save is kept. If that drops an entry, the next save sets the old text aside under "progress.replaced". A save that isn't a JSON object starts the game afresh, and is set aside under "progress.unread". A tab that's already open keeps what it had.
+
+If any of a save is lost or counts as none, a message says whether the rest was kept or the game starts afresh, and stays until it's dismissed. That includes a table or a field whose name the page doesn't know, but not an entry for an unknown puzzle, which stays in the save. The message comes at each visit until the damage has been saved over. For a yield of 101 to 255, that's when its puzzle gets a real one.
 
 ### Proved
 - **Each patch holds at most one partner, and only a matching one:** a key and a lock of the same color, on different tiles. Asking to join two such free patches always works, and neither joining nor releasing disturbs any other join (rules/joins.stet).
@@ -75,7 +77,7 @@ A design has one to five kinds, shares from 1 to 12, an item for each edge and a
 - Heat breaks weak glue before strong, and the spoon, the flame and the ice do what they say.
 - On the page, with all 2,400 tiles, every solution earns three stars within five minutes of the bath's time, and no first try yields enough for one in its first half minute. Each of those pours is tried with one seed.
 - The page credits a yield to the design that was poured, and not to the one on the workbench.
-- Leaving a puzzle earns the next one nothing, tabs keep each other's stars, and damaged saves are treated as above.
+- Leaving a puzzle earns the next one nothing, tabs keep each other's stars, and damaged saves are treated and reported as above.
 - The figures that the page prints add up to the pour, cards keep their places under the pointer and the keyboard, the focus passes on as above, and the editor, Undo and saving work.
 - Using a tool picks no shape, the keyboard works the bath as a mouse does, and no panel covers a control at four sizes of window.
 - The picture has the dish, each form, keys and locks, gold, sparks and the tools' lights. It has only been run on a software GPU.

@@ -641,7 +641,10 @@ test "saved progress brings back the designs and the stars" {
 const afresh_message = "Your saved game couldn't be read, so the game starts afresh."
 const rest_kept_message = "Part of your saved game couldn't be read. The rest was kept."
 
-fn messages(tab: BrowserTab) -> List<Text> { tab.texts(css(".toast")) }
+// Each one's text, without its × button.
+fn messages(tab: BrowserTab) -> List<Text> {
+  tab.texts(css(".toast")).map(text => text.replace(" ×", ""))
+}
 
 // Checks that she's told, saves a change to the ring's design, and checks that the damaged text can
 // still be had.
@@ -681,9 +684,9 @@ test "a damaged save brings a message that says what was kept, and stays until i
   wait(1s)
   expect messages(tab).is_empty()
 
-  // Her change has mended the save, so the same damage is news again.
-  tab.store(:local, "progress", damaged)
-  expect messages(tab) == [message]
+  // Her change has mended the save, so more damage is news again.
+  tab.store(:local, "progress", older_save.replace("100", "256"))
+  expect messages(tab) == [rest_kept_message]
 }
 
 test "whatever part of a save is lost, she's told so once, even if it happens as she plays" {
@@ -715,7 +718,15 @@ test "whatever part of a save is lost, she's told so once, even if it happens as
   tab.store(:local, "progress", saved_progress)
   expect messages(tab).is_empty()
   tab.store(:local, "progress", damaged)
-  expect messages(tab) == [message]
+  if message == afresh_message {
+    // An open tab loses nothing to a save that it can't read at all, and saves its own over it.
+    tab.click("strong")
+    expect messages(tab).is_empty()
+    tab.reload()
+    expect stars(tab) == [1, 3, 0, 0, 0, 0, 0, 2] and messages(tab).is_empty()
+  } else {
+    expect messages(tab) == [message]
+  }
 }
 
 test "a sound save, an older one or none at all brings no message" {

@@ -117,6 +117,19 @@ pub fn read_progress(text: Str) -> Progress? {
   }
 }
 
+// How much of a save the page can use.
+pub type Reading = whole | partial | nothing
+
+pub fn how_much_is_read(text: Str) -> Reading {
+  if is_sound(text) { :whole } else if read_progress(text) is none { :nothing } else { :partial }
+}
+
+// This is stricter than reading, which passes over a null table or a name that it doesn't know.
+fn is_sound(text: Str) -> Bool {
+  saved = json.decode_strict<Progress>(text) catch _ { return false }
+  saved.best_percents.all((_, percent) => yields.is_possible(percent))
+}
+
 fn sound_entries<T: Json + Owned>(tables: Map<Text, RawJson>, name: Str) -> Map<Text, T> {
   var sound = Map<Text, T>()
   found = tables.get(name) else return sound

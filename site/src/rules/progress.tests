@@ -36,6 +36,9 @@ test "whichever entries of a save are damaged, all the others are kept" (picks: 
     `"best_percents":` + table_of(percents),
   ])
   expect read_progress(text) == sound
+  is_whole = picks.all(three => three.all(pick => pick % 16 >= junk.size))
+  expect how_much_is_read(text) == if is_whole { Reading.whole } else { :partial }
+  expect how_much_is_read(json.encode(sound)) == :whole
 }
 
 // No design takes more text than these, and each step's differs from the one before.
@@ -54,6 +57,7 @@ test "Undo goes back a hundred steps in each puzzle, and the fullest save fits a
 
   text = json.encode(progress)
   expect text.size < 1_200_000 and read_progress(text) == progress
+  expect how_much_is_read(text) == :whole
   for step in reverse 10..110 {
     progress.undo(:sun)
     expect progress.design(:sun) == largest_design(step)

@@ -2,10 +2,12 @@
 import ./puzzles { Puzzle }
 
 // No pour yields over 100%, so such a number is damage, and counts as no yield.
+pub fn is_possible(percent: u8) -> Bool { percent <= 100 }
+
 pub fn best(percents: Map<Text, u8>, puzzle: Puzzle) -> Int {
   claim 0 <= result <= 100
 
-  if percents.get(puzzle.name) is some(percent) and percent <= 100 { percent } else { 0 }
+  if percents.get(puzzle.name) is some(percent) and is_possible(percent) { percent } else { 0 }
 }
 
 pub fn record(edit percents: Map<Text, u8>, puzzle: Puzzle, percent: Int) {

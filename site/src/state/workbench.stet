@@ -1,10 +1,16 @@
 // The puzzle that the player is on, and her designs and best yields, which the browser keeps.
 import storage
+import widgets/toasts
 import ../rules/design { Design }
-import ../rules/progress { Progress, read_progress }
+import ../rules/progress { Progress, Reading, how_much_is_read, read_progress }
 import ../rules/puzzles { Puzzle }
 
-live progress = storage.slot("progress", Progress(), from_text: read_progress)
+const save_key = "progress"
+
+live progress = storage.slot(save_key, Progress(), from_text: read_progress, on.outside_change: check_save())
+
+// What the last check of the save found. Some damage outlasts saving, and she's told just once.
+var reading: Reading? = none
 
 pub var puzzle = Puzzle.ring
 pub live draft = @progress.value.design(@puzzle)
@@ -37,4 +43,24 @@ pub fn record_yield(poured: Design, percent: Int) -> Bool {
 
   // Another tab may have saved a better yield, which this one hasn't heard of yet.
   @progress.change(it => it.record(played, poured, percent))
+}
+
+// Checks the save as the page opens, and after each of this tab's changes until it's whole.
+task watch_save {
+  restart on @progress.value
+
+  if @reading != :whole { check_save() }
+}
+
+fn check_save() {
+  found = Storage.get(:local, save_key).map(text => how_much_is_read(text)) else Reading.whole
+  if found == @reading { return }
+  @reading = found
+  message = match found {
+    :whole => return
+    :partial => "Part of your saved game couldn't be read. The rest was kept."
+    :nothing => "Your saved game couldn't be read, so the game starts afresh."
+  }
+
+  toasts.show(message, kind: :warning, duration: 0s)
 }
