@@ -7,11 +7,15 @@ import ./yields
 // With this many for every puzzle, a save takes at most 1.2 of the 5 MB that a browser allows.
 const most_undos = 100
 
-// Each map's keys are the names of puzzles. A puzzle's earlier designs are oldest first.
+pub type StarCount = Int where 0 <= it <= 3
+
+// Each map's keys are the names of puzzles. A puzzle's earlier designs are oldest first. An entry
+// in `own_stars_when_seen` is the mark that its solution has been shown.
 pub type Progress {
   designs: Map<Text, Design> = Map(),
   earlier_designs: Map<Text, List<Design>> = Map(),
   best_percents: Map<Text, u8> = Map(),
+  own_stars_when_seen: Map<Text, StarCount> = Map(),
 }
 
 pub Progress is Json { is_saved = true }
@@ -59,12 +63,14 @@ pub fn Progress.undo(edit self, puzzle: Puzzle) {
   @earlier_designs[puzzle.name] = history
 }
 
-// Every yield is as it was, and so are the other puzzles' designs and histories.
+// Every yield and mark is as it was, and so are the other puzzles' designs and histories.
 spec fn Progress.differs_only_in(self, puzzle: Puzzle, before: Progress) -> Bool {
-  @best_percents == before.best_percents and every other: Puzzle {
-    other == puzzle
-      or (@design(other) == before.design(other) and @history(other) == before.history(other))
-  }
+  @best_percents == before.best_percents
+    and @own_stars_when_seen == before.own_stars_when_seen
+    and every other: Puzzle {
+      other == puzzle
+        or (@design(other) == before.design(other) and @history(other) == before.history(other))
+    }
 }
 
 // ## Stars
@@ -72,6 +78,28 @@ spec fn Progress.differs_only_in(self, puzzle: Puzzle, before: Progress) -> Bool
 fn Progress.best_percent(self, puzzle: Puzzle) -> Int { yields.best(@best_percents, puzzle) }
 
 pub fn Progress.stars(self, puzzle: Puzzle) -> Int { puzzle.stars(@best_percent(puzzle)) }
+
+fn Progress.has_seen(self, puzzle: Puzzle) -> Bool { @own_stars_when_seen.has(puzzle.name) }
+
+// The rest of the puzzle's stars are helped.
+pub fn Progress.own_stars(self, puzzle: Puzzle) -> Int {
+  claim 0 <= result <= @stars(puzzle) and (@has_seen(puzzle) or result == @stars(puzzle))
+
+  // There are fewer stars than the mark says if the yield has been damaged since.
+  min(@own_stars_when_seen.get(puzzle.name) else return @stars(puzzle), @stars(puzzle))
+}
+
+pub fn Progress.mark_seen(edit self, puzzle: Puzzle) {
+  claim every each_puzzle: Puzzle {
+    @has_seen(each_puzzle) == (each_puzzle == puzzle or old @has_seen(each_puzzle))
+  }
+
+  // Looking costs her no star, makes none helped, and makes no helped one her own.
+  claim every each_puzzle: Puzzle { @own_stars(each_puzzle) == old @own_stars(each_puzzle) }
+  claim identical(self, Progress { ..old self, own_stars_when_seen: @own_stars_when_seen })
+
+  @own_stars_when_seen[puzzle.name] = @own_stars(puzzle)
+}
 
 pub fn Progress.is_new_best(self, puzzle: Puzzle, poured: Design, percent: Int) -> Bool {
   percent > @best_percent(puzzle) and poured != puzzle.first_try()
@@ -95,11 +123,24 @@ pub fn Progress.record(edit self, puzzle: Puzzle, poured: Design, percent: Int) 
 
   claim @designs == old @designs and @earlier_designs == old @earlier_designs
 
-  // No star is ever taken away.
-  claim every any_puzzle: Puzzle { @stars(any_puzzle) >= old @stars(any_puzzle) }
+  claim every each_puzzle: Puzzle { @has_seen(each_puzzle) == old @has_seen(each_puzzle) }
+
+  // No star is ever taken away, and none of her own turns into a helped one.
+  claim every each_puzzle: Puzzle {
+    @stars(each_puzzle) >= old @stars(each_puzzle)
+      and @own_stars(each_puzzle) >= old @own_stars(each_puzzle)
+  }
+
+  // No star that she earns after seeing a solution is her own.
+  claim every each_puzzle: Puzzle {
+    not old @has_seen(each_puzzle) or @own_stars(each_puzzle) == old @own_stars(each_puzzle)
+  }
 
   if not @is_new_best(puzzle, poured, percent) { return false }
   had = @stars(puzzle)
+
+  // A mark mustn't go on counting stars that were lost to damage, or they'd come back as her own.
+  if @has_seen(puzzle) { @mark_seen(puzzle) }
   yields.record(edit @best_percents, puzzle, percent)
   @stars(puzzle) > had
 }
@@ -114,6 +155,7 @@ pub fn read_progress(text: Str) -> Progress? {
     designs: sound_entries<Design>(tables, "designs"),
     earlier_designs: sound_entries<List<Design>>(tables, "earlier_designs"),
     best_percents: sound_entries<u8>(tables, "best_percents"),
+    own_stars_when_seen: sound_entries<StarCount>(tables, "own_stars_when_seen"),
   }
 }
 

@@ -2,7 +2,7 @@ import ./design { Kind, Strength }
 import ./patch { lock }
 import ./recipes { surprise }
 
-// None of these is a design, a list of designs or a yield.
+// None of these is a design, a list of designs, a yield or a mark.
 const junk: List<Text> = ["null", "-1", "256", "0.5", `"all"`, "true", "[7]", `{"kinds":[]}`]
 
 fn table_of(entries: [Text]) -> Text { `{` + entries.join(",") + `}` }
@@ -20,25 +20,74 @@ fn add_entry<T: Json + Copy + Owned>(
   if bad is none { sound[name] = value }
 }
 
-test "whichever entries of a save are damaged, all the others are kept" (picks: [[u8; 3]; 9]) {
-  var designs = List<Text>(), earlier = List<Text>(), percents = List<Text>(), sound = Progress()
+test "whichever entries of a save are damaged, all the others are kept" (picks: [[u8; 4]; 9]) {
+  var designs = List<Text>(), earlier = List<Text>(), percents = List<Text>()
+  var marks = List<Text>(), sound = Progress()
   for at, pick in picks {
     name = Puzzle.all[at].name
     history: List<Design> = [surprise(at + 10), surprise(at + 20)]
     add_entry(name, surprise(at), pick[0], edit designs, edit sound.designs)
     add_entry(name, history, pick[1], edit earlier, edit sound.earlier_designs)
     add_entry(name, u8(at * 10), pick[2], edit percents, edit sound.best_percents)
+    add_entry<StarCount>(name, at % 4, pick[3], edit marks, edit sound.own_stars_when_seen)
   }
 
   text = table_of([
     `"designs":` + table_of(designs),
     `"earlier_designs":` + table_of(earlier),
     `"best_percents":` + table_of(percents),
+    `"own_stars_when_seen":` + table_of(marks),
   ])
   expect read_progress(text) == sound
-  is_whole = picks.all(three => three.all(pick => pick % 16 >= junk.size))
+  is_whole = picks.all(four => four.all(pick => pick % 16 >= junk.size))
   expect how_much_is_read(text) == if is_whole { Reading.whole } else { :partial }
   expect how_much_is_read(json.encode(sound)) == :whole
+}
+
+// A puzzle's own stars, and its helped ones.
+fn tally(progress: Progress, puzzle: Puzzle) -> (Int, Int) {
+  (progress.own_stars(puzzle), progress.stars(puzzle) - progress.own_stars(puzzle))
+}
+
+type Play = see | adopt_solution | start_over | undo | reload | reach(u8)
+
+// The model has a list of each puzzle's stars, which says of each whether it's helped.
+test "a star is helped just if its puzzle's solution had been seen" (plays: List<(Bool, Play)>) {
+  var progress = Progress(), seen = Set<Puzzle>(), earned = Map<Puzzle, List<Bool>>()
+  for (is_ring, play) in plays {
+    puzzle = if is_ring { Puzzle.ring } else { :ladder }
+    edit stars = earned.get_or_insert(puzzle, [])
+    match play {
+      :see => {
+        progress.mark_seen(puzzle)
+        seen.add(puzzle)
+      }
+      :adopt_solution => progress.adopt(puzzle, puzzle.solution() else panic("it has one"))
+      :start_over => progress.adopt(puzzle, puzzle.first_try())
+      :undo => progress.undo(puzzle)
+      :reload => progress = read_progress(json.encode(progress)) else panic("it's sound")
+      :reach(number) => {
+        (poured, percent, had) = (progress.design(puzzle), Int(number) % 101, stars.size)
+        while poured != puzzle.first_try()
+            and stars.size < 3
+            and 3 * percent >= (stars.size + 1) * puzzle.goal {
+          stars.push(seen.has(puzzle))
+        }
+
+        expect progress.record(puzzle, poured, percent) == (stars.size > had)
+      }
+    }
+
+    expect tally(progress, puzzle)
+      == (stars.count(is_helped => not is_helped), stars.count(is_helped => is_helped))
+  }
+}
+
+test "stars that a seen puzzle has lost to damage come back as helped" {
+  text = `{"best_percents":{"ring":` + each("101", "256") + `},"own_stars_when_seen":{"ring":2}}`
+  var progress = read_progress(text) else panic("it's an object")
+  expect tally(progress, :ring) == (0, 0)
+  expect progress.record(:ring, surprise(1), 75) and tally(progress, :ring) == (0, 3)
 }
 
 // No design takes more text than these, and each step's differs from the one before.
