@@ -8,7 +8,7 @@ A puzzle about things that build themselves. Put keys and locks on the edges of 
 
 ## What you can do
 - **Design** up to five kinds of triangle, square, diamond and hexagon. Press an edge for a key, again for a lock, and again to clear it. Set each kind's share of the pour, and make each of the five glues weak, firm or strong.
-- **Solve eight targets,** from a ring to a ladder. Each starts with a design that goes wrong, and has a hint and a solution. Finished targets turn to gold, and each third of the goal earns a star. The browser keeps your designs and stars.
+- **Solve eight targets,** from a ring to a ladder. Each starts with a design that goes wrong, and has a hint and a solution. Finished targets turn to gold, and each third of the goal earns a star once you've changed that design. The browser keeps your designs and stars.
 - **Work the bath.** Set its heat, stir it, or hold a flame or ice to one spot. Pause it, hurry it, or zoom with the wheel or a pinch. While the bath has the focus, the arrow keys move the view, and Space holds the tool in its middle.
 - **Read the shelf,** where "12 × 6" means twelve copies of a shape that has six tiles. Pick a shape there, or tap one in the bath, to light up all of its copies.
 - **Play freely,** with recipes for crystals, lace and vines, or a random design.
@@ -61,7 +61,8 @@ If any of a save is lost or counts as none, a message says whether the rest was 
 - **Verdicts follow the table above,** given the answers to whether a copy can grow, whether it branches and whether it's part of the target. Finding those answers is only tested (rules/report_proofs.stet).
 - **Each third of the goal earns a star.** Recording a yield never takes a star away, or changes another puzzle's (rules/puzzles.stet, rules/yields.stet).
 - **An unchanged first try earns nothing,** and any other design's yield counts (rules/progress.stet).
-- **Replacing a design keeps the old one, and Undo brings it back.** Only the oldest of a hundred is forgotten, and neither step changes a yield or another puzzle's designs. Saving them and reading them back is only tested (rules/progress.stet).
+- **No star earned after a solution is marked as seen is your own, and none of your own turns into a helped one.** Until then they're all your own. Marking changes no star, and neither a yield, a new design nor Undo clears a mark. That the button sets the mark, and that it's saved and read back, is only tested (rules/progress.stet).
+- **Replacing a design keeps the old one, and Undo brings it back.** Only the oldest of a hundred is forgotten, and neither step changes a yield, a mark or another puzzle's designs. Saving them and reading them back is only tested (rules/progress.stet).
 
 ### Where the proofs stop
 - They're about calls that return, and don't rule out a panic.
@@ -77,8 +78,9 @@ A design has one to five kinds, shares from 1 to 12, an item for each edge and a
 - The shelf's shapes and verdicts agree with a slow model that goes by the corners floating in the bath, on full pours and on small ones of generated designs. Mirror images are told apart.
 - The exact geometry agrees with trigonometry. In the bath, joined edges float together, a body is just one assembly and never overlaps itself, each tile has its kind's form, and nothing leaves the dish. That includes pours of 2,400 that are stirred and boiled.
 - Heat breaks weak glue before strong, and the spoon, the flame and the ice do what they say.
-- On the page, with all 2,400 tiles, every solution earns three stars within five minutes of the bath's time, and no first try yields enough for one in its first half minute. Each of those pours is tried with one seed.
+- On the page, with all 2,400 tiles, every solution earns three helped stars within five minutes of the bath's time, and no first try yields enough for one in its first half minute. Each of those pours is tried with one seed.
 - The page credits a yield to the design that was poured, and not to the one on the workbench.
+- Helped stars differ from your own in the row of puzzles, on the track, in the message and for a screen reader, also after a reload and in another tab.
 - Leaving a puzzle earns the next one nothing, tabs keep each other's stars, and damaged saves are treated and reported as above.
 - The figures that the page prints add up to the pour, cards keep their places under the pointer and the keyboard, the focus passes on as above, and the editor, Undo and saving work.
 - Using a tool picks no shape, the keyboard works the bath as a mouse does, and no panel covers a control at four sizes of window.

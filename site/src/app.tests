@@ -477,6 +477,8 @@ fn stars(tab: BrowserTab) -> List<Int> {
   tab.texts(css(".stars")).map(text => text.replace("☆", "").char_count())
 }
 
+fn star_marks(tab: BrowserTab) -> List<Text> { tab.texts(css(".stars")) }
+
 fn open_with_progress(saved: Str) -> BrowserTab {
   tab = open_blank_tab()
   tab.set_frame_rate(20)
@@ -492,7 +494,7 @@ fn pour_solution(tab: BrowserTab, title: Str) {
   tab.click("Fast forward")
 }
 
-test "every solution earns its own three stars in a full pour" {
+test "every solution earns its puzzle three helped stars in a full pour" {
   set_time_limit(720s)
   puzzle = each(Puzzle.all.filter(other => other != :free))
   tab = open_page()
@@ -503,6 +505,7 @@ test "every solution earns its own three stars in a full pour" {
   }
 
   expect stars(tab) == List.filled_by(8, at => if at == Int(puzzle) { 3 } else { 0 })
+  expect star_marks(tab)[Int(puzzle)] == "✦✦✦"
 }
 
 test "no first try yields enough for a star in half a minute of a full pour" {
@@ -801,6 +804,130 @@ test "tabs that play at the same time keep each other's stars" {
   wait(4s)
   first.reload()
   for tab in [first, second, third] { expect stars(tab) == [0, 1, 0, 2, 0, 0, 0, 0] }
+}
+
+// ## Helped stars
+
+// The chosen puzzle's stars in the row, for a screen reader, and on the track.
+fn expect_stars(tab: BrowserTab, marks: Str, spoken: Str) {
+  chosen = css("[aria-selected=true] .stars")
+  expect tab.texts(chosen) == [marks] and tab.name_of(chosen) == spoken
+  expect tab.texts(css(".track .earned")).join("") == marks.replace("☆", "")
+}
+
+fn play_until(tab: BrowserTab, percent: Int) {
+  for _ in 0..190 {
+    if yield_shown(tab) >= percent { return }
+    wait(400ms)
+  }
+
+  panic("the yield stays lower")
+}
+
+test "an older save's stars stay her own, and those that she earns after a solution are helped" {
+  set_time_limit(300s)
+  tab = open_with_progress(older_save)
+  expect star_marks(tab) == ["★☆☆", "★★★", "☆☆☆", "☆☆☆", "☆☆☆", "☆☆☆", "☆☆☆", "★★☆"]
+  expect messages(tab).is_empty()
+  pour_solution(tab, "Ring")
+  expect_stars(tab, "★☆☆", "1 of 3 stars")
+  play_until(tab, 50)
+  expect messages(tab).first()
+    == "★✦ Ring: {yield_shown(tab)}% of the tiles have found their places. 1 star is helped."
+  play_until(tab, 75)
+  expect messages(tab).first()
+    == "★✦✦ Ring: {yield_shown(tab)}% of the tiles have found their places. 2 stars are helped."
+  expect_stars(tab, "★✦✦", "3 of 3 stars, 2 helped")
+  tab.reload()
+  expect_stars(tab, "★✦✦", "3 of 3 stars, 2 helped")
+
+  pour_solution(tab, "Star")
+  play_until(tab, 25)
+  expect_stars(tab, "★★★", "3 of 3 stars")
+  expect messages(tab).is_empty()
+}
+
+// Gives the star's diamond the patches that its solution has, and pours it.
+fn solve_the_star(tab: BrowserTab) {
+  for edge in ["4 of tile 1: yellow lock", "2 of tile 1: bare", "2 of tile 1: yellow key"] {
+    tab.click("Edge {edge}")
+  }
+
+  tab.click("Pour this design")
+  tab.click("Fast forward")
+}
+
+test "the same design's stars are helped if she looked at the solution, and her own if she didn't" {
+  set_time_limit(300s)
+  way_out = each("Start over", "Undo", "Let me try")
+  tab = open_page()
+  choose(tab, "Star")
+  tab.click("Hint")
+  expect tab.has_text(css("dialog"), "every further star in this puzzle is a helped star (✦)")
+  has_looked = way_out != "Let me try"
+  if has_looked { tab.click("Show me a solution") }
+  if way_out == "Start over" { tab.click("Hint") }
+  tab.click(way_out)
+  tab.reload()
+  choose(tab, "Star")
+  solve_the_star(tab)
+  play_until(tab, 50)
+  if has_looked {
+    expect_stars(tab, "✦✦☆", "2 of 3 stars, 2 helped")
+  } else {
+    expect_stars(tab, "★★☆", "2 of 3 stars")
+    expect messages(tab).first()
+      == "★★ Star: {yield_shown(tab)}% of the tiles have found their places."
+
+    // Her design is now exactly the solution, and looking still marks the puzzle.
+    tab.click("violet glue")
+    tab.click("strong")
+    tab.click("Hint")
+    tab.click("Show me a solution")
+    play_until(tab, 75)
+    expect_stars(tab, "★★✦", "3 of 3 stars, 1 helped")
+  }
+}
+
+test "a solution that's seen in one tab makes another's stars helped" {
+  set_time_limit(120s)
+  (first, second) = (open_page(), open_page())
+  pour_solution(first, "Sun")
+  first.click("Pause")
+  choose(second, "Sun")
+  second.click("Pour again")
+  second.click("Fast forward")
+  play_until(second, 25)
+  for tab in [first, second] { expect_stars(tab, "✦☆☆", "1 of 3 stars, 1 helped") }
+}
+
+test "a star is helped even if the mark hasn't been heard of yet, or couldn't be saved" {
+  set_time_limit(120s)
+  tab = open_page()
+  choose(tab, "Star")
+  if each(true, false) {
+    solve_the_star(tab)
+    saved = tab.stored(:local, "progress") else panic("the design is saved")
+    marked = saved.replace(`"own_stars_when_seen":{}`, `"own_stars_when_seen":{"star":0}`)
+    tab.store(:local, "progress", marked, is_heard: false)
+  } else {
+    tab.set_storage_full(true)
+    pour_solution(tab, "Star")
+    tab.set_storage_full(false)
+  }
+
+  play_until(tab, 25)
+  expect_stars(tab, "✦☆☆", "1 of 3 stars, 1 helped")
+}
+
+test "a damaged mark counts as none, and costs no other entry" {
+  set_time_limit(120s)
+  marks = `{"own_stars_when_seen":{"star":` + each("4", "-1", "null", `"all"`) + `,"ladder":1},`
+  damaged = saved_progress.replace(`{"designs"`, marks + `"designs"`)
+  tab = open_with_progress(damaged)
+  expect star_marks(tab) == ["★☆☆", "★★★", "☆☆☆", "☆☆☆", "☆☆☆", "☆☆☆", "☆☆☆", "★✦☆"]
+  expect tab.texts(css(".share span")) == ["4 parts"]
+  expect_to_be_set_aside(tab, damaged, "progress.replaced")
 }
 
 // ## Keeping designs

@@ -77,16 +77,26 @@ spec fn Progress.differs_only_in(self, puzzle: Puzzle, before: Progress) -> Bool
 
 fn Progress.best_percent(self, puzzle: Puzzle) -> Int { yields.best(@best_percents, puzzle) }
 
-pub fn Progress.stars(self, puzzle: Puzzle) -> Int { puzzle.stars(@best_percent(puzzle)) }
+fn Progress.stars(self, puzzle: Puzzle) -> Int { puzzle.stars(@best_percent(puzzle)) }
 
 fn Progress.has_seen(self, puzzle: Puzzle) -> Bool { @own_stars_when_seen.has(puzzle.name) }
 
-// The rest of the puzzle's stars are helped.
-pub fn Progress.own_stars(self, puzzle: Puzzle) -> Int {
+fn Progress.own_stars(self, puzzle: Puzzle) -> Int {
   claim 0 <= result <= @stars(puzzle) and (@has_seen(puzzle) or result == @stars(puzzle))
 
   // There are fewer stars than the mark says if the yield has been damaged since.
   min(@own_stars_when_seen.get(puzzle.name) else return @stars(puzzle), @stars(puzzle))
+}
+
+pub data Stars { own: Int, helped: Int }
+
+pub fn Stars.total(self) -> Int { @own + @helped }
+
+pub fn Progress.tally(self, puzzle: Puzzle) -> Stars {
+  claim result.own == @own_stars(puzzle) and result.total() == @stars(puzzle)
+
+  own = @own_stars(puzzle)
+  Stars { own, helped: @stars(puzzle) - own }
 }
 
 pub fn Progress.mark_seen(edit self, puzzle: Puzzle) {

@@ -44,11 +44,6 @@ test "whichever entries of a save are damaged, all the others are kept" (picks: 
   expect how_much_is_read(json.encode(sound)) == :whole
 }
 
-// A puzzle's own stars, and its helped ones.
-fn tally(progress: Progress, puzzle: Puzzle) -> (Int, Int) {
-  (progress.own_stars(puzzle), progress.stars(puzzle) - progress.own_stars(puzzle))
-}
-
 type Play = see | adopt_solution | start_over | undo | reload | reach(u8)
 
 // The model has a list of each puzzle's stars, which says of each whether it's helped.
@@ -78,16 +73,17 @@ test "a star is helped just if its puzzle's solution had been seen" (plays: List
       }
     }
 
-    expect tally(progress, puzzle)
-      == (stars.count(is_helped => not is_helped), stars.count(is_helped => is_helped))
+    helped = stars.count(is_helped => is_helped)
+    expect progress.tally(puzzle) == Stars { own: stars.size - helped, helped }
   }
 }
 
 test "stars that a seen puzzle has lost to damage come back as helped" {
   text = `{"best_percents":{"ring":` + each("101", "256") + `},"own_stars_when_seen":{"ring":2}}`
   var progress = read_progress(text) else panic("it's an object")
-  expect tally(progress, :ring) == (0, 0)
-  expect progress.record(:ring, surprise(1), 75) and tally(progress, :ring) == (0, 3)
+  expect progress.tally(:ring) == Stars { own: 0, helped: 0 }
+  expect progress.record(:ring, surprise(1), 75)
+    and progress.tally(:ring) == Stars { own: 0, helped: 3 }
 }
 
 // No design takes more text than these, and each step's differs from the one before.

@@ -6,6 +6,7 @@ import ../rules/puzzles { Puzzle }
 import ../rules/recipes { Recipe }
 import ../rules/report { Card, Report }
 import ../rules/shape { Shape }
+import ../views/words
 import ./controls
 import ./screen
 import ./shelf_focus
@@ -106,10 +107,7 @@ fn extend_trend() {
 fn award_stars() {
   percent = @latest.percent_finished()
   if workbench.record_yield(@poured, percent) {
-    stars = "★".repeat(workbench.stars(workbench.puzzle))
-    toasts.show(
-      "{stars} {workbench.puzzle.title}: {percent}% of the tiles have found their places.",
-      kind: :success,
-    )
+    puzzle = workbench.puzzle
+    toasts.show(words.new_star(puzzle, workbench.stars(puzzle), percent), kind: :success)
   }
 }

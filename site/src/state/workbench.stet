@@ -2,7 +2,7 @@
 import storage
 import widgets/toasts
 import ../rules/design { Design }
-import ../rules/progress { Progress, Reading, how_much_is_read, read_progress }
+import ../rules/progress { Progress, Reading, Stars, how_much_is_read, read_progress }
 import ../rules/puzzles { Puzzle }
 
 const save_key = "progress"
@@ -34,14 +34,19 @@ pub fn undo_change() {
   @progress.change(it => it.undo(played))
 }
 
-pub fn stars(of: Puzzle) -> Int { @progress.value.stars(of) }
+pub fn mark_seen() {
+  played = @puzzle
+  @progress.change(it => it.mark_seen(played))
+}
+
+pub fn stars(of: Puzzle) -> Stars { @progress.value.tally(of) }
 
 // Returns true if this yield earns a new star.
 pub fn record_yield(poured: Design, percent: Int) -> Bool {
   played = @puzzle
   if not @progress.value.is_new_best(played, poured, percent) { return false }
 
-  // Another tab may have saved a better yield, which this one hasn't heard of yet.
+  // Another tab may have saved a better yield or a mark, which this one hasn't heard of yet.
   @progress.change(it => it.record(played, poured, percent))
 }
 

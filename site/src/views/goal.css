@@ -2,8 +2,9 @@
 .puzzles :global([role="tab"]) { gap: 0.35rem; height: 3.4rem; padding: 0 0.7rem; }
 .puzzles :global(.sketch) { width: 2.1rem; height: 2.1rem; }
 .name { display: grid; justify-items: start; line-height: 1.2; }
-.stars { color: var(--faint); font-size: 0.7rem; }
+.stars { color: var(--faint); font-size: 0.8rem; }
 b, .track .earned { color: var(--gold); }
+.stars .helped, .track .helped { color: #d5e8ff; }
 
 .goal { display: flex; flex-wrap: wrap; align-items: center; gap: 0.7rem; }
 .goal :global(.sketch) { width: 6.2rem; height: 6.2rem; filter: drop-shadow(0 0 9px #ffc94d55); }

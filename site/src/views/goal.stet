@@ -28,8 +28,10 @@ view TabLabel(puzzle: Puzzle) {
   <span class="name">
     <span class="title">{puzzle.title}</span>
     if @target is not none {
-      <span class="stars" role="img" aria-label="{@earned} of 3 stars">
-        <b>{"★".repeat(@earned)}</b>{"☆".repeat(3 - @earned)}
+      <span class="stars" role="img" aria-label={words.star_count(@earned)}>
+        <b>{"★".repeat(@earned.own)}</b>
+        <span class="helped">{words.helped_star.repeat(@earned.helped)}</span>
+        {"☆".repeat(3 - @earned.total())}
       </span>
     }
   </span>
@@ -50,16 +52,15 @@ pub view Goal() {
 
 view Yield() {
   (percent, goal) = (session.latest.percent_finished(), workbench.puzzle.goal)
+  earned = workbench.stars(workbench.puzzle)
 
   <div class="yield">
     <div class="track" aria-hidden="true">
       <div class="filled" style.width="{min(percent * 100 / goal, 100)}%"></div>
       for star in 1..=3 {
-        <span
-          class.earned={workbench.stars(workbench.puzzle) >= star}
-          style.left="{star * 100 / 3}%"
-        >
-          "★"
+        is_helped = earned.own < star <= earned.total()
+        <span class.earned={star <= earned.total()} class.helped={is_helped} style.left="{star * 100 / 3}%">
+          if is_helped { {words.helped_star} } else { "★" }
         </span>
       }
     </div>

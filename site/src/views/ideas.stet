@@ -21,15 +21,25 @@ pub view Hint() {
     try_out(design)
   }
 
+  fn show(solution: Design) {
+    workbench.mark_seen()
+    close_and_try(solution)
+  }
+
   <button class="link" on.click={@is_open = true}>"Hint"</button>
   if @is_open {
     <dialog.Dialog aria-label="A hint" on.close={@is_open = false}>
       <h2>"A hint for the {workbench.puzzle.name}"</h2>
       <p>{words.hint(workbench.puzzle)}</p>
+      <p id="solution-cost" class="muted">
+        "Reading this hint costs nothing. But once you've been shown a solution, every further star "
+        "in this puzzle is a helped star ({words.helped_star}), whatever your design, and that can't be "
+        "undone. The stars that you already have stay your own."
+      </p>
       <footer>
         <button on.click={close_and_try(workbench.puzzle.first_try())}>"Start over"</button>
         if workbench.puzzle.solution() is some(solution) {
-          <button on.click={close_and_try(solution)}>"Show me a solution"</button>
+          <button aria-describedby="solution-cost" on.click={show(solution)}>"Show me a solution"</button>
         }
         <button class="primary" autofocus on.click={@is_open = false}>"Let me try"</button>
       </footer>

@@ -1,9 +1,23 @@
-// What the page says about puzzles and shapes.
+// What the page says about puzzles, stars and shapes.
+import ../rules/progress { Stars }
 import ../rules/puzzles { Puzzle }
 import ../rules/report { Card }
 
 pub fn tally(card: Card) -> Text {
   "{card.copies.size.with_noun("copy", "copies")} of {card.shape.size().with_noun("tile", "tiles")}"
+}
+
+pub const helped_star = "✦"
+
+pub fn star_count(stars: Stars) -> Text {
+  "{stars.total()} of 3 stars" + if stars.helped > 0 { ", {stars.helped} helped" } else { "" }
+}
+
+pub fn new_star(puzzle: Puzzle, stars: Stars, percent: Int) -> Text {
+  marks = "★".repeat(stars.own) + helped_star.repeat(stars.helped)
+  news = "{marks} {puzzle.title}: {percent}% of the tiles have found their places."
+  if stars.helped == 0 { return news }
+  "{news} {stars.helped.with_noun("star is", "stars are")} helped."
 }
 
 pub table brief(puzzle: Puzzle) -> Str {
