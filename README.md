@@ -42,11 +42,13 @@ The yield is the percentage of the tiles that are in finished targets, rounded d
 
 A pour of a puzzle's first try, exactly as given, earns no star and sets no best yield. Its yield and its gold still show, with a line that says to change the design. That goes by the design that was poured, however you came back to it. **Any difference at all makes a design yours,** even one that the bath can't feel, such as the strength of a glue that no tile has. Stars that a first try earned in an older save stay.
 
-Pressing "Show me a solution" marks that puzzle as seen, for good and in every tab. The stars that you had stay your own (★), and each further one there is helped (✦), whatever the design. Reading a hint costs nothing, and neither does finding the same design yourself. All stars in an older save are your own.
+Pressing "Show me a solution" marks that puzzle as seen, for good and in every tab. The stars that you had stay your own (★), and each further one there is helped (✦), whatever the design. Reading a hint costs nothing, and neither does finding the same design yourself. All stars in an older save are your own. The mark is part of the save, so it's only as safe as that is: it can be lost if the browser can't save, if another tab saves within a few milliseconds, or if an older version of the page saves over it.
 
 Each puzzle's last hundred designs are saved for Undo, so one that a solution or a recipe has replaced can be had back after a reload, or from another tab. There's no Redo.
 
-A saved design, history, yield or mark that's damaged, or a yield of over 100%, counts as none, and the rest of the save is kept. So a damaged mark leaves its puzzle's stars as your own. If a seen puzzle's yield is damaged, the stars that you earn again are all helped. If that drops an entry, the next save sets the old text aside under "progress.replaced". A save that isn't a JSON object starts the game afresh, and is set aside under "progress.unread". A tab that's already open keeps what it had.
+A saved design, history, yield or mark that's damaged, or a yield of over 100%, counts as none, and the rest of the save is kept. If that drops an entry, the next save sets the old text aside under "progress.replaced". A save that isn't a JSON object starts the game afresh, and is set aside under "progress.unread". A tab that's already open keeps what it had.
+
+A damaged mark leaves its puzzle's stars as your own. If a seen puzzle's yield is damaged, the stars that you earn again are all helped.
 
 If any of a save is lost or counts as none, a message says whether the rest was kept or the game starts afresh, and stays until it's dismissed. That includes a table or a field whose name the page doesn't know, but not an entry for an unknown puzzle, which stays in the save. The message comes at each visit until the damage has been saved over. For a yield of 101 to 255, that's when its puzzle gets a real one.
 

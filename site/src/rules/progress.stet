@@ -132,7 +132,6 @@ pub fn Progress.record(edit self, puzzle: Puzzle, poured: Design, percent: Int) 
   }
 
   claim @designs == old @designs and @earlier_designs == old @earlier_designs
-
   claim every each_puzzle: Puzzle { @has_seen(each_puzzle) == old @has_seen(each_puzzle) }
 
   // No star is ever taken away, and none of her own turns into a helped one.

@@ -1,4 +1,4 @@
-// The puzzle that the player is on, and her designs and best yields, which the browser keeps.
+// The puzzle that the player is on, and her designs and stars, which the browser keeps.
 import storage
 import widgets/toasts
 import ../rules/design { Design }
@@ -7,7 +7,8 @@ import ../rules/puzzles { Puzzle }
 
 const save_key = "progress"
 
-live progress = storage.slot(save_key, Progress(), from_text: read_progress, on.outside_change: check_save())
+live progress =
+  storage.slot(save_key, Progress(), from_text: read_progress, on.outside_change: check_save())
 
 // What the last check of the save found. Some damage outlasts saving, and she's told just once.
 var reading: Reading? = none

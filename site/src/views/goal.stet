@@ -59,7 +59,11 @@ view Yield() {
       <div class="filled" style.width="{min(percent * 100 / goal, 100)}%"></div>
       for star in 1..=3 {
         is_helped = earned.own < star <= earned.total()
-        <span class.earned={star <= earned.total()} class.helped={is_helped} style.left="{star * 100 / 3}%">
+        <span
+          class.earned={star <= earned.total()}
+          class.helped={is_helped}
+          style.left="{star * 100 / 3}%"
+        >
           if is_helped { {words.helped_star} } else { "★" }
         </span>
       }

@@ -39,7 +39,9 @@ pub view Hint() {
       <footer>
         <button on.click={close_and_try(workbench.puzzle.first_try())}>"Start over"</button>
         if workbench.puzzle.solution() is some(solution) {
-          <button aria-describedby="solution-cost" on.click={show(solution)}>"Show me a solution"</button>
+          <button aria-describedby="solution-cost" on.click={show(solution)}>
+            "Show me a solution"
+          </button>
         }
         <button class="primary" autofocus on.click={@is_open = false}>"Let me try"</button>
       </footer>
