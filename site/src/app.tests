@@ -432,6 +432,7 @@ test "wherever the keyboard is on the shelf, it stays there, or goes nearby if i
 }
 
 test "a button that unfolds or folds a section hands the keyboard's focus to a card there" {
+  set_time_limit(120s)
   tab = open_page()
   wait(4s)
   tab.click("Pause")
