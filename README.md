@@ -10,7 +10,7 @@ A puzzle about things that build themselves. Put keys and locks on the edges of 
 - **Design** up to five kinds of triangle, square, diamond and hexagon. Press an edge for a key, again for a lock, and again to clear it. Set each kind's share of the pour, and make each of the five glues weak, firm or strong.
 - **Solve eight targets,** from a ring to a ladder. Each starts with a design that goes wrong, and has a hint and a solution. Finished targets turn to gold, and each third of the goal earns a star once you've changed that design. The browser keeps your designs and stars.
 - **Work the bath.** Set its heat, stir it, or hold a flame or ice to one spot. Pause it, hurry it, or zoom with the wheel or a pinch. While the bath has the focus, the arrow keys move the view, and Space holds the tool in its middle.
-- **Read the shelf,** where "12 × 6" means twelve copies of a shape that has six tiles. Pick a shape there, or tap one in the bath, to light up all of its copies.
+- **Read the shelf,** where "12 × 6" means twelve copies of a shape that has six tiles. Pick a shape there, or tap one in the bath, to light up all of its copies and take a closer look at its builds.
 - **Play freely,** with recipes for crystals, lace and vines, or a random design.
 
 ## The rules
@@ -26,16 +26,37 @@ A shape has one card, so its copies are judged together, and it gets the first v
 | Finished | It's the target, even if it could still grow |
 | Loose tiles | It's one tile |
 | Dead ends | None of its copies can grow |
-| On the way | It can be laid on some of the target's tiles, without flipping it |
+| On the way | Some copy can be finished. If only some can, the card says how many |
+| False starts | It can be laid on some of the target's tiles, without flipping it |
 | Clumps | In some copy, a tile has three or more joins |
 | Chains | Anything else, which is a string or a loop |
 
 A copy can grow if some kind in the design matches one of its free patches, and could lie there without overlapping it. That doesn't ask whether such a tile is left, since heat can free more, or whether it can get there or would lead toward the target.
 
+### What can be finished, and what's endless
+Both go by the design that was poured, and suppose tiles enough of every kind, that each can get to its place, and that no join breaks.
+
+A copy **can be finished** if adding tiles one at a time, each by a matching free patch, can make it exactly the target. If no single tile of any kind can be, a line at the top of the shelf says that the design can never make the target. Free play has no such line.
+
+A copy is **endless** if tiles could be added to it for ever with no overlap. A card that has such a copy is marked ∞, whatever its verdict, and each section says how many of its tiles are in endless copies.
+
+The page finds a copy to be endless if a string of up to six tiles can be added at a free patch, and its last tile or last several can then be repeated in a straight line for ever, clear of the string and of the copy's own tiles. It finds some that need a seventh. **It misses any other,** such as one that takes longer to get clear or to repeat, so a card without ∞ may still be endless.
+
+### A closer look
+Picking a shape shows its builds, below the shelf, or below the bath in a narrow window. Two copies are the same build if one can be turned and shifted until each tile lies on one of the same kind, with the same patches in the same places. Two kinds are different even if they look alike, and a join that's mending counts as made.
+
+- Each build is drawn with its keys and locks, and up to twenty tiles, with each one's number in the poured design. One that's too large for the panel scrolls.
+- It gives its number of copies, and says whether it's finished, can be finished, is endless or can't grow. A screen reader is also told its kinds and free patches.
+- The commonest comes first, and ties keep a fixed order, which for loose tiles is by number.
+- Choosing one lights only its copies, until it's chosen again or its last copy goes. Then the whole shape is lit.
+- A loose card's closer look names each kind of that form that has no loose tile left.
+
 ### Holding the shelf
 In each section, the cards with the most tiles come first. While the pointer or the keyboard's focus is on the shelf, they keep their order and their figures go on changing. The focus that a click leaves behind doesn't count, until a key is pressed there.
 
 The card that the keyboard is on is never folded into "more". If that card or button has to go, the focus passes to the card that takes its place, or else to its section's last. If the whole section has gone, it passes to the next card on the shelf, or else to the last.
+
+Builds are held in the same way while the pointer or the keyboard's focus is on the closer look. If the build that the keyboard is on goes, the focus passes to the one that takes its place, or else to the last. If the closer look closes, it passes to the card that's now where the picked one was.
 
 ### Stars and saving
 The yield is the percentage of the tiles that are in finished targets, rounded down, and a puzzle's stars go by its best yield so far.
