@@ -32,6 +32,17 @@ pub fn Kind.new(form: Form, patches: [Patch?] = [], share: Share = 1) -> Kind {
   Kind { form, patches: List.filled_by(form.sides, edge => try patches.get(edge)), share }
 }
 
+// The least turn that leaves the tile looking the same, with the same patches in the same places.
+pub fn Kind.period(self) -> Int {
+  for turn in 1..12 {
+    if turn % @form.period != 0 { continue }
+    edges = turn * @form.sides / 12
+    if @patches[edges..] + @patches[..edges] == @patches { return turn }
+  }
+
+  12
+}
+
 pub fn Design.strength(self, glue: Glue) -> Strength { @strengths[Int(glue)] }
 
 // Each edge in the design that fits this patch, with the form that it's on.

@@ -14,3 +14,10 @@ pub fn lock(glue: Glue) -> Patch { Patch { glue, role: :lock } }
 
 // A key fits a lock of its own color, and nothing else fits.
 pub fn Patch.fits(self, other: Patch) -> Bool { @glue == other.glue and @role != other.role }
+
+// The one patch that fits this one.
+pub fn Patch.mate(self) -> Patch {
+  claim every other: Patch { @fits(other) == (other == result) }
+
+  if @role == :key { lock(@glue) } else { key(@glue) }
+}

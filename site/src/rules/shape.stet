@@ -7,14 +7,15 @@ import ./point { Point, Turn }
 part likeness_proofs
 part shape_proofs
 
-// A piece as it looks. Two that cover the same ground are equal, even if one is turned.
-pub data Outline { center: Point, form: Int, turn: Turn }
+// A piece as it looks. Two that cover the same ground are equal, even if one is turned. `sort` is
+// the number of its form, or in a Layout, of its kind.
+pub data Outline { center: Point, sort: Int, turn: Turn }
 pub Outline is Ordered
 
 fn outline(piece: Piece, turn: Turn) -> Outline {
   Outline {
     center: piece.center.turned(turn),
-    form: Int(piece.form),
+    sort: Int(piece.form),
     turn: (piece.turn + turn) % 12 % piece.form.period,
   }
 }
@@ -28,7 +29,7 @@ fn seen_from(pieces: [Piece], turn: Turn) -> List<Outline> {
   measured_from_first(pieces.map(piece => outline(piece, turn)).sorted())
 }
 
-fn measured_from_first(outlines: [Outline]) -> List<Outline> {
+pub fn measured_from_first(outlines: [Outline]) -> List<Outline> {
   outlines.map(seen => Outline { ..seen, center: seen.center.minus(outlines[0].center) })
 }
 
@@ -62,7 +63,7 @@ spec fn is_least_view(outlines: List<Outline>, pieces: [Piece]) -> Bool {
 pub fn Shape.size(self) -> Size { @outlines.size }
 
 pub fn Shape.pieces(self) -> List<Piece> {
-  @outlines.map(seen => Piece { form: Form.all[seen.form], center: seen.center, turn: seen.turn })
+  @outlines.map(seen => Piece { form: Form.all[seen.sort], center: seen.center, turn: seen.turn })
 }
 
 // Whether this shape can be laid on some of the tiles of `whole`.
