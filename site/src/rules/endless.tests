@@ -1,0 +1,134 @@
+import random
+import ./design { Kind }
+import ./layout { Layout }
+import ./patch { key, lock }
+import ./point { Point, steps_per_edge }
+import ./puzzles { Puzzle }
+import ./recipes { Recipe }
+import ./samples { grown, lone, newcomers, overlap, scatter_patches }
+
+fn endless_kinds(design: Design) -> List<Bool> {
+  links = Links(design)
+  List.filled_by(design.kinds.size, kind => links.is_endless(lone(kind, design)))
+}
+
+const straight = Kind(:square, [key(:red), none, lock(:red)])
+
+test "a string that runs straight is endless, and one that curls up isn't" {
+  expect endless_kinds(Design { kinds: [straight] }) == [true]
+  expect endless_kinds(Design { kinds: [Kind(:square, [key(:red), lock(:red)])] }) == [false]
+  expect endless_kinds(Design { kinds: [Kind(:square)] }) == [false]
+  expect endless_kinds(Recipe.vines.design()) == [true; 5]
+}
+
+test "nothing that Bracelets or a solution can make is endless" {
+  design = each(Puzzle.all.filter_map(puzzle => puzzle.solution()) + [Recipe.bracelets.design()])
+  links = Links(design)
+  var rng = random.new(1)
+  for size in 1..20 { expect not links.is_endless(grown(size, design, edit rng)) }
+}
+
+// The mark "|" is a square whose red lock faces down, and "#" is a bare one.
+fn squares(rows: [Str]) -> List<Tile> {
+  var tiles = List<Tile>()
+  for y, row in rows {
+    for x, mark in row.bytes {
+      center = Point { a: x * steps_per_edge, d: y * steps_per_edge }
+      kind = "#|".bytes.find(mark) else continue
+      tiles.push(Tile { kind, piece: Piece { form: :square, center } })
+    }
+  }
+
+  tiles
+}
+
+const bare_and_lock: List<Kind> = [Kind(:square), Kind(:square, [none, none, lock(:red)])]
+
+test "a copy's own tiles are in the way however far off they are, and a gap lets a string by" {
+  links = Links(Design { kinds: bare_and_lock + [straight] })
+  side = List.filled(each(0, 1, 8, 300), "#")
+  expect not links.is_endless(squares(["#|"] + side + ["##"]))
+  expect links.is_endless(squares(["#|#"] + side + ["# #"]))
+}
+
+test "a string can turn aside from what's in its way, but can't get out of a room" {
+  links =
+    Links(Design { kinds: bare_and_lock + [straight, Kind(:square, [key(:red), lock(:red)])] })
+  expect links.is_endless(squares(["##|##", "#   #", "#    ", "#####"]))
+  expect not links.is_endless(squares(["##|##", "#   #", "#   #", "#####"]))
+}
+
+test "a string is found if it takes six tiles to reach its way out" {
+  links =
+    Links(Design { kinds: bare_and_lock + [straight, Kind(:square, [key(:red), lock(:red)])] })
+
+  // Four go down, the fifth turns, and the sixth is repeated.
+  expect links.is_endless(squares(["#|#", "# #", "# #", "# #", "# #", "#  ", "###"]))
+}
+
+fn is_shifted_twin(one: Tile, other: Tile, design: Design) -> Bool {
+  patches = design.kinds[one.kind].patches
+  one.kind == other.kind and List.filled_by(patches.size, edge => edge).all(edge => {
+    List.filled_by(patches.size, its_edge => its_edge).any(its_edge => {
+      one.piece.facing(edge) == other.piece.facing(its_edge) and patches[edge] == patches[its_edge]
+    })
+  })
+}
+
+// Really lays fifty repeats, each clear of all that's there. That leaves any test's copy far
+// behind.
+fn can_be_repeated(block: [Tile], step: Point, present: [Tile]) -> Bool {
+  var laid = present.list(), shift = step
+  for _ in 0..50 {
+    for tile in block {
+      repeat = Tile { ..tile, piece: Piece { ..tile.piece, center: tile.piece.center.plus(shift) } }
+      if laid.any(other => overlap(other, repeat)) { return false }
+      laid.push(repeat)
+    }
+
+    shift = shift.plus(step)
+  }
+
+  true
+}
+
+// The slow model tries every string of real tiles, and knows nothing of links or ends.
+fn model_finds(copy_tiles: [Tile], string: [Tile], longest: Size, design: Design) -> Bool {
+  present = copy_tiles + string
+  hosts = if string.is_empty() { copy_tiles } else { string.last_items(1) }
+  for next in hosts.flat_map(host => newcomers(host, design)) {
+    if present.any(tile => overlap(tile, next)) { continue }
+    for first, original in string {
+      step = next.piece.center.minus(original.piece.center)
+      if is_shifted_twin(original, next, design)
+          and can_be_repeated(string[first..], step, present) {
+        return true
+      }
+    }
+
+    if string.size < longest and model_finds(copy_tiles, string + [next], longest, design) {
+      return true
+    }
+  }
+
+  false
+}
+
+test "all that the model finds with six tiles is found, and nothing that it can't find with seven" {
+  set_time_limit(300s)
+  glues = each(1, 2, 3)
+  var rng = random.new(glues), answers = List<Bool>()
+  for round in 0..400 {
+    var design = Design { kinds: List.filled_by(1 + round % 5, _ => Kind(Form.all[rng.below(4)])) }
+    scatter_patches(edit design, design.kinds.size * 2 + glues, glues, edit rng)
+    links = Links(design)
+    for size in [1, 3, 8, 20] {
+      tiles = Layout.of(grown(size, design, edit rng), design).tiles(design)
+      is_endless = links.is_endless(tiles)
+      expect model_finds(tiles, [], if is_endless { 7 } else { 6 }, design) == is_endless
+      answers.push(is_endless)
+    }
+  }
+
+  expect answers.count(answer => answer) > 200 and answers.count(answer => not answer) > 200
+}
