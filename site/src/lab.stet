@@ -3,24 +3,25 @@
 import ./bath/bath { Bath }
 import ./bath/conditions { Conditions }
 import ./picture/scene { Scene, Stage }
+import ./rules/builds { Forecast }
 import ./rules/design { Design }
 import ./rules/report { Report }
 import ./rules/shape { Shape }
 
-pub unique type Lab { bath: Bath, stage: Stage, target: Shape? }
+pub unique type Lab { bath: Bath, stage: Stage, forecast: Forecast }
 
 export fn pour(design: Design, target: Shape?, tile_count: Size, seed: Int) -> Lab {
   claim result.bath.kinds.size == tile_count
-  claim result.bath.design == design and result.target == target
+  claim result.bath.design == design and result.forecast == Forecast(design, target)
 
   bath = Bath(design, tile_count, seed)
-  Lab { stage: Stage(bath), bath, target }
+  Lab { stage: Stage(bath), bath, forecast: Forecast(design, target) }
 }
 
 export fn Lab.advance(edit self, steps: Size, water: Conditions) {
   // No tile comes, goes or changes its kind.
   claim @bath.kinds == old @bath.kinds
-  claim @bath.design == old @bath.design and @target == old @target
+  claim @bath.design == old @bath.design and @forecast == old @forecast
 
   for _ in 0..steps {
     @bath.step(water)
@@ -39,9 +40,9 @@ export fn Lab.next_scene(edit self, seconds: F64, water: Conditions) -> Scene {
 export fn Lab.take_stock(edit self, picked: Shape?) -> Report {
   claim result.tiles_shown() == @bath.kinds.size
   claim result.is_true_to(@bath.joins, @bath.bodies.pieces)
-  claim result.has_right_verdicts(@bath.joins, @bath.bodies.pieces, @bath.design, @target)
+  claim result.has_right_verdicts(@bath.joins, @bath.bodies.pieces, @bath.kinds, @forecast)
 
-  report = Report.of(@bath.joins, @bath.bodies.pieces, @bath.design, @target)
-  @stage.mark(report.card_for(@target), report.card_for(picked))
+  report = Report.of(@bath.joins, @bath.bodies.pieces, @bath.kinds, @forecast)
+  @stage.mark(report.card_for(@forecast.target), report.card_for(picked))
   report
 }

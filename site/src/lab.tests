@@ -7,7 +7,7 @@ import ./rules/form { Form }
 import ./rules/patch { Patch, key, lock }
 import ./rules/point { Vec, direction }
 import ./rules/puzzles { Puzzle }
-import ./rules/report { Verdict }
+import ./rules/report { Card, Verdict }
 
 // The corners of each tile.
 type Drawing = List<List<Vec>>
@@ -117,16 +117,57 @@ fn verdict_on(copies: [List<Size>], bath: Bath, target: Drawing) -> Verdict {
   :chain
 }
 
+// The middle of each edge and the way that it faces, with its tile's kind and its patch.
+type Marking = List<(Vec, Vec, Size, Patch?)>
+
+fn marking_of(tiles: [Size], bath: Bath) -> Marking {
+  tiles.flat_map(tile => {
+    (pose, kind) = (bath.bodies.poses[tile], bath.kinds[tile])
+    patches = bath.design.kinds[kind].patches
+    List.filled_by(
+      patches.size,
+      edge => (pose.middle(edge), pose.normal(edge), kind, patches[edge]),
+    )
+  })
+}
+
+// Tries the first edge of one on every edge of the other.
+fn are_built_alike(one: Marking, other: Marking) -> Bool {
+  (start, outward, _, _) = one[0]
+  other.any(((anchor, its_outward, _, _)) => {
+    turn = its_outward.rotate(vec2(outward.x, -outward.y))
+    one.all(((at, normal, kind, patch)) => {
+      (laid, facing) = (anchor + (at - start).rotate(turn), normal.rotate(turn))
+      other.any(
+        under => (under.2, under.3) == (kind, patch)
+          and (under.0 - laid).length() + (under.1 - facing).length() < 1e-6
+      )
+    })
+  })
+}
+
+fn compare_builds(card: Card, bath: Bath) {
+  expect card.builds.flat_map(build => build.copies).sorted() == card.copies.sorted()
+  expect card.builds.is_sorted_by(build => -build.copies.size)
+  firsts = card.builds.map(build => marking_of(build.copies[0], bath))
+  for at, build in card.builds {
+    expect build.copies[1..].all(tiles => are_built_alike(marking_of(tiles, bath), firsts[at]))
+    expect not firsts[..at].any(earlier => are_built_alike(earlier, firsts[at]))
+    expect build.outlook.can_grow == can_grow(build.copies[0], bath)
+  }
+}
+
 // Runs the bath, and returns the verdicts that the shelf and the model then agree on.
 fn Lab.compare_after(edit self, seconds: Size, celsius: F64) -> List<Verdict> {
   @advance(seconds * 60, Conditions { celsius })
   cards = @take_stock(none).sections.flat_map(section => section.cards)
-  target = @target.map(shape => sketch_of(shape)) else []
+  target = @forecast.target.map(shape => sketch_of(shape)) else []
   sketches = cards.map(card => sketch_of(card.shape))
   for at, card in cards {
     expect card.copies.all(tiles => are_alike(drawing_of(tiles, @bath), sketches[at]))
     expect not sketches[..at].any(earlier => are_alike(earlier, sketches[at]))
     expect card.verdict == verdict_on(card.copies, @bath, target)
+    compare_builds(card, @bath)
   }
 
   cards.map(card => card.verdict)

@@ -48,7 +48,8 @@ pub fn Layout.tiles(self, design: Design) -> List<Tile> {
 // A patch, and where it is.
 pub data Site { tile: Tile, edge: Edge, patch: Patch }
 
-pub fn sites_on(tiles: [Tile], design: Design) -> List<Site> {
+// A patch that lies against its mate isn't free, even in the moment that their join is mending.
+pub fn free_sites(tiles: [Tile], design: Design) -> List<Site> {
   var sites = List<Site>()
   for tile in tiles {
     for edge, found in design.kinds[tile.kind].patches {
@@ -56,12 +57,6 @@ pub fn sites_on(tiles: [Tile], design: Design) -> List<Site> {
     }
   }
 
-  sites
-}
-
-// A patch that lies against its mate isn't free, even in the moment that their join is mending.
-pub fn free_sites(tiles: [Tile], design: Design) -> List<Site> {
-  sites = sites_on(tiles, design)
   placed = Set.of(sites.map(site => (site.tile.piece.middle(site.edge), site.patch)))
   sites.filter(site => not placed.has((site.tile.piece.middle(site.edge), site.patch.mate())))
 }

@@ -1,7 +1,6 @@
 // The shelf as the page shows it, with each shape under a verdict on what will come of it.
-import ../bath/pose { Pose }
 import ./assemblies { Assembly, times_listed }
-import ./design { Design }
+import ./builds { Build, Forecast, layout_of }
 import ./joins { Joins, site_at }
 import ./piece { Piece }
 import ./shape { Shape }
@@ -18,7 +17,7 @@ pub table Verdict | title: Str    | meaning: Str {
   loose           | "Loose tiles" | "Not joined to anything"
 }
 
-pub data Card { shape: Shape, verdict: Verdict, copies: List<Assembly> }
+pub data Card { shape: Shape, verdict: Verdict, copies: List<Assembly>, builds: List<Build> }
 
 pub fn Card.tiles(self) -> Int {
   claim if @has_equal_copies() { result == @tiles_shown() }
@@ -65,27 +64,34 @@ pub fn Report.card_with(self, tile: Size) -> Card? {
   @cards().first_where(card => card.copies.any(tiles => tiles.has(tile)))
 }
 
-// In each section, the shapes that hold the most tiles come first.
-pub fn Report.of(joins: Joins, pieces: [Piece], design: Design, target: Shape?) -> Report {
+// In each section, the shapes that hold the most tiles come first. `pieces` and `kinds` have an
+// item for each tile.
+pub fn Report.of(joins: Joins, pieces: [Piece], kinds: [Size], forecast: Forecast) -> Report {
   claim result.is_true_to(joins, pieces)
-  claim result.has_right_verdicts(joins, pieces, design, target)
+  claim result.has_right_verdicts(joins, pieces, kinds, forecast)
 
   sorted = shelf.sort(joins, pieces)
   cards = sorted.map((shape, copies) => {
     // A shape is listed just once, so its copies are judged together.
-    can_grow = copies.any(tiles => is_open(tiles, joins, pieces, design))
+    found = builds.sort(copies, kinds, pieces, forecast)
+    can_grow = found.any(build => build.outlook.can_grow)
     branches = copies.any(tiles => tiles.any(tile => join_count(tile, joins) > 2))
-    Card { shape, verdict: judge(shape, target, can_grow, branches), copies }
+    Card {
+      shape,
+      verdict: judge(shape, forecast.target, can_grow, branches),
+      copies,
+      builds: found,
+    }
   })
 
   prove every card in cards { are_copies_of(card.shape, card.copies, joins, pieces) }
   prove cards.all_distinct(card => card.shape)
   prove every shape: Shape { cards.sum(card => Int(card.shape == shape)) <= 1 }
-  prove every card in cards { card.has_right_verdict(joins, pieces, design, target) }
+  prove every card in cards { card.has_right_verdict(joins, pieces, kinds, forecast) }
   in_order = cards.sorted_by(card => (-card.tiles(), card.shape))
   prove every card in in_order { are_copies_of(card.shape, card.copies, joins, pieces) }
   prove every shape: Shape { in_order.sum(card => Int(card.shape == shape)) <= 1 }
-  prove every card in in_order { card.has_right_verdict(joins, pieces, design, target) }
+  prove every card in in_order { card.has_right_verdict(joins, pieces, kinds, forecast) }
   in_sections(in_order)
 }
 
@@ -129,22 +135,6 @@ fn judge(shape: Shape, target: Shape?, can_grow: Bool, branches: Bool) -> Verdic
   if not can_grow { return :dead_end }
   if target is some(wanted) and shape.is_part_of(wanted) { return :promising }
   if branches { :clump } else { :chain }
-}
-
-// Whether some kind of tile matches one of the assembly's free patches, and has room to join it.
-fn is_open(tiles: [Size], joins: Joins, pieces: [Piece], design: Design) -> Bool {
-  poses = tiles.map(tile => Pose.of(pieces[tile]))
-  for tile in tiles {
-    for edge in 0..pieces[tile].form.sides {
-      patch = joins.free_patch(site_at(tile, edge)) else continue
-      for (form, its_edge) in design.partners_for(patch) {
-        landing = Pose.of(pieces[tile].neighbor(edge, form, its_edge))
-        if not poses.any(pose => landing.overlaps(pose)) { return true }
-      }
-    }
-  }
-
-  false
 }
 
 fn join_count(tile: Size, joins: Joins) -> Int {

@@ -1,4 +1,4 @@
-import ./design { Kind }
+import ./design { Design, Kind }
 import ./patch { Patch, key, lock }
 import ./puzzles { Puzzle }
 
@@ -26,7 +26,10 @@ fn report_on(assemblies: [(Kind, List<Kind>)], target: Shape?) -> Report {
     kinds.flat_map(kind => List.filled_by(6, edge => try kind.patches.get(edge)))
   var joins = Joins(patches)
   for (one, other) in pairs { expect joins.join(one, other) }
-  Report.of(joins, pieces, Design { kinds: [link, bend, hub, cap] }, target)
+  var design = Design { kinds: [link] }
+  for kind in kinds { design.kinds.push_unique(kind) }
+  numbers: List<Size> = kinds.map(kind => design.kinds.find(kind) else panic("it was added"))
+  Report.of(joins, pieces, numbers, Forecast(design, target))
 }
 
 fn sample() -> Report {
@@ -101,7 +104,7 @@ fn report_on_block(kind: Kind) -> Report {
     expect joins.join(site_at(tile, 1), site_at(tile + 1, 0))
   }
 
-  Report.of(joins, pieces, Design { kinds: [kind] }, none)
+  Report.of(joins, pieces, [0; 4], Forecast(Design { kinds: [kind] }, none))
 }
 
 test "a closed loop is a dead end even while one of its joins is mending" {
@@ -116,7 +119,8 @@ test "a closed loop is a chain if a tile could join its side" {
 // An arc of hexagons from the ring's first try. A triangle caps its key, and its lock is free.
 fn report_on_capped_arc(hexagons: Size) -> Report {
   design = Puzzle.ring.first_try()
-  kinds = List.filled_by(hexagons + 1, tile => design.kinds[if tile == 0 { 2 } else { 0 }])
+  numbers: List<Size> = List.filled_by(hexagons + 1, tile => if tile == 0 { 2 } else { 0 })
+  kinds = numbers.map(number => design.kinds[number])
   var joins = Joins(kinds.flat_map(kind => List.filled_by(6, edge => try kind.patches.get(edge))))
   var pieces: List<Piece> = [Piece { form: :triangle }]
   for tile in 0..hexagons {
@@ -125,7 +129,7 @@ fn report_on_capped_arc(hexagons: Size) -> Report {
     expect joins.join(site_at(tile, edge), site_at(tile + 1, 0))
   }
 
-  Report.of(joins, pieces, design, Puzzle.ring.target())
+  Report.of(joins, pieces, numbers, Forecast(design, Puzzle.ring.target()))
 }
 
 test "an arc is a dead end once its cap leaves no room at its free lock" {

@@ -37,24 +37,28 @@ pub spec fn Report.has_right_verdicts(
   self,
   joins: Joins,
   pieces: [Piece],
-  design: Design,
-  target: Shape?,
+  kinds: [Size],
+  forecast: Forecast,
 ) -> Bool {
   every section in @sections {
-    every card in section.cards { card.has_right_verdict(joins, pieces, design, target) }
+    every card in section.cards { card.has_right_verdict(joins, pieces, kinds, forecast) }
   }
 }
 
-// This takes `is_open`, `join_count` and `is_part_of` on trust. Tests compare them with a model.
+// This takes `outlook`, `join_count` and `is_part_of` on trust. Tests compare them with a model.
 spec fn Card.has_right_verdict(
   self,
   joins: Joins,
   pieces: [Piece],
-  design: Design,
-  target: Shape?,
+  kinds: [Size],
+  forecast: Forecast,
 ) -> Bool {
+  target = forecast.target
   is_unfinished = @shape != target and @shape.size() != 1
-  can_grow = any tiles in @copies { is_open(tiles, joins, pieces, design) }
+  can_grow = any tiles in @copies {
+    forecast.outlook(layout_of(tiles, kinds, pieces, forecast.design)).can_grow
+  }
+
   is_part = target is some(wanted) and @shape.is_part_of(wanted)
   branches = any tiles in @copies {
     any tile in tiles { join_count(tile, joins) >= 3 }

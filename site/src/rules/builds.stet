@@ -1,0 +1,61 @@
+// A card's copies, sorted by how they're built, and what can become of each build.
+import ../bath/pose { Pose }
+import ./assemblies { Assembly }
+import ./design { Design }
+import ./endless { Links }
+import ./finishing { Plan }
+import ./layout { Layout, Tile, free_sites }
+import ./piece { Piece }
+import ./shape { Shape }
+
+// A copy that's finished already counts as one that can be.
+pub data Outlook { can_grow: Bool, can_finish: Bool, is_endless: Bool }
+
+// All that's worked out once for a pour.
+pub type Forecast {
+  pub readonly design: Design,
+  pub readonly target: Shape?,
+  plan: Plan?,
+  links: Links,
+}
+
+pub fn Forecast.new(design: Design, target: Shape?) -> Forecast {
+  Forecast { design, target, plan: target.map(shape => Plan(design, shape)), links: Links(design) }
+}
+
+pub fn Forecast.outlook(self, layout: Layout) -> Outlook {
+  tiles = layout.tiles(@design)
+  Outlook {
+    can_grow: is_open(tiles, @design),
+    can_finish: @plan is some(plan) and plan.can_finish(tiles),
+    is_endless: @links.is_endless(tiles),
+  }
+}
+
+// Whether some kind of tile matches one of the assembly's free patches, and has room to join it.
+fn is_open(tiles: [Tile], design: Design) -> Bool {
+  poses = tiles.map(tile => Pose.of(tile.piece))
+  for site in free_sites(tiles, design) {
+    for (form, its_edge) in design.partners_for(site.patch) {
+      landing = Pose.of(site.tile.piece.neighbor(site.edge, form, its_edge))
+      if not poses.any(pose => landing.overlaps(pose)) { return true }
+    }
+  }
+
+  false
+}
+
+pub data Build { key layout: Layout, outlook: Outlook, copies: List<Assembly> }
+
+// `kinds` and `pieces` have an item for each tile in the bath.
+pub fn layout_of(assembly: [Size], kinds: [Size], pieces: [Piece], design: Design) -> Layout {
+  Layout.of(assembly.map(tile => Tile { kind: kinds[tile], piece: pieces[tile] }), design)
+}
+
+// The commonest build comes first.
+pub fn sort(copies: [Assembly], kinds: [Size], pieces: [Piece], forecast: Forecast) -> List<Build> {
+  copies
+    .group_by(assembly => layout_of(assembly, kinds, pieces, forecast.design))
+    .map((layout, alike) => Build { layout, outlook: forecast.outlook(layout), copies: alike })
+    .sorted_by(build => (-build.copies.size, build.layout))
+}
