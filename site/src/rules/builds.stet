@@ -2,7 +2,7 @@
 import ../bath/pose { Pose }
 import ./assemblies { Assembly }
 import ./design { Design }
-import ./endless { Links }
+import ./endless { Strings }
 import ./finishing { Plan }
 import ./layout { Layout, Tile, free_sites }
 import ./piece { Piece }
@@ -16,11 +16,16 @@ pub type Forecast {
   pub readonly design: Design,
   pub readonly target: Shape?,
   plan: Plan?,
-  links: Links,
+  strings: Strings,
 }
 
 pub fn Forecast.new(design: Design, target: Shape?) -> Forecast {
-  Forecast { design, target, plan: target.map(shape => Plan(design, shape)), links: Links(design) }
+  Forecast {
+    design,
+    target,
+    plan: target.map(shape => Plan(design, shape)),
+    strings: Strings(design),
+  }
 }
 
 pub fn Forecast.outlook(self, layout: Layout) -> Outlook {
@@ -28,7 +33,7 @@ pub fn Forecast.outlook(self, layout: Layout) -> Outlook {
   Outlook {
     can_grow: is_open(tiles, @design),
     can_finish: @plan is some(plan) and plan.can_finish(tiles),
-    is_endless: @links.is_endless(tiles),
+    is_endless: @strings.is_endless(tiles),
   }
 }
 

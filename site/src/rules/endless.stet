@@ -1,158 +1,164 @@
 // Finds assemblies that could grow for ever. It adds a string of tiles at a free patch, until the
 // string's end offers a patch that it has offered before, facing the same way. The tiles in between
 // can then be repeated in a straight line, unless something is in their way.
-import ../bath/grid { Grid }
 import ../bath/pose { Pose }
 import ./design { Design }
-import ./form { Edge, Form }
+import ./form { Edge }
 import ./layout { Tile, free_sites }
-import ./patch { Patch }
+import ./links { Link, Patches, each_patch, links_in, only }
+import ./obstacles { Cell, Obstacles, radius_of, touching_distance }
 import ./piece { Piece }
+import ./point { Point }
 
 // Six tiles, and the first of the repeats, which may be joined by another edge than its original.
 const longest_string = 7
 
-// A way through a tile. It joins the patch `takes` by its edge `entry`, and has `offers` on `exit`.
-data Link { takes: Patch, form: Form, entry: Edge, exit: Edge, offers: Patch }
+// Trying this many strings takes about as long as finding out whether their patch is walled in.
+const many_strings = 300
 
-// The links that could be part of an endless string.
-pub type Links { design: Design, after: Map<Patch, List<Link>> }
+// An endless string only has `hopeful` patches. `widest` is the most links that can follow a patch.
+pub type Strings { design: Design, hopeful: Patches, links: List<Link>, widest: Int }
 
-pub fn Links.new(design: Design) -> Links {
-  all = links_in(design)
-  unsifted = Links { design, after: all.group_by(link => link.takes) }
-
+pub fn Strings.new(design: Design) -> Strings {
   // A patch that leads nowhere in open water won't do better with tiles in the way.
-  open_water = Obstacles([])
-  hopeful = unsifted.after.keys().filter(patch => {
-    unsifted.run_on_from([End { piece: Piece { form: :square }, edge: 0, patch }], open_water)
+  unsifted = Strings.through(Patches(each_patch.sum()), design)
+  hopeful = each_patch.filter(patches => {
+    unsifted.run_on([End { piece: Piece { form: :square }, edge: 0, patches }], Obstacles([]))
   })
 
-  Links { design, after: all.filter(link => hopeful.has(link.offers)).group_by(link => link.takes) }
+  Strings.through(Patches(hopeful.sum()), design)
 }
 
-// Links that differ only in their kind, or by a turn on the spot, are listed once.
-fn links_in(design: Design) -> List<Link> {
-  var links = List<Link>()
-  for kind in design.kinds {
-    (form, sides) = (kind.form, kind.form.sides)
-    for edge, held in kind.patches {
-      patch = held else continue
-      entry = edge % (form.period * sides / 12)
-      for onward in 1..sides {
-        offers = kind.patches[(edge + onward) % sides] else continue
-        exit = (entry + onward) % sides
-        links.push_unique(Link { takes: patch.mate(), form, entry, exit, offers })
-      }
-    }
-  }
-
-  links
+fn Strings.through(hopeful: Patches, design: Design) -> Strings {
+  found = links_in(design, hopeful)
+  widths = each_patch.map(patch => found.count(link => link.offers_after(patch) != 0))
+  Strings { design, hopeful, links: found, widest: widths.max() else panic("there are ten") }
 }
 
-pub fn Links.is_endless(self, tiles: [Tile]) -> Bool {
+pub fn Strings.is_endless(self, tiles: [Tile]) -> Bool {
   starts = free_sites(tiles, @design)
-    .filter(site => @after.has(site.patch))
-    .map(site => End { piece: site.tile.piece, edge: site.edge, patch: site.patch })
-  not starts.is_empty() and @run_on_from(starts, Obstacles(tiles.map(tile => Pose.of(tile.piece))))
+    .map(site => End { piece: site.tile.piece, edge: site.edge, patches: only(site.patch) })
+    .filter(start => (start.patches & @hopeful) != 0)
+  not starts.is_empty() and @run_on(starts, Obstacles(tiles.map(tile => Pose.of(tile.piece))))
 }
 
-// The patch that the next tile would join.
-data End { piece: Piece, edge: Edge, patch: Patch }
+// The edge that the next tile would join, and the patches that it might have.
+data End { piece: Piece, edge: Edge, patches: Patches }
 
-fn End.is_like(self, other: End) -> Bool {
-  @patch == other.patch and @piece.facing(@edge) == other.piece.facing(other.edge)
+fn End.middle(self) -> Point { @piece.middle(@edge) }
+
+// Whether the beads since an earlier end are worth repeating. The longest strings are by far the
+// most numerous, and they're only needed where the last tile is itself a repeat.
+fn End.echoes(self, earlier: End, length: Size) -> Bool {
+  (@patches & earlier.patches) != 0
+    and @piece.facing(@edge) == earlier.piece.facing(earlier.edge)
+    and (length < longest_string or @piece.form == earlier.piece.form)
 }
 
-// `ends` begins with the free patch, and then has an item for each of the `poses`.
-type Strand { ends: List<End>, poses: List<Pose> = [] }
+fn End.through(self, link: Link) -> End? {
+  patches = link.offers_after(@patches)
+  if patches == 0 { return none }
+  End { piece: @piece.neighbor(@edge, link.form, link.entry), edge: link.exit, patches }
+}
 
-// Short strings are tried everywhere first, so that little time goes on a patch that's hemmed in.
-fn Links.run_on_from(self, starts: [End], obstacles: Obstacles) -> Bool {
+// A tile in a string. `link` is a place in the list of links, and `after` is the end that it joins.
+data Bead { link: Size, pose: Pose, after: End }
+
+// Short strings are tried everywhere first. The room inside a ring can hold millions of long ones,
+// so those are only tried where there's a way out.
+fn Strings.run_on(self, starts: [End], obstacles: Obstacles) -> Bool {
+  var walled_in = Set<Cell>(), beads = List<Bead>()
   for length in 1..=longest_string {
+    are_many = @widest.pow(length) > many_strings
     for start in starts {
-      var strand = Strand { ends: [start] }
-      if @extend(edit strand, length, obstacles) { return true }
+      if are_many and not @lead_out(start, obstacles, edit walled_in) { continue }
+      if @extend(edit beads, start, length, obstacles) { return true }
     }
   }
 
   false
 }
 
-// Whether the strand can be repeated once it has `more` tiles than now.
-fn Links.extend(self, edit strand: Strand, more: Size, obstacles: Obstacles) -> Bool {
-  if more == 0 { return strand.can_repeat(obstacles) }
-  end = copy strand.ends[strand.poses.size]
-  links = @after.get(end.patch) else return false
-  for link in links {
-    piece = end.piece.neighbor(end.edge, link.form, link.entry)
-    pose = Pose.of(piece)
-    if strand.blocks(pose) or obstacles.block(pose) { continue }
-    strand.ends.push(End { piece, edge: link.exit, patch: link.offers })
-    strand.poses.push(pose)
-    if @extend(edit strand, more - 1, obstacles) { return true }
-    strand.ends.pop()
-    strand.poses.pop()
+fn Strings.lead_out(self, start: End, obstacles: Obstacles, edit walled_in: Set<Cell>) -> Bool {
+  for link in @links {
+    next = start.through(link) else continue
+    if obstacles.block(Pose.of(next.piece)) { continue }
+    if obstacles.let_out(next.middle().to_vec(), edit walled_in) { return true }
   }
 
   false
 }
 
-fn Strand.blocks(self, pose: Pose) -> Bool { @poses.any(other => other.overlaps(pose)) }
+// Whether some of the string can be repeated, once it has `more` beads than now.
+fn Strings.extend(
+  self,
+  edit beads: List<Bead>,
+  end: End,
+  more: Size,
+  obstacles: Obstacles,
+) -> Bool {
+  if more == 0 { return @can_repeat(beads, end, obstacles) }
+  length = beads.size + more
+  for at, link in @links {
+    next = end.through(link) else continue
+    if more == 1
+        and not next.echoes(end, length)
+        and not beads.any(bead => next.echoes(bead.after, length)) {
+      continue
+    }
 
-fn Strand.can_repeat(self, obstacles: Obstacles) -> Bool {
-  for first, end in @ends[..@poses.size] {
-    if end.is_like(@ends[@poses.size]) and @repeats_clear(first, obstacles) { return true }
+    pose = Pose.of(next.piece)
+    if is_blocked(pose, beads, obstacles) { continue }
+    beads.push(Bead { link: at, pose, after: end })
+    if @extend(edit beads, next, more - 1, obstacles) { return true }
+    beads.pop()
   }
 
   false
+}
+
+fn is_blocked(pose: Pose, beads: [Bead], obstacles: Obstacles) -> Bool {
+  beads.any(bead => bead.pose.overlaps(pose)) or obstacles.block(pose)
+}
+
+fn Strings.can_repeat(self, beads: [Bead], end: End, obstacles: Obstacles) -> Bool {
+  for first, bead in beads {
+    if end.echoes(bead.after, beads.size)
+        and @give_back_a_patch(beads[first..])
+        and repeats_are_clear(beads, first, end, obstacles) {
+      return true
+    }
+  }
+
+  false
+}
+
+// Whether these beads can be of such kinds that they end with the very patch that they joined.
+fn Strings.give_back_a_patch(self, beads: [Bead]) -> Bool {
+  each_patch.any(patch => {
+    var offered = patch & beads[0].after.patches
+    for bead in beads { offered = @links[bead.link].offers_after(offered) }
+    (offered & patch) != 0
+  })
 }
 
 // Two repeats lie as the original and an earlier repeat do, so they needn't be compared.
-fn Strand.repeats_clear(self, first: Size, obstacles: Obstacles) -> Bool {
-  (from, to) = (@ends[first], @ends[@poses.size])
-  step = to.piece.middle(to.edge).minus(from.piece.middle(from.edge)).to_vec()
+fn repeats_are_clear(beads: [Bead], first: Size, end: End, obstacles: Obstacles) -> Bool {
+  step = end.middle().minus(beads[first].after.middle()).to_vec()
 
   // Once a repeat has gone this far, it's past everything. If the step is too short to get there
   // soon, the first repeat lands on its original.
-  far = 2.0 * max(obstacles.radius, radius_of(@poses)) + touching_distance
+  far = 2.0 * max(obstacles.radius, radius_of(beads.map(bead => bead.pose))) + touching_distance
   var shift = step
   while shift.length() <= far {
-    for pose in @poses[first..] {
-      repeat = Pose { ..pose, at: pose.at + shift }
-      if @blocks(repeat) or obstacles.block(repeat) { return false }
+    for bead in beads[first..] {
+      if is_blocked(Pose { ..bead.pose, at: bead.pose.at + shift }, beads, obstacles) {
+        return false
+      }
     }
 
     shift += step
   }
 
   true
-}
-
-// Tiles whose centers are farther apart than this can't overlap.
-const touching_distance = 2.0
-
-// The assembly's own tiles, whose centers are all within `radius` of the origin.
-type Obstacles { poses: List<Pose>, radius: F64, grid: Grid }
-
-fn Obstacles.new(take poses: List<Pose>) -> Obstacles {
-  radius = radius_of(poses)
-  var grid = Grid(radius, touching_distance, poses.size)
-  for at, pose in poses { grid.add(at, pose.at) }
-  Obstacles { poses, radius, grid }
-}
-
-fn radius_of(poses: [Pose]) -> F64 {
-  var radius = 0.0
-  for pose in poses { radius = max(radius, pose.at.length()) }
-  radius
-}
-
-fn Obstacles.block(self, pose: Pose) -> Bool {
-  var is_blocked = false
-  @grid.each_near(pose.at, other => {
-    if not is_blocked { is_blocked = @poses[other].overlaps(pose) }
-  })
-
-  is_blocked
 }

@@ -1,5 +1,6 @@
 import random
 import ./design { Kind }
+import ./form { Form }
 import ./layout { Layout }
 import ./patch { key, lock }
 import ./point { Point, steps_per_edge }
@@ -8,8 +9,8 @@ import ./recipes { Recipe }
 import ./samples { grown, lone, newcomers, overlap, scatter_patches }
 
 fn endless_kinds(design: Design) -> List<Bool> {
-  links = Links(design)
-  List.filled_by(design.kinds.size, kind => links.is_endless(lone(kind, design)))
+  strings = Strings(design)
+  List.filled_by(design.kinds.size, kind => strings.is_endless(lone(kind, design)))
 }
 
 const straight = Kind(:square, [key(:red), none, lock(:red)])
@@ -23,9 +24,9 @@ test "a string that runs straight is endless, and one that curls up isn't" {
 
 test "nothing that Bracelets or a solution can make is endless" {
   design = each(Puzzle.all.filter_map(puzzle => puzzle.solution()) + [Recipe.bracelets.design()])
-  links = Links(design)
+  strings = Strings(design)
   var rng = random.new(1)
-  for size in 1..20 { expect not links.is_endless(grown(size, design, edit rng)) }
+  for size in 1..20 { expect not strings.is_endless(grown(size, design, edit rng)) }
 }
 
 // The mark "|" is a square whose red lock faces down, and "#" is a bare one.
@@ -45,25 +46,40 @@ fn squares(rows: [Str]) -> List<Tile> {
 const bare_and_lock: List<Kind> = [Kind(:square), Kind(:square, [none, none, lock(:red)])]
 
 test "a copy's own tiles are in the way however far off they are, and a gap lets a string by" {
-  links = Links(Design { kinds: bare_and_lock + [straight] })
+  strings = Strings(Design { kinds: bare_and_lock + [straight] })
   side = List.filled(each(0, 1, 8, 300), "#")
-  expect not links.is_endless(squares(["#|"] + side + ["##"]))
-  expect links.is_endless(squares(["#|#"] + side + ["# #"]))
+  expect not strings.is_endless(squares(["#|"] + side + ["##"]))
+  expect strings.is_endless(squares(["#|#"] + side + ["# #"]))
 }
 
 test "a string can turn aside from what's in its way, but can't get out of a room" {
-  links =
-    Links(Design { kinds: bare_and_lock + [straight, Kind(:square, [key(:red), lock(:red)])] })
-  expect links.is_endless(squares(["##|##", "#   #", "#    ", "#####"]))
-  expect not links.is_endless(squares(["##|##", "#   #", "#   #", "#####"]))
+  strings =
+    Strings(Design { kinds: bare_and_lock + [straight, Kind(:square, [key(:red), lock(:red)])] })
+  expect strings.is_endless(squares(["##|##", "#   #", "#    ", "#####"]))
+  expect not strings.is_endless(squares(["##|##", "#   #", "#   #", "#####"]))
 }
 
 test "a string is found if it takes six tiles to reach its way out" {
-  links =
-    Links(Design { kinds: bare_and_lock + [straight, Kind(:square, [key(:red), lock(:red)])] })
+  strings =
+    Strings(Design { kinds: bare_and_lock + [straight, Kind(:square, [key(:red), lock(:red)])] })
 
   // Four go down, the fifth turns, and the sixth is repeated.
-  expect links.is_endless(squares(["#|#", "# #", "# #", "# #", "# #", "#  ", "###"]))
+  expect strings.is_endless(squares(["#|#", "# #", "# #", "# #", "# #", "#  ", "###"]))
+}
+
+// These three make thirteen links.
+const bushy: List<Kind> = [
+  Kind(:hexagon, [key(:red), lock(:red), lock(:red), key(:red), key(:red), lock(:red)]),
+  Kind(:diamond, [key(:red), lock(:red), lock(:red), key(:red)]),
+  Kind(:triangle, [key(:red), lock(:red), lock(:red)]),
+]
+
+// Trying every string in a room of this size would take minutes.
+test "a large room is soon seen to have no way out, even if its walls only touch at a corner" {
+  strings = Strings(Design { kinds: bare_and_lock + bushy })
+  walls = ["#||||||#"].list() + List.filled(6, "#      #")
+  expect not strings.is_endless(squares(walls + [each("########", "####### ")]))
+  expect strings.is_endless(squares(walls + ["###  ###"]))
 }
 
 fn is_shifted_twin(one: Tile, other: Tile, design: Design) -> Bool {
@@ -121,10 +137,10 @@ test "all that the model finds with six tiles is found, and nothing that it can'
   for round in 0..400 {
     var design = Design { kinds: List.filled_by(1 + round % 5, _ => Kind(Form.all[rng.below(4)])) }
     scatter_patches(edit design, design.kinds.size * 2 + glues, glues, edit rng)
-    links = Links(design)
+    strings = Strings(design)
     for size in [1, 3, 8, 20] {
       tiles = Layout.of(grown(size, design, edit rng), design).tiles(design)
-      is_endless = links.is_endless(tiles)
+      is_endless = strings.is_endless(tiles)
       expect model_finds(tiles, [], if is_endless { 7 } else { 6 }, design) == is_endless
       answers.push(is_endless)
     }

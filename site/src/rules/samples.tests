@@ -2,7 +2,6 @@
 import random { Rng }
 import ../bath/pose { Pose }
 import ./design { Design, Kind }
-import ./form { Form }
 import ./layout { Tile }
 import ./patch { Glue, Patch, key, lock }
 import ./piece { Piece }
@@ -47,6 +46,10 @@ pub fn scatter_patches(edit design: Design, count: Size, glues: Size, edit rng: 
   for _ in 0..count {
     edit kind = design.kinds[rng.below(design.kinds.size)]
     glue = Glue.all[rng.below(glues)]
-    kind.patches[rng.below(kind.form.sides)] = if rng.below(2) == 0 { key(glue) } else { lock(glue) }
+    kind.patches[rng.below(kind.form.sides)] = if rng.below(2) == 0 {
+      key(glue)
+    } else {
+      lock(glue)
+    }
   }
 }
