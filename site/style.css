@@ -61,6 +61,7 @@ h2 { font-size: 1.2rem; }
 
 .verdict-finished { --verdict: var(--gold); }
 .verdict-promising { --verdict: #6fdca4; }
+.verdict-false_start { --verdict: #ffa45c; }
 .verdict-chain { --verdict: #6fb7ff; }
 .verdict-clump { --verdict: #c49bff; }
 .verdict-dead_end { --verdict: #ff8492; }

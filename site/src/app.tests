@@ -2,6 +2,8 @@ import json
 import math { tau }
 import test_tabs { BrowserTab, TestColor, becomes_true, css, open_blank_tab, wait }
 import vectors { vec2 }
+import ./rules/design { Design, Kind }
+import ./rules/patch { key, lock }
 import ./rules/point { Vec, heading }
 import ./rules/puzzles { Puzzle }
 import ./rules/report { Verdict }
@@ -317,7 +319,7 @@ test "each arrow key moves the view as a drag of a tenth of the bath does" {
   tab = open_over_a_triangle()
   tab.click("Move the view")
   box = tab.bounding_box(css("canvas"))
-  for (key, x, y) in [
+  for (arrow, x, y) in [
     ("right", 0.1, 0.0), ("down", 0.0, 0.1), ("left", -0.1, 0.0), ("up", 0.0, -0.1),
   ] {
     tab.point_at(css("canvas"), 200.0, 200.0)
@@ -326,7 +328,7 @@ test "each arrow key moves the view as a drag of a tenth of the bath does" {
     tab.pointer_up()
 
     // The key goes after the triangle, and brings it back to the middle.
-    tab.press_in(css("canvas"), key)
+    tab.press_in(css("canvas"), arrow)
     tab.click(css("canvas"))
     expect tab.texts(css(".caption b")) == ["160 copies of 1 tile"]
     tab.click("Light everything")
@@ -469,6 +471,81 @@ test "the cards are held once the pointer has left only if the keyboard is on th
   wait(3s)
   is_sorted = tiles_in_chains(tab) == tiles_in_chains(tab).sorted().reversed()
   expect is_sorted == (visit is :click | :tab_then_click)
+}
+
+// ## Why a design fails
+
+const never_line = "This design can never make the target."
+
+fn open_with_design(puzzle: Puzzle, design: Design) -> BrowserTab {
+  tab = open_with_progress(`{"designs":{"` + puzzle.name + `":` + json.encode(design) + `}}`)
+  choose(tab, puzzle.title)
+  tab
+}
+
+// The numbers of tiles in the shapes that a section shows, from the least.
+fn sizes_in(tab: BrowserTab, verdict: Verdict) -> List<Int> {
+  tab.texts(css(".verdict-{verdict.name} .shape")).map(text => numbers_in(text)[1]).sorted()
+}
+
+test "the sun's first try only makes false starts, until a better design is poured" {
+  set_time_limit(300s)
+  tab = open_page()
+  choose(tab, "Sun")
+  expect tab.is_visible(never_line)
+  wait(20s)
+  tab.click("Pause")
+  headings = tab.texts(css(".shelf h3"))
+  expect headings == ["False starts", "Dead ends", "Loose tiles"]
+  expect sizes_in(tab, :false_start) == [2, 3] and sizes_in(tab, :dead_end) == [4]
+  expect_figures_to_add_up(tab)
+
+  for edge in [2, 4, 6] {
+    tab.click("Edge {edge} of tile 1: bare")
+    tab.click("Edge {edge} of tile 1: green key")
+  }
+
+  wait(1s)
+  expect tab.is_visible(never_line) and tab.texts(css(".shelf h3")) == headings
+  tab.click("Pour this design")
+  expect not tab.is_visible(never_line)
+}
+
+test "just four first tries can never make their targets, and no solution is told so" {
+  set_time_limit(120s)
+  tab = open_page()
+  for puzzle in Puzzle.all {
+    choose(tab, puzzle.title)
+    expect tab.is_visible(never_line) == (puzzle is :sun | :star | :pinwheel | :rocket)
+    if puzzle == :free { continue }
+    tab.click("Hint")
+    tab.click("Show me a solution")
+    expect not tab.is_visible(never_line)
+  }
+}
+
+test "a rocket that can have either fin, but never both, is never on the way" {
+  set_time_limit(300s)
+  tab = open_with_design(:rocket, Design {
+    kinds: [
+      Kind(:hexagon, [lock(:red), none, none, lock(:blue)]),
+      Kind(:square, [key(:blue), lock(:red)]),
+      Kind(:square, [key(:blue), none, none, lock(:red)]),
+      Kind(:triangle, [key(:red)]),
+    ],
+  })
+
+  for _ in 0..25 {
+    expect tab.is_visible(never_line) and sizes_in(tab, :promising).is_empty()
+    wait(400ms)
+  }
+
+  expect sizes_in(tab, :false_start).has(3)
+  tab.click("Edge 4 of tile 2: bare")
+  tab.click("Edge 4 of tile 2: red key")
+  tab.click("Pour this design")
+  expect not tab.is_visible(never_line)
+  expect becomes_true(5s, () => not sizes_in(tab, :promising).is_empty())
 }
 
 // ## Stars and saved progress

@@ -31,6 +31,8 @@ export fn Lab.advance(edit self, steps: Size, water: Conditions) {
 
 export fn Lab.dish_radius(self) -> F64 { @bath.radius }
 
+export fn Lab.is_hopeless(self) -> Bool { @forecast.is_hopeless() }
+
 export fn Lab.next_scene(edit self, seconds: F64, water: Conditions) -> Scene {
   @stage.fade_lights(seconds)
   @stage.scene(@bath, water)

@@ -81,25 +81,69 @@ fn laid_along(form: Form, edge: Size, from: Vec, to: Vec) -> List<Vec> {
   corners.map(corner => from + (corner - corners[edge]).rotate(turn))
 }
 
+// The corners of each tile, which begin at its first edge, and its kind.
+type Sample = List<(List<Vec>, Size)>
+
+fn sample_of(tiles: [Size], bath: Bath) -> Sample {
+  tiles.map(tile => (bath.bodies.poses[tile].corners(), bath.kinds[tile]))
+}
+
 // Tries every edge of every kind against every patch. A joined patch has its partner in the way.
-fn can_grow(tiles: [Size], bath: Bath) -> Bool {
-  drawing = drawing_of(tiles, bath)
-  for at, tile in tiles {
-    for edge, found in bath.design.kinds[bath.kinds[tile]].patches {
-      patch = found else continue
+fn newcomers(sample: Sample, design: Design) -> Sample {
+  var found: Sample = []
+  for (corners, host) in sample {
+    for edge, held in design.kinds[host].patches {
+      patch = held else continue
       wanted = if patch.role == :key { lock(patch.glue) } else { key(patch.glue) }
-      (start, end) = (drawing[at][edge], drawing[at][(edge + 1) % drawing[at].size])
-      for kind in bath.design.kinds {
+      (start, end) = (corners[edge], corners[(edge + 1) % corners.size])
+      for number, kind in design.kinds {
         for its_edge, offered in kind.patches {
           if offered != wanted { continue }
           newcomer = laid_along(kind.form, its_edge, end, start)
-          if drawing.all(corners => shared_area(newcomer, corners) < 1e-9) { return true }
+          if sample.all(tile => shared_area(newcomer, tile.0) < 1e-9) {
+            found.push((newcomer, number))
+          }
         }
       }
     }
   }
 
+  found
+}
+
+fn can_grow(tiles: [Size], bath: Bath) -> Bool {
+  not newcomers(sample_of(tiles, bath), bath.design).is_empty()
+}
+
+// Adds one tile at a time, in every order. `tried` has what's been reached before, by rounded
+// places.
+fn can_finish(
+  sample: Sample,
+  target: Drawing,
+  design: Design,
+  edit tried: Set<List<Text>>,
+) -> Bool {
+  names = sample.map(
+    ((
+      corners,
+      kind,
+    )) => "{kind} {corners[..2].map(at => "{(at.x * 99.0).round()} {(at.y * 99.0).round()}").join(" ")}"
+  )
+  if not tried.add(names.sorted()) or not lies_on(sample.map(tile => tile.0), target) {
+    return false
+  }
+
+  if sample.size == target.size { return true }
+  for next in newcomers(sample, design) {
+    if can_finish(sample + [next], target, design, edit tried) { return true }
+  }
+
   false
+}
+
+fn can_be_finished(tiles: [Size], bath: Bath, target: Drawing) -> Bool {
+  var tried = Set<List<Text>>()
+  can_finish(sample_of(tiles, bath), target, bath.design, edit tried)
 }
 
 fn verdict_on(copies: [List<Size>], bath: Bath, target: Drawing) -> Verdict {
@@ -107,7 +151,14 @@ fn verdict_on(copies: [List<Size>], bath: Bath, target: Drawing) -> Verdict {
   if are_alike(drawing, target) { return :finished }
   if drawing.size == 1 { return :loose }
   if copies.all(tiles => not can_grow(tiles, bath)) { return :dead_end }
-  if lies_on(drawing, target) { return :promising }
+  if lies_on(drawing, target) {
+    return if copies.any(tiles => can_be_finished(tiles, bath, target)) {
+      :promising
+    } else {
+      :false_start
+    }
+  }
+
   for tile in copies.flat_map(tiles => tiles) {
     if bath.joins.partners.count(partner => partner is some(site) and site / 6 == tile) >= 3 {
       return :clump

@@ -28,6 +28,9 @@ pub fn Forecast.new(design: Design, target: Shape?) -> Forecast {
   }
 }
 
+// Whether there's a target that no single tile of any kind can become.
+pub fn Forecast.is_hopeless(self) -> Bool { @plan is some(plan) and not plan.can_start() }
+
 pub fn Forecast.outlook(self, layout: Layout) -> Outlook {
   tiles = layout.tiles(@design)
   Outlook {

@@ -8,13 +8,14 @@ import ./shelf { are_copies_of }
 
 part report_proofs
 
-pub table Verdict | title: Str    | meaning: Str {
-  finished        | "Finished"    | "Exactly the target"
-  promising       | "On the way"  | "Part of the target, with room to grow"
-  chain           | "Chains"      | "Strings and loops with room to grow"
-  clump           | "Clumps"      | "Branching shapes with room to grow"
-  dead_end        | "Dead ends"   | "No free patch where any tile fits"
-  loose           | "Loose tiles" | "Not joined to anything"
+pub table Verdict | title: Str     | meaning: Str {
+  finished        | "Finished"     | "Exactly the target"
+  promising       | "On the way"   | "Part of the target, and can be finished"
+  false_start     | "False starts" | "Part of the target, but can't be finished"
+  chain           | "Chains"       | "Strings and loops with room to grow"
+  clump           | "Clumps"       | "Branching shapes with room to grow"
+  dead_end        | "Dead ends"    | "No free patch where any tile fits"
+  loose           | "Loose tiles"  | "Not joined to anything"
 }
 
 pub data Card { shape: Shape, verdict: Verdict, copies: List<Assembly>, builds: List<Build> }
@@ -23,6 +24,10 @@ pub fn Card.tiles(self) -> Int {
   claim if @has_equal_copies() { result == @tiles_shown() }
 
   @copies.size * @shape.size()
+}
+
+pub fn Card.copies_that_can_finish(self) -> Int {
+  @builds.sum(build => if build.outlook.can_finish { build.copies.size } else { 0 })
 }
 
 pub data Section { key verdict: Verdict, cards: List<Card> = [] }
@@ -75,10 +80,11 @@ pub fn Report.of(joins: Joins, pieces: [Piece], kinds: [Size], forecast: Forecas
     // A shape is listed just once, so its copies are judged together.
     found = builds.sort(copies, kinds, pieces, forecast)
     can_grow = found.any(build => build.outlook.can_grow)
+    can_finish = found.any(build => build.outlook.can_finish)
     branches = copies.any(tiles => tiles.any(tile => join_count(tile, joins) > 2))
     Card {
       shape,
-      verdict: judge(shape, forecast.target, can_grow, branches),
+      verdict: judge(shape, forecast.target, can_grow, can_finish, branches),
       copies,
       builds: found,
     }
@@ -129,11 +135,20 @@ fn in_sections(cards: [Card]) -> Report {
   report
 }
 
-fn judge(shape: Shape, target: Shape?, can_grow: Bool, branches: Bool) -> Verdict {
+fn judge(
+  shape: Shape,
+  target: Shape?,
+  can_grow: Bool,
+  can_finish: Bool,
+  branches: Bool,
+) -> Verdict {
   if target is some(wanted) and shape == wanted { return :finished }
   if shape.size() == 1 { return :loose }
   if not can_grow { return :dead_end }
-  if target is some(wanted) and shape.is_part_of(wanted) { return :promising }
+  if target is some(wanted) and shape.is_part_of(wanted) {
+    return if can_finish { :promising } else { :false_start }
+  }
+
   if branches { :clump } else { :chain }
 }
 

@@ -32,9 +32,12 @@ fn report_on(assemblies: [(Kind, List<Kind>)], target: Shape?) -> Report {
   Report.of(joins, pieces, numbers, Forecast(design, target))
 }
 
-fn sample() -> Report {
+fn bar() -> Shape {
   square = Piece { form: :square }
-  bar = Shape.of([square, square.neighbor(0, :square), square.neighbor(2, :square)])
+  Shape.of([square, square.neighbor(0, :square), square.neighbor(2, :square)])
+}
+
+fn sample() -> Report {
   report_on(
     [
       (hub, []), (link, []), (bend, []),
@@ -43,7 +46,7 @@ fn sample() -> Report {
       (hub, [link, link, link]),
       (hub, [cap, cap, cap]),
     ],
-    bar,
+    bar(),
   )
 }
 
@@ -53,7 +56,7 @@ fn counts(report: Report) -> List<List<(Size, Size)>> {
 }
 
 test "each shape goes under its verdict" {
-  expect counts(sample()) == [[], [(2, 2)], [(3, 1)], [(4, 1)], [(4, 1)], [(1, 2), (1, 1)]]
+  expect counts(sample()) == [[], [(2, 2)], [], [(3, 1)], [(4, 1)], [(4, 1)], [(1, 2), (1, 1)]]
   expect sample().tiles() == 18 and sample().percent_finished() == 0
 }
 
@@ -68,7 +71,17 @@ test "a shape is a dead end only if none of its copies can grow, whichever comes
 
   mixed = each([closed, open], [open, closed])
   expect verdicts(report_on(mixed, none)) == [(Verdict.chain, 2)]
-  expect verdicts(report_on(mixed, Puzzle.ladder.target())) == [(Verdict.promising, 2)]
+  expect verdicts(report_on(mixed, Puzzle.ladder.target())) == [(Verdict.false_start, 2)]
+}
+
+test "a shape is on the way only if one of its copies can be finished, whichever comes first" {
+  bent: (Kind, List<Kind>) = (Kind(:square, [lock(:red), lock(:red)]), [bend])
+  open: (Kind, List<Kind>) = (link, [link])
+  expect verdicts(report_on([bent, bent], bar())) == [(Verdict.false_start, 2)]
+
+  report = report_on(each([bent, open, bent], [open, bent, bent]), bar())
+  expect verdicts(report) == [(Verdict.promising, 3)]
+  expect report.cards()[0].copies_that_can_finish() == 1
 }
 
 test "the target is finished even if it could grow, and no longer once it has" {
@@ -92,7 +105,7 @@ test "the yield counts tiles, and not assemblies" {
 test "cards can keep an earlier order" {
   var report = sample()
   report.keep_order_of(report_on([(hub, [])], none))
-  expect counts(report)[5] == [(1, 1), (1, 2)]
+  expect counts(report)[Int(Verdict.loose)] == [(1, 1), (1, 2)]
 }
 
 // Four squares in a block, with one of the four joins missing.

@@ -59,6 +59,10 @@ spec fn Card.has_right_verdict(
     forecast.outlook(layout_of(tiles, kinds, pieces, forecast.design)).can_grow
   }
 
+  can_finish = any tiles in @copies {
+    forecast.outlook(layout_of(tiles, kinds, pieces, forecast.design)).can_finish
+  }
+
   is_part = target is some(wanted) and @shape.is_part_of(wanted)
   branches = any tiles in @copies {
     any tile in tiles { join_count(tile, joins) >= 3 }
@@ -68,7 +72,8 @@ spec fn Card.has_right_verdict(
     :finished => @shape == target
     :loose => @shape != target and @shape.size() == 1
     :dead_end => is_unfinished and not can_grow
-    :promising => is_unfinished and can_grow and is_part
+    :promising => is_unfinished and can_grow and is_part and can_finish
+    :false_start => is_unfinished and can_grow and is_part and not can_finish
     :clump => is_unfinished and can_grow and not is_part and branches
     :chain => is_unfinished and can_grow and not is_part and not branches
   }

@@ -18,6 +18,10 @@ const seconds_between_reports = 0.4
 const reports_in_trend = 150
 
 pub var latest = Report {}
+
+// The design in the bath can never make the target.
+pub var is_hopeless = false
+
 var seconds_until_report = 0.0
 var is_pointer_on_shelf = false
 
@@ -63,6 +67,7 @@ task play {
 
   design = @poured
   var bath = lab.pour(design, workbench.puzzle.target(), tile_count, @pour_number)
+  @is_hopeless = bath.is_hopeless()
   screen.look_at_new_dish(bath.dish_radius())
   take_stock(edit bath)
 

@@ -51,6 +51,6 @@ fn nearest_card(counts: [Int], verdict: Verdict, index: Size) -> Int {
   min(before + min(index, max(counts[Int(verdict)] - 1, 0)), counts.sum() - 1)
 }
 
-expect [0, 2, 3].map(index => nearest_card([1, 4, 3, 0, 2, 0], :chain, index)) == [5, 7, 7]
-expect nearest_card([1, 4, 3, 0, 2, 0], :clump, 5) == 8
-expect nearest_card([1, 4, 3, 0, 2, 0], :loose, 1) == 9
+expect [0, 2, 3].map(index => nearest_card([1, 4, 0, 3, 0, 2, 0], :chain, index)) == [5, 7, 7]
+expect nearest_card([1, 4, 0, 3, 0, 2, 0], :clump, 5) == 8
+expect nearest_card([1, 4, 0, 3, 0, 2, 0], :loose, 1) == 9

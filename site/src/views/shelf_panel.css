@@ -2,6 +2,8 @@
 header { display: flex; align-items: baseline; justify-content: space-between; gap: 0.5rem; }
 .total, .tiles { color: var(--faint); font-size: 0.8rem; }
 
+.hopeless { margin: 0; padding: 0.4rem 0.6rem; border-left: 3px solid #ffa45c; border-radius: 4px; background: var(--raised); }
+
 h3 { font-size: 0.85rem; color: var(--verdict); }
 .link { font-size: 0.75rem; }
 
@@ -23,4 +25,6 @@ h3 { font-size: 0.85rem; color: var(--verdict); }
 .shape:hover, .rest:hover { background: var(--line); }
 .shape[aria-pressed="true"] { box-shadow: inset 0 0 0 2px var(--verdict); }
 .shape :global(.sketch) { width: 3.2rem; height: 3.2rem; }
+.shape:has(small) :global(.sketch) { height: 2.4rem; }
+.shape small { color: var(--verdict); font-size: 0.68rem; line-height: 1.1; letter-spacing: -0.02em; white-space: nowrap; }
 b { color: var(--foreground); }

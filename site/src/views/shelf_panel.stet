@@ -31,6 +31,9 @@ pub view ShelfPanel() {
         "{session.latest.tiles().with_commas()} tiles in {@shape_count.with_noun("shape", "shapes")}"
       </p>
     </header>
+    if session.is_hopeless {
+      <p class="hopeless" role="alert">"This design can never make the target."</p>
+    }
     <Trend/>
     for section in session.latest.sections {
       if not section.cards.is_empty() { <Row section={section}/> }
@@ -83,11 +86,12 @@ view ShapeCard(card: Card) {
 
   <button
     class="plain shape"
-    aria-label={words.tally(card)}
+    aria-label={words.card_label(card)}
     aria-pressed={@is_picked}
     on.click={toggle()}
   >
     <Sketch shape={card.shape}/>
     <span><b>"{card.copies.size}"</b>" × {card.shape.size()}"</span>
+    if words.some_can_finish(card) is some(count) { <small>"{count} can finish"</small> }
   </button>
 }

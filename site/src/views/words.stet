@@ -7,6 +7,18 @@ pub fn tally(card: Card) -> Text {
   "{card.copies.size.with_noun("copy", "copies")} of {card.shape.size().with_noun("tile", "tiles")}"
 }
 
+// How many of a card's copies can be finished, if it's on the way but they aren't all.
+pub fn some_can_finish(card: Card) -> Int? {
+  count = card.copies_that_can_finish()
+  if card.verdict == :promising and count < card.copies.size { count } else { none }
+}
+
+pub fn card_label(card: Card) -> Text {
+  var label = tally(card)
+  if some_can_finish(card) is some(count) { label.add(", {count.with_commas()} can be finished") }
+  label
+}
+
 pub const helped_star = "✦"
 
 pub fn star_count(stars: Stars) -> Text {
