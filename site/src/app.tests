@@ -36,7 +36,7 @@ fn expect_figures_to_add_up(tab: BrowserTab) {
 
 test "the shelf starts with loose tiles, and its cards add up to the pour as they join" {
   tab = open_page()
-  expect tab.texts(css(".verdict-loose .shape")) == ["1920 × 1", "320 × 1", "160 × 1"]
+  expect tab.texts(css(".verdict-loose .shape")) == ["1920 × 1 ∞", "320 × 1 ∞", "160 × 1 ∞"]
   expect tab.is_visible("2,400 tiles in 3 shapes")
   for _ in 0..3 {
     wait(2s)
@@ -111,9 +111,9 @@ test "a design only reaches the bath when it's poured, and then by its shares" {
   tab.click("Add a diamond")
   tab.click("More of tile 1")
   tab.click("More of tile 3")
-  expect tab.texts(css(".shape")) != ["1200 × 1", "800 × 1", "400 × 1"]
+  expect tab.texts(css(".shape")) != ["1200 × 1 ∞", "800 × 1", "400 × 1 ∞"]
   tab.click("Pour this design")
-  expect tab.texts(css(".shape")) == ["1200 × 1", "800 × 1", "400 × 1"]
+  expect tab.texts(css(".shape")) == ["1200 × 1 ∞", "800 × 1", "400 × 1 ∞"]
 }
 
 test "mending the ring earns a star, and both outlast a reload" {
@@ -151,7 +151,7 @@ test "a shape can be picked from the shelf, or by tapping it in the bath" {
   tab = open_page()
   wait(1s)
   tab.click("Pause")
-  tab.click("160 copies of 1 tile")
+  tab.click("160 copies of 1 tile, endless")
   expect tab.texts(css(".caption span")) == ["Not joined to anything"]
   tab.click("Light everything")
   expect tab.count(css(".caption")) == 0
@@ -167,7 +167,7 @@ fn open_over_a_triangle() -> BrowserTab {
   tab = open_page()
   wait(1s)
   tab.click("Pause")
-  tab.click("160 copies of 1 tile")
+  tab.click("160 copies of 1 tile, endless")
   tab.click("Light everything")
   wait(3s)
   tab
@@ -262,7 +262,7 @@ test "the page fits a phone" {
 test "on a phone, the caption leaves the zoom buttons clear" {
   tab = open_page()
   tab.resize(360, 740)
-  tab.click("160 copies of 1 tile")
+  tab.click("160 copies of 1 tile, endless")
   expect not tab.bounding_box(css(".caption")).overlaps(tab.bounding_box("Zoom in"))
 }
 
@@ -342,7 +342,7 @@ test "whatever a tip tells a mouse, the keyboard can find out" {
   // Those last two say what a button or the caption does.
   expect tab.attribute(css(".melts:nth-child(2)"), "data-tip") == "Melts near 75 °C"
   expect tab.attribute("firm", "data-tip") == "The red glue melts near 75 °C"
-  tab.press_in("160 copies of 1 tile", "enter")
+  tab.press_in("160 copies of 1 tile, endless", "enter")
   expect tab.texts(css(".caption span")).first()
     == tab.attribute(css(".verdict-loose header"), "data-tip")
 }
@@ -498,6 +498,7 @@ test "the sun's first try only makes false starts, until a better design is pour
   headings = tab.texts(css(".shelf h3"))
   expect headings == ["False starts", "Dead ends", "Loose tiles"]
   expect sizes_in(tab, :false_start) == [2, 3] and sizes_in(tab, :dead_end) == [4]
+  expect tab.count(css(".endless")) == 0
   expect_figures_to_add_up(tab)
 
   for edge in [2, 4, 6] {
@@ -546,6 +547,64 @@ test "a rocket that can have either fin, but never both, is never on the way" {
   tab.click("Pour this design")
   expect not tab.is_visible(never_line)
   expect becomes_true(5s, () => not sizes_in(tab, :promising).is_empty())
+}
+
+fn endless_tiles(tab: BrowserTab) -> Int {
+  tab.texts(css(".endless-tiles")).flat_map(numbers_in).sum()
+}
+
+test "squares that run straight are all endless, and squares that curl up never are" {
+  set_time_limit(300s)
+  tab = open_with_design(:free, Design { kinds: [Kind(:square, [key(:red), none, lock(:red)])] })
+  for _ in 0..4 {
+    expect tab.texts(css(".endless")) == List.filled(tab.count(css(".shape")), "∞")
+    expect endless_tiles(tab) == 2400
+    wait(1500ms)
+  }
+
+  expect tab.count(css(".shelf h3")) == 2
+  for edge in ["3 of tile 1: red lock", "2 of tile 1: bare", "2 of tile 1: red key"] {
+    tab.click("Edge {edge}")
+  }
+
+  tab.click("Pour this design")
+  wait(5s)
+  expect tab.count(css(".endless")) == 0 and endless_tiles(tab) == 0
+  expect sizes_in(tab, :chain) == [2, 3] and sizes_in(tab, :dead_end) == [4]
+  tab.click("Vines")
+  expect tab.count(css(".verdict-loose .endless")) == 4
+}
+
+test "no card of Bracelets or of a solution is marked as endless" {
+  set_time_limit(300s)
+  puzzle = each(Puzzle.all)
+  tab = open_page()
+  if puzzle == :free {
+    for control in [css("[role=tab]", showing: puzzle.title), "Bracelets", "Fast forward"] {
+      tab.click(control)
+    }
+  } else {
+    pour_solution(tab, puzzle.title)
+  }
+
+  for _ in 0..6 {
+    expect tab.count(css(".endless")) == 0 and endless_tiles(tab) == 0
+    wait(400ms)
+  }
+}
+
+test "the arcs of the ring's first try are endless, and its rings and dead ends aren't" {
+  set_time_limit(120s)
+  tab = open_page()
+  wait(8s)
+  expect sizes_in(tab, :promising) == [2, 3, 4, 5]
+  expect tab.count(css(".verdict-promising .endless")) == 4
+  expect tab.texts(css(".verdict-promising .endless-tiles")).flat_map(numbers_in)
+    == tab.texts(css(".verdict-promising .tiles")).flat_map(numbers_in)
+  for verdict in ["finished", "dead_end"] {
+    expect tab.texts(css(".verdict-{verdict} .endless-tiles")) == ["0 endless"]
+    expect tab.count(css(".verdict-{verdict} .endless")) == 0
+  }
 }
 
 // ## Stars and saved progress
@@ -742,7 +801,8 @@ fn expect_to_be_set_aside(tab: BrowserTab, damaged: Str, under: Str) {
 test "a save that can't be read at all starts a new game, and is set aside at the next save" {
   damaged = each("[]", saved_progress.replace(`24}}`, "2"))
   tab = open_with_progress(damaged)
-  expect stars(tab) == [0; 8] and tab.texts(css(".shape")) == ["1920 × 1", "320 × 1", "160 × 1"]
+  expect stars(tab) == [0; 8]
+    and tab.texts(css(".shape")) == ["1920 × 1 ∞", "320 × 1 ∞", "160 × 1 ∞"]
   expect_to_be_set_aside(tab, damaged, "progress.unread")
 }
 
@@ -836,7 +896,7 @@ test "a damaged design gives way to the first try, and is set aside at the next 
   damaged = saved_progress.replace(good, bad)
   tab = open_with_progress(damaged)
   expect stars(tab) == [1, 3, 0, 0, 0, 0, 0, 2]
-  expect tab.texts(css(".shape")) == ["1920 × 1", "320 × 1", "160 × 1"]
+  expect tab.texts(css(".shape")) == ["1920 × 1 ∞", "320 × 1 ∞", "160 × 1 ∞"]
   expect_to_be_set_aside(tab, damaged, "progress.replaced")
 }
 
@@ -1131,7 +1191,8 @@ test "each form is drawn in its own color, where the shelf says that it is" {
   wait(1500ms)
   tab.click("Pause")
   [hexagon, diamond, square, triangle] = [1440, 600, 240, 120].map(copies => {
-    tab.click("{copies.with_commas()} copies of 1 tile")
+    mark = if copies == 600 { "" } else { ", endless" }
+    tab.click("{copies.with_commas()} copies of 1 tile{mark}")
     draw_after(tab, 3s)
     middle_color(tab)
   }) else panic("there are four")
@@ -1145,7 +1206,7 @@ test "each form is drawn in its own color, where the shelf says that it is" {
 test "a hexagon has a red knob for its key, and a red notch two edges on for its lock" {
   set_time_limit(720s)
   tab = open_paused()
-  tab.click("1,920 copies of 1 tile")
+  tab.click("1,920 copies of 1 tile, endless")
   for _ in 0..3 { tab.click("Zoom in") }
   draw_after(tab, 4s)
 
@@ -1160,7 +1221,7 @@ test "a hexagon has a red knob for its key, and a red notch two edges on for its
 test "picking a shape dims the others" {
   set_time_limit(720s)
   tab = open_paused()
-  tab.click("160 copies of 1 tile")
+  tab.click("160 copies of 1 tile, endless")
   draw_after(tab, 3s)
   expect colors_around(tab, 0.3).count(is_dark) >= 34
   tab.click("Light everything")
@@ -1231,7 +1292,7 @@ test "the water shows its heat, and the tool that's held in it" {
 test "a drag with no tool carries the picture along" {
   set_time_limit(720s)
   tab = open_paused()
-  tab.click("160 copies of 1 tile")
+  tab.click("160 copies of 1 tile, endless")
   draw_after(tab, 3s)
   box = tab.bounding_box(css("canvas"))
   tab.click("Move the view")
@@ -1248,7 +1309,7 @@ test "the same bath is drawn again after the GPU is lost" {
   set_time_limit(720s)
   tab = open_paused()
   tab.lose_gpu(missing_for: 1s)
-  tab.click("160 copies of 1 tile")
+  tab.click("160 copies of 1 tile, endless")
   draw_after(tab, 4s)
   expect middle_color(tab).r > 150
 }

@@ -30,12 +30,20 @@ pub fn Card.copies_that_can_finish(self) -> Int {
   @builds.sum(build => if build.outlook.can_finish { build.copies.size } else { 0 })
 }
 
+pub fn Card.endless_copies(self) -> Int {
+  @builds.sum(build => if build.outlook.is_endless { build.copies.size } else { 0 })
+}
+
 pub data Section { key verdict: Verdict, cards: List<Card> = [] }
 
 pub fn Section.tiles(self) -> Int {
   claim if @has_equal_copies() { result == @tiles_shown() }
 
   @cards.sum(card => card.tiles())
+}
+
+pub fn Section.endless_tiles(self) -> Int {
+  @cards.sum(card => card.endless_copies() * card.shape.size())
 }
 
 pub data Report { sections: List<Section> = Verdict.all.map(verdict => Section { verdict }) }

@@ -84,6 +84,12 @@ test "a shape is on the way only if one of its copies can be finished, whichever
   expect report.cards()[0].copies_that_can_finish() == 1
 }
 
+test "a section only counts the tiles of its endless copies" {
+  closed: (Kind, List<Kind>) = (Kind(:square, [lock(:red)]), [Kind(:square, [key(:red)])])
+  report = report_on([closed, (link, [link]), closed, (link, [])], none)
+  expect report.sections.map(section => section.endless_tiles()) == [0, 0, 0, 2, 0, 0, 1]
+}
+
 test "the target is finished even if it could grow, and no longer once it has" {
   triangle = Piece { form: :triangle }
   target = Shape.of([triangle, triangle.neighbor(0, :square)])

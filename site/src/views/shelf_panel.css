@@ -1,15 +1,18 @@
 .shelf { grid-area: shelf; border-left: 1px solid var(--line); }
 header { display: flex; align-items: baseline; justify-content: space-between; gap: 0.5rem; }
-.total, .tiles { color: var(--faint); font-size: 0.8rem; }
+.total, .figures { color: var(--faint); font-size: 0.8rem; }
 
 .hopeless { margin: 0; padding: 0.4rem 0.6rem; border-left: 3px solid #ffa45c; border-radius: 4px; background: var(--raised); }
 
-h3 { font-size: 0.85rem; color: var(--verdict); }
-.link { font-size: 0.75rem; }
+h3 { font-size: 0.85rem; color: var(--verdict); white-space: nowrap; }
+.link { font-size: 0.75rem; white-space: nowrap; }
+.figures { text-align: right; }
+.figures span { white-space: nowrap; }
 
 .cards { display: grid; grid-template-columns: repeat(4, 1fr); gap: 5px; margin-top: 0.3rem; }
 
 .shape, .rest {
+  position: relative;
   display: grid;
   place-content: center;
   justify-items: center;
@@ -27,4 +30,5 @@ h3 { font-size: 0.85rem; color: var(--verdict); }
 .shape :global(.sketch) { width: 3.2rem; height: 3.2rem; }
 .shape:has(small) :global(.sketch) { height: 2.4rem; }
 .shape small { color: var(--verdict); font-size: 0.68rem; line-height: 1.1; letter-spacing: -0.02em; white-space: nowrap; }
+.endless { position: absolute; top: 0; right: 0.25rem; color: var(--foreground); font-size: 1.1rem; line-height: 1.1; }
 b { color: var(--foreground); }

@@ -61,7 +61,11 @@ view Row(section: Section) {
       if @room > cards_at_first {
         <button class="link" on.click={make_room(cards_at_first)}>"Show fewer"</button>
       }
-      <span class="tiles">{section.tiles().with_noun("tile", "tiles")}</span>
+      <span class="figures">
+        <span class="tiles">{section.tiles().with_noun("tile", "tiles")}</span>
+        " · "
+        <span class="endless-tiles">"{section.endless_tiles().with_commas()} endless"</span>
+      </span>
     </header>
     <div class="cards">
       for card in section.cards[..shown] key card.shape { <ShapeCard card={card}/> }
@@ -93,5 +97,6 @@ view ShapeCard(card: Card) {
     <Sketch shape={card.shape}/>
     <span><b>"{card.copies.size}"</b>" × {card.shape.size()}"</span>
     if words.some_can_finish(card) is some(count) { <small>"{count} can finish"</small> }
+    if card.endless_copies() > 0 { <span class="endless">"∞"</span> }
   </button>
 }

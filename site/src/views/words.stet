@@ -16,6 +16,7 @@ pub fn some_can_finish(card: Card) -> Int? {
 pub fn card_label(card: Card) -> Text {
   var label = tally(card)
   if some_can_finish(card) is some(count) { label.add(", {count.with_commas()} can be finished") }
+  if card.endless_copies() > 0 { label.add(", endless") }
   label
 }
 
