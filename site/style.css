@@ -30,7 +30,7 @@ h1 i { color: var(--gold); font-weight: normal; }
 
 .room {
   display: grid;
-  grid-template: "bench bath shelf" minmax(0, 1fr) / 19rem minmax(0, 1fr) 19.5rem;
+  grid-template: "bench bath shelf" minmax(0, 1fr) "bench bath look" auto / 19rem minmax(0, 1fr) 19.5rem;
   margin: 0;
   padding: 0;
 }
@@ -79,9 +79,9 @@ h2 { font-size: 1.2rem; }
   main { height: auto; min-height: 100dvh; }
   .top { flex-wrap: wrap; }
   h1 { width: 100%; padding-top: 0.5rem; }
-  .room { grid-template: "bath bath" 58dvh "bench shelf" auto / minmax(0, 1fr) minmax(0, 1fr); }
+  .room { grid-template: "bath bath" 58dvh "look look" auto "bench shelf" auto / minmax(0, 1fr) minmax(0, 1fr); }
 }
 
 @media (max-width: 640px) {
-  .room { grid-template: "bath" 54dvh "bench" auto "shelf" minmax(100dvh, auto) / minmax(0, 1fr); }
+  .room { grid-template: "bath" 54dvh "look" auto "bench" auto "shelf" minmax(100dvh, auto) / minmax(0, 1fr); }
 }

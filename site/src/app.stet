@@ -4,9 +4,11 @@ import widgets/tabs
 import widgets/toasts
 import widgets/tooltips
 import ./views/bath_view { BathView }
+import ./views/closer_look { CloserLook }
 import ./views/editor { Editor }
 import ./views/goal { Goal, PuzzleTabs }
 import ./views/shelf_panel { ShelfPanel }
+import ./state/session
 import ./state/workbench
 
 const config = site.Config { wasm: ["site/src/lab"] }
@@ -24,6 +26,7 @@ view Page() {
       </aside>
       <BathView/>
       <ShelfPanel/>
+      if session.picked_card is some(card) { <CloserLook key={card.shape} card={card}/> }
     </tabs.Panel>
     <toasts.ToastList/>
     <tooltips.Tooltips/>

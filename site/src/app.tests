@@ -1,6 +1,6 @@
 import json
 import math { tau }
-import test_tabs { BrowserTab, TestColor, becomes_true, css, open_blank_tab, wait }
+import test_tabs { BoundingBox, BrowserTab, TestColor, becomes_true, css, open_blank_tab, wait }
 import vectors { vec2 }
 import ./rules/design { Design, Kind }
 import ./rules/patch { key, lock }
@@ -605,6 +605,190 @@ test "the arcs of the ring's first try are endless, and its rings and dead ends 
     expect tab.texts(css(".verdict-{verdict} .endless-tiles")) == ["0 endless"]
     expect tab.count(css(".verdict-{verdict} .endless")) == 0
   }
+}
+
+// ## A closer look
+
+// Each build as its figure, what it says and its tiles' numbers.
+fn builds(tab: BrowserTab) -> List<Text> { tab.texts(css(".build")) }
+
+fn build_figures(tab: BrowserTab) -> List<Int> { tab.texts(css(".build b")).flat_map(numbers_in) }
+
+fn build_at(place: Int) -> Text { css(".build:nth-child({place})") }
+
+fn picked_figures(tab: BrowserTab) -> List<Int> {
+  numbers_in(tab.texts(css(".shape[aria-pressed=true]"))[0])
+}
+
+// Picks the card in this section whose sketch has so many of each form.
+fn pick_card(tab: BrowserTab, verdict: Verdict, forms: [(Str, Int)]) {
+  for place in 1..=tab.count(css(".verdict-{verdict.name} .shape")) {
+    card = ".verdict-{verdict.name} .shape:nth-child({place})"
+    size = numbers_in(tab.texts(css(card))[0])[1]
+    if size == forms.sum(form => form.1) and forms.all(((form, count)) => {
+      tab.attribute(css("{card} .form-{form}"), "d")?.bytes.count(byte => byte == 'M') == count
+    }) {
+      return tab.click(css(card))
+    }
+  }
+
+  panic("there's no such card")
+}
+
+test "a loose card's builds say what will come of each kind, to a screen reader too" {
+  tab = open_page()
+  tab.click("Pause")
+  expect tab.count(css(".closer-look")) == 0
+  tab.click("1,920 copies of 1 tile, endless")
+  expect builds(tab) == ["1,920 copies Can be finished Endless 1"]
+  tab.click("320 copies of 1 tile, endless")
+  expect builds(tab) == ["320 copies Can't be finished Endless 2"]
+  expect tab.name_of(css(".build"))
+    == "320 copies. Can't be finished. Endless. Made of 1 of tile 2, a square. "
+      + "Free patches: 1 red key on edge 1 of tile 2; 1 red lock on edge 3 of tile 2."
+  expect tab.attribute(css(".knobs.glue-red"), "d") == "M-0.00 -0.59h0"
+  expect tab.attribute(css(".notches"), "d") == "M0.00 0.43h0"
+  expect tab.count(css(".used-up")) == 0
+  tab.click("Light everything")
+  expect tab.count(css(".closer-look")) == 0
+}
+
+test "a shape that's tapped in the bath gets a closer look too" {
+  tab = open_over_a_triangle()
+  tab.click(css("canvas"))
+  expect builds(tab) == ["160 copies Can't be finished Endless 3"]
+}
+
+const six_and_three = Design {
+  kinds: [
+    Kind(:hexagon, [some(lock(:green)); 6]),
+    Kind(:hexagon, [lock(:green), none, lock(:green), none, lock(:green)]),
+    Kind(:triangle, [key(:green)], share: 9),
+  ],
+}
+
+// Of the shapes that have three rays, tile 2 can only make the evenly spaced one.
+fn pick_mixed_card_of_four(tab: BrowserTab) {
+  for _ in 0..25 {
+    wait(400ms)
+    unfold(tab, ".verdict-promising")
+    cards = tab.texts(css(".verdict-promising .shape")).map(numbers_in)
+    at = cards.find_where(figures => figures is [_, 4, _]) else continue
+    return tab.fire_event(css(".verdict-promising .shape:nth-child({at + 1})"), "click")
+  }
+
+  panic("it has taken over ten seconds")
+}
+
+test "a hexagon with three rays has a build that can be finished, and one that can't grow" {
+  set_time_limit(300s)
+  tab = open_with_design(:sun, six_and_three)
+  pick_mixed_card_of_four(tab)
+  var verdicts = Set<Text>()
+  for _ in 0..60 {
+    unfold(tab, ".verdict-promising")
+    (said, on_card) = (builds(tab), picked_figures(tab))
+    open = said.filter(text => text.contains("Can be finished"))
+    closed = said.filter(text => text.contains("Can't grow"))
+    expect open.all(text => numbers_in(text)[1..].sorted() == [1, 3, 3, 3])
+    expect closed.map(text => numbers_in(text)[1..].sorted()) == [[2, 3, 3, 3]]
+    expect said.size == open.size + 1 and build_figures(tab).sum() == on_card[0]
+    expect on_card[1..] == [4] + open.map(text => numbers_in(text)[0])
+    section = if open.is_empty() { "dead_end" } else { "promising" }
+    expect tab.count(css(".verdict-{section} [aria-pressed=true]")) == 1
+    verdicts.add(section)
+
+    // In cold water no ray falls off, so tile 1's build dies out.
+    tab.type("Heat", "0")
+    wait(400ms)
+  }
+
+  expect verdicts.size == 2
+}
+
+test "each of the rocket's fins makes a build, and a sun's hexagon has one however it's turned" {
+  set_time_limit(300s)
+  tab = open_page()
+  pour_solution(tab, "Rocket")
+  wait(2500ms)
+  tab.click("Pause")
+  pick_card(tab, :promising, [("square", 1), ("triangle", 1)])
+  expect tab.texts(css(".build .facts span")) == ["Can be finished", "Can be finished"]
+  expect build_figures(tab).sum() == picked_figures(tab)[0]
+  names = [1, 2].map(place => tab.name_of(build_at(place)))
+  for edge in [2, 4] {
+    expect names.count(name => name.ends_with("; 1 red lock on edge {edge} of tile 2.")) == 1
+  }
+
+  tab.click("Fast forward")
+  pour_solution(tab, "Sun")
+  wait(1200ms)
+  tab.click("Pause")
+  unfold(tab, ".verdict-promising")
+  expect tab.count(css(".verdict-promising .shape")) == 12
+  for place in 1..=12 {
+    tab.click(css(".verdict-promising .shape:nth-child({place})"))
+    expect build_figures(tab) == picked_figures(tab)[..1]
+  }
+
+  pick_card(tab, :finished, [("hexagon", 1), ("triangle", 6)])
+  expect tab.texts(css(".build .facts span")) == ["Finished", "Can't grow"]
+}
+
+fn is_within(box: BoundingBox, outer: BoundingBox) -> Bool {
+  box.x >= outer.x - 1.0
+    and box.y >= outer.y - 1.0
+    and box.x + box.width <= outer.x + outer.width + 1.0
+    and box.y + box.height <= outer.y + outer.height + 1.0
+}
+
+test "the ladder's five loose builds go by the poured design, and Tab brings each into sight" {
+  set_time_limit(300s)
+  (width, height) = each((1280, 720), (390, 800))
+  tab = open_page()
+  tab.resize(width, height)
+  pour_solution(tab, "Ladder")
+  tab.click("Pause")
+  tab.press_in("2,400 copies of 1 tile", "enter")
+  expected = [(800, 5), (400, 1), (400, 2), (400, 3), (400, 4)].map(
+    ((copies, tile)) => "{copies} copies Can be finished {tile}"
+  )
+  expect builds(tab) == expected
+  window = BoundingBox { x: 0.0, y: 0.0, width: F64(width), height: F64(height) }
+  expect is_within(tab.bounding_box(css(".closer-look")), window)
+
+  tab.click("Remove tile 1")
+  wait(1s)
+  expect builds(tab) == expected
+  tab.focus(css(".shape"))
+  for place in 1..=5 {
+    tab.press("tab")
+    expect tab.is_focused(build_at(place))
+    box = tab.bounding_box(build_at(place))
+    expect is_within(box, window) and is_within(box, tab.bounding_box(css(".builds")))
+    expect tab.bounding_box(css(":focus text")).height >= 12.0
+  }
+
+  look = tab.bounding_box(css(".closer-look"))
+  expect not tab.bounding_boxes(css(".top, .bench, .bath, .shelf")).any(box => box.overlaps(look))
+  expect not tab.overflows_horizontally(css("html"))
+}
+
+test "a large build keeps its keys and locks readable, and leaves out its numbers" {
+  set_time_limit(300s)
+  tab = open_page()
+  choose(tab, "Free play")
+  tab.click("Fast forward")
+  wait(3s)
+  tab.click("Pause")
+  wait(500ms)
+  tab.click(css(".verdict-clump .shape:first-child"))
+  expect picked_figures(tab)[1] > 20 and tab.count(css(".build text")) == 0
+  [_, _, edges, _] =
+    tab.attribute(css(".build svg"), "viewBox")?.split(' ').list() else panic("it has four")
+  expect tab.bounding_box(css(".build svg")).width / (edges.to_float() else panic("it's a number"))
+    > 17.9
+  expect not tab.overflows_horizontally(css("html"))
 }
 
 // ## Stars and saved progress

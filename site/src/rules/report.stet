@@ -1,6 +1,7 @@
 // The shelf as the page shows it, with each shape under a verdict on what will come of it.
 import ./assemblies { Assembly, times_listed }
 import ./builds { Build, Forecast, layout_of }
+import ./design { Design }
 import ./joins { Joins, site_at }
 import ./piece { Piece }
 import ./shape { Shape }
@@ -32,6 +33,18 @@ pub fn Card.copies_that_can_finish(self) -> Int {
 
 pub fn Card.endless_copies(self) -> Int {
   @builds.sum(build => if build.outlook.is_endless { build.copies.size } else { 0 })
+}
+
+// If this card has loose tiles, the kinds of their form that aren't among them.
+pub fn Card.kinds_used_up(self, design: Design) -> List<Size> {
+  [lone] = @shape.pieces() else return []
+  var used_up = List<Size>()
+  for number, kind in design.kinds {
+    is_left = @builds.any(build => build.layout.tiles(design)[0].kind == number)
+    if kind.form == lone.form and not is_left { used_up.push(number) }
+  }
+
+  used_up
 }
 
 pub data Section { key verdict: Verdict, cards: List<Card> = [] }

@@ -66,6 +66,15 @@ pub fn Shape.pieces(self) -> List<Piece> {
   @outlines.map(seen => Piece { form: Form.all[seen.sort], center: seen.center, turn: seen.turn })
 }
 
+// The turn that makes an assembly of this shape face the way that `pieces()` does.
+pub fn Shape.turn_from(self, assembly: [Piece]) -> Turn {
+  for turn in 0..12 {
+    if seen_from(assembly, turn) == @outlines { return turn }
+  }
+
+  panic("the assembly has another shape")
+}
+
 // Whether this shape can be laid on some of the tiles of `whole`.
 pub fn Shape.is_part_of(self, whole: Shape) -> Bool {
   if @size() > whole.size() { return false }

@@ -79,6 +79,16 @@ view Row(section: Section) {
   </section>
 }
 
+// The closer look takes room from the shelf, which mustn't hide the card. In a narrow window it's
+// below the bath, and so may be far from the card.
+action show_closer_look() {
+  restart if running
+
+  await next_draw()
+  Window.scroll_into_view("picked-card")
+  Window.scroll_into_view("closer-look")
+}
+
 view ShapeCard(card: Card) {
   live is_picked = session.picked == card.shape
 
@@ -86,9 +96,11 @@ view ShapeCard(card: Card) {
     if @is_picked { return session.pick(none) }
     session.pick(card)
     screen.look_at(card.copies)
+    show_closer_look()
   }
 
   <button
+    id={if @is_picked { "picked-card" } else { none }}
     class="plain shape"
     aria-label={words.card_label(card)}
     aria-pressed={@is_picked}

@@ -3,6 +3,7 @@ import vectors { vec2 }
 import ../bath/pose { Pose }
 import ../picture/bounds { Bounds }
 import ../rules/form { Form }
+import ../rules/piece { Piece }
 import ../rules/point { Vec, direction }
 import ../rules/shape { Shape }
 
@@ -29,12 +30,24 @@ pub fn coordinates(at: Vec) -> Text { "{at.x.to_fixed(2)} {at.y.to_fixed(2)}" }
 
 // Stands a shape up the way that a person would: balanced, square to the page, tall, and wide end
 // down.
-fn upright(shape: Shape) -> List<Pose> {
-  poses = shape.pieces().map(piece => Pose.of(piece))
+fn upright(shape: Shape) -> List<Pose> { turned(shape.pieces(), best_turn(shape)) }
+
+// Stands an assembly up as its shape's sketch is.
+pub fn like_sketch(pieces: [Piece]) -> List<Pose> {
+  shape = Shape.of(pieces)
+  turned(pieces, best_turn(shape).rotate(direction(shape.turn_from(pieces))))
+}
+
+fn best_turn(shape: Shape) -> Vec {
+  centers = shape.pieces().map(piece => piece.center.to_vec())
   turns = List.filled_by(12, turn => direction(turn))
-  best = turns.min_by(turn => awkwardness(poses.map(pose => pose.at.rotate(turn))))
+  turns.min_by(turn => awkwardness(centers.map(at => at.rotate(turn))))
     else panic("there are twelve")
-  poses.map(pose => Pose { ..pose, at: pose.at.rotate(best), facing: pose.facing.rotate(best) })
+}
+
+fn turned(pieces: [Piece], turn: Vec) -> List<Pose> {
+  poses = pieces.map(piece => Pose.of(piece))
+  poses.map(pose => Pose { ..pose, at: pose.at.rotate(turn), facing: pose.facing.rotate(turn) })
 }
 
 // The measures are rounded, so that a tie in one is left for the next to settle.

@@ -1,7 +1,10 @@
 // What the page says about puzzles, stars and shapes.
+import ../rules/builds { Outlook }
+import ../rules/design { Design }
+import ../rules/layout { Layout, free_sites }
 import ../rules/progress { Stars }
 import ../rules/puzzles { Puzzle }
-import ../rules/report { Card }
+import ../rules/report { Card, Verdict }
 
 pub fn tally(card: Card) -> Text {
   "{card.copies.size.with_noun("copy", "copies")} of {card.shape.size().with_noun("tile", "tiles")}"
@@ -18,6 +21,46 @@ pub fn card_label(card: Card) -> Text {
   if some_can_finish(card) is some(count) { label.add(", {count.with_commas()} can be finished") }
   if card.endless_copies() > 0 { label.add(", endless") }
   label
+}
+
+// What will come of a build, on a card that has this verdict.
+pub fn prospects(outlook: Outlook, verdict: Verdict, puzzle: Puzzle) -> List<Text> {
+  var said = List<Text>()
+  if verdict == :finished {
+    said.push("Finished")
+  } else if outlook.can_finish {
+    said.push("Can be finished")
+  } else if outlook.can_grow and puzzle != :free {
+    said.push("Can't be finished")
+  }
+
+  if outlook.is_endless { said.push("Endless") }
+  if not outlook.can_grow { said.push("Can't grow") }
+  if said.is_empty() { said.push("Can grow") }
+  said
+}
+
+// What a build's drawing shows, for a screen reader.
+pub fn makeup(layout: Layout, design: Design) -> Text {
+  tiles = layout.tiles(design)
+  kinds = tiles.sorted_by(tile => tile.kind).group_by(tile => tile.kind).map((kind, alike) => {
+    "{alike.size.with_commas()} of tile {kind + 1}, a {design.kinds[kind].form.name}"
+  })
+
+  free = free_sites(tiles, design)
+    .sorted_by(site => (site.tile.kind, site.edge))
+    .group_by(site => (site.tile.kind, site.edge, site.patch))
+    .map((place, alike) => {
+      (kind, edge, patch) = place
+      name = "{patch.glue.name} {patch.role.name}"
+      "{alike.size.with_noun(name, "{name}s")} on edge {edge + 1} of tile {kind + 1}"
+    })
+
+  "Made of {kinds.join("; ")}. Free patches: {if free.is_empty() { "none" } else { free.join("; ") }}."
+}
+
+pub fn none_left(kinds: [Size]) -> Text {
+  kinds.map(kind => "Tile {kind + 1} has none left.").join(" ")
 }
 
 pub const helped_star = "✦"

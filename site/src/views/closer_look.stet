@@ -1,0 +1,42 @@
+// The builds of the shape that's picked.
+import ../rules/layout { Layout }
+import ../rules/report { Card }
+import ../state/session
+import ../state/workbench
+import ./build_drawing { BuildDrawing }
+import ./words
+
+pub view CloserLook(card: Card) {
+  <section id="closer-look" class="closer-look" aria-label="A closer look">
+    <header>
+      <h2>"A closer look"</h2>
+      <p class="count">{card.builds.size.with_noun("build", "builds")}</p>
+    </header>
+    <div class="builds">
+      for build in card.builds {
+        <BuildButton
+          layout={build.layout}
+          copies={build.copies.size}
+          prospects={words.prospects(build.outlook, card.verdict, workbench.puzzle)}
+        />
+      }
+    </div>
+    used_up = card.kinds_used_up(session.poured)
+    if not used_up.is_empty() { <p class="used-up">{words.none_left(used_up)}</p> }
+  </section>
+}
+
+// A build's figure changes far more often than its tiles do, so they're passed apart.
+view BuildButton(layout: Layout, copies: Size, prospects: [Text]) {
+  live makeup = words.makeup(layout, session.poured)
+
+  figure = copies.with_noun("copy", "copies")
+
+  <button class="plain build" aria-label="{figure}. {prospects.join(". ")}. {@makeup}">
+    <span class="facts">
+      <b>{figure}</b>
+      for prospect in prospects { <span>{prospect}</span> }
+    </span>
+    <BuildDrawing layout={layout} design={session.poured}/>
+  </button>
+}
