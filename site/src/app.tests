@@ -720,6 +720,12 @@ test "each of the rocket's fins makes a build, and a sun's hexagon has one howev
     expect names.count(name => name.ends_with("; 1 red lock on edge {edge} of tile 2.")) == 1
   }
 
+  for (place, pressed) in [(1, [true, false]), (2, [false, true]), (2, [false, false])] {
+    tab.press_in(build_at(place), "enter")
+    wait(500ms)
+    expect [1, 2].map(at => tab.attribute(build_at(at), "aria-pressed") == "true") == pressed
+  }
+
   tab.click("Fast forward")
   pour_solution(tab, "Sun")
   wait(1200ms)
@@ -733,6 +739,43 @@ test "each of the rocket's fins makes a build, and a sun's hexagon has one howev
 
   pick_card(tab, :finished, [("hexagon", 1), ("triangle", 6)])
   expect tab.texts(css(".build .facts span")) == ["Finished", "Can't grow"]
+}
+
+const few_keys = Design {
+  kinds: [Kind(:square, [key(:red)]), Kind(:square, [lock(:red)], share: 3)],
+  strengths: [:strong, :firm, :firm, :firm, :firm],
+}
+
+test "when a chosen kind runs out, the closer look names it, and the choice is forgotten" {
+  set_time_limit(300s)
+  tab = open_with_design(:free, few_keys)
+  tab.type("Heat", "20")
+  tab.click("2,400 copies of 1 tile")
+  expect builds(tab) == ["1,800 copies Can grow 2", "600 copies Can grow 1"]
+  expect tab.count(css(".used-up")) == 0
+  tab.click(build_at(2))
+  tab.click("Fast forward")
+  expect becomes_true(60s, () => tab.count(css(".build[aria-pressed=true]")) == 0)
+  expect builds(tab) == ["1,200 copies Can grow 2"]
+  expect tab.texts(css(".used-up")) == ["Tile 1 has none left."]
+
+  tab.click("600 copies of 2 tiles")
+  expect tab.texts(css(".build .facts")) == ["600 copies Can't grow"]
+  expect tab.name_of(css(".build")).ends_with("Free patches: none.")
+  expect tab.count(css(".used-up")) == 0
+}
+
+test "a build that comes back isn't still chosen" {
+  set_time_limit(300s)
+  tab = open_with_design(:free, few_keys)
+  tab.type("Heat", "20")
+  tab.click("2,400 copies of 1 tile")
+  tab.click(build_at(2))
+  tab.click("Fast forward")
+  expect becomes_true(60s, () => tab.count(css(".build")) == 1)
+  tab.type("Heat", "100")
+  wait(1s)
+  expect tab.count(css(".build[aria-pressed=false]")) == 2 and tab.count(css(".used-up")) == 0
 }
 
 fn is_within(box: BoundingBox, outer: BoundingBox) -> Bool {
@@ -1411,6 +1454,21 @@ test "picking a shape dims the others" {
   tab.click("Light everything")
   draw_after(tab, 1s)
   expect colors_around(tab, 0.3).count(is_dark) <= 30
+}
+
+test "choosing a build dims the shape's other builds" {
+  set_time_limit(720s)
+  tab = open_page(has_gpu: true)
+  pour_solution(tab, "Ladder")
+  wait(400ms)
+  tab.click("Pause")
+  tab.click(css(".verdict-loose .shape"))
+  tab.click(build_at(2))
+  draw_after(tab, 3s)
+  expect not is_dark(middle_color(tab)) and colors_around(tab, 0.3).count(is_dark) >= 32
+  tab.click(build_at(2))
+  draw_after(tab, 1s)
+  expect colors_around(tab, 0.3).count(is_dark) <= 28
 }
 
 test "a finished ring is gold, and glows through its hole" {

@@ -5,6 +5,7 @@ import ./bath/conditions { Conditions }
 import ./picture/scene { Scene, Stage }
 import ./rules/builds { Forecast }
 import ./rules/design { Design }
+import ./rules/layout { Layout }
 import ./rules/report { Report }
 import ./rules/shape { Shape }
 
@@ -39,12 +40,12 @@ export fn Lab.next_scene(edit self, seconds: F64, water: Conditions) -> Scene {
 }
 
 // Sorts the shelf, and lights the tiles to match it.
-export fn Lab.take_stock(edit self, picked: Shape?) -> Report {
+export fn Lab.take_stock(edit self, picked: Shape?, chosen: Layout?) -> Report {
   claim result.tiles_shown() == @bath.kinds.size
   claim result.is_true_to(@bath.joins, @bath.bodies.pieces)
   claim result.has_right_verdicts(@bath.joins, @bath.bodies.pieces, @bath.kinds, @forecast)
 
   report = Report.of(@bath.joins, @bath.bodies.pieces, @bath.kinds, @forecast)
-  @stage.mark(report.card_for(@forecast.target), report.card_for(picked))
+  @stage.mark(report.card_for(@forecast.target), report.card_for(picked), chosen)
   report
 }

@@ -211,7 +211,7 @@ fn compare_builds(card: Card, bath: Bath) {
 // Runs the bath, and returns the verdicts that the shelf and the model then agree on.
 fn Lab.compare_after(edit self, seconds: Size, celsius: F64) -> List<Verdict> {
   @advance(seconds * 60, Conditions { celsius })
-  cards = @take_stock(none).sections.flat_map(section => section.cards)
+  cards = @take_stock(none, none).sections.flat_map(section => section.cards)
   target = @forecast.target.map(shape => sketch_of(shape)) else []
   sketches = cards.map(card => sketch_of(card.shape))
   for at, card in cards {
@@ -233,6 +233,30 @@ test "the shelf agrees with the model on a full pour of each first try" {
   }
 
   expect seen.size == Verdict.all.size
+}
+
+// Takes stock, and lets the lights settle.
+fn Lab.lit_tiles(edit self, picked: Shape?, chosen: Layout?) -> List<Size> {
+  _ = @take_stock(picked, chosen)
+  var lit = List<Size>()
+  for tile, sprite in @next_scene(1.0, Conditions { celsius: 0.0 }).tiles {
+    if sprite.dim == 0 { lit.push(tile) }
+  }
+
+  lit
+}
+
+test "choosing a build lights just its copies, and the whole shape once they've gone" {
+  set_time_limit(120s)
+  kinds: List<Kind> = [Kind(:square, [key(:red)]), Kind(:square, [lock(:red)], share: 3)]
+  var lab = pour(Design { kinds, strengths: [:strong, :firm, :firm, :firm, :firm] }, none, 200, 1)
+  loose = lab.take_stock(none, none).sections[Int(Verdict.loose)].cards[0]
+  scarce = loose.builds[1].layout
+  expect lab.lit_tiles(loose.shape, none).size == 200
+  expect lab.lit_tiles(loose.shape, scarce).map(tile => lab.bath.kinds[tile]) == [0; 50]
+
+  lab.advance(3600, Conditions { celsius: 20.0 })
+  expect lab.lit_tiles(loose.shape, scarce).map(tile => lab.bath.kinds[tile]) == [1; 100]
 }
 
 // Bare edges are common, so that there are dead ends.

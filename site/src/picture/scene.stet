@@ -3,6 +3,8 @@ import shading { Rgb, Vec2, mix, saturate }
 import ../bath/bath { Bath, pour_ticks, spark_ticks }
 import ../bath/conditions { Conditions }
 import ../bath/motion { step_seconds }
+import ../rules/assemblies { Assembly }
+import ../rules/layout { Layout }
 import ../rules/report { Card }
 import ./colors
 import ./water { Water }
@@ -57,15 +59,15 @@ pub fn Stage.follow(edit self, bath: Bath, conditions: Conditions) {
   }
 }
 
-pub fn Stage.mark(edit self, finished: Card?, picked: Card?) {
-  @is_finished = @tiles_on(finished)
-  @is_lit = @tiles_on(picked)
+pub fn Stage.mark(edit self, finished: Card?, picked: Card?, chosen: Layout?) {
+  @is_finished = @tiles_in(finished?.copies else [])
+  @is_lit = @tiles_in(picked?.copies_to_light(chosen) else [])
   if picked is none { @is_lit.fill(true) }
 }
 
-fn Stage.tiles_on(self, card: Card?) -> List<Bool> {
+fn Stage.tiles_in(self, assemblies: [Assembly]) -> List<Bool> {
   var is_on = List.filled(@tiles.size, false)
-  for assembly in card?.copies else [] {
+  for assembly in assemblies {
     for tile in assembly { is_on[tile] = true }
   }
 

@@ -3,6 +3,7 @@ import ./assemblies { Assembly, times_listed }
 import ./builds { Build, Forecast, layout_of }
 import ./design { Design }
 import ./joins { Joins, site_at }
+import ./layout { Layout }
 import ./piece { Piece }
 import ./shape { Shape }
 import ./shelf { are_copies_of }
@@ -25,6 +26,15 @@ pub fn Card.tiles(self) -> Int {
   claim if @has_equal_copies() { result == @tiles_shown() }
 
   @copies.size * @shape.size()
+}
+
+pub fn Card.build_for(self, layout: Layout?) -> Build? {
+  @builds.first_where(build => build.layout == layout)
+}
+
+// Just the chosen build's copies, for as long as it has any.
+pub fn Card.copies_to_light(self, chosen: Layout?) -> List<Assembly> {
+  @build_for(chosen)?.copies else @copies
 }
 
 pub fn Card.copies_that_can_finish(self) -> Int {

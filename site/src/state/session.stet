@@ -2,6 +2,7 @@
 import widgets/toasts
 import ../bath/motion { step_seconds }
 import ../lab { Lab }
+import ../rules/layout { Layout }
 import ../rules/puzzles { Puzzle }
 import ../rules/recipes { Recipe }
 import ../rules/report { Card, Report }
@@ -32,6 +33,9 @@ pub var trend = List<List<Int>>()
 pub var picked: Shape? = none
 pub live picked_card = @latest.card_for(@picked)
 
+// If she has chosen one of that shape's builds, only its copies are lit, for as long as any lasts.
+pub var chosen: Layout? = none
+
 // Pours are numbered, and each one's number seeds its randomness.
 pub var poured = workbench.draft
 var pour_number = 1
@@ -39,7 +43,7 @@ var pour_number = 1
 pub fn pour() {
   @poured = workbench.draft
   @pour_number += 1
-  @picked = none
+  pick(none)
   @trend.clear()
   controls.set_paused(false)
 
@@ -59,6 +63,11 @@ pub fn set_pointer_on_shelf(is_on: Bool) { @is_pointer_on_shelf = is_on }
 
 pub fn pick(card: Card?) {
   @picked = card?.shape
+  choose(none)
+}
+
+pub fn choose(layout: Layout?) {
+  @chosen = layout
   @seconds_until_report = 0.0
 }
 
@@ -94,12 +103,13 @@ task play {
 }
 
 fn take_stock(edit bath: Lab) {
-  var fresh = bath.take_stock(@picked)
+  var fresh = bath.take_stock(@picked, @chosen)
   if @is_pointer_on_shelf or shelf_focus.is_on_shelf() { fresh.keep_order_of(@latest) }
   shelf_focus.keep_place()
   @latest = fresh
   @seconds_until_report = seconds_between_reports
   if @picked_card is none { @picked = none }
+  if @picked_card?.build_for(@chosen) is none { @chosen = none }
   if not controls.is_paused { extend_trend() }
   award_stars()
 }

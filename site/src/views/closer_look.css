@@ -44,6 +44,7 @@ h2 { font-size: 1.05rem; }
 }
 
 .build:hover { background: var(--line); }
+.build[aria-pressed="true"] { box-shadow: inset 0 0 0 2px var(--gold); }
 
 /* The drawing sets a build's width, and its words don't. */
 .facts { display: grid; contain: inline-size; color: var(--faint); font-size: 0.72rem; line-height: 1.25; text-align: left; }

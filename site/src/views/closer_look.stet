@@ -1,6 +1,7 @@
 // The builds of the shape that's picked.
 import ../rules/layout { Layout }
 import ../rules/report { Card }
+import ../state/screen
 import ../state/session
 import ../state/workbench
 import ./build_drawing { BuildDrawing }
@@ -29,10 +30,22 @@ pub view CloserLook(card: Card) {
 // A build's figure changes far more often than its tiles do, so they're passed apart.
 view BuildButton(layout: Layout, copies: Size, prospects: [Text]) {
   live makeup = words.makeup(layout, session.poured)
+  live is_chosen = session.chosen == layout
+
+  fn toggle() {
+    if @is_chosen { return session.choose(none) }
+    session.choose(layout)
+    screen.look_at(session.picked_card?.build_for(layout)?.copies else [])
+  }
 
   figure = copies.with_noun("copy", "copies")
 
-  <button class="plain build" aria-label="{figure}. {prospects.join(". ")}. {@makeup}">
+  <button
+    class="plain build"
+    aria-label="{figure}. {prospects.join(". ")}. {@makeup}"
+    aria-pressed={@is_chosen}
+    on.click={toggle()}
+  >
     <span class="facts">
       <b>{figure}</b>
       for prospect in prospects { <span>{prospect}</span> }
