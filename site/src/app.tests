@@ -778,6 +778,81 @@ test "a build that comes back isn't still chosen" {
   expect tab.count(css(".build[aria-pressed=false]")) == 2 and tab.count(css(".used-up")) == 0
 }
 
+// Tile 1 starts as the commonest and runs out, and tile 2 starts as the rarest and never joins.
+const overtaking = Design {
+  kinds: [
+    Kind(:square, [key(:red)], share: 4),
+    Kind(:square, share: 1),
+    Kind(:triangle, [lock(:red)], share: 12),
+    Kind(:square, [key(:blue)], share: 2),
+  ],
+  strengths: [:strong, :firm, :firm, :firm, :firm],
+}
+
+fn build_numbers(tab: BrowserTab) -> Text { tab.texts(css(".build text")).join("") }
+
+fn open_over_loose_squares() -> BrowserTab {
+  tab = open_with_design(:free, overtaking)
+  tab.type("Heat", "20")
+  tab.click(css(".verdict-loose .shape:nth-child(2)"))
+  expect build_numbers(tab) == "142"
+  tab
+}
+
+type Stay = pointer | keyboard | click | click_then_key | on_shelf
+
+test "builds keep their places under the pointer or the keyboard, while their figures change" {
+  set_time_limit(300s)
+  stay = each(Stay.all)
+  tab = open_over_loose_squares()
+  if stay == :keyboard { tab.press("tab") }
+  if stay is :click | :click_then_key { tab.click(build_at(2)) }
+  if stay == :click_then_key { tab.press("enter") }
+  tab.hover(
+    if stay == :pointer {
+      build_at(3)
+    } else if stay == :on_shelf {
+      css(".shelf h2")
+    } else {
+      css("h1")
+    }
+  )
+  expect becomes_true(10s, () => build_figures(tab).any(copies => copies < 100))
+  expect build_numbers(tab) == if stay is :click | :on_shelf { "421" } else { "142" }
+  expect build_figures(tab).sum() == picked_figures(tab)[0]
+
+  tab.hover(css("h1"))
+  tab.focus(css("canvas"))
+  wait(500ms)
+  expect build_numbers(tab) == "421"
+}
+
+test "if the build that the keyboard is on goes, the one that takes its place gets the focus" {
+  set_time_limit(300s)
+  tab = open_over_loose_squares()
+  tab.press_in("Fast forward", "enter")
+  tab.press_in(css(".shape[aria-pressed=true]"), "tab")
+  expect tab.is_focused(build_at(1))
+  expect becomes_true(30s, () => build_numbers(tab) == "42")
+  expect tab.is_focused(build_at(1))
+}
+
+test "if the closer look goes from under the keyboard, a card gets the focus" {
+  set_time_limit(300s)
+  tab = open_with_design(:free, Design {
+    ..overtaking,
+    kinds: [overtaking.kinds[0], overtaking.kinds[2]],
+  })
+
+  tab.type("Heat", "20")
+  tab.press_in("Fast forward", "enter")
+  tab.press_in("600 copies of 1 tile", "enter")
+  tab.press("tab")
+  expect tab.is_focused(css(".build"))
+  expect becomes_true(30s, () => tab.count(css(".closer-look")) == 0)
+  expect tab.is_focused(css(".verdict-loose .shape"))
+}
+
 fn is_within(box: BoundingBox, outer: BoundingBox) -> Bool {
   box.x >= outer.x - 1.0
     and box.y >= outer.y - 1.0
@@ -815,6 +890,12 @@ test "the ladder's five loose builds go by the poured design, and Tab brings eac
   look = tab.bounding_box(css(".closer-look"))
   expect not tab.bounding_boxes(css(".top, .bench, .bath, .shelf")).any(box => box.overlaps(look))
   expect not tab.overflows_horizontally(css("html"))
+
+  // The new design has no tile 5.
+  tab.click("Pour this design")
+  expect tab.count(css(".closer-look")) == 0
+  tab.click(css(".shape"))
+  expect tab.texts(css(".build text")) == ["4", "1", "2", "3"]
 }
 
 test "a large build keeps its keys and locks readable, and leaves out its numbers" {

@@ -67,3 +67,12 @@ pub fn sort(copies: [Assembly], kinds: [Size], pieces: [Piece], forecast: Foreca
     .map((layout, alike) => Build { layout, outlook: forecast.outlook(layout), copies: alike })
     .sorted_by(build => (-build.copies.size, build.layout))
 }
+
+// Keeps the builds where they were, so that they don't dodge a pointer or the focus.
+pub fn keep_order_of(edit builds: List<Build>, earlier: [Build]) {
+  claim is_permutation(builds, old builds)
+
+  var places = Map<Layout, Int>()
+  for place, build in earlier { places[build.layout] = place }
+  builds.sort_by(build => places.get(build.layout) else places.size)
+}

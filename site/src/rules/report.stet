@@ -96,6 +96,12 @@ pub fn Report.card_for(self, shape: Shape?) -> Card? {
   @cards().first_where(card => card.shape == shape)
 }
 
+// A card's place in its section.
+pub fn Report.index_of(self, card: Card) -> Size {
+  @sections[Int(card.verdict)].cards.find_where(other => other.shape == card.shape)
+    else panic("the card is from another report")
+}
+
 pub fn Report.card_with(self, tile: Size) -> Card? {
   @cards().first_where(card => card.copies.any(tiles => tiles.has(tile)))
 }

@@ -2,6 +2,7 @@
 import widgets/toasts
 import ../bath/motion { step_seconds }
 import ../lab { Lab }
+import ../rules/builds { Build }
 import ../rules/layout { Layout }
 import ../rules/puzzles { Puzzle }
 import ../rules/recipes { Recipe }
@@ -33,7 +34,11 @@ pub var trend = List<List<Int>>()
 pub var picked: Shape? = none
 pub live picked_card = @latest.card_for(@picked)
 
-// If she has chosen one of that shape's builds, only its copies are lit, for as long as any lasts.
+// That shape's builds, in the order in which they're shown.
+pub var picked_builds = List<Build>()
+var is_pointer_on_builds = false
+
+// If she has chosen one of those, only its copies are lit, for as long as any lasts.
 pub var chosen: Layout? = none
 
 // Pours are numbered, and each one's number seeds its randomness.
@@ -60,9 +65,14 @@ pub fn open(puzzle: Puzzle) {
 }
 
 pub fn set_pointer_on_shelf(is_on: Bool) { @is_pointer_on_shelf = is_on }
+pub fn set_pointer_on_builds(is_on: Bool) { @is_pointer_on_builds = is_on }
 
 pub fn pick(card: Card?) {
   @picked = card?.shape
+  @picked_builds = card?.builds else []
+
+  // A closer look that goes from under the pointer never hears it leave.
+  @is_pointer_on_builds = false
   choose(none)
 }
 
@@ -106,12 +116,31 @@ fn take_stock(edit bath: Lab) {
   var fresh = bath.take_stock(@picked, @chosen)
   if @is_pointer_on_shelf or shelf_focus.is_on_shelf() { fresh.keep_order_of(@latest) }
   shelf_focus.keep_place()
+  if @picked_card is some(card) {
+    shelf_focus.keep_place_in_builds(card.verdict, @latest.index_of(card))
+  }
+
   @latest = fresh
   @seconds_until_report = seconds_between_reports
-  if @picked_card is none { @picked = none }
-  if @picked_card?.build_for(@chosen) is none { @chosen = none }
+  follow_picked()
   if not controls.is_paused { extend_trend() }
   award_stars()
+}
+
+fn follow_picked() {
+  card = @picked_card else {
+    @picked = none
+    @chosen = none
+    return
+  }
+
+  if card.build_for(@chosen) is none { @chosen = none }
+  var fresh = copy card.builds
+  if @is_pointer_on_builds or shelf_focus.is_on_builds() {
+    builds.keep_order_of(edit fresh, @picked_builds)
+  }
+
+  @picked_builds = fresh
 }
 
 fn extend_trend() {

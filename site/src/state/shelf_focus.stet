@@ -1,4 +1,5 @@
-// The keyboard's place on the shelf. The browser knows where the focus is, so this asks it.
+// The keyboard's place on the shelf or in the closer look. The browser knows where the focus is, so
+// this asks it.
 import ../rules/report { Verdict }
 
 // `index` counts the section's cards that come before the focused button.
@@ -12,7 +13,12 @@ pub var place: Place? = none
 
 pub fn set_by_keyboard(is_on: Bool) { @is_by_keyboard = is_on }
 
+pub fn hear_key(event: KeyEvent) {
+  if not (event.alt or event.ctrl or event.meta) { @is_by_keyboard = true }
+}
+
 pub fn is_on_shelf() -> Bool { focus_among(".shelf :is(button, [tabindex])") is not none }
+pub fn is_on_builds() -> Bool { focus_among(".build") is not none }
 
 // Call this when the cards change. If that removes the focused button, a nearby card gets the
 // focus.
@@ -23,8 +29,26 @@ pub action keep_place() {
   had = @place else return
   await next_draw()
   if Window.find(".shelf button", "class").any(((_, has_focus)) => has_focus) { return }
+  focus_near(had.verdict, had.index)
+}
+
+// Call this when the builds change, with the place that their card had.
+pub action keep_place_in_builds(verdict: Verdict, card_index: Size) {
+  restart if running
+
+  had = focus_among(".build") else return
+  await next_draw()
+  left = Window.find(".build", "class")
+  if left.is_empty() {
+    focus_near(verdict, card_index)
+  } else if not left.any(((_, has_focus)) => has_focus) {
+    Window.focus_match(".build", min(had, left.size - 1))
+  }
+}
+
+fn focus_near(wanted: Verdict, index: Size) {
   counts = Verdict.all.map(verdict => Window.find(within(verdict, ".shape"), "class").size)
-  Window.focus_match(".shelf .shape", nearest_card(counts, had.verdict, had.index))
+  Window.focus_match(".shelf .shape", nearest_card(counts, wanted, index))
 }
 
 fn within(verdict: Verdict, selector: Str) -> Text { ".shelf .verdict-{verdict.name} {selector}" }

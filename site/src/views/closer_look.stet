@@ -1,20 +1,31 @@
 // The builds of the shape that's picked.
+import page
 import ../rules/layout { Layout }
 import ../rules/report { Card }
 import ../state/screen
 import ../state/session
+import ../state/shelf_focus
 import ../state/workbench
 import ./build_drawing { BuildDrawing }
 import ./words
 
 pub view CloserLook(card: Card) {
-  <section id="closer-look" class="closer-look" aria-label="A closer look">
+  <section
+    id="closer-look"
+    class="closer-look"
+    aria-label="A closer look"
+    on.pointerenter={session.set_pointer_on_builds(true)}
+    on.pointerleave={session.set_pointer_on_builds(false)}
+    on.focusin={shelf_focus.set_by_keyboard(page.exists(".build:focus-visible"))}
+    on.pointerdown={shelf_focus.set_by_keyboard(false)}
+    on.keydown={shelf_focus.hear_key(event)}
+  >
     <header>
       <h2>"A closer look"</h2>
       <p class="count">{card.builds.size.with_noun("build", "builds")}</p>
     </header>
     <div class="builds">
-      for build in card.builds {
+      for build in session.picked_builds {
         <BuildButton
           layout={build.layout}
           copies={build.copies.size}

@@ -21,9 +21,7 @@ pub view ShelfPanel() {
     on.pointerleave={session.set_pointer_on_shelf(false)}
     on.focusin={shelf_focus.set_by_keyboard(page.exists(".shelf :focus-visible"))}
     on.pointerdown={shelf_focus.set_by_keyboard(false)}
-    on.keydown={
-      if not (event.alt or event.ctrl or event.meta) { shelf_focus.set_by_keyboard(true) }
-    }
+    on.keydown={shelf_focus.hear_key(event)}
   >
     <header>
       <h2>"Shelf"</h2>
