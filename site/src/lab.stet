@@ -3,26 +3,26 @@
 import ./bath/bath { Bath }
 import ./bath/conditions { Conditions }
 import ./picture/scene { Scene, Stage }
-import ./rules/builds { Forecast }
+import ./rules/builds { Forecast, Memory }
 import ./rules/design { Design }
 import ./rules/layout { Layout }
 import ./rules/report { Report }
 import ./rules/shape { Shape }
 
-pub unique type Lab { bath: Bath, stage: Stage, forecast: Forecast }
+pub unique type Lab { bath: Bath, stage: Stage, memory: Memory }
 
 export fn pour(design: Design, target: Shape?, tile_count: Size, seed: Int) -> Lab {
   claim result.bath.kinds.size == tile_count
-  claim result.bath.design == design and result.forecast == Forecast(design, target)
+  claim result.bath.design == design and result.memory.forecast == Forecast(design, target)
 
   bath = Bath(design, tile_count, seed)
-  Lab { stage: Stage(bath), bath, forecast: Forecast(design, target) }
+  Lab { stage: Stage(bath), bath, memory: Memory(Forecast(design, target)) }
 }
 
 export fn Lab.advance(edit self, steps: Size, water: Conditions) {
   // No tile comes, goes or changes its kind.
   claim @bath.kinds == old @bath.kinds
-  claim @bath.design == old @bath.design and @forecast == old @forecast
+  claim @bath.design == old @bath.design and @memory.forecast == old @memory.forecast
 
   for _ in 0..steps {
     @bath.step(water)
@@ -32,7 +32,7 @@ export fn Lab.advance(edit self, steps: Size, water: Conditions) {
 
 export fn Lab.dish_radius(self) -> F64 { @bath.radius }
 
-export fn Lab.is_hopeless(self) -> Bool { @forecast.is_hopeless() }
+export fn Lab.is_hopeless(self) -> Bool { @memory.forecast.is_hopeless() }
 
 export fn Lab.next_scene(edit self, seconds: F64, water: Conditions) -> Scene {
   @stage.fade_lights(seconds)
@@ -43,9 +43,10 @@ export fn Lab.next_scene(edit self, seconds: F64, water: Conditions) -> Scene {
 export fn Lab.take_stock(edit self, picked: Shape?, chosen: Layout?) -> Report {
   claim result.tiles_shown() == @bath.kinds.size
   claim result.is_true_to(@bath.joins, @bath.bodies.pieces)
-  claim result.has_right_verdicts(@bath.joins, @bath.bodies.pieces, @bath.kinds, @forecast)
+  claim result.has_right_verdicts(@bath.joins, @bath.bodies.pieces, @bath.kinds, @memory.forecast)
 
-  report = Report.of(@bath.joins, @bath.bodies.pieces, @bath.kinds, @forecast)
-  @stage.mark(report.card_for(@forecast.target), report.card_for(picked), chosen)
+  report = Report.of(@bath.joins, @bath.bodies.pieces, @bath.kinds, @memory)
+  @memory.keep_only(report.builds())
+  @stage.mark(report.card_for(@memory.forecast.target), report.card_for(picked), chosen)
   report
 }

@@ -212,7 +212,7 @@ fn compare_builds(card: Card, bath: Bath) {
 fn Lab.compare_after(edit self, seconds: Size, celsius: F64) -> List<Verdict> {
   @advance(seconds * 60, Conditions { celsius })
   cards = @take_stock(none, none).sections.flat_map(section => section.cards)
-  target = @forecast.target.map(shape => sketch_of(shape)) else []
+  target = @memory.forecast.target.map(shape => sketch_of(shape)) else []
   sketches = cards.map(card => sketch_of(card.shape))
   for at, card in cards {
     expect card.copies.all(tiles => are_alike(drawing_of(tiles, @bath), sketches[at]))

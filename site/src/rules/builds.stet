@@ -55,16 +55,37 @@ fn is_open(tiles: [Tile], design: Design) -> Bool {
 
 pub data Build { key layout: Layout, outlook: Outlook, copies: List<Assembly> }
 
+// Keeps the last report's outlooks. Most builds last for many reports, and a ring that's open by a
+// crack can take a second to search.
+pub type Memory { pub readonly forecast: Forecast, known: Map<Layout, Outlook> }
+  claim every layout, outlook in @known { outlook == @forecast.outlook(layout) }
+
+pub fn Memory.new(take forecast: Forecast) -> Memory { Memory { forecast, known: Map() } }
+
+fn Memory.outlook(self, layout: Layout) -> Outlook {
+  claim result == @forecast.outlook(layout)
+
+  @known.get(layout) else @forecast.outlook(layout)
+}
+
+pub fn Memory.keep_only(edit self, builds: [Build]) {
+  proved require every build in builds { build.outlook == @forecast.outlook(build.layout) }
+  claim @forecast == old @forecast
+
+  @known.clear()
+  for build in builds { @known[build.layout] = build.outlook }
+}
+
 // `kinds` and `pieces` have an item for each tile in the bath.
 pub fn layout_of(assembly: [Size], kinds: [Size], pieces: [Piece], design: Design) -> Layout {
   Layout.of(assembly.map(tile => Tile { kind: kinds[tile], piece: pieces[tile] }), design)
 }
 
 // The commonest build comes first.
-pub fn sort(copies: [Assembly], kinds: [Size], pieces: [Piece], forecast: Forecast) -> List<Build> {
+pub fn sort(copies: [Assembly], kinds: [Size], pieces: [Piece], memory: Memory) -> List<Build> {
   copies
-    .group_by(assembly => layout_of(assembly, kinds, pieces, forecast.design))
-    .map((layout, alike) => Build { layout, outlook: forecast.outlook(layout), copies: alike })
+    .group_by(assembly => layout_of(assembly, kinds, pieces, memory.forecast.design))
+    .map((layout, alike) => Build { layout, outlook: memory.outlook(layout), copies: alike })
     .sorted_by(build => (-build.copies.size, build.layout))
 }
 

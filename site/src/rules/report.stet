@@ -1,6 +1,6 @@
 // The shelf as the page shows it, with each shape under a verdict on what will come of it.
 import ./assemblies { Assembly, times_listed }
-import ./builds { Build, Forecast, layout_of }
+import ./builds { Build, Forecast, Memory, layout_of }
 import ./design { Design }
 import ./joins { Joins, site_at }
 import ./layout { Layout }
@@ -84,6 +84,8 @@ pub fn Report.percent_finished(self) -> Int {
 
 fn Report.cards(self) -> List<Card> { @sections.flat_map(section => section.cards) }
 
+pub fn Report.builds(self) -> List<Build> { @cards().flat_map(card => card.builds) }
+
 pub fn Report.card_for(self, shape: Shape?) -> Card? {
   claim if result is some(card) {
     card.shape == shape and any section in @sections { section.cards.has(card) }
@@ -108,14 +110,15 @@ pub fn Report.card_with(self, tile: Size) -> Card? {
 
 // In each section, the shapes that hold the most tiles come first. `pieces` and `kinds` have an
 // item for each tile.
-pub fn Report.of(joins: Joins, pieces: [Piece], kinds: [Size], forecast: Forecast) -> Report {
+pub fn Report.of(joins: Joins, pieces: [Piece], kinds: [Size], memory: Memory) -> Report {
   claim result.is_true_to(joins, pieces)
-  claim result.has_right_verdicts(joins, pieces, kinds, forecast)
+  claim result.has_right_verdicts(joins, pieces, kinds, memory.forecast)
 
+  forecast = memory.forecast
   sorted = shelf.sort(joins, pieces)
   cards = sorted.map((shape, copies) => {
     // A shape is listed just once, so its copies are judged together.
-    found = builds.sort(copies, kinds, pieces, forecast)
+    found = builds.sort(copies, kinds, pieces, memory)
     can_grow = found.any(build => build.outlook.can_grow)
     can_finish = found.any(build => build.outlook.can_finish)
     branches = copies.any(tiles => tiles.any(tile => join_count(tile, joins) > 2))

@@ -29,7 +29,7 @@ fn report_on(assemblies: [(Kind, List<Kind>)], target: Shape?) -> Report {
   var design = Design { kinds: [link] }
   for kind in kinds { design.kinds.push_unique(kind) }
   numbers: List<Size> = kinds.map(kind => design.kinds.find(kind) else panic("it was added"))
-  Report.of(joins, pieces, numbers, Forecast(design, target))
+  Report.of(joins, pieces, numbers, Memory(Forecast(design, target)))
 }
 
 fn bar() -> Shape {
@@ -123,7 +123,7 @@ fn report_on_block(kind: Kind) -> Report {
     expect joins.join(site_at(tile, 1), site_at(tile + 1, 0))
   }
 
-  Report.of(joins, pieces, [0; 4], Forecast(Design { kinds: [kind] }, none))
+  Report.of(joins, pieces, [0; 4], Memory(Forecast(Design { kinds: [kind] }, none)))
 }
 
 test "a closed loop is a dead end even while one of its joins is mending" {
@@ -148,7 +148,7 @@ fn report_on_capped_arc(hexagons: Size) -> Report {
     expect joins.join(site_at(tile, edge), site_at(tile + 1, 0))
   }
 
-  Report.of(joins, pieces, numbers, Forecast(design, Puzzle.ring.target()))
+  Report.of(joins, pieces, numbers, Memory(Forecast(design, Puzzle.ring.target())))
 }
 
 test "an arc is a dead end once its cap leaves no room at its free lock" {
