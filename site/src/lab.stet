@@ -43,6 +43,7 @@ export fn Lab.next_scene(edit self, seconds: F64, water: Conditions) -> Scene {
 export fn Lab.take_stock(edit self, picked: Shape?, chosen: Layout?) -> Report {
   claim result.tiles_shown() == @bath.kinds.size
   claim result.is_true_to(@bath.joins, @bath.bodies.pieces)
+  claim result.has_true_builds(@bath.bodies.pieces, @bath.kinds, @memory.forecast)
   claim result.has_right_verdicts(@bath.joins, @bath.bodies.pieces, @bath.kinds, @memory.forecast)
 
   report = Report.of(@bath.joins, @bath.bodies.pieces, @bath.kinds, @memory)

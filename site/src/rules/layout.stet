@@ -1,21 +1,31 @@
 // What the copies of one build have in common: which kind lies where, and which way its patches
 // point. It's made as a Shape is, so it's the same whichever way an assembly faces.
-import ./design { Design }
+import ./design { Design, KindIndex, Period, most_kinds }
 import ./form { Edge }
 import ./patch { Patch }
-import ./piece { Piece }
-import ./point { Turn }
-import ./shape { Outline, measured_from_first }
+import ./piece { Move, Piece }
+import ./point { Point, Turn }
+import ./shape {
+  Outline, equal_by_items, far, is_within, measured_from_first, shifting_keeps_the_view,
+}
 
-// `kind` is a place in the design's list.
-pub data Tile { kind: Size, piece: Piece }
+part layout_proofs
+
+pub data Tile { kind: KindIndex, piece: Piece }
 
 // Make one with `Layout.of`. Its field is only public so that it can be copied out of Wasm.
 pub data Layout { outlines: List<Outline> }
 pub Layout is Ordered
 
-// `periods` has an item for each kind.
-fn outline(tile: Tile, periods: [Int], turn: Turn) -> Outline {
+type Periods = [Period; most_kinds]
+
+fn periods_in(design: Design) -> Periods {
+  var periods: Periods = [12; most_kinds]
+  for index, kind in design.kinds { periods[index] = kind.period() }
+  periods
+}
+
+fn outline(tile: Tile, periods: Periods, turn: Turn) -> Outline {
   Outline {
     center: tile.piece.center.turned(turn),
     sort: tile.kind,
@@ -23,19 +33,29 @@ fn outline(tile: Tile, periods: [Int], turn: Turn) -> Outline {
   }
 }
 
-fn seen_from(tiles: [Tile], periods: [Int], turn: Turn) -> List<Outline> {
+fn seen_from(tiles: [Tile], periods: Periods, turn: Turn) -> List<Outline> {
   measured_from_first(tiles.map(tile => outline(tile, periods, turn)).sorted())
 }
 
 pub fn Layout.of(tiles: [Tile], design: Design) -> Layout {
-  periods = design.kinds.map(kind => kind.period())
+  Layout { outlines: least_view(tiles, periods_in(design)) }
+}
+
+fn least_view(tiles: [Tile], periods: Periods) -> List<Outline> {
+  claim is_least_view(result, tiles, periods)
+  claim every turn in 0..12 { seen_from(tiles, periods, turn) returns _ }
+
   var least = seen_from(tiles, periods, 0)
   for turn in 1..12 {
+    invariant every earlier in 0..turn { seen_from(tiles, periods, earlier) returns _ }
+    invariant any earlier in 0..turn { least == seen_from(tiles, periods, earlier) }
+    invariant every earlier in 0..turn { least <= seen_from(tiles, periods, earlier) }
+
     seen = seen_from(tiles, periods, turn)
     if seen < least { least = seen }
   }
 
-  Layout { outlines: least }
+  least
 }
 
 pub fn Layout.tiles(self, design: Design) -> List<Tile> {

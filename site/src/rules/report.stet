@@ -1,6 +1,6 @@
 // The shelf as the page shows it, with each shape under a verdict on what will come of it.
 import ./assemblies { Assembly, times_listed }
-import ./builds { Build, Forecast, Memory, layout_of }
+import ./builds { Build, Forecast, Memory, are_builds_of, builds_count_their_copies, outlook_of }
 import ./design { Design }
 import ./joins { Joins, site_at }
 import ./layout { Layout }
@@ -34,6 +34,12 @@ pub fn Card.build_for(self, layout: Layout?) -> Build? {
 
 // Just the chosen build's copies, for as long as it has any.
 pub fn Card.copies_to_light(self, chosen: Layout?) -> List<Assembly> {
+  claim if @builds.any(build => build.layout == chosen) {
+    any build in @builds { build.layout == chosen and result == build.copies }
+  } else {
+    result == @copies
+  }
+
   @build_for(chosen)?.copies else @copies
 }
 
@@ -84,7 +90,15 @@ pub fn Report.percent_finished(self) -> Int {
 
 fn Report.cards(self) -> List<Card> { @sections.flat_map(section => section.cards) }
 
-pub fn Report.builds(self) -> List<Build> { @cards().flat_map(card => card.builds) }
+pub fn Report.builds(self) -> List<Build> {
+  claim every build in result {
+    any section in @sections {
+      any card in section.cards { card.builds.has(build) }
+    }
+  }
+
+  @cards().flat_map(card => card.builds)
+}
 
 pub fn Report.card_for(self, shape: Shape?) -> Card? {
   claim if result is some(card) {
@@ -112,33 +126,67 @@ pub fn Report.card_with(self, tile: Size) -> Card? {
 // item for each tile.
 pub fn Report.of(joins: Joins, pieces: [Piece], kinds: [Size], memory: Memory) -> Report {
   claim result.is_true_to(joins, pieces)
+  claim result.has_true_builds(pieces, kinds, memory.forecast)
   claim result.has_right_verdicts(joins, pieces, kinds, memory.forecast)
 
-  forecast = memory.forecast
-  sorted = shelf.sort(joins, pieces)
-  cards = sorted.map((shape, copies) => {
-    // A shape is listed just once, so its copies are judged together.
-    found = builds.sort(copies, kinds, pieces, memory)
-    can_grow = found.any(build => build.outlook.can_grow)
-    can_finish = found.any(build => build.outlook.can_finish)
-    branches = copies.any(tiles => tiles.any(tile => join_count(tile, joins) > 2))
-    Card {
-      shape,
-      verdict: judge(shape, forecast.target, can_grow, can_finish, branches),
-      copies,
-      builds: found,
-    }
-  })
+  cards = cards_for(joins, pieces, kinds, memory)
+  report = in_sections(cards)
+  prove every section in report.sections {
+    every card in section.cards { cards.has(card) }
+  }
 
-  prove every card in cards { are_copies_of(card.shape, card.copies, joins, pieces) }
+  report
+}
+
+fn cards_for(joins: Joins, pieces: [Piece], kinds: [Size], memory: Memory) -> List<Card> {
+  claim every tile in 0..joins.tile_count() {
+    result.sum(card => times_listed(card.copies, tile)) == 1
+  }
+
+  claim result.sum(card => card.copies.sum(tiles => tiles.size)) == joins.tile_count()
+  claim every shape: Shape { result.sum(card => Int(card.shape == shape)) <= 1 }
+  claim every card in result { card.is_right(joins, pieces, kinds, memory.forecast) }
+
+  sorted = shelf.sort(joins, pieces)
+  cards = sorted.map((shape, copies) => Card.of(shape, copies, joins, pieces, kinds, memory))
+  prove every card in cards { card.is_right(joins, pieces, kinds, memory.forecast) }
   prove cards.all_distinct(card => card.shape)
-  prove every shape: Shape { cards.sum(card => Int(card.shape == shape)) <= 1 }
-  prove every card in cards { card.has_right_verdict(joins, pieces, kinds, forecast) }
-  in_order = cards.sorted_by(card => (-card.tiles(), card.shape))
-  prove every card in in_order { are_copies_of(card.shape, card.copies, joins, pieces) }
-  prove every shape: Shape { in_order.sum(card => Int(card.shape == shape)) <= 1 }
-  prove every card in in_order { card.has_right_verdict(joins, pieces, kinds, forecast) }
-  in_sections(in_order)
+  prove every shape: Shape { cards.sum(card => Int(card.shape == shape)) <= 1 } by {
+    distinct_shapes_count_once(cards, shape)
+  }
+
+  prove every at, card in cards { card.copies == sorted.values()[at] }
+  proof same_copies_count_alike(cards, sorted.values())
+  prove every tile in 0..joins.tile_count() {
+    cards.sum(card => times_listed(card.copies, tile)) == 1
+  }
+
+  prove cards.sum(card => card.copies.sum(tiles => tiles.size)) == joins.tile_count()
+  cards.sorted_by(card => (-card.tiles(), card.shape))
+}
+
+// A shape is listed just once, so its copies are judged together.
+fn Card.of(
+  shape: Shape,
+  copies: [Assembly],
+  joins: Joins,
+  pieces: [Piece],
+  kinds: [Size],
+  memory: Memory,
+) -> Card {
+  claim result.shape == shape and result.copies == copies
+  claim result.has_true_builds(pieces, kinds, memory.forecast)
+  claim result.has_right_verdict(joins, pieces, kinds, memory.forecast)
+
+  forecast = memory.forecast
+  found = builds.sort(copies, kinds, pieces, memory)
+  can_grow = found.any(build => build.outlook.can_grow)
+  can_finish = found.any(build => build.outlook.can_finish)
+  branches = copies.any(tiles => tiles.any(tile => join_count(tile, joins) > 2))
+  prove can_grow == any tiles in copies { outlook_of(tiles, kinds, pieces, forecast).can_grow }
+  prove can_finish == any tiles in copies { outlook_of(tiles, kinds, pieces, forecast).can_finish }
+  verdict = judge(shape, forecast.target, can_grow, can_finish, branches)
+  Card { shape, verdict, copies, builds: found }
 }
 
 fn in_sections(cards: [Card]) -> Report {

@@ -27,10 +27,45 @@ spec fn Report.cards_with(self, shape: Shape) -> Int {
   @sections.sum(section => section.cards.sum(card => Int(card.shape == shape)))
 }
 
+proof fn distinct_shapes_count_once(cards: [Card], shape: Shape) {
+  require cards.all_distinct(card => card.shape)
+  claim cards.sum(card => Int(card.shape == shape)) <= 1
+}
+
+proof fn same_copies_count_alike(cards: [Card], lists: [List<Assembly>]) {
+  require cards.size == lists.size and every at, card in cards { card.copies == lists[at] }
+  claim every tile: Size {
+    cards.sum(card => times_listed(card.copies, tile))
+      == lists.sum(copies => times_listed(copies, tile))
+  }
+
+  claim cards.sum(card => card.copies.sum(tiles => tiles.size))
+    == lists.sum(copies => copies.sum(tiles => tiles.size))
+
+  if cards.size > 0 {
+    same_copies_count_alike(cards[..cards.size - 1], lists[..cards.size - 1])
+  }
+}
+
 spec fn Report.is_filed_by_verdict(self) -> Bool {
   @sections.size == Verdict.all.size and every at, section in @sections {
     Int(section.verdict) == at and every card in section.cards { card.verdict == section.verdict }
   }
+}
+
+pub spec fn Report.has_true_builds(
+  self,
+  pieces: [Piece],
+  kinds: [Size],
+  forecast: Forecast,
+) -> Bool {
+  every section in @sections {
+    every card in section.cards { card.has_true_builds(pieces, kinds, forecast) }
+  }
+}
+
+spec fn Card.has_true_builds(self, pieces: [Piece], kinds: [Size], forecast: Forecast) -> Bool {
+  are_builds_of(@builds, @copies, kinds, pieces, forecast)
 }
 
 pub spec fn Report.has_right_verdicts(
@@ -53,15 +88,13 @@ spec fn Card.has_right_verdict(
   kinds: [Size],
   forecast: Forecast,
 ) -> Bool {
+  opaque
+
   target = forecast.target
   is_unfinished = @shape != target and @shape.size() != 1
-  can_grow = any tiles in @copies {
-    forecast.outlook(layout_of(tiles, kinds, pieces, forecast.design)).can_grow
-  }
+  can_grow = any tiles in @copies { outlook_of(tiles, kinds, pieces, forecast).can_grow }
 
-  can_finish = any tiles in @copies {
-    forecast.outlook(layout_of(tiles, kinds, pieces, forecast.design)).can_finish
-  }
+  can_finish = any tiles in @copies { outlook_of(tiles, kinds, pieces, forecast).can_finish }
 
   is_part = target is some(wanted) and @shape.is_part_of(wanted)
   branches = any tiles in @copies {
@@ -77,6 +110,18 @@ spec fn Card.has_right_verdict(
     :clump => is_unfinished and can_grow and not is_part and branches
     :chain => is_unfinished and can_grow and not is_part and not branches
   }
+}
+
+spec fn Card.is_right(
+  self,
+  joins: Joins,
+  pieces: [Piece],
+  kinds: [Size],
+  forecast: Forecast,
+) -> Bool {
+  are_copies_of(@shape, @copies, joins, pieces)
+    and @has_true_builds(pieces, kinds, forecast)
+    and @has_right_verdict(joins, pieces, kinds, forecast)
 }
 
 pub spec fn Report.times_shown(self, tile: Size) -> Int {
@@ -121,6 +166,40 @@ pub proof fn figures_count_the_tiles(report: Report, joins: Joins, pieces: [Piec
   claim if report.percent_finished() returns percent { 0 <= percent <= 100 }
 
   prove report.has_equal_copies()
+}
+
+// A card's figures for its copies count those that have that outlook, taken one by one.
+pub proof fn figures_count_the_copies(
+  card: Card,
+  pieces: [Piece],
+  kinds: [Size],
+  forecast: Forecast,
+) {
+  require card.has_true_builds(pieces, kinds, forecast)
+  claim if card.copies_that_can_finish() returns figure {
+    figure == card.copies.count(tiles => outlook_of(tiles, kinds, pieces, forecast).can_finish)
+  }
+
+  claim if card.endless_copies() returns figure {
+    figure == card.copies.count(tiles => outlook_of(tiles, kinds, pieces, forecast).is_endless)
+  }
+
+  builds_count_their_copies(
+    card.builds,
+    card.copies,
+    kinds,
+    pieces,
+    forecast,
+    outlook => outlook.can_finish,
+  )
+  builds_count_their_copies(
+    card.builds,
+    card.copies,
+    kinds,
+    pieces,
+    forecast,
+    outlook => outlook.is_endless,
+  )
 }
 
 // Each section has the cards that it had, in any order.

@@ -20,7 +20,7 @@ fn outline(piece: Piece, turn: Turn) -> Outline {
   }
 }
 
-fn Outline.shifted(self, shift: Point) -> Outline {
+pub fn Outline.shifted(self, shift: Point) -> Outline {
   Outline { ..self, center: @center.plus(shift) }
 }
 

@@ -1,14 +1,14 @@
 part of shape
 
 // No sum overflows within these limits, which are far beyond any assembly in a bath.
-spec fn is_within(point: Point, limit: Int) -> Bool {
+pub spec fn is_within(point: Point, limit: Int) -> Bool {
   -limit <= point.a <= limit
     and -limit <= point.b <= limit
     and -limit <= point.c <= limit
     and -limit <= point.d <= limit
 }
 
-const far = 1_000_000_000_000
+pub const far = 1_000_000_000_000
 
 spec fn is_in_range(pieces: [Piece]) -> Bool {
   pieces.size <= far and every piece in pieces { is_within(piece.center, far) }
@@ -111,7 +111,7 @@ proof fn outlines_of_moved(pieces: [Piece], move: Move, turn: Turn, total: Turn,
   equal_by_items(theirs, shifted)
 }
 
-proof fn equal_by_items(first: [Outline], second: [Outline]) {
+pub proof fn equal_by_items(first: [Outline], second: [Outline]) {
   require first.size == second.size and every i in 0..first.size { first[i] == second[i] }
   claim first == second
 }
@@ -123,7 +123,7 @@ proof fn outline_of_moved(piece: Piece, move: Move, turn: Turn) {
 }
 
 // A shift leaves the same outline first, so measuring from that one cancels it.
-proof fn shifting_keeps_the_view(ours: [Outline], theirs: [Outline], shift: Point) {
+pub proof fn shifting_keeps_the_view(ours: [Outline], theirs: [Outline], shift: Point) {
   require ours.size <= far and is_within(shift, 2 * far)
   require every seen in ours { is_within(seen.center, 2 * far) }
   require is_permutation(theirs, ours.map(seen => seen.shifted(shift)))
