@@ -87,27 +87,14 @@ pub fn layout_of(assembly: [Size], kinds: [Size], pieces: [Piece], design: Desig
 pub fn sort(copies: [Assembly], kinds: [Size], pieces: [Piece], memory: Memory) -> List<Build> {
   claim are_builds_of(result, copies, kinds, pieces, memory.forecast)
 
-  found = group(copies, kinds, pieces, memory)
-  spec grouped = found
-  in_order = found.sorted_by(build => (-build.copies.size, build.layout))
-  proof reordering_keeps_builds_true(grouped, in_order, copies, kinds, pieces, memory.forecast)
-  in_order
+  group(copies, kinds, pieces, memory).sorted_by(build => (-build.copies.size, build.layout))
 }
 
 fn group(copies: [Assembly], kinds: [Size], pieces: [Piece], memory: Memory) -> List<Build> {
   claim are_builds_of(result, copies, kinds, pieces, memory.forecast)
 
-  design = memory.forecast.design
-  groups = copies.group_by(tiles => layout_of(tiles, kinds, pieces, design))
-  found =
-    groups.map((layout, alike) => Build { layout, outlook: memory.outlook(layout), copies: alike })
-  prove every build in found { build.is_true_to(copies, kinds, pieces, memory.forecast) }
-  prove found.all_distinct(build => build.layout)
-  prove every tiles in copies {
-    any build in found { build.layout == layout_of(tiles, kinds, pieces, design) }
-  }
-
-  found
+  groups = copies.group_by(tiles => layout_of(tiles, kinds, pieces, memory.forecast.design))
+  groups.map((layout, alike) => Build { layout, outlook: memory.outlook(layout), copies: alike })
 }
 
 // Keeps the builds where they were, so that they don't dodge a pointer or the focus.

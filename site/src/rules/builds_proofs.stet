@@ -42,6 +42,7 @@ spec fn Build.is_true_to(
     and @outlook == forecast.outlook(@layout)
 }
 
+// Holding the builds still only reorders them.
 pub proof fn reordering_keeps_builds_true(
   before: [Build],
   after: [Build],
@@ -52,9 +53,6 @@ pub proof fn reordering_keeps_builds_true(
 ) {
   require are_builds_of(before, copies, kinds, pieces, forecast) and is_permutation(after, before)
   claim are_builds_of(after, copies, kinds, pieces, forecast)
-
-  permutation_distinct(after, before, build => build.layout)
-  permutation_has_same_items(after, before)
 }
 
 // Whatever is counted of each copy, counting it build by build gives the same.
@@ -81,6 +79,7 @@ proof fn builds_add_up(
   }
 }
 
+// Between them, the builds have each copy as often as the card does, which is once.
 pub proof fn builds_hold_each_copy_once(
   builds: [Build],
   copies: [Assembly],
@@ -122,9 +121,5 @@ pub proof fn builds_count_their_copies(
   prove every build in builds {
     build.copies.sum(tiles => Int(test(outlook_of(tiles, kinds, pieces, forecast))))
       == if test(build.outlook) { build.copies.size } else { 0 }
-  } by {
-    prove every tiles in build.copies {
-      outlook_of(tiles, kinds, pieces, forecast) == build.outlook
-    }
   }
 }

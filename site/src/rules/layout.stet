@@ -47,7 +47,6 @@ fn least_view(tiles: [Tile], periods: Periods) -> List<Outline> {
 
   var least = seen_from(tiles, periods, 0)
   for turn in 1..12 {
-    invariant every earlier in 0..turn { seen_from(tiles, periods, earlier) returns _ }
     invariant any earlier in 0..turn { least == seen_from(tiles, periods, earlier) }
     invariant every earlier in 0..turn { least <= seen_from(tiles, periods, earlier) }
 

@@ -30,7 +30,6 @@ proof fn least_view_of_moved(tiles: [Tile], others: [Tile], periods: Periods, mo
   (ours, theirs) = (least_view(tiles, periods), least_view(others, periods))
   prove every turn in 0..12 { ours <= seen_from(others, periods, turn) } by {
     views_of_moved(tiles, others, periods, move, turn, (turn + move.turn) % 12)
-    prove ours <= seen_from(tiles, periods, (turn + move.turn) % 12)
   }
 
   prove every turn in 0..12 { theirs <= seen_from(tiles, periods, turn) } by {
@@ -70,15 +69,7 @@ proof fn views_of_moved(
   ours = tiles.map(tile => outline(tile, periods, total))
   theirs = others.map(tile => outline(tile, periods, turn))
   outlines_of_moved(tiles, periods, move, turn, total, shift)
-  permutation_map(others, tiles.map(tile => tile.moved(move)), tile => outline(tile, periods, turn))
-  prove every seen in ours { is_within(seen.center, 2 * far) }
   shifting_keeps_the_view(ours, theirs, shift)
-  prove every tile in others { outline(tile, periods, turn) returns _ }
-  prove every tile in tiles { outline(tile, periods, total) returns _ }
-  prove every seen in theirs { is_within(seen.center, 2 * far) }
-  prove every seen in theirs.sorted() { is_within(seen.center, 2 * far) }
-  prove every seen in ours.sorted() { is_within(seen.center, 2 * far) }
-  prove seen_from(others, periods, turn) == measured_from_first(theirs.sorted())
   prove seen_from(tiles, periods, total) == measured_from_first(ours.sorted())
 }
 
