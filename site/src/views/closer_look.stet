@@ -38,9 +38,10 @@ pub view CloserLook(card: Card) {
   </section>
 }
 
-// A build's figure changes far more often than its tiles do, so they're passed apart.
 view BuildButton(layout: Layout, copies: Size, prospects: [Text]) {
-  live makeup = words.makeup(layout, session.poured)
+  // Each report brings a new copy of the same layout, which mustn't redraw a whole crystal.
+  live steady = layout
+  live makeup = words.makeup(@steady, session.poured)
   live is_chosen = session.chosen == layout
 
   fn toggle() {
@@ -61,6 +62,6 @@ view BuildButton(layout: Layout, copies: Size, prospects: [Text]) {
       <b>{figure}</b>
       for prospect in prospects { <span>{prospect}</span> }
     </span>
-    <BuildDrawing layout={layout} design={session.poured}/>
+    <BuildDrawing layout={@steady} design={session.poured}/>
   </button>
 }
