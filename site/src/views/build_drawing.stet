@@ -27,7 +27,7 @@ pub view BuildDrawing(layout: Layout, design: Design) {
   size = box.size() + margin
   corner = box.center() - size / 2.0
   is_numbered = tiles.size <= most_numbered
-  scale = (usual_side / size.max_abs_component()).clamp(if is_numbered { 28.0 } else { 18.0 }, 40.0)
+  scale = (usual_side / size.max_abs_component()).clamp(if is_numbered { 28.0 } else { 18.0 }, 35.0)
   marks = marks_on(poses, tiles.map(tile => design.kinds[tile.kind].patches))
 
   <svg

@@ -6,8 +6,11 @@ header { display: flex; align-items: baseline; justify-content: space-between; g
 
 h3 { font-size: 0.85rem; color: var(--verdict); white-space: nowrap; }
 .link { font-size: 0.75rem; white-space: nowrap; }
-.figures { text-align: right; }
-.figures span { white-space: nowrap; }
+.figures { text-align: right; white-space: nowrap; }
+
+/* Beside "Show fewer" they always take two lines, so that no card moves as they change. */
+.link + .figures { display: grid; line-height: 1.2; }
+.link + .figures .dot { display: none; }
 
 .cards { display: grid; grid-template-columns: repeat(4, 1fr); gap: 5px; margin-top: 0.3rem; }
 
@@ -28,7 +31,8 @@ h3 { font-size: 0.85rem; color: var(--verdict); white-space: nowrap; }
 .shape:hover, .rest:hover { background: var(--line); }
 .shape[aria-pressed="true"] { box-shadow: inset 0 0 0 2px var(--verdict); }
 .shape :global(.sketch) { width: 3.2rem; height: 3.2rem; }
+.shape:has(small) { line-height: 1.25; }
 .shape:has(small) :global(.sketch) { height: 2.4rem; }
-.shape small { color: var(--verdict); font-size: 0.68rem; line-height: 1.1; letter-spacing: -0.02em; white-space: nowrap; }
+.shape small { color: var(--verdict); font-size: 0.64rem; letter-spacing: -0.02em; white-space: nowrap; }
 .endless { position: absolute; top: 0; right: 0.25rem; color: var(--foreground); font-size: 1.1rem; line-height: 1.1; }
 b { color: var(--foreground); }

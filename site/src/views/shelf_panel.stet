@@ -61,7 +61,7 @@ view Row(section: Section) {
       }
       <span class="figures">
         <span class="tiles">{section.tiles().with_noun("tile", "tiles")}</span>
-        " · "
+        <span class="dot">" · "</span>
         <span class="endless-tiles">"{section.endless_tiles().with_commas()} endless"</span>
       </span>
     </header>
