@@ -40,13 +40,15 @@ A copy **can be finished** if adding tiles one at a time, each by a matching fre
 
 A copy is **endless** if tiles could be added to it for ever with no overlap. A card that has such a copy is marked ∞, whatever its verdict, and each section says how many of its tiles are in endless copies.
 
-The page finds a copy to be endless if a string of up to six tiles can be added at a free patch, and its last tile or last several can then be repeated in a straight line for ever, clear of the string and of the copy's own tiles. It finds some that need a seventh. **It misses any other,** such as one that takes longer to get clear or to repeat, so a card without ∞ may still be endless.
+The page finds a copy to be endless if a string of up to six tiles can be added at a free patch, and its last tile or last several can then be repeated in a straight line for ever, clear of the string and of the copy's own tiles. It also finds some that need a seventh. **It misses any other,** such as one that takes longer to get clear or to repeat, so a card without ∞ may still be endless, and a section's figure may be too low.
+
+The search is slow for a large ring that's open by a narrow gap, if its only free patches face inward and many tiles fit them. The page can then stop for a few seconds, once each time that such a build appears.
 
 ### A closer look
-Picking a shape shows its builds, below the shelf, or below the bath in a narrow window. Two copies are the same build if one can be turned and shifted until each tile lies on one of the same kind, with the same patches in the same places. Two kinds are different even if they look alike, and a join that's mending counts as made.
+Picking a shape shows its builds below the shelf. In a narrow window they're below the bath, and picking a card scrolls there. Either way, Tab reaches them after the shelf. Two copies are the same build if one can be turned and shifted until each tile lies on one of the same kind, with the same patches in the same places. Two kinds are different even if they look alike, and a join that's mending counts as made.
 
 - Each build is drawn with its keys and locks, and up to twenty tiles, with each one's number in the poured design. One that's too large for the panel scrolls.
-- It gives its number of copies, and says whether it's finished, can be finished, is endless or can't grow. A screen reader is also told its kinds and free patches.
+- It gives its number of copies, and says whether it's finished, can be finished, is endless or can't grow. One that can only grow into something else says "Can't be finished", or in Free play, "Can grow". A screen reader is also told its kinds and free patches.
 - The commonest comes first, and ties keep a fixed order, which for loose tiles is by number.
 - Choosing one lights only its copies, until it's chosen again or its last copy goes. Then the whole shape is lit.
 - A loose card's closer look names each kind of that form that has no loose tile left.
@@ -81,7 +83,9 @@ If any of a save is lost or counts as none, a message says whether the rest was 
 - **Assemblies that differ only by rotation or position have the same shape,** in whatever order their tiles are listed, and even if a tile has been turned on the spot so that it looks as it did (rules/shape_proofs.stet, rules/likeness_proofs.stet).
 - **Unlike assemblies never share a shape.** Two that share one have as many tiles, and can be turned and shifted until each tile lies on one with the same form and corners. So can an assembly and the pieces that its sketch is drawn from (rules/likeness_proofs.stet).
 - **The cards are true.** Between them they show every tile once. Each has at least one copy, every copy is a whole assembly of the card's shape, and no shape is on two cards. The figures for a card, a section, the whole shelf and the yield count the tiles that are really there. Holding the cards still changes only their order (lab.stet, rules/report.stet, rules/report_proofs.stet).
-- **Verdicts follow the table above,** given the answers to whether a copy can grow, whether it branches and whether it's part of the target. Finding those answers is only tested (rules/report_proofs.stet).
+- **A card's builds hold each of its copies exactly once,** and nothing else. None is empty or listed twice, also while they're held still (rules/builds_proofs.stet, lab.stet).
+- **Copies that differ only by rotation or position are the same build,** in whatever order their tiles are listed. That unlike copies never are, and that a tile may be turned on the spot if its patches look the same, is only tested (rules/layout_proofs.stet).
+- **Verdicts follow the table above,** given the answers to whether a copy can grow, whether it can be finished, whether it branches and whether it's part of the target. A card's counts of the copies that can be finished and of the endless ones agree with the answers for its copies, taken one by one, and a remembered answer is never out of date. Finding those answers is only tested, so **whether a copy can be finished or is endless isn't proved** (rules/report_proofs.stet, rules/builds.stet).
 - **Each third of the goal earns a star.** Recording a yield never takes a star away, or changes another puzzle's (rules/puzzles.stet, rules/yields.stet).
 - **An unchanged first try earns nothing,** and any other design's yield counts (rules/progress.stet).
 - **No star earned after a solution is marked as seen is your own, and none of your own turns into a helped one.** Until then they're all your own. Marking changes no star, and neither a yield, a new design nor Undo clears a mark. That the button sets the mark, and that it's saved and read back, is only tested (rules/progress.stet).
@@ -89,7 +93,7 @@ If any of a save is lost or counts as none, a message says whether the rest was 
 
 ### Where the proofs stop
 - They're about calls that return, and don't rule out a panic.
-- Shapes go by tiles' exact places within an assembly, which are whole numbers and turns of 30°. The proofs about shapes take those numbers up to a trillion. Nothing is proved about the floats that say where an assembly is in the bath.
+- Shapes go by tiles' exact places within an assembly, which are whole numbers and turns of 30°. The proofs about shapes and builds take those numbers up to a trillion. Nothing is proved about the floats that say where an assembly is in the bath.
 - They take each form's corners and edges as given.
 - A bath in which nothing ever snapped or melted would satisfy them.
 - They end at the values that the page is given, and don't cover what it prints or draws, or which puzzle and design it credits with a yield.
@@ -98,7 +102,10 @@ If any of a save is lost or counts as none, a message says whether the rest was 
 A design has one to five kinds, shares from 1 to 12, an item for each edge and a strength for each glue. That's checked when one is loaded.
 
 ### Only tested
-- The shelf's shapes and verdicts agree with a slow model that goes by the corners floating in the bath, on full pours and on small ones of generated designs. Mirror images are told apart.
+- The shelf's shapes, builds and verdicts agree with a slow model that goes by the corners floating in the bath, on full pours and on small ones of generated designs. Mirror images are told apart.
+- Whether a copy can be finished agrees with a slow model that adds tiles in every order, for designs near each solution and for small generated targets.
+- On 1,200 generated designs, every copy is found to be endless that a slow model finds with six tiles, and none that it can't find with seven. The model lays fifty repeats to see that they're clear.
+- The line about a design that can never work, the ∞ marks, each section's endless tiles, and what a closer look draws, says and lights are read back from the page. Builds keep their places as cards do, and the closer look covers nothing at two sizes of window.
 - The exact geometry agrees with trigonometry. In the bath, joined edges float together, a body is just one assembly and never overlaps itself, each tile has its kind's form, and nothing leaves the dish. That includes pours of 2,400 that are stirred and boiled.
 - Heat breaks weak glue before strong, and the spoon, the flame and the ice do what they say.
 - On the page, with all 2,400 tiles, every solution earns three helped stars within five minutes of the bath's time, and no first try yields enough for one in its first half minute. Each of those pours is tried with one seed.
@@ -116,7 +123,7 @@ It's all in site/src.
 
 | | |
 |-|-|
-| rules/ | Geometry, joins, shapes, the shelf, designs, puzzles and yields |
+| rules/ | Geometry, joins, shapes, builds, what can be finished or is endless, the shelf, designs, puzzles and yields |
 | bath/ | Jostling, collisions, snapping and melting |
 | lab.stet | One pour, which the page runs as Wasm |
 | picture/ | The camera and the shaders |
@@ -124,7 +131,7 @@ It's all in site/src.
 
 The page uses Stet's look, icons, tabs, dialog, toasts, tooltips, gestures and zoom buttons. It leaves these parts:
 - data_table, since the shelf is a gallery of pictures and has no columns.
-- The Zoomable frame, which scales markup. The bath is redrawn through a camera, so it uses extra/gestures.
+- The Zoomable frame, which scales markup. The bath is redrawn through a camera, so it uses extra/gestures. A build's drawing is inside a button, which can't hold the frame's own, so a large one scrolls.
 - undo, since the history is part of the save, which tabs share.
-- panes, since the panels have fixed widths and stack on a phone.
+- panes, since the panels have fixed sizes and stack on a phone.
 - shortcuts and menus, since there are few commands, and each has its own button.
