@@ -26,8 +26,8 @@ A shape has one card, so its copies are judged together, and it gets the first v
 | Finished | It's the target, even if it could still grow |
 | Loose tiles | It's one tile |
 | Dead ends | None of its copies can grow |
-| On the way | Some copy can be finished. If only some can, the card says how many |
-| False starts | It can be laid on some of the target's tiles, without flipping it |
+| On the way | It can be laid on some of the target's tiles, without flipping it, and some copy can be finished. If only some can, the card says how many |
+| False starts | It can be laid there, but no copy can be finished |
 | Clumps | In some copy, a tile has three or more joins |
 | Chains | Anything else, which is a string or a loop |
 

@@ -22,6 +22,8 @@ pub type Forecast {
 }
 
 pub fn Forecast.new(design: Design, target: Shape?) -> Forecast {
+  claim result.design == design and result.target == target
+
   Forecast {
     design,
     target,
