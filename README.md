@@ -7,7 +7,8 @@ A puzzle about things that build themselves. Put keys and locks on the edges of 
     stet prove
 
 ## What you can do
-- **Design** up to five kinds of triangle, square, diamond and hexagon. Press an edge for a key, again for a lock, and again to clear it. Set each kind's share of the pour, and make each of the five glues weak, firm or strong.
+- **Design** up to five kinds of triangle, square, diamond and hexagon. Press an edge for a key, again for a lock, and again to clear it. Set each kind's share of the pour, and make each of the five glues weak, firm or strong. Each kind shows its number, which is the one that a closer look uses.
+- **Try a change** of patches or glue in the bath that you already have, or pour afresh.
 - **Solve eight targets,** from a ring to a ladder. Each starts with a design that goes wrong, and has a hint and a solution. Finished targets turn to gold, and each third of the goal earns a star once you've changed that design. The browser keeps your designs and stars.
 - **Work the bath.** Set its heat, stir it, or hold a flame or ice to one spot. Pause it, hurry it, or zoom with the wheel or a pinch. While the bath has the focus, the arrow keys move the view, and Space holds the tool in its middle.
 - **Read the shelf,** where "12 × 6" means twelve copies of a shape that has six tiles. Pick a shape there, or tap one in the bath, to light up all of its copies and take a closer look at its builds.
@@ -17,6 +18,16 @@ A puzzle about things that build themselves. Put keys and locks on the edges of 
 Patches that face each other are drawn together, and snap if the two assemblies wouldn't overlap. Assemblies are rigid, and never flip over. Heat breaks joins one at a time, so a closed loop usually mends where a chain would fall apart.
 
 A shape is its tiles' outlines, whatever their patches are. A mirror image is a different shape.
+
+### Trying a change
+An edit changes nothing in the bath until it's poured or tried, and neither does Undo. "Try in this bath" gives the tiles that are there the workbench's patches and glue strengths. It works when the two designs differ, but have the same forms with the same shares, in the same order. If a form or a share is what differs, a line says that the change needs a new pour.
+
+- No tile comes, goes, moves, or changes its kind or form. The heat, the view, the chart, pause and fast forward stay as they are.
+- A join holds if its two edges still have a key and a lock of one color, even if that's a new color or they've changed sides. Any other join lets go at once, with no spark, and what it held together is then separate assemblies.
+- Trying makes no join. New patches that already lie against each other can join once the bath moves on.
+- **From then on, that design is the poured one,** wherever these rules speak of it. The picture, the shelf, the closer look and stars follow at once, also while paused. So targets that formed earlier, and still hold together, count toward its yield, even if a first try made them.
+- A picked shape stays picked for as long as it has a copy, and a chosen build is let go.
+- In a narrow window the page scrolls to the bath, as it does for a pour.
 
 ### Verdicts
 A shape has one card, so its copies are judged together, and it gets the first verdict that fits.
@@ -50,7 +61,7 @@ Picking a shape shows its builds below the shelf. In a narrow window they're bel
 - Each build is drawn with its keys and locks, and up to twenty tiles, with each one's number in the poured design. One that's too large for the panel scrolls.
 - It gives its number of copies, and says whether it's finished, can be finished, is endless or can't grow. One that can only grow into something else says "Can't be finished", or in Free play, "Can grow". A screen reader is also told its kinds and free patches.
 - The commonest comes first, and ties keep a fixed order, which for loose tiles is by number.
-- Choosing one lights only its copies, until it's chosen again or its last copy goes. Then the whole shape is lit.
+- Choosing one lights only its copies, until it's chosen again, its last copy goes or a change is tried. Then the whole shape is lit.
 - A loose card's closer look names each kind of that form that has no loose tile left.
 
 ### Holding the shelf
