@@ -19,6 +19,11 @@ export fn pour(design: Design, target: Shape?, tile_count: Size, seed: Int) -> L
   Lab { stage: Stage(bath), bath, memory: Memory(Forecast(design, target)) }
 }
 
+export fn Lab.redesign(edit self, design: Design) {
+  @bath.redesign(design)
+  @memory = Memory(Forecast(design, copy @memory.forecast.target))
+}
+
 export fn Lab.advance(edit self, steps: Size, water: Conditions) {
   // No tile comes, goes or changes its kind.
   claim @bath.kinds == old @bath.kinds

@@ -293,3 +293,28 @@ test "the shelf agrees with the model on strings that curl up" (
   var lab = pour(Design { kinds: kinds + [Kind(cap, [lock(:red)])] }, none, 36, seed)
   _ = lab.compare_after(10, 30.0)
 }
+
+// The model tries every order of adding tiles, which takes minutes for a snowflake that lacks one.
+const small_puzzles: List<Puzzle> = [:ring, :star, :sun, :pinwheel, :rocket, :free]
+
+// Taking stock first leaves the old design's outlooks in the lab's memory.
+test "the shelf agrees with the model as soon as a change is tried, and afterward" (
+  edits: [(u8, u8, u8); 3],
+  which: u8,
+  seed: Int,
+) {
+  set_time_limit(120s)
+  puzzle = small_puzzles[which % small_puzzles.size]
+  var design = puzzle.solution() else puzzle.first_try()
+  var lab = pour(design, puzzle.target(), 36, seed)
+  _ = lab.compare_after(6, 30.0)
+  for (index, edge, pick) in edits {
+    edit kind = design.kinds[index % design.kinds.size]
+    kind.patches[edge % kind.form.sides] = choices[pick % 7]
+  }
+
+  lab.redesign(design)
+  expect lab.is_hopeless() == pour(design, puzzle.target(), 1, seed).is_hopeless()
+  _ = lab.compare_after(0, 30.0)
+  _ = lab.compare_after(1, 30.0)
+}

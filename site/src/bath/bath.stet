@@ -89,10 +89,7 @@ pub fn Bath.new(design: Design, tile_count: Size, seed: Int) -> Bath {
   })
 
   site_count = tile_count * most_sides
-  patches = List.filled_by(
-    site_count,
-    site => try design.kinds[kinds[tile_of(site)]].patches.get(edge_of(site)),
-  )
+  patches = patches_of(kinds, design)
   Bath {
     design,
     radius,
@@ -103,6 +100,29 @@ pub fn Bath.new(design: Design, tile_count: Size, seed: Int) -> Bath {
     reshaped_at: List.filled(tile_count, 0),
     rng,
   }
+}
+
+// The patch at each site.
+fn patches_of(kinds: [Size], design: Design) -> List<Patch?> {
+  List.filled_by(
+    kinds.size * most_sides,
+    site => try design.kinds[kinds[tile_of(site)]].patches.get(edge_of(site)),
+  )
+}
+
+// Gives the tiles another design's patches and strengths, where they lie.
+pub fn Bath.redesign(edit self, design: Design) {
+  require design.has_same_tiles_as(@design)
+
+  patches = patches_of(@kinds, design)
+  for site in 0..patches.size {
+    partner = @joins.partners[site] else continue
+    holds = patches[site] is some(one) and patches[partner] is some(other) and one.fits(other)
+    if not holds { _ = @let_go(site, partner) }
+  }
+
+  @joins.replace_patches(patches)
+  @design = design
 }
 
 // Moves the bath on by a sixtieth of a second.

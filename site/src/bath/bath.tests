@@ -200,3 +200,100 @@ test "any design stays sound at any heat" (kinds: [(form.Form, [u8; 6]); 3], see
   bath.run(7, F64(heat % 101))
   bath.check()
 }
+
+// ## A new design for the same tiles
+
+// Checks that no tile moves, and that just the joins that still match are left.
+fn Bath.redesign_and_check(edit self, design: Design) {
+  before = copy self
+  @redesign(design)
+  @check()
+  expect @design == design and @kinds == before.kinds and @sparks == before.sparks
+  for tile, pose in @bodies.poses {
+    was = before.bodies.poses[tile]
+    expect pose.form == was.form and (pose.at - was.at).length() < 1e-9
+    expect (pose.facing - was.facing).length() < 1e-9
+  }
+
+  for site, partner in before.joins.partners {
+    ends = [site, partner else site].map(
+      end => design.kinds[@kinds[end / 6]].patches.get(end % 6) else none
+    )
+    is_match = Glue.all.any(glue => ends.has(key(glue)) and ends.has(lock(glue)))
+    expect @joins.partners[site] == if is_match { partner } else { none }
+  }
+}
+
+test "a join outlasts a new design just if its edges still have a key and a lock of one color" {
+  var bath = Bath(corners, 80, 1)
+  bath.run(10, 30.0)
+  joins = bath.join_count(:red)
+  expect joins > 40
+  bath.redesign_and_check(Design { kinds: [Kind(:square, [lock(:blue), key(:blue)])] })
+  expect bath.join_count(:blue) == joins
+
+  second = each(none, some(lock(:blue)), some(key(:red)))
+  bath.redesign_and_check(Design { kinds: [Kind(:square, [lock(:blue), second])] })
+  bath.run(2, 30.0)
+  expect assemblies.find(bath.joins).size == 80
+}
+
+test "new patches that lie against each other join once the bath moves on" {
+  open = Kind(:square, [key(:red), lock(:yellow)])
+  kinds: List<Kind> = [
+    Kind(:square, [none, lock(:red)]),
+    open,
+    Kind(:square, [key(:yellow), lock(:green)]),
+    Kind(:square, [key(:green)]),
+  ]
+
+  var bath = Bath(Design { kinds }, 80, 1)
+  bath.run(30, 20.0)
+  blocks = assemblies.find(bath.joins).count(assembly => assembly.size == 4)
+  expect blocks >= 5
+
+  var closed = copy bath.design
+  closed.kinds[0].patches[0] = key(:blue)
+  closed.kinds[3].patches[1] = lock(:blue)
+  bath.redesign_and_check(closed)
+  expect bath.join_count(:blue) == 0
+  bath.step(Conditions { celsius: 20.0 })
+  expect bath.join_count(:blue) >= blocks
+  bath.check()
+}
+
+test "a tangle stays sound through any changes of its patches" (
+  changes: [[(u8, u8, u8); 4]; 3],
+  seed: Int,
+) {
+  set_time_limit(120s)
+  var bath = Bath(tangle(), 24, seed)
+  bath.run(5, 30.0)
+  for edits in changes {
+    var design = copy bath.design
+    for (index, edge, pick) in edits {
+      edit kind = design.kinds[index % 4]
+      kind.patches[edge % kind.form.sides] = kind_from(kind.form, [pick]).patches[0]
+    }
+
+    bath.redesign_and_check(design)
+    bath.run(1, 60.0)
+    bath.check()
+  }
+}
+
+test "a full pour of crystals stays sound as it loses its patches, a kind at a time" {
+  set_time_limit(300s)
+  var bath = Bath(Recipe.mosaic.design(), 2400, 1)
+  bath.run(12, 70.0)
+  expect bath.bodies.all.any(body => body.tiles.size > 60)
+  for index in 0..bath.design.kinds.size {
+    var design = copy bath.design
+    design.kinds[index].patches.fill(none)
+    bath.redesign_and_check(design)
+    bath.run(1, 70.0)
+    bath.check()
+  }
+
+  expect assemblies.find(bath.joins).size == 2400
+}

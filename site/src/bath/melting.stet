@@ -22,16 +22,20 @@ fn Bath.melt(edit self, water: Conditions) {
 }
 
 fn Bath.break_join(edit self, key: Size, lock: Size) {
-  @joins.release(key)
-  loosened = @part_without(tile_of(key), tile_of(lock))
+  has_parted = @let_go(key, lock)
   for site in [key, lock] {
-    @rest(site, if loosened is none { mending_ticks } else { parting_ticks })
+    @rest(site, if has_parted { parting_ticks } else { mending_ticks })
   }
 
-  if loosened is some(tiles) {
-    @bodies.split(tiles)
-    @add_spark(key, is_break: true)
-  }
+  if has_parted { @add_spark(key, is_break: true) }
+}
+
+// Undoes a join, and returns true if its assembly has come apart.
+fn Bath.let_go(edit self, site: Size, partner: Size) -> Bool {
+  @joins.release(site)
+  loosened = @part_without(tile_of(site), tile_of(partner)) else return false
+  @bodies.split(loosened)
+  true
 }
 
 fn Bath.rest(edit self, site: Size, ticks: Int) { @rests_until[site] = @tick + ticks }

@@ -13,7 +13,7 @@ part builds_proofs
 // A copy that's finished already counts as one that can be.
 pub data Outlook { can_grow: Bool, can_finish: Bool, is_endless: Bool }
 
-// All that's worked out once for a pour.
+// All that's worked out once for the design that's in the bath.
 pub type Forecast {
   pub readonly design: Design,
   pub readonly target: Shape?,

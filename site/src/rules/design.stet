@@ -67,6 +67,16 @@ pub fn Design.uses_glue(self, glue: Glue) -> Bool {
   @kinds.any(kind => kind.patches.any(patch => patch?.glue == glue))
 }
 
+// Whether the two differ in nothing but their patches and strengths, if at all.
+pub fn Design.has_same_tiles_as(self, other: Design) -> Bool {
+  claim result
+    == (@kinds.size == other.kinds.size and every at, kind in @kinds {
+      kind.form == other.kinds[at].form and kind.share == other.kinds[at].share
+    })
+
+  @kinds.map(kind => (kind.form, kind.share)) == other.kinds.map(kind => (kind.form, kind.share))
+}
+
 // The kind of each tile in a pour, dealt out in rounds by their shares.
 pub fn Design.deal(self, tile_count: Size) -> List<Size> {
   claim result.size == tile_count

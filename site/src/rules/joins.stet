@@ -16,6 +16,10 @@ spec fn is_key_in_lock(first: Patch?, second: Patch?) -> Bool {
     and key.glue == lock.glue
 }
 
+pub spec fn are_mates(one: Patch?, other: Patch?) -> Bool {
+  is_key_in_lock(one, other) or is_key_in_lock(other, one)
+}
+
 // Both lists have an item for each site.
 pub type Joins { pub readonly patches: List<Patch?>, pub readonly partners: List<Size?> }
   where partners.size == patches.size and patches.size % most_sides == 0
@@ -84,6 +88,18 @@ pub fn Joins.join(edit self, first: Size, second: Size) -> Bool {
   @partners[first] = second
   @partners[second] = first
   true
+}
+
+// Any join that the new patches wouldn't hold has to be released first.
+pub fn Joins.replace_patches(edit self, take patches: List<Patch?>) {
+  proved require patches.size == @patches.size
+  proved require every site, partner in @partners {
+    if partner is some(other) { are_mates(patches[site], patches[other]) }
+  }
+
+  claim @patches == old patches and @partners == old @partners
+
+  @patches = patches
 }
 
 // Frees a patch and its partner, and no others.
