@@ -10,8 +10,8 @@ import ./rules/report { Verdict }
 
 with test_tabs
 
-fn open_page(has_gpu: Bool = false) -> BrowserTab {
-  tab = open_blank_tab()
+fn open_page(has_gpu: Bool = false, browser: Str = "tab") -> BrowserTab {
+  tab = open_blank_tab(browser: browser)
   if has_gpu { tab.add_gpu() }
   tab.resize(1100, 600)
   tab.set_frame_rate(20)
@@ -501,11 +501,7 @@ test "the sun's first try only makes false starts, until a better design is pour
   expect tab.count(css(".endless")) == 0
   expect_figures_to_add_up(tab)
 
-  for edge in [2, 4, 6] {
-    tab.click("Edge {edge} of tile 1: bare")
-    tab.click("Edge {edge} of tile 1: green key")
-  }
-
+  add_missing_locks(tab)
   wait(1s)
   expect tab.is_visible(never_line) and tab.texts(css(".shelf h3")) == headings
   tab.click("Pour this design")
@@ -1376,6 +1372,255 @@ test "a damaged mark counts as none, and costs no other entry" {
   expect_to_be_set_aside(tab, damaged, "progress.replaced")
 }
 
+// ## Trying a change
+
+const try_button = "Try in this bath"
+const new_pour_line = "This change needs a new pour."
+
+// The glue in hand has to be green.
+fn add_missing_locks(tab: BrowserTab) {
+  for edge in [2, 4, 6] {
+    tab.click("Edge {edge} of tile 1: bare")
+    tab.click("Edge {edge} of tile 1: green key")
+  }
+}
+
+fn cards_in(tab: BrowserTab, verdict: Verdict) -> List<Text> {
+  tab.texts(css(".verdict-{verdict.name} .shape"))
+}
+
+fn copies_in(tab: BrowserTab, verdict: Verdict) -> Int {
+  cards_in(tab, verdict).sum(card => numbers_in(card)[0])
+}
+
+// The outline of the chart's band for this section, which has a point for each report.
+fn band(tab: BrowserTab, verdict: Verdict) -> Text {
+  tab.attribute(css(".trend .verdict-{verdict.name}"), "d") else panic("it has a band")
+}
+
+fn points_in(path: Str) -> Int { path.bytes.count(byte => byte == 'L') }
+
+fn is_on(tab: BrowserTab, button: Str) -> Bool { tab.attribute(button, "aria-pressed") == "true" }
+
+test "giving the paused sun its missing locks puts its false starts and dead ends on the way" {
+  set_time_limit(300s)
+  tab = open_page()
+  choose(tab, "Sun")
+  wait(20s)
+  tab.click("Pause")
+  wait(500ms)
+  expect tab.is_disabled(try_button) and not tab.is_visible(new_pour_line)
+  shelf = tab.texts(css(".shelf"))
+  (joined, loose) = (cards_in(tab, :false_start) + cards_in(tab, :dead_end), cards_in(tab, :loose))
+  add_missing_locks(tab)
+  wait(1s)
+  expect tab.texts(css(".shelf")) == shelf and tab.is_visible(never_line)
+
+  tab.click(try_button)
+  for _ in 0..2 {
+    expect is_on(tab, "Pause") and not tab.is_visible(never_line)
+    expect sizes_in(tab, :promising) == [2, 3, 4]
+    expect cards_in(tab, :promising).sorted() == joined.sorted() and cards_in(tab, :loose) == loose
+    expect tab.is_disabled(try_button) and tab.texts(css(".pour")) == ["Pour again"]
+    wait(1s)
+  }
+
+  // Taking the locks away again brings back the old verdicts.
+  for _ in 0..6 { tab.click("Undo") }
+  tab.click(try_button)
+  expect tab.texts(css(".shelf")) == shelf
+}
+
+test "the sun's dead ends grow into three stars of her own, and the chart goes on" {
+  set_time_limit(720s)
+  tab = open_with_design(:sun, Design {
+    kinds: [Puzzle.sun.first_try().kinds[0], Kind(:triangle, [key(:green)], share: 6)],
+    strengths: [:firm, :firm, :strong, :firm, :firm],
+  })
+
+  wait(20s)
+  expect copies_in(tab, :dead_end) > 300 and tab.is_visible("45 °C")
+  add_missing_locks(tab)
+  tab.click("Fast forward")
+  chart = Verdict.all.map(verdict => band(tab, verdict))
+  tab.click(try_button)
+  expect Verdict.all.map(verdict => band(tab, verdict)) == chart and is_on(tab, "Fast forward")
+  wait(450ms)
+  expect points_in(band(tab, :loose)) == points_in(chart[0]) + 1
+  expect becomes_true(44s, () => stars(tab).has(3))
+  expect_stars(tab, "★★★", "3 of 3 stars")
+}
+
+test "a lock that now fits keeps its card picked, makes it endless and lets its build go" {
+  set_time_limit(300s)
+  tab = open_with_design(:free, Design { kinds: [Kind(:square, [key(:red), none, lock(:blue)])] })
+  wait(10s)
+  tab.click("2,400 copies of 1 tile")
+  tab.click(css(".build"))
+  tab.click("Edge 3 of tile 1: blue lock")
+  tab.click("Edge 3 of tile 1: red key")
+  wait(500ms)
+  expect builds(tab) == ["2,400 copies Can't grow 1"] and is_on(tab, css(".build"))
+  lock_drawn = tab.attribute(css(".locks.glue-blue"), "d")
+  expect lock_drawn != "" and tab.attribute(css(".locks.glue-red"), "d") == ""
+
+  tab.click(try_button)
+  expect tab.texts(css(".shape[aria-pressed=true]")) == ["2400 × 1 ∞"]
+  expect builds(tab) == ["2,400 copies Endless 1"] and not is_on(tab, css(".build"))
+  expect tab.attribute(css(".locks.glue-red"), "d") == lock_drawn
+  expect tab.attribute(css(".locks.glue-blue"), "d") == ""
+  expect tab.name_of(css(".build")).ends_with("1 red lock on edge 3 of tile 1.")
+  expect becomes_true(5s, () => copies_in(tab, :chain) > 0)
+}
+
+test "glue that's made weak lets its pairs melt, and glue that's made strong brings them back" {
+  set_time_limit(300s)
+  tab = open_with_design(:free, Design {
+    ..few_keys,
+    kinds: [Kind(:square, [key(:red)]), Kind(:square, [lock(:red)])],
+  })
+
+  tab.type("Heat", "75")
+  wait(20s)
+  expect copies_in(tab, :dead_end) > 700
+  tab.click("weak")
+  tab.click(try_button)
+  wait(5s)
+  expect copies_in(tab, :dead_end) < 100 and tab.is_visible("75 °C")
+  tab.click("strong")
+  tab.click(try_button)
+  wait(20s)
+  expect copies_in(tab, :dead_end) > 700
+}
+
+test "a design that's tried counts as the poured one, and Undo changes only the workbench" {
+  tab = open_page()
+  tab.click("yellow glue")
+  tab.click("strong")
+  saved = tab.stored(:local, "progress")
+  expect tab.is_visible(call_to_change)
+  tab.click(try_button)
+  expect not tab.is_visible(call_to_change) and tab.stored(:local, "progress") == saved
+  tab.click("Undo")
+  wait(500ms)
+  expect not tab.is_visible(call_to_change) and tab.is_enabled(try_button)
+  expect tab.is_disabled("Undo")
+  tab.click(try_button)
+  expect tab.is_visible(call_to_change)
+}
+
+test "a change of a share or a form needs a new pour" {
+  tab = open_page()
+  tab.click("blue glue")
+  tab.click("Edge 2 of tile 3: bare")
+  changes: List<(List<Text>, List<Text>)> = [
+    (["More of tile 2"], ["Less of tile 2"]),
+    (["Add a square"], ["Remove tile 4"]),
+    (["Remove tile 3"], ["Undo"]),
+    (["Remove tile 3", "Add a diamond"], ["Remove tile 3", "Add a triangle"]),
+  ]
+
+  for (away, back) in changes {
+    for button in away { tab.click(button) }
+    tab.fire_event(try_button, "click")
+    expect tab.is_disabled(try_button) and tab.is_visible(new_pour_line)
+    expect tab.is_visible(call_to_change)
+    for button in back { tab.click(button) }
+    expect tab.is_enabled(try_button) and not tab.is_visible(new_pour_line)
+  }
+
+  tab.click("More of tile 2")
+  tab.click("Pour this design")
+  expect tab.is_disabled(try_button) and not tab.is_visible(new_pour_line)
+}
+
+test "joins that no longer match part at once in a paused bath, and earn nothing" {
+  set_time_limit(300s)
+  tab = open_page()
+  tab.type("Heat", "58")
+  tab.click("Fast forward")
+  play_until(tab, 26)
+  tab.click("Pause")
+  wait(500ms)
+  tab.click(css(".verdict-finished .shape"))
+  tab.click(css(".build"))
+  rings = cards_in(tab, :finished)
+  keeps_rings = each(true, false)
+  tab.click(if keeps_rings { "Edge 2 of tile 3: bare" } else { "Edge 3 of tile 1: red lock" })
+  tab.click(try_button)
+  expect_figures_to_add_up(tab)
+  if keeps_rings {
+    // The first try made these, but they now count toward her design.
+    expect cards_in(tab, :finished) == rings
+    expect tab.count(css(".build[aria-pressed=false]")) == 1
+    expect_stars(tab, "★☆☆", "1 of 3 stars")
+  } else {
+    expect yield_shown(tab) == 0 and not has_best_yield(tab) and tab.is_visible(never_line)
+    expect tab.count(css(".closer-look, .caption")) == 0
+  }
+}
+
+test "a first try that's tried earns nothing, whatever design was poured before it" {
+  set_time_limit(300s)
+  tab = open_page()
+  tab.click("weak")
+  tab.click("Pour this design")
+  tab.click("Undo")
+  tab.click(try_button)
+  tab.click("Fast forward")
+  expect becomes_true(10s, () => yield_shown(tab) > 0)
+  expect not has_best_yield(tab)
+}
+
+// Pours are seeded, so two baths that are worked alike have the same shelf.
+test "an edit that isn't tried, or one that's tried and taken back, leaves the bath on its course" {
+  set_time_limit(300s)
+  (edited, tried, untouched) =
+    (open_page(), open_page(browser: "second"), open_page(browser: "third"))
+  wait(3s)
+  for tab in [edited, tried] { tab.click("Edge 2 of tile 1: bare") }
+  for button in [try_button, "Undo", try_button] { tried.click(button) }
+  wait(2s)
+  for tab in [edited, tried] {
+    expect tab.texts(css(".shelf")) == untouched.texts(css(".shelf"))
+    expect band(tab, :chain) == band(untouched, :chain)
+  }
+}
+
+test "trying a change leaves the view where it was" {
+  tab = open_over_a_triangle()
+  tab.click("strong")
+  tab.click(try_button)
+  wait(1s)
+  tab.click(css("canvas"))
+  expect tab.texts(css(".caption b")) == ["160 copies of 1 tile"]
+}
+
+test "both buttons can be read, and trying by keyboard keeps the focus and shows the bath" {
+  set_time_limit(300s)
+  (width, height) = each((1280, 720), (390, 800))
+  tab = open_page()
+  tab.resize(width, height)
+  pour_solution(tab, "Ladder")
+  wait(1s)
+  tab.click("Pause")
+  tab.click("strong")
+  tab.focus(try_button)
+  window = BoundingBox { x: 0.0, y: 0.0, width: F64(width), height: F64(height) }
+  for button in [try_button, "Pour this design"] {
+    box = tab.bounding_box(button)
+    expect is_within(box, window) and is_within(box, tab.bounding_box(css(".bench")))
+    expect not tab.overflows_horizontally(button)
+  }
+
+  for _ in 0..2 {
+    tab.press("enter")
+    expect tab.is_disabled(try_button) and tab.is_focused(try_button) and is_on(tab, "Pause")
+  }
+
+  expect tab.is_visible("Pour again") and is_within(tab.bounding_box(css("canvas")), window)
+}
+
 // ## Keeping designs
 
 // Everything that the workbench shows of the design.
@@ -1524,6 +1769,28 @@ test "a hexagon has a red knob for its key, and a red notch two edges on for its
   outside = colors_around(tab, 0.96 / 8.0)
   expect [35, 0, 1].any(step => is_red(around_notch[(notch + step) % 36]))
   expect [23, 24, 25].any(step => is_red(outside[(notch + step) % 36]))
+}
+
+test "a paused hexagon shows three more notches once they're tried, and not before" {
+  set_time_limit(720s)
+  tab = open_page(has_gpu: true)
+  choose(tab, "Sun")
+  wait(1500ms)
+  tab.click("Pause")
+  pick_card(tab, :loose, [("hexagon", 1)])
+  for _ in 0..3 { tab.click("Zoom in") }
+  add_missing_locks(tab)
+  draw_after(tab, 4s)
+  expect notches_around(tab) == 3
+  tab.click(try_button)
+  draw_after(tab, 0s)
+  expect notches_around(tab) == 6
+}
+
+// Counts the dark stretches on a circle just inside the edges of a hexagon in the closest view.
+fn notches_around(tab: BrowserTab) -> Int {
+  dark = colors_around(tab, 0.78 / 8.0).map(is_dark)
+  List.filled_by(36, step => Int(dark[step] and not dark[(step + 1) % 36])).sum()
 }
 
 test "picking a shape dims the others" {

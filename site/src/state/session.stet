@@ -3,6 +3,7 @@ import widgets/toasts
 import ../bath/motion { step_seconds }
 import ../lab { Lab }
 import ../rules/builds { Build }
+import ../rules/design { Design }
 import ../rules/layout { Layout }
 import ../rules/puzzles { Puzzle }
 import ../rules/recipes { Recipe }
@@ -41,18 +42,32 @@ var is_pointer_on_builds = false
 // If she has chosen one of those, only its copies are lit, for as long as any lasts.
 pub var chosen: Layout? = none
 
-// Pours are numbered, and each one's number seeds its randomness.
+// The design that's in the bath, whether it was poured or tried.
 pub var poured = workbench.draft
+pub live needs_pour = not workbench.draft.has_same_tiles_as(@poured)
+pub live can_try = workbench.draft != @poured and not @needs_pour
+
+// Pours are numbered, and each one's number seeds its randomness.
 var pour_number = 1
+
+// Only the task below can reach the bath, so a design that she tries is left here for it.
+var to_try: Design? = none
 
 pub fn pour() {
   @poured = workbench.draft
   @pour_number += 1
+  @to_try = none
   pick(none)
   @trend.clear()
   controls.set_paused(false)
 
   // On a phone, the workbench is below the bath.
+  Window.scroll_into_view("bath")
+}
+
+pub fn try_in_bath() {
+  if not @can_try { return }
+  @to_try = workbench.draft
   Window.scroll_into_view("bath")
 }
 
@@ -84,16 +99,15 @@ pub fn choose(layout: Layout?) {
 task play {
   restart on @pour_number
 
-  design = @poured
-  var bath = lab.pour(design, workbench.puzzle.target(), tile_count, @pour_number)
+  var bath = lab.pour(@poured, workbench.puzzle.target(), tile_count, @pour_number)
   @is_hopeless = bath.is_hopeless()
   screen.look_at_new_dish(bath.dish_radius())
-  take_stock(edit bath)
+  report(edit bath)
 
-  var last_frame = await Window.next_frame()
+  var last_frame = await next_frame(edit bath)
   var unspent = step_seconds / 2.0
   loop {
-    now = await Window.next_frame()
+    now = await next_frame(edit bath)
 
     // A hidden tab gets no frames, and a slow machine mustn't fall ever further behind.
     seconds = min((now - last_frame) / 1000.0, 3.0 * step_seconds)
@@ -105,11 +119,39 @@ task play {
     bath.advance(steps, conditions)
 
     @seconds_until_report -= seconds
-    if @seconds_until_report <= 0.0 { take_stock(edit bath) }
+    if @seconds_until_report <= 0.0 { report(edit bath) }
 
     screen.glide(seconds)
-    screen.draw(bath.next_scene(seconds, conditions), design)
+    screen.draw(bath.next_scene(seconds, conditions), @poured)
   }
+}
+
+// Waits for a frame. A design that she tries meanwhile doesn't have to wait for it.
+fn next_frame(edit bath: Lab) -> F64 {
+  loop {
+    frame = await race(() => some(await Window.next_frame()), () => {
+      await until @to_try is not none
+      none
+    })
+
+    if @to_try.take() is some(design) { redesign(edit bath, design) }
+    if frame is some(now) { return now }
+  }
+}
+
+fn redesign(edit bath: Lab, design: Design) {
+  bath.redesign(design)
+  @poured = design
+  @is_hopeless = bath.is_hopeless()
+  @chosen = none
+  take_stock(edit bath)
+}
+
+// Only these reports go in the chart, so trying a change doesn't shift it.
+fn report(edit bath: Lab) {
+  take_stock(edit bath)
+  @seconds_until_report = seconds_between_reports
+  if not controls.is_paused { extend_trend() }
 }
 
 fn take_stock(edit bath: Lab) {
@@ -121,9 +163,7 @@ fn take_stock(edit bath: Lab) {
   }
 
   @latest = fresh
-  @seconds_until_report = seconds_between_reports
   follow_picked()
-  if not controls.is_paused { extend_trend() }
   award_stars()
 }
 

@@ -29,10 +29,13 @@ footer {
   position: sticky;
   bottom: -0.9rem;
   display: flex;
+  flex-wrap: wrap;
   gap: 6px;
   margin: auto 0 -0.9rem;
   padding: 0.6rem 0 0.9rem;
   background: var(--panel);
 }
 
-.pour { flex: 1; }
+#needs-pour { width: 100%; margin: 0; font-size: 0.8rem; line-height: 1.35; }
+#needs-pour:empty { position: absolute; }
+.try, .pour { flex: 1; min-width: max-content; padding-inline: 0.3rem; font-size: 0.82rem; }

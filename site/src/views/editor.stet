@@ -1,4 +1,4 @@
-// The controls that change the design, and pour it.
+// The controls that change the design, and pour it or try it.
 import icons { Icon }
 import ../rules/design { Strength, most_kinds }
 import ../rules/form { Form }
@@ -22,6 +22,7 @@ pub view Editor() {
   </div>
   <p class="tip">"Press an edge for a key, again for a lock, and again to clear it."</p>
   <footer>
+    <p id="needs-pour" role="status">if session.needs_pour { "This change needs a new pour." }</p>
     <button
       class="icon"
       aria-label="Undo"
@@ -32,6 +33,15 @@ pub view Editor() {
       <Icon name={icons.undo_2}/>
     </button>
     is_new = workbench.draft != session.poured
+    // With `disabled`, pressing this would lose the focus.
+    <button
+      class="try"
+      aria-describedby="needs-pour"
+      aria-disabled={not session.can_try}
+      on.click={session.try_in_bath()}
+    >
+      "Try in this bath"
+    </button>
     <button class="pour" class.primary={is_new} on.click={session.pour()}>
       if is_new { "Pour this design" } else { "Pour again" }
     </button>
