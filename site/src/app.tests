@@ -894,6 +894,30 @@ test "the ladder's five loose builds go by the poured design, and Tab brings eac
   expect tab.texts(css(".build text")) == ["4", "1", "2", "3"]
 }
 
+test "the workbench numbers its tiles, clear of every button" {
+  set_time_limit(300s)
+  (width, height) = each((1280, 720), (390, 800))
+  tab = open_page()
+  tab.resize(width, height)
+  pour_solution(tab, "Ladder")
+  numbers = css(".tile-number")
+  expect tab.texts(numbers) == ["1", "2", "3", "4", "5"]
+  tab.click("Remove tile 1")
+  expect tab.texts(numbers) == ["1", "2", "3", "4"]
+
+  // Each form has its edges' buttons in other places.
+  for form in ["hexagon", "diamond", "triangle"] {
+    tab.click("Remove tile 1")
+    tab.click("Add a {form}")
+  }
+
+  buttons = tab.bounding_boxes(css(".kind button"))
+  for at, number in tab.bounding_boxes(numbers) {
+    expect number.height >= 12.0 and is_within(number, tab.bounding_boxes(css(".kind"))[at])
+    expect not buttons.any(button => button.overlaps(number))
+  }
+}
+
 test "a large build keeps its keys and locks readable, and leaves out its numbers" {
   set_time_limit(300s)
   tab = open_page()

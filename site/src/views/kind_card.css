@@ -1,4 +1,5 @@
 .kind { position: relative; border-radius: 10px; background: var(--raised); }
+.tile-number { position: absolute; top: 0.4rem; left: 0.5rem; font-size: 0.85rem; font-weight: bold; line-height: 1; }
 .drawing { position: relative; width: 7.4rem; margin: auto; }
 .drawing svg { display: block; width: 100%; }
 

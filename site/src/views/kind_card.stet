@@ -22,6 +22,7 @@ pub view KindCard(index: Size, kind: Kind, glue: Glue) {
   pose = Pose { form: kind.form, at: Vec.zero(), facing: direction(0) }
 
   <div class="kind" role="group" aria-label="{name}, a {kind.form.name}">
+    <span class="tile-number">"{index + 1}"</span>
     <div class="drawing">
       <svg
         class="form-{kind.form.name}"
