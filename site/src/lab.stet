@@ -10,6 +10,8 @@ import ./rules/report { Report }
 import ./rules/shape { Shape }
 
 pub unique type Lab { bath: Bath, stage: Stage, memory: Memory }
+  // Verdicts, outlooks and the warning all go by the design that's in the bath now.
+  claim @memory.forecast.design == @bath.design
 
 export fn pour(design: Design, target: Shape?, tile_count: Size, seed: Int) -> Lab {
   claim result.bath.kinds.size == tile_count
@@ -20,6 +22,9 @@ export fn pour(design: Design, target: Shape?, tile_count: Size, seed: Int) -> L
 }
 
 export fn Lab.redesign(edit self, design: Design) {
+  claim @bath.design == design and @memory.forecast == Forecast(design, old @memory.forecast.target)
+  claim @bath.kinds == old @bath.kinds and @bath.bodies.pieces == old @bath.bodies.pieces
+
   @bath.redesign(design)
   @memory = Memory(Forecast(design, copy @memory.forecast.target))
 }

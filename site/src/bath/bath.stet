@@ -4,7 +4,7 @@ import random { Rng }
 import ../rules/assemblies { is_whole }
 import ../rules/design { Design }
 import ../rules/form { most_sides }
-import ../rules/joins { Joins, edge_of, tile_of }
+import ../rules/joins { Joins, are_mates, edge_of, tile_of }
 import ../rules/patch { Glue, Patch }
 import ../rules/piece { Move, Piece, docks, edges_meet, moving_keeps_edges_together }
 import ../rules/point { Vec, heading }
@@ -113,9 +113,28 @@ fn patches_of(kinds: [Size], design: Design) -> List<Patch?> {
 // Gives the tiles another design's patches and strengths, where they lie.
 pub fn Bath.redesign(edit self, design: Design) {
   require design.has_same_tiles_as(@design)
+  claim @design == design
+
+  // No tile comes, goes, or changes its kind, its form or its place within its assembly.
+  claim @kinds == old @kinds and @bodies.pieces == old @bodies.pieces
+  claim @design.kinds.size == old @design.kinds.size
+  claim every at, kind in old @design.kinds { @design.kinds[at].form == kind.form }
+
+  // Just the joins that still match are left, and there's no new one.
+  claim every site, partner in old @joins.partners {
+    @joins.partners[site] == if_still_held(site, partner, @joins.patches)
+  }
 
   patches = patches_of(@kinds, design)
   for site in 0..patches.size {
+    invariant @kinds == old @kinds
+      and @design == old @design
+      and @bodies.pieces == old @bodies.pieces
+    invariant every at, partner in old @joins.partners {
+      @joins.partners[at] == if_still_held(at, partner, patches)
+        or (at >= site and @joins.partners[at] == partner)
+    }
+
     partner = @joins.partners[site] else continue
     holds = patches[site] is some(one) and patches[partner] is some(other) and one.fits(other)
     if not holds { _ = @let_go(site, partner) }
@@ -123,6 +142,10 @@ pub fn Bath.redesign(edit self, design: Design) {
 
   @joins.replace_patches(patches)
   @design = design
+}
+
+spec fn if_still_held(site: Size, partner: Size?, patches: [Patch?]) -> Size? {
+  if partner is some(other) and are_mates(patches[site], patches[other]) { partner } else { none }
 }
 
 // Moves the bath on by a sixtieth of a second.

@@ -129,10 +129,13 @@ task play {
 // Waits for a frame. A design that she tries meanwhile doesn't have to wait for it.
 fn next_frame(edit bath: Lab) -> F64 {
   loop {
-    frame = await race(() => some(await Window.next_frame()), () => {
-      await until @to_try is not none
-      none
-    })
+    frame = await race(
+      () => some(await Window.next_frame()),
+      () => {
+        await until @to_try is not none
+        none
+      },
+    )
 
     if @to_try.take() is some(design) { redesign(edit bath, design) }
     if frame is some(now) { return now }

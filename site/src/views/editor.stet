@@ -22,7 +22,9 @@ pub view Editor() {
   </div>
   <p class="tip">"Press an edge for a key, again for a lock, and again to clear it."</p>
   <footer>
-    <p id="needs-pour" role="status">if session.needs_pour { "This change needs a new pour." }</p>
+    <p id="needs-pour" role="status">
+      if session.needs_pour { "This change needs a new pour." }
+    </p>
     <button
       class="icon"
       aria-label="Undo"
