@@ -27,7 +27,7 @@ An edit changes nothing in the bath until it's poured or tried, and neither does
 - Trying makes no join. New patches that already lie against each other can join once the bath moves on.
 - **From then on, that design is the poured one,** wherever these rules speak of it. The picture, the shelf, the closer look and stars follow at once, also while paused. So targets that formed earlier, and still hold together, count toward its yield, even if a first try made them.
 - A picked shape stays picked for as long as it has a copy, and a chosen build is let go.
-- In a narrow window the page scrolls to the bath, as it does for a pour.
+- In a narrow window the page scrolls to the bath, as it does for a pour. The button keeps the focus while it's disabled, so that a second press can't pour the bath away.
 
 ### Verdicts
 A shape has one card, so its copies are judged together, and it gets the first verdict that fits.
@@ -89,7 +89,9 @@ If any of a save is lost or counts as none, a message says whether the rest was 
 ### Proved
 - **Each patch holds at most one partner, and only a matching one:** a key and a lock of the same color, on different tiles. Asking to join two such free patches always works, and neither joining nor releasing disturbs any other join (rules/joins.stet).
 - **The bath holds what was poured.** It has as many tiles as were asked for, each has just its kind's patches, and none comes, goes or changes its kind. Dealing the kinds by their shares is only tested (bath/bath.stet, lab.stet).
-- **Joined edges meet exactly,** and joined tiles belong to the same rigid body, after every snap and break, in a pour of any size (bath/bath.stet, rules/piece_proofs.stet).
+- **Trying a change keeps every tile,** with its kind, its form and its place within its assembly, and gives it just its kind's new patches. Exactly the joins that still match are left, and none is made. That the tiles stay where they are in the bath is only tested (bath/bath.stet, rules/design.stet).
+- **The shelf is judged by the design that's now in the bath,** however many have been tried. That the page shows the new answers at once, and renews its line about a design that can never work, is only tested (lab.stet).
+- **Joined edges meet exactly,** and joined tiles belong to the same rigid body, after every snap, break and tried change, in a pour of any size (bath/bath.stet, rules/piece_proofs.stet).
 - **The shelf accounts for every tile exactly once,** and lists nothing else. Each assembly on it is held together by joins, and no join leads out of one (rules/assemblies.stet, rules/shelf.stet).
 - **Assemblies that differ only by rotation or position have the same shape,** in whatever order their tiles are listed, and even if a tile has been turned on the spot so that it looks as it did (rules/shape_proofs.stet, rules/likeness_proofs.stet).
 - **Unlike assemblies never share a shape.** Two that share one have as many tiles, and can be turned and shifted until each tile lies on one with the same form and corners. So can an assembly and the pieces that its sketch is drawn from (rules/likeness_proofs.stet).
@@ -110,7 +112,7 @@ If any of a save is lost or counts as none, a message says whether the rest was 
 - They end at the values that the page is given, and don't cover what it prints or draws, or which puzzle and design it credits with a yield.
 
 ### Checked as it runs
-A design has one to five kinds, shares from 1 to 12, an item for each edge and a strength for each glue. That's checked when one is loaded.
+A design has one to five kinds, shares from 1 to 12, an item for each edge and a strength for each glue. That's checked when one is loaded. A bath checks that a design that's tried has its own forms and shares.
 
 ### Only tested
 - The shelf's shapes, builds and verdicts agree with a slow model that goes by the corners floating in the bath, on full pours and on small ones of generated designs. Mirror images are told apart.
@@ -120,7 +122,9 @@ A design has one to five kinds, shares from 1 to 12, an item for each edge and a
 - The exact geometry agrees with trigonometry. In the bath, joined edges float together, a body is just one assembly and never overlaps itself, each tile has its kind's form, and nothing leaves the dish. That includes pours of 2,400 that are stirred and boiled.
 - Heat breaks weak glue before strong, and the spoon, the flame and the ice do what they say.
 - On the page, with all 2,400 tiles, every solution earns three helped stars within five minutes of the bath's time, and no first try yields enough for one in its first half minute. Each of those pours is tried with one seed.
-- The page credits a yield to the design that was poured, and not to the one on the workbench.
+- The page credits a yield to the design that was poured or tried, and not to the one on the workbench.
+- After generated changes of patches, the bath is still sound, no tile has moved, and the shelf agrees with the slow model. That model is too slow to do so for the Snowflake, so it uses the five smallest targets and Free play.
+- An edit that isn't tried leaves the bath on its course. When the button works, what it changes and leaves alone, the focus and the workbench's numbers are read back from the page.
 - Helped stars differ from your own in the row of puzzles, on the track, in the message and for a screen reader, also after a reload and in another tab.
 - Leaving a puzzle earns the next one nothing, tabs keep each other's stars, and damaged saves are treated and reported as above.
 - The figures that the page prints add up to the pour, cards keep their places under the pointer and the keyboard, the focus passes on as above, and the editor, Undo and saving work.
