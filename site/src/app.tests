@@ -1611,6 +1611,17 @@ test "an edit that isn't tried, or one that's tried and taken back, leaves the b
   }
 }
 
+test "waiting for a change to try takes no more memory with each frame" {
+  set_time_limit(300s)
+  tab = open_page()
+  tab.click("Pause")
+  tab.set_frame_rate(60)
+  wait(5s)
+  before = tab.memory()
+  wait(30s)
+  expect tab.memory() - before < 60_000
+}
+
 test "trying a change leaves the view where it was" {
   tab = open_over_a_triangle()
   tab.click("strong")

@@ -126,19 +126,20 @@ task play {
   }
 }
 
+// The time of a frame that has come, and hasn't been played yet.
+var due_frame: F64? = none
+
+// A `race` between a frame and a try would be shorter, but it leaks each `await until` that loses.
+task watch_frames {
+  loop { @due_frame = await Window.next_frame() }
+}
+
 // Waits for a frame. A design that she tries meanwhile doesn't have to wait for it.
 fn next_frame(edit bath: Lab) -> F64 {
   loop {
-    frame = await race(
-      () => some(await Window.next_frame()),
-      () => {
-        await until @to_try is not none
-        none
-      },
-    )
-
+    await until @due_frame is not none or @to_try is not none
     if @to_try.take() is some(design) { redesign(edit bath, design) }
-    if frame is some(now) { return now }
+    if @due_frame.take() is some(now) { return now }
   }
 }
 
