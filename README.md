@@ -87,29 +87,35 @@ A damaged mark leaves its puzzle's stars as your own. If a seen puzzle's yield i
 If any of a save is lost or counts as none, a message says whether the rest was kept or the game starts afresh, and stays until it's dismissed. That includes a table or a field whose name the page doesn't know, but not an entry for an unknown puzzle, which stays in the save. The message comes at each visit until the damage has been saved over. For a yield of 101 to 255, that's when its puzzle gets a real one.
 
 ### Proved
-- **Each patch holds at most one partner, and only a matching one:** a key and a lock of the same color, on different tiles. Asking to join two such free patches always works, and neither joining nor releasing disturbs any other join (rules/joins.stet).
-- **The bath holds what was poured.** It has as many tiles as were asked for, each has just its kind's patches, and none comes, goes or changes its kind. Dealing the kinds by their shares is only tested (bath/bath.stet, lab.stet).
-- **Trying a change keeps every tile,** with its kind, its form and its place within its assembly, and gives it just its kind's new patches. Exactly the joins that still match are left, and none is made. That the tiles stay where they are in the bath is only tested (bath/bath.stet, rules/design.stet).
-- **The shelf is judged by the design that's now in the bath,** however many have been tried. That the page shows the new answers at once, and renews its line about a design that can never work, is only tested (lab.stet).
-- **Joined edges meet exactly,** and joined tiles belong to the same rigid body, after every snap, break and tried change, in a pour of any size (bath/bath.stet, rules/piece_proofs.stet).
+The bath:
+- **Each patch holds at most one partner, and only a matching one:** a key and a lock of the same color, on different tiles. Asking to join two such free patches always works, and making or releasing a join disturbs no other (rules/joins.stet).
+- **No tile comes, goes or changes its kind.** A pour has as many tiles as were asked for, and each has just its kind's patches. That each has its kind's form, and that the kinds are dealt by their shares, is only tested (bath/bath.stet, lab.stet).
+- **Joined edges meet exactly,** and joined tiles belong to one rigid body, after every snap, break and tried change. That an assembly never overlaps itself is only tested (bath/bath.stet, rules/piece_proofs.stet).
+- **Trying a change keeps every tile,** with its kind, its form and its place within its assembly, and gives it its kind's new patches. The joins that still match stay, the others go, and none is made. That the tiles stay where they are in the bath is only tested (bath/bath.stet, rules/design.stet).
+
+The shelf:
 - **The shelf accounts for every tile exactly once,** and lists nothing else. Each assembly on it is held together by joins, and no join leads out of one (rules/assemblies.stet, rules/shelf.stet).
-- **Assemblies that differ only by rotation or position have the same shape,** in whatever order their tiles are listed, and even if a tile has been turned on the spot so that it looks as it did (rules/shape_proofs.stet, rules/likeness_proofs.stet).
-- **Unlike assemblies never share a shape.** Two that share one have as many tiles, and can be turned and shifted until each tile lies on one with the same form and corners. So can an assembly and the pieces that its sketch is drawn from (rules/likeness_proofs.stet).
-- **The cards are true.** Between them they show every tile once. Each has at least one copy, every copy is a whole assembly of the card's shape, and no shape is on two cards. The figures for a card, a section, the whole shelf and the yield count the tiles that are really there. Holding the cards still changes only their order (lab.stet, rules/report.stet, rules/report_proofs.stet).
-- **A card's builds hold each of its copies exactly once,** and nothing else. None is empty or listed twice, also while they're held still (rules/builds_proofs.stet, lab.stet).
-- **Copies that differ only by rotation or position are the same build,** in whatever order their tiles are listed. That unlike copies never are, and that a tile may be turned on the spot if its patches look the same, is only tested (rules/layout_proofs.stet).
-- **Verdicts follow the table above,** given the answers to whether a copy can grow, whether it can be finished, whether it branches and whether it's part of the target. A card's counts of the copies that can be finished and of the endless ones agree with the answers for its copies, taken one by one, and a remembered answer is never out of date. Finding those answers is only tested, so **whether a copy can be finished or is endless isn't proved** (rules/report_proofs.stet, rules/builds.stet).
+- **Assemblies that differ only by rotation or position have the same shape,** even if a tile has been turned on the spot so that it looks as it did (rules/shape_proofs.stet, rules/likeness_proofs.stet).
+- **Unlike assemblies never share a shape.** If two share one, they can be turned and shifted to match, tile for tile. A card's sketch is drawn from tiles that match its copies in the same way (rules/likeness_proofs.stet).
+- **Each shape in the bath has just one card,** which holds all of its copies and nothing else. No card is empty. The numbers of tiles on a card, in a section and on the whole shelf are right, and so is the yield. Holding the cards still changes only their order (lab.stet, rules/report.stet, rules/report_proofs.stet).
+- **A card's builds hold each of its copies exactly once,** and nothing else. No build is empty or listed twice, also while they're held still (rules/builds_proofs.stet, lab.stet).
+- **Copies that differ only by rotation or position are the same build.** That unlike copies never share a build is only tested. So is the case of a tile that's turned on the spot and has the same patches in the same places (rules/layout_proofs.stet).
+- **The shelf is judged by the design that's now in the bath,** however many have been tried, and never by an answer that's out of date (lab.stet, rules/builds.stet).
+- **Verdicts follow the table above,** from what the page finds out about each copy, and so do a card's counts of the copies that can be finished and that are endless. **The findings themselves are only tested:** whether a copy can grow, can be finished, is endless, branches or is part of the target. So are a section's number of endless tiles, and the line about a design that can never work (rules/report_proofs.stet).
+
+Stars and Undo:
 - **Each third of the goal earns a star.** Recording a yield never takes a star away, or changes another puzzle's (rules/puzzles.stet, rules/yields.stet).
-- **An unchanged first try earns nothing,** and any other design's yield counts (rules/progress.stet).
-- **No star earned after a solution is marked as seen is your own, and none of your own turns into a helped one.** Until then they're all your own. Marking changes no star, and neither a yield, a new design nor Undo clears a mark. That the button sets the mark, and that it's saved and read back, is only tested (rules/progress.stet).
-- **Replacing a design keeps the old one, and Undo brings it back.** Only the oldest of a hundred is forgotten, and neither step changes a yield, a mark or another puzzle's designs. Saving them and reading them back is only tested (rules/progress.stet).
+- **No yield counts while the design in the bath is the unchanged first try,** and any other design's does. Targets that the first try made can still earn stars, once a change is tried in that bath (rules/progress.stet).
+- **Stars are your own until a solution is marked as seen, and each later one is helped.** None of your own turns into a helped one, and no yield, new design or Undo clears the mark (rules/progress.stet).
+- **Replacing a design keeps the old one, and Undo brings it back.** Only the oldest of a hundred is forgotten, and neither step changes a yield, a mark or another puzzle's designs (rules/progress.stet).
 
 ### Where the proofs stop
-- They're about calls that return, and don't rule out a panic.
-- Shapes go by tiles' exact places within an assembly, which are whole numbers and turns of 30°. The proofs about shapes and builds take those numbers up to a trillion. Nothing is proved about the floats that say where an assembly is in the bath.
+- They don't cover the page itself, which is only tested: what its buttons do, what a tap picks, what it prints or draws and how soon, and which puzzle and design it credits with a yield.
+- Saving designs, yields and marks, and reading them back, is only tested.
+- They don't rule out a crash or a long wait.
+- They're about tiles' exact places within an assembly, which are whole numbers and turns of 30°. For shapes and builds, those numbers go up to a trillion. Nothing is proved about where an assembly floats in the bath.
 - They take each form's corners and edges as given.
 - A bath in which nothing ever snapped or melted would satisfy them.
-- They end at the values that the page is given, and don't cover what it prints or draws, or which puzzle and design it credits with a yield.
 
 ### Checked as it runs
 A design has one to five kinds, shares from 1 to 12, an item for each edge and a strength for each glue. That's checked when one is loaded. A bath checks that a design that's tried has its own forms and shares.
