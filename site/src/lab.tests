@@ -8,6 +8,7 @@ import ./rules/patch { Patch, key, lock }
 import ./rules/point { Vec, direction }
 import ./rules/puzzles { Puzzle }
 import ./rules/report { Card, Verdict }
+import ./rules/samples { color_cycle, within }
 
 // The corners of each tile.
 type Drawing = List<List<Vec>>
@@ -317,4 +318,15 @@ test "the shelf agrees with the model as soon as a change is tried, and afterwar
   expect lab.is_hopeless() == pour(design, puzzle.target(), 1, seed).is_hopeless()
   _ = lab.compare_after(0, 30.0)
   _ = lab.compare_after(1, 30.0)
+}
+
+test "colors that run in a cycle are sorted within a tenth of a second, and found endless" {
+  set_time_limit(120s)
+  var lab = pour(color_cycle, none, 2400, 2)
+  for _ in 0..3 {
+    lab.advance(200, Conditions { celsius: 45.0 })
+    (bath, memory) = (lab.bath, lab.memory)
+    report = within(100ms, () => Report.of(bath.joins, bath.bodies.pieces, bath.kinds, memory))
+    expect report.sections.sum(section => section.endless_tiles()) > 2300
+  }
 }

@@ -6,7 +6,7 @@ import ./patch { key, lock }
 import ./point { Point, steps_per_edge }
 import ./puzzles { Puzzle }
 import ./recipes { Recipe }
-import ./samples { grown, lone, newcomers, overlap, scatter_patches }
+import ./samples { grown, lone, newcomers, overlap, scatter_patches, wide_arc, wide_ring, within }
 
 fn endless_kinds(design: Design) -> List<Bool> {
   strings = Strings(design)
@@ -80,6 +80,12 @@ test "a large room is soon seen to have no way out, even if its walls only touch
   walls = ["#||||||#"].list() + List.filled(6, "#      #")
   expect not strings.is_endless(squares(walls + [each("########", "####### ")]))
   expect strings.is_endless(squares(walls + ["###  ###"]))
+}
+
+test "a ring that's open by a crack is soon judged, and one with a wide gap is endless" {
+  strings = Strings(wide_ring(true))
+  expect not within(10ms, () => strings.is_endless(wide_arc(35)))
+  expect within(10ms, () => strings.is_endless(wide_arc(33)))
 }
 
 fn is_shifted_twin(one: Tile, other: Tile, design: Design) -> Bool {

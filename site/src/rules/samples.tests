@@ -1,7 +1,9 @@
 // Designs and assemblies for the tests of what can become of a copy.
 import random { Rng }
+import tasks
 import ../bath/pose { Pose }
 import ./design { Design, Kind }
+import ./form { Form }
 import ./layout { Tile }
 import ./patch { Glue, Patch, key, lock }
 import ./piece { Piece }
@@ -52,4 +54,48 @@ pub fn scatter_patches(edit design: Design, count: Size, glues: Size, edit rng: 
       lock(glue)
     }
   }
+}
+
+// Fails the test if the work takes longer than this. A test measures that in steps, so it's the
+// same on every machine.
+pub fn within<R: Copy + Owned>(time: Duration, work: concurrent fn() -> R) -> R {
+  tasks.isolated(limits: tasks.Limits { cpu: :total(time) }, work)
+}
+
+// Each hexagon has a key of one color, and five locks of the next.
+pub const color_cycle = Design {
+  kinds: List.filled_by(5, at => {
+    var kind = Kind(:hexagon, [some(lock(Glue.all[(at + 1) % 5])); 6])
+    kind.patches[0] = key(Glue.all[at])
+    kind
+  }),
+}
+
+// The first three kinds make rings of 36 tiles. Green patches face into those, and the other two
+// kinds can then fill the room inside in millions of ways.
+pub fn wide_ring(has_green: Bool) -> Design {
+  green_key: Patch? = if has_green { key(:green) } else { none }
+  green_lock: Patch? = if has_green { lock(:green) } else { none }
+  Design {
+    kinds: [
+      Kind(:hexagon, [key(:red), none, lock(:blue), green_lock, green_lock, green_lock], share: 12),
+      Kind(:square, [key(:blue), none, none, lock(:yellow)], share: 12),
+      Kind(:square, [key(:yellow), none, lock(:red), green_lock], share: 11),
+      Kind(:diamond, [green_lock, green_lock, green_key, green_key]),
+      Kind(:hexagon, [green_lock, green_lock, green_key, green_key, green_key, green_key]),
+    ],
+    strengths: [:strong, :strong, :strong, :strong, :strong],
+  }
+}
+
+// So many tiles of one of those rings.
+pub fn wide_arc(size: Size) -> List<Tile> {
+  var tiles = lone(0, wide_ring(false))
+  for at in 1..size {
+    form = if at % 3 == 0 { Form.hexagon } else { Form.square }
+    piece = tiles[at - 1].piece.neighbor(if at % 3 == 2 { 3 } else { 2 }, form)
+    tiles.push(Tile { kind: at % 3, piece })
+  }
+
+  tiles
 }
