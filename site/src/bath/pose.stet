@@ -50,7 +50,28 @@ pub fn Pose.contact(self, other: Pose, margin: F64) -> Contact? {
 }
 
 // Tiles that only touch don't overlap, however their places have been rounded.
-pub fn Pose.overlaps(self, other: Pose) -> Bool { @contact(other, -1e-6) is not none }
+pub fn Pose.overlaps(self, other: Pose) -> Bool {
+  reach = @form.radius + other.form.radius
+  (other.at - @at).length_squared() < reach * reach
+    and not @shuts_out(other)
+    and not other.shuts_out(self)
+}
+
+// Whether some edge has all of the other tile outside it.
+fn Pose.shuts_out(self, other: Pose) -> Bool {
+  center = in_frame(other.at - @at, @facing)
+  turn = in_frame(other.facing, @facing)
+  sides[Int(@form)].any(side => {
+    gap = (center - side.middle).dot(side.normal)
+    gap > 0.0
+      and sides[Int(other.form)].all(
+        its => gap + its.corner.dot(in_frame(side.normal, turn)) >= -1e-6
+      )
+  })
+}
+
+// The vector as it's seen by a tile that has this facing.
+fn in_frame(vector: Vec, facing: Vec) -> Vec { vector.rotate(vec2(facing.x, -facing.y)) }
 
 // The edge that the other tile reaches past the least, or none if it doesn't reach one of them.
 fn Pose.shallowest_dent(self, other: Pose, margin: F64) -> Contact? {
@@ -70,7 +91,7 @@ fn Pose.shallowest_dent(self, other: Pose, margin: F64) -> Contact? {
 }
 
 fn Pose.farthest_corner(self, toward: Vec) -> Vec {
-  local = toward.rotate(vec2(@facing.x, -@facing.y))
+  local = in_frame(toward, @facing)
   var best = Vec.zero()
   for side in sides[Int(@form)] {
     if side.corner.dot(local) > best.dot(local) { best = side.corner }
