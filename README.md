@@ -53,7 +53,7 @@ A copy is **endless** if tiles could be added to it for ever with no overlap. A 
 
 The page finds a copy to be endless if a string of up to six tiles can be added at a free patch, and its last tile or last several can then be repeated in a straight line for ever, clear of the string and of the copy's own tiles. It also finds some that need a seventh. **It misses any other,** such as one that takes longer to get clear or to repeat, so a card without ∞ may still be endless, and a section's figure may be too low.
 
-The search is slow for a large ring that's open by a narrow gap, if its only free patches face inward and many tiles fit them. The page can then stop for a few seconds, once each time that such a build appears.
+So that no design can hold up the page, the search has one limit: **it gives up on a build once it has tried to lay fifty tiles for each tile in that build,** counting the repeats. That build then has no ∞. A loose tile is always searched in full, and no mark comes late.
 
 ### A closer look
 Picking a shape shows its builds below the shelf. In a narrow window they're below the bath, and picking a card scrolls there. Either way, Tab reaches them after the shelf. Two copies are the same build if one can be turned and shifted until each tile lies on one of the same kind, with the same patches in the same places. Two kinds are different even if they look alike, and a join that's mending counts as made.

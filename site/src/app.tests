@@ -7,6 +7,7 @@ import ./rules/patch { key, lock }
 import ./rules/point { Vec, heading }
 import ./rules/puzzles { Puzzle }
 import ./rules/report { Verdict }
+import ./rules/samples { color_cycle, wide_ring }
 
 with test_tabs
 
@@ -601,6 +602,15 @@ test "the arcs of the ring's first try are endless, and its rings and dead ends 
     expect tab.texts(css(".verdict-{verdict} .endless-tiles")) == ["0 endless"]
     expect tab.count(css(".verdict-{verdict} .endless")) == 0
   }
+}
+
+test "colors that run in a cycle are marked as endless from the start" {
+  set_time_limit(300s)
+  tab = open_with_design(:free, color_cycle)
+  expect tab.texts(css(".shape")) == ["2400 × 1 ∞"]
+  wait(30s)
+  tab.click("Pause")
+  expect becomes_true(5s, () => endless_tiles(tab) > 2300)
 }
 
 // ## A closer look
@@ -1495,6 +1505,28 @@ test "a lock that now fits keeps its card picked, makes it endless and lets its 
   expect tab.attribute(css(".locks.glue-blue"), "d") == ""
   expect tab.name_of(css(".build")).ends_with("1 red lock on edge 3 of tile 1.")
   expect becomes_true(5s, () => copies_in(tab, :chain) > 0)
+}
+
+test "patches that are tried inside an open ring mark the shelf at once, and never the ring" {
+  set_time_limit(720s)
+  tab = open_with_design(:free, wide_ring(false))
+  tab.click("Fast forward")
+  wait(40s)
+  tab.click("Pause")
+  tab.click("green glue")
+  for tile, kind in wide_ring(true).kinds {
+    for edge, held in kind.patches {
+      if held?.glue != :green { continue }
+      tab.click("Edge {edge + 1} of tile {tile + 1}: bare")
+      if held == lock(:green) { tab.click("Edge {edge + 1} of tile {tile + 1}: green key") }
+    }
+  }
+
+  tab.click(try_button)
+  expect tab.count(css(".verdict-loose .endless")) == 3 and endless_tiles(tab) > 2200
+  wait(5s)
+  unfold(tab, ".verdict-chain")
+  expect cards_in(tab, :chain).has("1 × 35")
 }
 
 test "glue that's made weak lets its pairs melt, and glue that's made strong brings them back" {

@@ -30,15 +30,6 @@ pub fn Pose.corners(self) -> List<Vec> {
   sides[Int(@form)].map(side => @at + side.corner.rotate(@facing))
 }
 
-pub fn Pose.has_edge_within(self, distance: F64, of: Vec) -> Bool {
-  if (of - @at).length() > @form.radius + distance { return false }
-  local = (of - @at).rotate(vec2(@facing.x, -@facing.y))
-  sides[Int(@form)].any(side => {
-    (offset, along) = (local - side.middle, side.normal.perpendicular())
-    (offset - along * offset.dot(along).clamp(-0.5, 0.5)).length() < distance
-  })
-}
-
 // Tiles are convex, so they're apart just when some edge of one has all of the other outside it.
 // They count as touching while they're within `margin`.
 pub fn Pose.contact(self, other: Pose, margin: F64) -> Contact? {

@@ -5,6 +5,7 @@ import ./design { Design }
 import ./endless { Strings }
 import ./finishing { Plan }
 import ./layout { Layout, Tile, free_sites }
+import ./obstacles { Obstacles }
 import ./piece { Piece }
 import ./shape { Shape }
 
@@ -46,11 +47,11 @@ pub fn Forecast.outlook(self, layout: Layout) -> Outlook {
 
 // Whether some kind of tile matches one of the assembly's free patches, and has room to join it.
 fn is_open(tiles: [Tile], design: Design) -> Bool {
-  poses = tiles.map(tile => Pose.of(tile.piece))
+  obstacles = Obstacles.of(tiles)
   for site in free_sites(tiles, design) {
     for (form, its_edge) in design.partners_for(site.patch) {
       landing = Pose.of(site.tile.piece.neighbor(site.edge, form, its_edge))
-      if not poses.any(pose => landing.overlaps(pose)) { return true }
+      if not obstacles.block(landing) { return true }
     }
   }
 
@@ -59,8 +60,7 @@ fn is_open(tiles: [Tile], design: Design) -> Bool {
 
 pub data Build { key layout: Layout, outlook: Outlook, copies: List<Assembly> }
 
-// Keeps the last report's outlooks. Most builds last for many reports, and a ring that's open by a
-// crack can take a second to search.
+// Keeps the last report's outlooks. Most builds last for many reports.
 pub type Memory { pub readonly forecast: Forecast, known: Map<Layout, Outlook> }
   claim every layout, outlook in @known { outlook == @forecast.outlook(layout) }
 

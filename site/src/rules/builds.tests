@@ -15,7 +15,9 @@ fn forecast_in_time(design: Design) -> Forecast {
 // Each report may have to judge all 2,400 tiles, so no build may take more than its share.
 fn outlook_in_time(forecast: Forecast, tiles: [Tile]) -> Outlook {
   layout = Layout.of(tiles, forecast.design)
-  within(100us * max(tiles.size, 20), () => forecast.outlook(layout))
+  outlook = within(100us * max(tiles.size, 20), () => forecast.outlook(layout))
+  expect outlook.can_grow or not outlook.is_endless
+  outlook
 }
 
 // Designs that have many strings, and few that repeat.

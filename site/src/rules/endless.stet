@@ -4,157 +4,130 @@
 import ../bath/pose { Pose }
 import ./design { Design }
 import ./form { Edge }
-import ./layout { Tile, free_sites }
+import ./layout { Site, Tile, free_sites }
 import ./links { Link, Patches, each_patch, links_in, only }
-import ./obstacles { Cell, Obstacles, radius_of, touching_distance }
+import ./obstacles { Obstacles, radius_of, touching_distance }
 import ./piece { Piece }
 import ./point { Point }
+import ./routes { Routes, longest_string }
 
-// Six tiles, and the first of the repeats, which may be joined by another edge than its original.
-const longest_string = 7
+// The room inside a ring can hold millions of strings, so a search gives up once it has tried to
+// lay this many tiles for each of the assembly's own. That bounds the work for a whole shelf too,
+// however its tiles are joined.
+const tries_per_tile = 50
 
-// Trying this many strings takes about as long as finding out whether their patch is walled in.
-const many_strings = 300
+// `is_endless_alone` has an item for each kind.
+pub type Strings { design: Design, links: List<Link>, routes: Routes, is_endless_alone: List<Bool> }
 
-// An endless string only has `hopeful` patches. `widest` is the most links that can follow a patch.
-pub type Strings { design: Design, hopeful: Patches, links: List<Link>, widest: Int }
-
+// Loose tiles are searched in full, which only has to be done once.
 pub fn Strings.new(design: Design) -> Strings {
-  // A patch that leads nowhere in open water won't do better with tiles in the way.
-  unsifted = Strings.through(Patches(each_patch.sum()), design)
-  hopeful = each_patch.filter(patches => {
-    unsifted.run_on([End { piece: Piece { form: :square }, edge: 0, patches }], Obstacles([]))
-  })
+  found = links_in(design)
+  var strings = Strings { design, routes: Routes(found), links: found, is_endless_alone: [] }
+  for index, kind in design.kinds {
+    lone = [Tile { kind: index, piece: Piece { form: kind.form } }]
+    strings.is_endless_alone.push(strings.run_on(free_sites(lone, design), lone, Int.max_value()))
+  }
 
-  Strings.through(Patches(hopeful.sum()), design)
-}
-
-fn Strings.through(hopeful: Patches, design: Design) -> Strings {
-  found = links_in(design, hopeful)
-  widths = each_patch.map(patch => found.count(link => link.offers_after(patch) != 0))
-  Strings { design, hopeful, links: found, widest: widths.max() else panic("there are ten") }
+  strings
 }
 
 pub fn Strings.is_endless(self, tiles: [Tile]) -> Bool {
-  starts = free_sites(tiles, @design)
-    .map(site => End { piece: site.tile.piece, edge: site.edge, patches: only(site.patch) })
-    .filter(start => (start.patches & @hopeful) != 0)
-  not starts.is_empty() and @run_on(starts, Obstacles(tiles.map(tile => Pose.of(tile.piece))))
+  if tiles is [lone] { return @is_endless_alone[lone.kind] }
+
+  // A tile that leads nowhere in open water won't do better with others in the way.
+  starts = free_sites(tiles, @design).filter(site => @is_endless_alone[site.tile.kind])
+  not starts.is_empty() and @run_on(starts, tiles, tries_per_tile * tiles.size)
 }
 
-// The edge that the next tile would join, and the patches that it might have.
-data End { piece: Piece, edge: Edge, patches: Patches }
+// The edge that the next tile would join, and the patches that it might have. `bend` is the sum of
+// the string's bends so far.
+data End { piece: Piece, edge: Edge, patches: Patches, bend: Int = 0 }
 
 fn End.middle(self) -> Point { @piece.middle(@edge) }
 
-// Whether the beads since an earlier end are worth repeating. The longest strings are by far the
-// most numerous, and they're only needed where the last tile is itself a repeat.
-fn End.echoes(self, earlier: End, length: Size) -> Bool {
-  (@patches & earlier.patches) != 0
-    and @piece.facing(@edge) == earlier.piece.facing(earlier.edge)
-    and (length < longest_string or @piece.form == earlier.piece.form)
+// The stretch that's to be repeated begins with the bead `first`, which joins just one patch.
+data Stretch { first: Size, after: End }
+
+// `beads` are the tiles of the string so far.
+type Search { obstacles: Obstacles, tries_left: Int, beads: List<Pose> = [] }
+
+// Once the tries have run out nothing fits, so giving up never finds a string.
+fn Search.try_to_lay(edit self, pose: Pose) -> Bool {
+  if @tries_left == 0 { return false }
+  @tries_left -= 1
+  not @beads.any(bead => bead.overlaps(pose)) and not @obstacles.block(pose)
 }
 
-fn End.through(self, link: Link) -> End? {
-  patches = link.offers_after(@patches)
-  if patches == 0 { return none }
-  End { piece: @piece.neighbor(@edge, link.form, link.entry), edge: link.exit, patches }
-}
-
-// A tile in a string. `link` is a place in the list of links, and `after` is the end that it joins.
-data Bead { link: Size, pose: Pose, after: End }
-
-// Short strings are tried everywhere first. The room inside a ring can hold millions of long ones,
-// so those are only tried where there's a way out.
-fn Strings.run_on(self, starts: [End], obstacles: Obstacles) -> Bool {
-  var walled_in = Set<Cell>(), beads = List<Bead>()
+// Short strings are tried everywhere first.
+fn Strings.run_on(self, starts: [Site], tiles: [Tile], tries: Int) -> Bool {
+  var search = Search { obstacles: Obstacles.of(tiles), tries_left: tries }
   for length in 1..=longest_string {
-    are_many = @widest.pow(length) > many_strings
-    for start in starts {
-      if are_many and not @lead_out(start, obstacles, edit walled_in) { continue }
-      if @extend(edit beads, start, length, obstacles) { return true }
+    for site in starts {
+      start = End { piece: site.tile.piece, edge: site.edge, patches: only(site.patch) }
+      if @lead_in(edit search, start, length) { return true }
+      if search.tries_left == 0 { return false }
     }
   }
 
   false
 }
 
-fn Strings.lead_out(self, start: End, obstacles: Obstacles, edit walled_in: Set<Cell>) -> Bool {
+// Whether just `more` beads can be added, so that the last one or several can be repeated.
+fn Strings.lead_in(self, edit search: Search, end: End, more: Size) -> Bool {
+  for patch in each_patch {
+    if (patch & end.patches & @routes.back_to(patch, more, 0)) == 0 { continue }
+    after = End { ..end, patches: patch }
+    if @close(edit search, after, more, Stretch { first: search.beads.size, after }) { return true }
+  }
+
   for link in @links {
-    next = start.through(link) else continue
-    if obstacles.block(Pose.of(next.piece)) { continue }
-    if obstacles.let_out(next.middle().to_vec(), edit walled_in) { return true }
+    next = search.add_bead(end, link, @routes.to_a_repeat(more - 1)) else continue
+    if @lead_in(edit search, next, more - 1) { return true }
+    search.beads.pop()
   }
 
   false
 }
 
-// Whether some of the string can be repeated, once it has `more` beads than now.
-fn Strings.extend(
-  self,
-  edit beads: List<Bead>,
-  end: End,
-  more: Size,
-  obstacles: Obstacles,
-) -> Bool {
-  if more == 0 { return @can_repeat(beads, end, obstacles) }
-  length = beads.size + more
-  for at, link in @links {
-    next = end.through(link) else continue
-    if more == 1
-        and not next.echoes(end, length)
-        and not beads.any(bead => next.echoes(bead.after, length)) {
-      continue
-    }
-
-    pose = Pose.of(next.piece)
-    if is_blocked(pose, beads, obstacles) { continue }
-    beads.push(Bead { link: at, pose, after: end })
-    if @extend(edit beads, next, more - 1, obstacles) { return true }
-    beads.pop()
+// Whether just `more` beads can finish the stretch, so that it can be repeated.
+fn Strings.close(self, edit search: Search, end: End, more: Size, stretch: Stretch) -> Bool {
+  if more == 0 { return search.can_repeat(stretch, end) }
+  for link in @links {
+    bend_left = stretch.after.bend - end.bend - link.bend
+    wanted = @routes.back_to(stretch.after.patches, more - 1, bend_left)
+    next = search.add_bead(end, link, wanted) else continue
+    if @close(edit search, next, more - 1, stretch) { return true }
+    search.beads.pop()
   }
 
   false
 }
 
-fn is_blocked(pose: Pose, beads: [Bead], obstacles: Obstacles) -> Bool {
-  beads.any(bead => bead.pose.overlaps(pose)) or obstacles.block(pose)
-}
-
-fn Strings.can_repeat(self, beads: [Bead], end: End, obstacles: Obstacles) -> Bool {
-  for first, bead in beads {
-    if end.echoes(bead.after, beads.size)
-        and @give_back_a_patch(beads[first..])
-        and repeats_are_clear(beads, first, end, obstacles) {
-      return true
-    }
-  }
-
-  false
-}
-
-// Whether these beads can be of such kinds that they end with the very patch that they joined.
-fn Strings.give_back_a_patch(self, beads: [Bead]) -> Bool {
-  each_patch.any(patch => {
-    var offered = patch & beads[0].after.patches
-    for bead in beads { offered = @links[bead.link].offers_after(offered) }
-    (offered & patch) != 0
-  })
+// Adds the link's tile if it would fit and offer a wanted patch, and returns the string's new end.
+fn Search.add_bead(edit self, end: End, link: Link, wanted: Patches) -> End? {
+  if wanted == 0 { return none }
+  patches = link.offers_after(end.patches) & wanted
+  if patches == 0 { return none }
+  piece = end.piece.neighbor(end.edge, link.form, link.entry)
+  pose = Pose.of(piece)
+  if not @try_to_lay(pose) { return none }
+  @beads.push(pose)
+  End { piece, edge: link.exit, patches, bend: end.bend + link.bend }
 }
 
 // Two repeats lie as the original and an earlier repeat do, so they needn't be compared.
-fn repeats_are_clear(beads: [Bead], first: Size, end: End, obstacles: Obstacles) -> Bool {
-  step = end.middle().minus(beads[first].after.middle()).to_vec()
+fn Search.can_repeat(edit self, stretch: Stretch, end: End) -> Bool {
+  // The longest strings are only needed where the last tile is itself a repeat.
+  if @beads.size == longest_string and end.piece.form != stretch.after.piece.form { return false }
+  step = end.middle().minus(stretch.after.middle()).to_vec()
 
   // Once a repeat has gone this far, it's past everything. If the step is too short to get there
   // soon, the first repeat lands on its original.
-  far = 2.0 * max(obstacles.radius, radius_of(beads.map(bead => bead.pose))) + touching_distance
+  far = 2.0 * max(@obstacles.radius, radius_of(@beads)) + touching_distance
   var shift = step
   while shift.length() <= far {
-    for bead in beads[first..] {
-      if is_blocked(Pose { ..bead.pose, at: bead.pose.at + shift }, beads, obstacles) {
-        return false
-      }
+    for at in stretch.first..@beads.size {
+      if not @try_to_lay(Pose { ..@beads[at], at: @beads[at].at + shift }) { return false }
     }
 
     shift += step

@@ -5,7 +5,7 @@ import ./layout { Layout }
 import ./patch { key, lock }
 import ./point { Point, steps_per_edge }
 import ./puzzles { Puzzle }
-import ./recipes { Recipe }
+import ./recipes { Recipe, surprise }
 import ./samples { grown, lone, newcomers, overlap, scatter_patches, wide_arc, wide_ring, within }
 
 fn endless_kinds(design: Design) -> List<Bool> {
@@ -88,6 +88,28 @@ test "a ring that's open by a crack is soon judged, and one with a wide gap is e
   expect within(10ms, () => strings.is_endless(wide_arc(33)))
 }
 
+test "no build of a first try or a recipe loses its mark, even with a fifth of the tries" {
+  set_time_limit(300s)
+  design = each(Puzzle.all.map(one => one.first_try()) + Recipe.all.map(one => one.design()))
+  strings = Strings(design)
+  var rng = random.new(1)
+  for round in 0..120 {
+    tiles = Layout.of(grown(2 + round % 30, design, edit rng), design).tiles(design)
+    starts = free_sites(tiles, design)
+    is_endless = strings.run_on(starts, tiles, Int.max_value())
+    expect strings.is_endless(tiles) == is_endless
+    expect strings.run_on(starts, tiles, tries_per_tile * tiles.size / 5) == is_endless
+  }
+}
+
+test "a search that gives up at any point finds no way out of a room" {
+  design = Design { kinds: bare_and_lock + bushy }
+  (strings, room) = (Strings(design), squares(["##|##", "#   #", "#   #", "#   #", "#####"]))
+  for tries in 0..300 {
+    expect not strings.run_on(free_sites(room, design), room, tries)
+  }
+}
+
 fn is_shifted_twin(one: Tile, other: Tile, design: Design) -> Bool {
   patches = design.kinds[one.kind].patches
   one.kind == other.kind and List.filled_by(patches.size, edge => edge).all(edge => {
@@ -153,4 +175,12 @@ test "all that the model finds with six tiles is found, and nothing that it can'
   }
 
   expect answers.count(answer => answer) > 200 and answers.count(answer => not answer) > 200
+}
+
+test "a loose tile that takes a seventh to repeat is really endless" {
+  set_time_limit(120s)
+  design = surprise(each(7, 43))
+  for kind, is_endless in endless_kinds(design) {
+    expect is_endless and model_finds(lone(kind, design), [], 7, design)
+  }
 }
