@@ -219,6 +219,102 @@ test "a press in the bath changes what's picked only if it does nothing else" {
   }
 }
 
+fn shelf_of(tab: BrowserTab) -> List<Text> {
+  tab.texts(css(".shelf :is(.total, .figures, .shape)"))
+}
+
+fn middle_of_bath(tab: BrowserTab) -> Vec {
+  box = tab.bounding_box(css("canvas"))
+  vec2(box.width, box.height) / 2.0
+}
+
+fn touch(tab: BrowserTab, finger: Int, at: Vec) {
+  tab.finger_down(css("canvas"), at.x, at.y, finger: finger)
+}
+
+fn slide(tab: BrowserTab, finger: Int, to: Vec) {
+  tab.finger_move(css("canvas"), to.x, to.y, finger: finger)
+}
+
+// Pours are seeded, so these two tabs have the same bath.
+fn solve_twice(title: Str, width: Int, height: Int, time: Duration) -> (BrowserTab, BrowserTab) {
+  (one, other) = (open_page(), open_page(browser: "second"))
+  for tab in [one, other] {
+    tab.resize(width, height)
+    tab.set_frame_rate(60)
+    pour_solution(tab, title)
+
+    // This moves the test to Chromium, which would otherwise have to go through the wait again.
+    _ = middle_of_bath(tab)
+  }
+
+  wait(time)
+  for tab in [one, other] { tab.click("Fast forward") }
+  (one, other)
+}
+
+test "a click picks the suns and does nothing else, and a flame that's held only melts them" {
+  set_time_limit(720s)
+  (tab, toolless) = solve_twice("Sun", 1280, 720, 15s)
+  for one in [tab, toolless] {
+    for control in ["Pause", css(".verdict-finished .shape"), "Light everything", "Move the view"] {
+      one.click(control)
+    }
+  }
+
+  wait(3s)
+  for one in [tab, toolless] { one.click("Pause") }
+  for tool in ["Melt a spot", "Stir", "Chill a spot"] {
+    tab.click(tool)
+    for one in [tab, toolless] {
+      one.hover(css("canvas"))
+      one.pointer_down()
+    }
+
+    wait(120ms)
+    for one in [tab, toolless] { one.pointer_up() }
+    if tool == "Melt a spot" {
+      expect tab.texts(css(".caption span")) == ["Exactly the target"]
+    }
+
+    wait(1s)
+    expect shelf_of(tab) == shelf_of(toolless)
+    expect tab.texts(css(".caption")) == toolless.texts(css(".caption"))
+  }
+
+  if tab.count(css(".caption")) == 1 { tab.click("Light everything") }
+  tab.click("Melt a spot")
+  press_for(tab, 2s)
+  expect copies_in(tab, :finished) < copies_in(toolless, :finished) - 5
+  expect tab.count(css(".caption")) == 0
+}
+
+test "a pinch with the flame only zooms, and the next lone finger melts snowflakes" {
+  set_time_limit(720s)
+  (tab, untouched) = solve_twice("Snowflake", 390, 800, 30s)
+  for one in [tab, untouched] { one.click("Show all") }
+  wait(3s)
+  tab.click("Melt a spot")
+  expect tab.is_disabled("Zoom out") and copies_in(tab, :finished) > 40
+  (middle, aside) = (middle_of_bath(tab), vec2(20.0, 0.0))
+  touch(tab, 1, middle - aside)
+  wait(50ms)
+  touch(tab, 2, middle + aside)
+  slide(tab, 1, middle - aside * 2.0)
+  slide(tab, 2, middle + aside * 2.0)
+  tab.finger_up(finger: 1)
+  slide(tab, 2, middle)
+  wait(1s)
+  tab.finger_up(finger: 2)
+  wait(2s)
+  expect tab.is_enabled("Zoom out") and tab.count(css(".caption")) == 0
+  expect shelf_of(tab) == shelf_of(untouched)
+
+  touch(tab, 1, middle)
+  wait(2s)
+  expect copies_in(tab, :finished) < copies_in(untouched, :finished)
+}
+
 test "a hint offers a solution, which Undo takes back" {
   tab = open_page()
   choose(tab, "Sun")
