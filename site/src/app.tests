@@ -1,5 +1,6 @@
 import json
 import math { tau }
+import random { Rng }
 import test_tabs { BoundingBox, BrowserTab, TestColor, becomes_true, css, open_blank_tab, wait }
 import vectors { vec2 }
 import ./rules/design { Design, Kind }
@@ -313,6 +314,53 @@ test "a pinch with the flame only zooms, and the next lone finger melts snowflak
   touch(tab, 1, middle)
   wait(2s)
   expect copies_in(tab, :finished) < copies_in(untouched, :finished)
+}
+
+// The first finger is soon lifted or joined, and then any number come and go until none is left.
+fn tap_or_pinch(tabs: [BrowserTab], edit rng: Rng) {
+  middle = middle_of_bath(tabs[0])
+  for tab in tabs { touch(tab, 1, middle) }
+  wait(100ms * rng.below(4))
+  for tab in tabs { slide(tab, 1, middle + vec2(5.0, 0.0)) }
+  var down: List<Int> = [1]
+  if rng.below(3) > 0 {
+    for step in 0..8 {
+      finger = if step == 0 { 2 } else { 1 + rng.below(3) }
+      at = middle + vec2(F64(finger * 40 - 80), F64(rng.below(80)))
+      is_lifted = down.has(finger) and down.size > 1 and rng.below(3) > 0
+      for tab in tabs {
+        if is_lifted {
+          tab.finger_up(finger: finger)
+        } else if down.has(finger) {
+          slide(tab, finger, at)
+        } else {
+          touch(tab, finger, at)
+        }
+      }
+
+      if is_lifted { down.retain(other => other != finger) } else { down.push_unique(finger) }
+      wait(200ms * rng.below(3))
+    }
+  }
+
+  for tab in tabs {
+    for finger in down { tab.finger_up(finger: finger) }
+  }
+}
+
+test "any tap or pinch leaves the bath on its course, whichever tool is chosen" {
+  set_time_limit(300s)
+  tool = each("Stir", "Melt a spot", "Chill a spot")
+  (tab, toolless) = (open_page(), open_page(browser: "second"))
+  tab.click(tool)
+  toolless.click("Move the view")
+  wait(2s)
+  var rng = random.new(tool.size)
+  for _ in 0..10 {
+    tap_or_pinch([tab, toolless], edit rng)
+    wait(400ms)
+    expect shelf_of(tab) == shelf_of(toolless)
+  }
 }
 
 test "a hint offers a solution, which Undo takes back" {
