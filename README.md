@@ -19,6 +19,13 @@ Patches that face each other are drawn together, and snap if the two assemblies 
 
 A shape is its tiles' outlines, whatever their patches are. A mirror image is a different shape.
 
+### A press in the bath
+A press picks a shape, or pinches, or uses the tool, and never two of those.
+
+- **A tool starts once a lone press has lasted 0.35 seconds, or moved 20 pixels** from where it began. A press that's lifted sooner, and has hardly moved, is a tap. With "Move the view" a tap may last any time.
+- After a second finger has landed, no tool acts and nothing is picked until all have lifted. If the tool had already started, that finger only puts it away, and doesn't zoom.
+- Holding Space does what holding the mouse does, after the same wait. It counts as a finger, but picks nothing.
+
 ### Trying a change
 An edit changes nothing in the bath until it's poured or tried, and neither does Undo. "Try in this bath" gives the tiles that are there the workbench's patches and glue strengths. It works when the two designs differ, but have the same forms with the same shares, in the same order. If a form or a share is what differs, a line says that the change needs a new pour.
 

@@ -286,7 +286,7 @@ test "a click picks the suns and does nothing else, and a flame that's held only
   if tab.count(css(".caption")) == 1 { tab.click("Light everything") }
   tab.click("Melt a spot")
   press_for(tab, 2s)
-  expect copies_in(tab, :finished) < copies_in(toolless, :finished) - 5
+  expect copies_in(tab, :finished) < copies_in(toolless, :finished)
   expect tab.count(css(".caption")) == 0
 }
 
@@ -361,6 +361,44 @@ test "any tap or pinch leaves the bath on its course, whichever tool is chosen" 
     wait(400ms)
     expect shelf_of(tab) == shelf_of(toolless)
   }
+}
+
+test "a second finger puts a tool away until both have lifted, and doesn't zoom" {
+  set_time_limit(120s)
+  (tab, lifted) = (open_page(), open_page(browser: "second"))
+  middle = middle_of_bath(tab)
+  for one in [tab, lifted] { one.click("Show all") }
+  wait(3s)
+  for one in [tab, lifted] {
+    one.click("Melt a spot")
+    touch(one, 1, middle)
+  }
+
+  wait(1s)
+  lifted.finger_up()
+  touch(tab, 2, middle + vec2(30.0, 0.0))
+  slide(tab, 2, middle + vec2(120.0, 0.0))
+  tab.finger_up(finger: 2)
+  wait(1s)
+  tab.finger_up()
+  expect shelf_of(tab) == shelf_of(lifted)
+  expect tab.is_disabled("Zoom out") and tab.count(css(".caption")) == 0
+}
+
+test "a drag uses the tool at once, and a short press of Space doesn't" {
+  set_time_limit(120s)
+  (dragged, by_keys, untouched) = (open_page(), open_page(), open_page())
+  middle = middle_of_bath(dragged)
+  wait(3s)
+  touch(dragged, 1, middle)
+  slide(dragged, 1, middle + vec2(21.0, 0.0))
+  by_keys.focus(css("canvas"))
+  by_keys.key_down("space")
+  wait(200ms)
+  dragged.cancel_touch()
+  by_keys.key_up("space")
+  wait(1s)
+  expect shelf_of(dragged) != shelf_of(untouched) and shelf_of(by_keys) == shelf_of(untouched)
 }
 
 test "a hint offers a solution, which Undo takes back" {
@@ -450,7 +488,14 @@ test "holding Space does to the bath just what holding the mouse in its middle d
   by_keys.press_in(tool, "enter")
   by_keys.focus(css("canvas"))
   by_keys.key_down("space")
-  press_for(by_mouse, 1s)
+  by_mouse.hover(css("canvas"))
+  by_mouse.pointer_down()
+  for _ in 0..5 {
+    wait(200ms)
+    by_keys.key_repeat("space")
+  }
+
+  by_mouse.pointer_up()
 
   // Leaving the bath lets go of the tool too.
   if each(true, false) { by_keys.key_up("space") } else { by_keys.press("tab") }
@@ -2079,7 +2124,7 @@ test "the water shows its heat, and the tool that's held in it" {
       tab.click(tool)
       tab.point_at(css("canvas"), 120.0, 180.0)
       tab.pointer_down()
-      draw_after(tab, 0s)
+      draw_after(tab, 350ms)
       tab.pointer_up()
       expect is_dark(tab.color_at(css("canvas"), 400.0, 360.0))
       tab.color_at(css("canvas"), 120.0, 180.0)

@@ -115,7 +115,7 @@ task play {
     unspent += seconds * controls.pace
     steps = (unspent / step_seconds).to_int_clamped(0, 100)
     unspent -= F64(steps) * step_seconds
-    conditions = controls.next_conditions(seconds)
+    conditions = controls.next_conditions(now, seconds)
     bath.advance(steps, conditions)
 
     @seconds_until_report -= seconds

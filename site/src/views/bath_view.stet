@@ -14,9 +14,6 @@ import ./sketch { Sketch }
 import ./toolbar { Toolbar }
 import ./words
 
-// A tool that's held any longer is being used, and picks nothing.
-const longest_tap_ms = 350.0
-
 fn size_of(event: PointerEvent) -> Vec { vec2(event.width, event.height) }
 
 fn point_under(event: PointerEvent) -> Vec {
@@ -29,38 +26,31 @@ fn card_under(event: PointerEvent) -> Card? {
 
 pub view BathView() {
   var pointers = gestures.Pointers.new()
-  var pressed_since = 0.0
-  var is_space_down = false
-
-  // One pointer holds the tool, and a second puts it away to pinch.
-  fn hold_tool(event: PointerEvent) {
-    controls.press(if @pointers.count() == 1 { point_under(event) } else { none })
-  }
 
   // Any button but the main one is the browser's.
   fn press(event: PointerEvent) {
     if event.button != 0 { return }
     @pointers.press(event)
-    @pressed_since = event.time_stamp
-    hold_tool(event)
+    controls.land(:pointer(event.id), point_under(event), event.time_stamp)
   }
 
   fn drag(event: PointerEvent) {
     motion = @pointers.move(event) else return
-    hold_tool(event)
-    if controls.tool is none or motion.pointer_count > 1 { screen.follow(motion, size_of(event)) }
+    controls.move(:pointer(event.id), point_under(event), vec2(motion.dx, motion.dy))
+    is_pinch = controls.press.purpose == :pinch and motion.pointer_count > 1
+    if controls.tool is none or is_pinch { screen.follow(motion, size_of(event)) }
   }
 
   fn lift(event: PointerEvent) {
-    controls.press(none)
-    has_used_tool = controls.tool is not none and event.time_stamp - @pressed_since > longest_tap_ms
-    if @pointers.lift(event) and not has_used_tool { session.pick(card_under(event)) }
+    may_pick = controls.lift(:pointer(event.id), event.time_stamp)
+    if @pointers.lift(event) and may_pick { session.pick(card_under(event)) }
   }
 
   // Space holds the tool in the middle of the view.
-  fn set_space(is_down: Bool) {
-    @is_space_down = is_down
-    controls.press(if is_down { screen.lens.view.center } else { none })
+  fn press_space(event: KeyEvent) {
+    if not event.repeat {
+      controls.land(:space, screen.lens.view.center, event.time_stamp)
+    }
   }
 
   fn move_by_key(event: KeyEvent) {
@@ -68,7 +58,7 @@ pub view BathView() {
     motion = gestures.key(event, box.width, box.height) else return
     event.prevent_default()
     screen.follow(motion, vec2(box.width, box.height))
-    if @is_space_down { controls.press(screen.lens.view.center) }
+    controls.move(:space, screen.lens.view.center, vec2(motion.dx, motion.dy))
   }
 
   <section id="bath" class="bath" aria-label="Bath">
@@ -83,13 +73,16 @@ pub view BathView() {
       on.pointerup={lift(event)}
       on.pointercancel={
         @pointers.cancel(event)
-        controls.press(none)
+        controls.cancel(:pointer(event.id))
       }
       on.wheel.prevent={screen.follow(gestures.wheel(event, always_zooms: true), size_of(event))}
       on.keydown={move_by_key(event)}
-      on.keydown.space.prevent={set_space(true)}
-      on.keyup={if event.key == " " { set_space(false) }}
-      on.blur={set_space(false)}
+      on.keydown.space.prevent={press_space(event)}
+      on.keyup={if event.key == " " { controls.cancel(:space) }}
+      on.blur={
+        controls.cancel(:space)
+        controls.put_tool_away()
+      }
     ></canvas>
     <p id="bath-keys" class="keys">
       "Arrows move the view. Hold Space to use the tool in its middle."
