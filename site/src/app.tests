@@ -793,6 +793,25 @@ test "the arcs of the ring's first try are endless, and its rings and dead ends 
   }
 }
 
+const missed_line = "A shape without ∞ may still be endless."
+
+// A string of nine of these can be repeated, which is more than the page looks for.
+const slow_to_repeat = Design {
+  kinds: [
+    Kind(:triangle, [key(:red), lock(:red), key(:yellow)]),
+    Kind(:square, [none, lock(:yellow), key(:red)]),
+  ],
+}
+
+test "the shelf of a design that's endless beyond the search doesn't say that it stops" {
+  set_time_limit(120s)
+  tab = open_with_design(:free, slow_to_repeat)
+  wait(15s)
+  expect tab.texts(css(".endless-tiles"))
+    == List.filled(tab.count(css(".shelf h3")), "0 found endless")
+  expect tab.is_visible(missed_line)
+}
+
 test "colors that run in a cycle are marked as endless from the start" {
   set_time_limit(300s)
   tab = open_with_design(:free, color_cycle)
