@@ -812,6 +812,31 @@ test "the shelf of a design that's endless beyond the search doesn't say that it
   expect tab.is_visible(missed_line)
 }
 
+// The ring's first try has the longest headings and figures, and a section that can be unfolded.
+test "every count of endless tiles says that they were found, and no heading is cut off" {
+  set_time_limit(300s)
+  (width, height) = each((1280, 720), (390, 800))
+  title = each("Ring", "Sun", "Free play")
+  tab = open_page()
+  tab.resize(width, height)
+  expect tab.texts(css(".figures")) == ["2,400 tiles · 2,400 found endless"]
+  choose(tab, title)
+  for second in 0..8 {
+    if second == 6 { unfold(tab, ".verdict-chain") }
+    shelf = tab.texts(css(".shelf"))[0].replace(missed_line, "").replace("found endless", "")
+    expect tab.is_visible(missed_line) and not shelf.contains("endless")
+    expect not tab.overflows_horizontally(css(".shelf, .shelf header"))
+    headers = tab.bounding_boxes(css(".shelf section header"))
+    for at, figures in tab.bounding_boxes(css(".figures")) {
+      heading = tab.bounding_boxes(css(".shelf h3"))[at]
+      expect is_within(figures, headers[at]) and is_within(heading, headers[at])
+      expect not figures.overlaps(heading)
+    }
+
+    wait(1s)
+  }
+}
+
 test "colors that run in a cycle are marked as endless from the start" {
   set_time_limit(300s)
   tab = open_with_design(:free, color_cycle)
