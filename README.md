@@ -56,9 +56,9 @@ Both go by the design that was poured, and suppose tiles enough of every kind, t
 
 A copy **can be finished** if adding tiles one at a time, each by a matching free patch, can make it exactly the target. If no single tile of any kind can be, a line at the top of the shelf says that the design can never make the target. Free play has no such line.
 
-A copy is **endless** if tiles could be added to it for ever with no overlap. A card that has such a copy is marked ∞, whatever its verdict, and each section says how many of its tiles are in endless copies.
+A copy is **endless** if tiles could be added to it for ever with no overlap. A card that has such a copy is marked ∞, whatever its verdict, and each section says how many of its tiles have been "found endless".
 
-The page finds a copy to be endless if a string of up to six tiles can be added at a free patch, and its last tile or last several can then be repeated in a straight line for ever, clear of the string and of the copy's own tiles. It also finds some that need a seventh. **It misses any other,** such as one that takes longer to get clear or to repeat, so a card without ∞ may still be endless, and a section's figure may be too low.
+The page finds a copy to be endless if a string of up to six tiles can be added at a free patch, and its last tile or last several can then be repeated in a straight line for ever, clear of the string and of the copy's own tiles. It also finds some that need a seventh. **It misses any other,** such as one that takes longer to get clear or to repeat, so a card without ∞ may still be endless, and a section's figure may be too low. A line on the shelf says so.
 
 So that no design can hold up the page, the search has one limit: **it gives up on a build once it has tried to lay fifty tiles for each tile in that build,** counting the repeats. That build then has no ∞. A loose tile is always searched in full, and no mark comes late.
 

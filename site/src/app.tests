@@ -788,7 +788,7 @@ test "the arcs of the ring's first try are endless, and its rings and dead ends 
   expect tab.texts(css(".verdict-promising .endless-tiles")).flat_map(numbers_in)
     == tab.texts(css(".verdict-promising .tiles")).flat_map(numbers_in)
   for verdict in ["finished", "dead_end"] {
-    expect tab.texts(css(".verdict-{verdict} .endless-tiles")) == ["0 endless"]
+    expect tab.texts(css(".verdict-{verdict} .endless-tiles")) == ["0 found endless"]
     expect tab.count(css(".verdict-{verdict} .endless")) == 0
   }
 }
@@ -812,7 +812,6 @@ test "the shelf of a design that's endless beyond the search doesn't say that it
   expect tab.is_visible(missed_line)
 }
 
-// The ring's first try has the longest headings and figures, and a section that can be unfolded.
 test "every count of endless tiles says that they were found, and no heading is cut off" {
   set_time_limit(300s)
   (width, height) = each((1280, 720), (390, 800))

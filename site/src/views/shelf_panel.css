@@ -1,12 +1,14 @@
 .shelf { grid-area: shelf; border-left: 1px solid var(--line); }
 header { display: flex; align-items: baseline; justify-content: space-between; gap: 0.5rem; }
-.total, .figures { color: var(--faint); font-size: 0.8rem; }
+.total, .figures, .may-miss { color: var(--faint); font-size: 0.8rem; }
+.may-miss { margin: 0; }
 
 .hopeless { margin: 0; padding: 0.4rem 0.6rem; border-left: 3px solid #ffa45c; border-radius: 4px; background: var(--raised); }
 
 h3 { font-size: 0.85rem; color: var(--verdict); white-space: nowrap; }
-.link { font-size: 0.75rem; white-space: nowrap; }
-.figures { text-align: right; white-space: nowrap; }
+.link { font-size: 0.75rem; white-space: normal; }
+.figures { text-align: right; }
+.tiles, .endless-tiles { white-space: nowrap; }
 
 /* Beside "Show fewer" they always take two lines, so that no card moves as they change. */
 .link + .figures { display: grid; line-height: 1.2; }

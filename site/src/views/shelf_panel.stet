@@ -33,6 +33,7 @@ pub view ShelfPanel() {
       <p class="hopeless" role="alert">"This design can never make the target."</p>
     }
     <Trend/>
+    <p class="may-miss">"A shape without ∞ may still be endless."</p>
     for section in session.latest.sections {
       if not section.cards.is_empty() { <Row section={section}/> }
     }
@@ -62,7 +63,7 @@ view Row(section: Section) {
       <span class="figures">
         <span class="tiles">{section.tiles().with_noun("tile", "tiles")}</span>
         <span class="dot">" · "</span>
-        <span class="endless-tiles">"{section.endless_tiles().with_commas()} endless"</span>
+        <span class="endless-tiles">"{section.endless_tiles().with_commas()} found endless"</span>
       </span>
     </header>
     <div class="cards">
