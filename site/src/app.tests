@@ -175,6 +175,35 @@ fn open_over_a_triangle() -> BrowserTab {
   tab
 }
 
+fn zoom_in_on_a_triangle(has_gpu: Bool = false) -> BrowserTab {
+  tab = open_page(has_gpu: has_gpu)
+  tab.resize(1280, 720)
+  wait(1500ms)
+  for control in ["Pause", "160 copies of 1 tile, endless", "Light everything"] {
+    tab.click(control)
+  }
+
+  wait(3s)
+  while tab.is_enabled("Zoom in") { tab.click("Zoom in") }
+  wait(4s)
+  tab
+}
+
+// What the caption says after a click at this pixel of the bath.
+fn picked_at(tab: BrowserTab, pixel: Vec) -> List<Text> {
+  tab.point_at(css("canvas"), pixel.x, pixel.y)
+  tab.pointer_down()
+  tab.pointer_up()
+  tab.texts(css(".caption b"))
+}
+
+test "a click inside a hexagon's corner picks the hexagons, though a triangle's center is nearer" {
+  set_time_limit(120s)
+  tab = zoom_in_on_a_triangle()
+  expect picked_at(tab, vec2(276.0, 317.0)) == ["1,920 copies of 1 tile"]
+  expect picked_at(tab, middle_of_bath(tab)) == ["160 copies of 1 tile"]
+}
+
 fn press_for(tab: BrowserTab, time: Duration) {
   tab.hover(css("canvas"))
   tab.pointer_down()
