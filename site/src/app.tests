@@ -204,6 +204,24 @@ test "a click inside a hexagon's corner picks the hexagons, though a triangle's 
   expect picked_at(tab, middle_of_bath(tab)) == ["160 copies of 1 tile"]
 }
 
+test "a tap picks what a tile is part of now, however lately it has joined" {
+  set_time_limit(120s)
+  tab = open_page()
+  middle = middle_of_bath(tab)
+  wait(2s)
+  tab.click("Fast forward")
+  wait(each(500ms, 600ms))
+  tab.click("Pause")
+
+  // This stops the camera's glide.
+  tab.press_in(css("canvas"), "+")
+  pixels = List.filled_by(24, step => middle + vec2(F64(step - 12) * 15.0, 60.0))
+  at_once = pixels.map(pixel => picked_at(tab, pixel))
+  wait(1s)
+  expect pixels.map(pixel => picked_at(tab, pixel)) == at_once
+  expect at_once.any(caption => caption.any(text => text.ends_with("tiles")))
+}
+
 fn press_for(tab: BrowserTab, time: Duration) {
   tab.hover(css("canvas"))
   tab.pointer_down()
@@ -2119,6 +2137,31 @@ test "a paused hexagon shows three more notches once they're tried, and not befo
 fn notches_around(tab: BrowserTab) -> Int {
   dark = colors_around(tab, 0.78 / 8.0).map(is_dark)
   List.filled_by(36, step => Int(dark[step] and not dark[(step + 1) % 36])).sum()
+}
+
+// The card of the loose tiles that have this color, which is none for water or a patch.
+fn card_colored(color: TestColor) -> Text? {
+  if is_dark(color) { return none }
+  if color.g > color.b > color.r + 60 { return "1,920 copies of 1 tile" }
+  if color.b > color.g + 35 and color.g > color.r > 90 { return "320 copies of 1 tile" }
+  if color.r > color.g + 35 and color.g > color.b { return "160 copies of 1 tile" }
+  none
+}
+
+test "wherever a tile is drawn, a tap picks that tile's shape" {
+  set_time_limit(720s)
+  tab = zoom_in_on_a_triangle(has_gpu: true)
+  draw_after(tab, 0s)
+  middle = middle_of_bath(tab)
+  var drawn = List<(Vec, Text)>()
+  for step in 0..240 {
+    pixel = middle + heading(F64(step) * 2.4) * (30.0 + F64(step) * 0.4)
+    card = card_colored(tab.color_at(css("canvas"), pixel.x, pixel.y)) else continue
+    drawn.push((pixel, card))
+  }
+
+  for (pixel, card) in drawn { expect picked_at(tab, pixel) == [card] }
+  expect drawn.size > 40
 }
 
 test "picking a shape dims the others" {
