@@ -23,6 +23,7 @@ A shape is its tiles' outlines, whatever their patches are. A mirror image is a 
 A press picks a shape, or pinches, or uses the tool, and never two of those.
 
 - **A tool starts once a lone press has lasted 0.35 seconds, or moved 20 pixels** from where it began. A press that's lifted sooner, and has hardly moved, is a tap. With "Move the view" a tap may last any time.
+- A tap inside a tile's outline, as it's drawn with its keys and locks, picks the shape that the tile is part of now. Where tiles overlap, it's the one on top. In open water it's the tile whose center is nearest, if that's within 1.2 edges, and otherwise nothing stays picked.
 - After a second finger has landed, no tool acts and nothing is picked until all have lifted. If the tool had already started, that finger only puts it away, and doesn't zoom.
 - Holding Space does what holding the mouse does, after the same wait. It counts as a finger, but picks nothing.
 

@@ -43,10 +43,10 @@ fn edge_look(kind: Kind, edge: Edge) -> EdgeLook {
 }
 
 // The quad reaches past the corners, to leave room for keys and for a smooth edge.
-fn Looks.reach(self, tile: TileSprite) -> F32 { @kinds.items()[tile.kind].radius + 0.2 }
+fn KindLook.reach(self) -> F32 { @radius + 0.2 }
 
-pub fn Looks.quad(self, tile: TileSprite) -> Quad {
-  across = tile.facing * (@reach(tile) * (1 + tile.height * tile.height * 2.5))
+fn KindLook.quad(self, tile: TileSprite) -> Quad {
+  across = tile.facing * (@reach() * (1 + tile.height * tile.height * 2.5))
   Quad {
     center: tile.at * (1 - tile.height * tile.height * 0.3),
     across,
@@ -54,15 +54,16 @@ pub fn Looks.quad(self, tile: TileSprite) -> Quad {
   }
 }
 
-// `blur` is the size of a pixel, in edges.
-pub fn Looks.color_at(self, tile: TileSprite, uv: Vec2, blur: F32) -> Rgba {
-  look = @kinds.items()[tile.kind]
-  at = (uv * 2 - 1) * @reach(tile)
+pub fn Looks.quad(self, tile: TileSprite) -> Quad { @kinds.items()[tile.kind].quad(tile) }
 
-  // These are signed distances, which are negative inside.
+// What's at one point of a tile. `outline` and `polygon` are signed distances, which are negative
+// inside, and only the first follows the keys and locks.
+data Surface { outline: F32, polygon: F32, nearest_normal: Vec2, paint: Rgba }
+
+fn KindLook.surface_at(self, at: Vec2, blur: F32) -> Surface {
   var polygon: F32 = -9, knobs: F32 = 9, notches: F32 = 9
   var nearest_normal = Vec2.zero(), paint = transparent
-  for edge in look.edges {
+  for edge in @edges {
     (out, along) = ((at - edge.middle).dot(edge.normal), (at - edge.middle).cross(edge.normal))
     if out > polygon { (polygon, nearest_normal) = (out, edge.normal) }
     if edge.is_key or edge.is_lock {
@@ -75,10 +76,30 @@ pub fn Looks.color_at(self, tile: TileSprite, uv: Vec2, blur: F32) -> Rgba {
     }
   }
 
-  outline = max(min(polygon + 0.015, knobs), -notches)
+  Surface { outline: max(min(polygon + 0.015, knobs), -notches), polygon, nearest_normal, paint }
+}
+
+// `blur` is the size of a pixel, in edges.
+pub fn Looks.color_at(self, tile: TileSprite, uv: Vec2, blur: F32) -> Rgba {
+  look = @kinds.items()[tile.kind]
+  at = (uv * 2 - 1) * look.reach()
+  Surface { outline, polygon, nearest_normal, paint } = look.surface_at(at, blur)
   tint = look.color.mix(gold, tile.gold * 0.92) + white * flash(tile)
   color = glass(tint, tile, at, -polygon, nearest_normal, blur).mix(paint.rgb(), paint.a)
   color.with_alpha(smoothstep(blur, -blur, outline * 1.5) * opacity(tile))
+}
+
+// The tile that's drawn at this point. Later ones are drawn on top.
+pub fn tile_at(point: Vec2, sprites: [TileSprite], design: Design) -> Size? {
+  looks = design.kinds.map(kind_look)
+  sprites.find_last_where(tile => opacity(tile) > 0 and looks[tile.kind].covers(tile, point))
+}
+
+fn KindLook.covers(self, tile: TileSprite, point: Vec2) -> Bool {
+  Quad { center, across, down } = @quad(tile)
+  offset = point - center
+  at = vec2(offset.dot(across), offset.dot(down)) * (@reach() / across.length_squared())
+  @surface_at(at, 1).outline <= 0
 }
 
 fn opacity(tile: TileSprite) -> F32 { (1 - tile.height) * (1 - tile.dim * 0.9) }

@@ -17,6 +17,7 @@ var canvas: HTMLCanvasElement? = none
 pub var has_gpu: Bool? = none
 pub var lens = Camera(0.0)
 var shown_tiles = List<TileSprite>()
+var shown_design: Design? = none
 
 pub fn attach(element: HTMLCanvasElement) { @canvas = element }
 
@@ -25,7 +26,9 @@ pub fn glide(seconds: F64) { @lens.glide(seconds) }
 pub fn zoom(scale: F64) { @lens.zoom(scale) }
 pub fn follow(motion: Motion, size: Vec) { @lens.follow(motion, size) }
 
+// In open water, a tile that's close by will do.
 pub fn tile_at(point: Vec) -> Size? {
+  if tiles.tile_at(point.to_f32(), @shown_tiles, try @shown_design) is some(tile) { return tile }
   nearest = try @shown_tiles.find_min_by(tile => (tile.at.to_f64() - point).length())
   if (place_of(nearest) - point).length() < 1.2 { nearest } else { none }
 }
@@ -34,7 +37,7 @@ pub fn tile_at(point: Vec) -> Size? {
 pub fn look_at(assemblies: [Assembly]) {
   if @shown_tiles.is_empty() { return }
   here = @lens.view.center
-  nearest = assemblies.min_by(tiles => (place_of(tiles[0]) - here).length()) else return
+  nearest = assemblies.min_by(assembly => (place_of(assembly[0]) - here).length()) else return
   box = Bounds.of(nearest.map(tile => place_of(tile)))
   @lens.aim(View { center: box.center(), span: max(box.size().length() * 1.2, usual_span) })
 }
@@ -63,4 +66,5 @@ pub fn draw(take scene: Scene, design: Design) {
   }
 
   @shown_tiles = take scene.tiles
+  @shown_design = design
 }
