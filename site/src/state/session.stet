@@ -50,13 +50,16 @@ pub live can_try = workbench.draft != @poured and not @needs_pour
 // Pours are numbered, and each one's number seeds its randomness.
 var pour_number = 1
 
-// Only the task below can reach the bath, so a design that she tries is left here for it.
+// Only the task below can reach the bath, so a design that she tries is left here for it, and so is
+// a tile that she taps.
 var to_try: Design? = none
+var tapped: Size? = none
 
 pub fn pour() {
   @poured = workbench.draft
   @pour_number += 1
   @to_try = none
+  @tapped = none
   pick(none)
   @trend.clear()
   controls.set_paused(false)
@@ -89,6 +92,10 @@ pub fn pick(card: Card?) {
   // A closer look that goes from under the pointer never hears it leave.
   @is_pointer_on_builds = false
   choose(none)
+}
+
+pub fn pick_tile(tile: Size?) {
+  if tile is none { pick(none) } else { @tapped = tile }
 }
 
 pub fn choose(layout: Layout?) {
@@ -134,11 +141,12 @@ task watch_frames {
   loop { @due_frame = await Window.next_frame() }
 }
 
-// Waits for a frame. A design that she tries meanwhile doesn't have to wait for it.
+// Waits for a frame. A try or a tap that comes meanwhile doesn't have to wait for it.
 fn next_frame(edit bath: Lab) -> F64 {
   loop {
-    await until @due_frame is not none or @to_try is not none
+    await until @due_frame is not none or @to_try is not none or @tapped is not none
     if @to_try.take() is some(design) { redesign(edit bath, design) }
+    if @tapped.take() is some(tile) { pick_shape_of(edit bath, tile) }
     if @due_frame.take() is some(now) { return now }
   }
 }
@@ -149,6 +157,12 @@ fn redesign(edit bath: Lab, design: Design) {
   @is_hopeless = bath.is_hopeless()
   @chosen = none
   take_stock(edit bath)
+}
+
+// The tile may have joined or left an assembly since the last report.
+fn pick_shape_of(edit bath: Lab, tile: Size) {
+  take_stock(edit bath)
+  pick(@latest.card_with(tile))
 }
 
 // Only these reports go in the chart, so trying a change doesn't shift it.

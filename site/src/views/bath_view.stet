@@ -20,10 +20,6 @@ fn point_under(event: PointerEvent) -> Vec {
   screen.lens.point_under(vec2(event.x, event.y), size_of(event))
 }
 
-fn card_under(event: PointerEvent) -> Card? {
-  session.latest.card_with(try screen.tile_at(point_under(event)))
-}
-
 pub view BathView() {
   var pointers = gestures.Pointers.new()
 
@@ -43,7 +39,7 @@ pub view BathView() {
 
   fn lift(event: PointerEvent) {
     may_pick = controls.lift(:pointer(event.id), event.time_stamp)
-    if @pointers.lift(event) and may_pick { session.pick(card_under(event)) }
+    if @pointers.lift(event) and may_pick { session.pick_tile(screen.tile_at(point_under(event))) }
   }
 
   // Space holds the tool in the middle of the view.
