@@ -9,7 +9,7 @@ A puzzle about things that build themselves. Put keys and locks on the edges of 
 ## What you can do
 - **Design** up to five kinds of triangle, square, diamond and hexagon. Press an edge for a key, again for a lock, and again to clear it. Set each kind's share of the pour, and make each of the five glues weak, firm or strong. Each kind shows its number, which is the one that a closer look uses.
 - **Try a change** of patches or glue in the bath that you already have, or pour afresh.
-- **Solve eight targets,** from a ring to a ladder. Each starts with a design that goes wrong, and has a hint and a solution. Finished targets turn to gold, and each third of the goal earns a star once you've changed that design. The browser keeps your designs and stars.
+- **Solve eight targets,** from a ring to a ladder. Each starts with a design that goes wrong, and has a hint and a solution. Finished targets turn to gold, and each third of the goal earns a star once you've changed that design. The browser keeps your designs and stars, but not the bath: **going to another puzzle, also by an arrow key, throws the bath away.**
 - **Work the bath.** Set its heat, stir it, or hold a flame or ice to one spot. Pause it, hurry it, or zoom with the wheel or a pinch. While the bath has the focus, the arrow keys move the view, and Space holds the tool in its middle.
 - **Read the shelf,** where "12 × 6" means twelve copies of a shape that has six tiles. Pick a shape there, or tap one in the bath, to light up all of its copies and take a closer look at its builds.
 - **Play freely,** with recipes for crystals, lace and vines, or a random design.
@@ -33,7 +33,8 @@ An edit changes nothing in the bath until it's poured or tried, and neither does
 - No tile comes, goes, moves, or changes its kind or form. The heat, the view, the chart, pause and fast forward stay as they are.
 - A join holds if its two edges still have a key and a lock of one color, even if that's a new color or they've changed sides. Any other join lets go at once, with no spark, and what it held together is then separate assemblies.
 - Trying makes no join. New patches that already lie against each other can join once the bath moves on.
-- **From then on, that design is the poured one,** wherever these rules speak of it. The picture, the shelf, the closer look and stars follow at once, also while paused. So targets that formed earlier, and still hold together, count toward its yield, even if a first try made them.
+- **From then on, that design is the poured one,** wherever these rules speak of it. The picture, the shelf, the closer look and stars follow at once, also while paused. So targets that formed earlier, and still hold together, count toward its yield.
+- **Targets that a first try made count once you try any change,** since pouring that change would earn you the same.
 - A picked shape stays picked for as long as it has a copy, and a chosen build is let go.
 - In a narrow window the page scrolls to the bath, as it does for a pour. The button keeps the focus while it's disabled, so that a second press can't pour the bath away.
 
@@ -66,6 +67,8 @@ So that no design can hold up the page, the search has one limit: **it gives up 
 ### A closer look
 Picking a shape shows its builds below the shelf. In a narrow window they're below the bath, and picking a card scrolls there. Either way, Tab reaches them after the shelf. Two copies are the same build if one can be turned and shifted until each tile lies on one of the same kind, with the same patches in the same places. Two kinds are different even if they look alike, and a join that's mending counts as made.
 
+**A growing crystal soon becomes another shape, so pause to keep it picked.**
+
 - Each build is drawn with its keys and locks, and up to twenty tiles, with each one's number in the poured design. One that's too large for the panel scrolls.
 - It gives its number of copies, and says whether it's finished, can be finished, is endless or can't grow. One that can only grow into something else says "Can't be finished", or in Free play, "Can grow". A screen reader is also told its kinds and free patches.
 - The commonest comes first, and ties keep a fixed order, which for loose tiles is by number.
@@ -86,7 +89,7 @@ A pour of a puzzle's first try, exactly as given, earns no star and sets no best
 
 Pressing "Show me a solution" marks that puzzle as seen, for good and in every tab. The stars that you had stay your own (★), and each further one there is helped (✦), whatever the design. Reading a hint costs nothing, and neither does finding the same design yourself. All stars in an older save are your own. The mark is part of the save, so it's only as safe as that is: it can be lost if the browser can't save, if another tab saves within a few milliseconds, or if an older version of the page saves over it.
 
-Each puzzle's last hundred designs are saved for Undo, so one that a solution or a recipe has replaced can be had back after a reload, or from another tab. There's no Redo.
+Each puzzle's last hundred designs are saved for Undo, so one that a solution or a recipe has replaced can be had back after a reload, or from another tab. **There's no Redo,** so a design that Undo takes back is gone.
 
 A saved design, history, yield or mark that's damaged, or a yield of over 100%, counts as none, and the rest of the save is kept. If that drops an entry, the next save sets the old text aside under "progress.replaced". A save that isn't a JSON object starts the game afresh, and is set aside under "progress.unread". A tab that's already open keeps what it had.
 
@@ -111,6 +114,9 @@ The shelf:
 - **The shelf is judged by the design that's now in the bath,** however many have been tried, and never by an answer that's out of date (lab.stet, rules/builds.stet).
 - **Verdicts follow the table above,** from what the page finds out about each copy, and so do a card's counts of the copies that can be finished and that are endless. **The findings themselves are only tested:** whether a copy can grow, can be finished, is endless, branches or is part of the target. So are a section's number of endless tiles, and the line about a design that can never work (rules/report_proofs.stet).
 
+A press:
+- **What a press is for is settled once, until all of its fingers have lifted.** Only a lone finger uses the tool, and a press may pick only if it has neither started the tool nor had a second finger. When the tool starts, and that the page obeys the press, are only tested (rules/press.stet).
+
 Stars and Undo:
 - **Each third of the goal earns a star.** Recording a yield never takes a star away, or changes another puzzle's (rules/puzzles.stet, rules/yields.stet).
 - **No yield counts while the design in the bath is the unchanged first try,** and any other design's does. Targets that the first try made can still earn stars, once a change is tried in that bath (rules/progress.stet).
@@ -131,7 +137,8 @@ A design has one to five kinds, shares from 1 to 12, an item for each edge and a
 ### Only tested
 - The shelf's shapes, builds and verdicts agree with a slow model that goes by the corners floating in the bath, on full pours and on small ones of generated designs. Mirror images are told apart.
 - Whether a copy can be finished agrees with a slow model that adds tiles in every order, for designs near each solution and for small generated targets.
-- On 1,200 generated designs, every copy is found to be endless that a slow model finds with six tiles, and none that it can't find with seven. The model lays fifty repeats to see that they're clear.
+- On 1,200 generated designs, every copy is found to be endless that a slow model finds with six tiles, and none that it can't find with seven. The model lays fifty repeats to see that they're clear. Generated builds of the first tries and recipes get their marks with a fifth of the search's limit.
+- For generated designs and open rings, the work of judging a build stays in proportion to its tiles. The search of loose tiles has no limit, and runs once for each pour or try. It took about a tenth of a second in Chromium for the slowest design that a search among designs found.
 - The line about a design that can never work, the ∞ marks, each section's endless tiles, and what a closer look draws, says and lights are read back from the page. Builds keep their places as cards do, and the closer look covers nothing at two sizes of window.
 - The exact geometry agrees with trigonometry. In the bath, joined edges float together, a body is just one assembly and never overlaps itself, each tile has its kind's form, and nothing leaves the dish. That includes pours of 2,400 that are stirred and boiled.
 - Heat breaks weak glue before strong, and the spoon, the flame and the ice do what they say.
@@ -142,6 +149,7 @@ A design has one to five kinds, shares from 1 to 12, an item for each edge and a
 - Helped stars differ from your own in the row of puzzles, on the track, in the message and for a screen reader, also after a reload and in another tab.
 - Leaving a puzzle earns the next one nothing, tabs keep each other's stars, and damaged saves are treated and reported as above.
 - The figures that the page prints add up to the pour, cards keep their places under the pointer and the keyboard, the focus passes on as above, and the editor, Undo and saving work.
+- Generated taps and pinches leave the bath on its course with each tool. A tap picks the tile whose color the picture has there, and agrees with the corners of generated tiles that overlap.
 - Using a tool picks no shape, the keyboard works the bath as a mouse does, and no panel covers a control at four sizes of window.
 - The picture has the dish, each form, keys and locks, gold, sparks and the tools' lights. It has only been run on a software GPU.
 
@@ -152,7 +160,7 @@ It's all in site/src.
 
 | | |
 |-|-|
-| rules/ | Geometry, joins, shapes, builds, what can be finished or is endless, the shelf, designs, puzzles and yields |
+| rules/ | Geometry, joins, shapes, builds, what can be finished or is endless, the shelf, designs, puzzles, yields and presses |
 | bath/ | Jostling, collisions, snapping and melting |
 | lab.stet | One pour, which the page runs as Wasm |
 | picture/ | The camera and the shaders |
