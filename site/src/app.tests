@@ -3,6 +3,10 @@ import math { tau }
 import random { Rng }
 import test_tabs { BoundingBox, BrowserTab, TestColor, becomes_true, css, open_blank_tab, wait }
 import vectors { vec2 }
+import ./page_tests/driving {
+  add_missing_locks, choose, open_over_a_triangle, open_page, open_with_design, picked_at,
+  pour_solution, unfold, zoom_all_the_way_in,
+}
 import ./rules/design { Design, Kind }
 import ./rules/patch { key, lock }
 import ./rules/point { Vec, heading }
@@ -11,16 +15,6 @@ import ./rules/report { Verdict }
 import ./rules/samples { color_cycle, wide_ring }
 
 with test_tabs
-
-fn open_page(has_gpu: Bool = false, browser: Str = "tab") -> BrowserTab {
-  tab = open_blank_tab(browser: browser)
-  if has_gpu { tab.add_gpu() }
-  tab.resize(1100, 600)
-  tab.set_frame_rate(20)
-  tab.visit("/")
-  if has_gpu { tab.set_gpu_drawing(false) }
-  tab
-}
 
 fn numbers_in(text: Str) -> List<Int> {
   text.replace(",", "").split(' ').list().filter_map(word => word.to_int())
@@ -80,8 +74,6 @@ test "under the pointer, the cards keep their places while their figures go on c
   expect tiles_in_chains(tab).size == 7
   expect tiles_in_chains(tab) == tiles_in_chains(tab).sorted().reversed()
 }
-
-fn choose(tab: BrowserTab, title: Str) { tab.click(css("[role=tab]", showing: title)) }
 
 test "choosing a puzzle shows its target, and pours its first try" {
   tab = open_page()
@@ -164,42 +156,10 @@ test "a shape can be picked from the shelf, or by tapping it in the bath" {
   expect tab.texts(css(".caption b")) == ["160 copies of 1 tile"]
 }
 
-// Pauses with a loose triangle in the middle of the view.
-fn open_over_a_triangle() -> BrowserTab {
-  tab = open_page()
-  wait(1s)
-  tab.click("Pause")
-  tab.click("160 copies of 1 tile, endless")
-  tab.click("Light everything")
-  wait(3s)
-  tab
-}
-
-fn zoom_in_on_a_triangle(has_gpu: Bool = false) -> BrowserTab {
-  tab = open_page(has_gpu: has_gpu)
-  tab.resize(1280, 720)
-  wait(1500ms)
-  for control in ["Pause", "160 copies of 1 tile, endless", "Light everything"] {
-    tab.click(control)
-  }
-
-  wait(3s)
-  while tab.is_enabled("Zoom in") { tab.click("Zoom in") }
-  wait(4s)
-  tab
-}
-
-// What the caption says after a click at this pixel of the bath.
-fn picked_at(tab: BrowserTab, pixel: Vec) -> List<Text> {
-  tab.point_at(css("canvas"), pixel.x, pixel.y)
-  tab.pointer_down()
-  tab.pointer_up()
-  tab.texts(css(".caption b"))
-}
-
 test "a click inside a hexagon's corner picks the hexagons, though a triangle's center is nearer" {
   set_time_limit(120s)
-  tab = zoom_in_on_a_triangle()
+  tab = open_over_a_triangle()
+  zoom_all_the_way_in(tab)
   expect picked_at(tab, vec2(276.0, 317.0)) == ["1,920 copies of 1 tile"]
   expect picked_at(tab, middle_of_bath(tab)) == ["160 copies of 1 tile"]
 }
@@ -629,10 +589,6 @@ fn focus_on_shelf(tab: BrowserTab) -> Focus {
   Focus { section, index, card }
 }
 
-fn unfold(tab: BrowserTab, section: Str) {
-  while tab.count(css("{section} .rest")) == 1 { tab.fire_event(css("{section} .rest"), "click") }
-}
-
 // Pours are seeded, so a second tab, under the pointer and unfolded, says what's on the shelf.
 test "wherever the keyboard is on the shelf, it stays there, or goes nearby if its card must go" {
   set_time_limit(300s)
@@ -713,12 +669,6 @@ test "the cards are held once the pointer has left only if the keyboard is on th
 // ## Why a design fails
 
 const never_line = "This design can never make the target."
-
-fn open_with_design(puzzle: Puzzle, design: Design) -> BrowserTab {
-  tab = open_with_progress(`{"designs":{"` + puzzle.name + `":` + json.encode(design) + `}}`)
-  choose(tab, puzzle.title)
-  tab
-}
 
 // The numbers of tiles in the shapes that a section shows, from the least.
 fn sizes_in(tab: BrowserTab, verdict: Verdict) -> List<Int> {
@@ -1233,21 +1183,6 @@ fn stars(tab: BrowserTab) -> List<Int> {
 
 fn star_marks(tab: BrowserTab) -> List<Text> { tab.texts(css(".stars")) }
 
-fn open_with_progress(saved: Str) -> BrowserTab {
-  tab = open_blank_tab()
-  tab.set_frame_rate(20)
-  tab.store(:local, "progress", saved)
-  tab.visit("/")
-  tab
-}
-
-fn pour_solution(tab: BrowserTab, title: Str) {
-  choose(tab, title)
-  tab.click("Hint")
-  tab.click("Show me a solution")
-  tab.click("Fast forward")
-}
-
 test "every solution earns its puzzle three helped stars in a full pour" {
   set_time_limit(720s)
   puzzle = each(Puzzle.all.filter(other => other != :free))
@@ -1390,7 +1325,7 @@ const saved_progress =
   `{"designs":{"ring":{"kinds":[` + saved_kind + `],` + saved_strengths + `}},` + saved_yields + `}`
 
 test "saved progress brings back the designs and the stars" {
-  tab = open_with_progress(saved_progress)
+  tab = open_page(saved: saved_progress)
   expect stars(tab) == [1, 3, 0, 0, 0, 0, 0, 2]
   expect tab.texts(css(".share span")) == ["4 parts"] and tab.texts(css(".shape")) == ["2400 × 1"]
 }
@@ -1417,7 +1352,7 @@ fn expect_to_be_set_aside(tab: BrowserTab, damaged: Str, under: Str) {
 
 test "a save that can't be read at all starts a new game, and is set aside at the next save" {
   damaged = each("[]", saved_progress.replace(`24}}`, "2"))
-  tab = open_with_progress(damaged)
+  tab = open_page(saved: damaged)
   expect stars(tab) == [0; 8]
     and tab.texts(css(".shape")) == ["1920 × 1 ∞", "320 × 1 ∞", "160 × 1 ∞"]
   expect_to_be_set_aside(tab, damaged, "progress.unread")
@@ -1431,7 +1366,7 @@ test "a damaged save brings a message that says what was kept, and stays until i
     (older_save.first_bytes(older_save.size - 3), afresh_message, [0; 8]),
     (older_save.replace("100", "256"), rest_kept_message, [1, 0, 0, 0, 0, 0, 0, 2]),
   )
-  tab = open_with_progress(damaged)
+  tab = open_page(saved: damaged)
   expect stars(tab) == kept and messages(tab) == [message]
   tab.click("Pause")
   tab.click("strong")
@@ -1462,7 +1397,7 @@ test "whatever part of a save is lost, she's told so once, even if it happens as
     (`{"designs"`, `{"earlier_designs":{"sun":[7]},"designs"`, rest_kept_message),
   )
   damaged = saved_progress.replace(good, bad)
-  tab = open_with_progress(damaged)
+  tab = open_page(saved: damaged)
   expect messages(tab) == [message]
 
   // Another tab's saves don't bring it back, even where they keep the damaged entry.
@@ -1511,7 +1446,7 @@ test "a damaged design gives way to the first try, and is set aside at the next 
     (`"weak",`, ""),
   )
   damaged = saved_progress.replace(good, bad)
-  tab = open_with_progress(damaged)
+  tab = open_page(saved: damaged)
   expect stars(tab) == [1, 3, 0, 0, 0, 0, 0, 2]
   expect tab.texts(css(".shape")) == ["1920 × 1 ∞", "320 × 1 ∞", "160 × 1 ∞"]
   expect_to_be_set_aside(tab, damaged, "progress.replaced")
@@ -1519,14 +1454,14 @@ test "a damaged design gives way to the first try, and is set aside at the next 
 
 test "one bad number in a save costs no other star, and no design" {
   damaged = saved_progress.replace(`"star":100`, `"star":` + each("-1", "256", `"all"`))
-  tab = open_with_progress(damaged)
+  tab = open_page(saved: damaged)
   expect stars(tab) == [1, 0, 0, 0, 0, 0, 0, 2] and tab.texts(css(".share span")) == ["4 parts"]
   expect_to_be_set_aside(tab, damaged, "progress.replaced")
 }
 
 test "damage to all the yields costs no design, and damage to all the designs costs no star" {
   bad = each("null", "-1", "256", "0.5", `"all"`, "true", "[7]", `{"kinds":[]}`)
-  tab = open_with_progress(saved_progress.replace(saved_yields, `"best_percents":` + bad))
+  tab = open_page(saved: saved_progress.replace(saved_yields, `"best_percents":` + bad))
   expect stars(tab) == [0; 8] and tab.texts(css(".share span")) == ["4 parts"]
   tab.store(:local, "progress", `{"designs":` + "{bad},{saved_yields}}")
   tab.reload()
@@ -1535,8 +1470,8 @@ test "damage to all the yields costs no design, and damage to all the designs co
 
 test "a saved yield of over 100% earns nothing, and gives way to a real one" {
   set_time_limit(120s)
-  tab = open_with_progress(
-    saved_progress.replace(`"ring":25`, `"ring":25,"pinwheel":` + each("101", "255"))
+  tab = open_page(
+    saved: saved_progress.replace(`"ring":25`, `"ring":25,"pinwheel":` + each("101", "255"))
   )
   expect stars(tab) == [1, 3, 0, 0, 0, 0, 0, 2] and tab.texts(css(".share span")) == ["4 parts"]
   pour_solution(tab, "Pinwheel")
@@ -1546,7 +1481,7 @@ test "a saved yield of over 100% earns nothing, and gives way to a real one" {
 }
 
 test "a saved yield for an unknown puzzle is passed over" {
-  tab = open_with_progress(saved_progress.replace(`"star"`, `"moon"`))
+  tab = open_page(saved: saved_progress.replace(`"star"`, `"moon"`))
   expect stars(tab) == [1, 0, 0, 0, 0, 0, 0, 2] and messages(tab).is_empty()
 }
 
@@ -1581,7 +1516,7 @@ fn play_until(tab: BrowserTab, percent: Int) {
 
 test "an older save's stars stay her own, and those that she earns after a solution are helped" {
   set_time_limit(300s)
-  tab = open_with_progress(older_save)
+  tab = open_page(saved: older_save)
   expect star_marks(tab) == ["★☆☆", "★★★", "☆☆☆", "☆☆☆", "☆☆☆", "☆☆☆", "☆☆☆", "★★☆"]
   expect messages(tab).is_empty()
   pour_solution(tab, "Ring")
@@ -1679,7 +1614,7 @@ test "a damaged mark counts as none, and costs no other entry" {
   set_time_limit(120s)
   marks = `{"own_stars_when_seen":{"star":` + each("4", "-1", "null", `"all"`) + `,"ladder":1},`
   damaged = saved_progress.replace(`{"designs"`, marks + `"designs"`)
-  tab = open_with_progress(damaged)
+  tab = open_page(saved: damaged)
   expect star_marks(tab) == ["★☆☆", "★★★", "☆☆☆", "☆☆☆", "☆☆☆", "☆☆☆", "☆☆☆", "★✦☆"]
   expect tab.texts(css(".share span")) == ["4 parts"]
   expect_to_be_set_aside(tab, damaged, "progress.replaced")
@@ -1689,14 +1624,6 @@ test "a damaged mark counts as none, and costs no other entry" {
 
 const try_button = "Try in this bath"
 const new_pour_line = "This change needs a new pour."
-
-// The glue in hand has to be green.
-fn add_missing_locks(tab: BrowserTab) {
-  for edge in [2, 4, 6] {
-    tab.click("Edge {edge} of tile 1: bare")
-    tab.click("Edge {edge} of tile 1: green key")
-  }
-}
 
 fn cards_in(tab: BrowserTab, verdict: Verdict) -> List<Text> {
   tab.texts(css(".verdict-{verdict.name} .shape"))
@@ -2150,7 +2077,8 @@ fn card_colored(color: TestColor) -> Text? {
 
 test "wherever a tile is drawn, a tap picks that tile's shape" {
   set_time_limit(720s)
-  tab = zoom_in_on_a_triangle(has_gpu: true)
+  tab = open_over_a_triangle(has_gpu: true)
+  zoom_all_the_way_in(tab)
   draw_after(tab, 0s)
   middle = middle_of_bath(tab)
   var drawn = List<(Vec, Text)>()
