@@ -1,11 +1,17 @@
-import json
 import math { tau }
 import random { Rng }
 import test_tabs { BoundingBox, BrowserTab, TestColor, becomes_true, css, open_blank_tab, wait }
 import vectors { vec2 }
 import ./page_tests/driving {
-  add_missing_locks, choose, open_over_a_triangle, open_page, open_with_design, picked_at,
-  pour_solution, unfold, zoom_all_the_way_in,
+  add_missing_locks, pick_card, play_until, choose, open_over_a_triangle, open_page,
+  open_with_design, picked_at, pour_solution, unfold, zoom_all_the_way_in,
+}
+import ./page_tests/reading {
+  band, build_at, build_figures, builds, call_to_change, cards_in, chart_of, copies_in,
+  endless_tiles, expect_figures_to_add_up, expect_stars, fresh_ring_cards, has_best_yield, is_on,
+  is_within, loose_tiles, messages, middle_of_bath, never_line, numbers_in, picked_card,
+  points_in_chart, shelf_of, sizes_in, star_marks, stars, tiles_sketched, total_of, try_button,
+  yield_shown,
 }
 import ./rules/design { Design, Kind }
 import ./rules/patch { key, lock }
@@ -16,23 +22,9 @@ import ./rules/samples { color_cycle, wide_ring }
 
 with test_tabs
 
-fn numbers_in(text: Str) -> List<Int> {
-  text.replace(",", "").split(' ').list().filter_map(word => word.to_int())
-}
-
-fn expect_figures_to_add_up(tab: BrowserTab) {
-  on_cards = tab.texts(css(".shape")).map(numbers_in).sum(numbers => numbers[0] * numbers[1])
-  folded = tab.texts(css(".rest span")).flat_map(numbers_in).sum()
-  expect on_cards + folded == 2400
-  expect tab.texts(css(".shelf .tiles")).flat_map(numbers_in).sum() == 2400
-
-  shapes = tab.count(css(".shape")) + tab.texts(css(".rest b")).flat_map(numbers_in).sum()
-  expect tab.texts(css(".total")).flat_map(numbers_in) == [2400, shapes]
-}
-
 test "the shelf starts with loose tiles, and its cards add up to the pour as they join" {
   tab = open_page()
-  expect tab.texts(css(".verdict-loose .shape")) == ["1920 × 1 ∞", "320 × 1 ∞", "160 × 1 ∞"]
+  expect tab.texts(css(".verdict-loose .shape")) == fresh_ring_cards
   expect tab.is_visible("2,400 tiles in 3 shapes")
   for _ in 0..3 {
     wait(2s)
@@ -45,13 +37,8 @@ test "the shelf starts with loose tiles, and its cards add up to the pour as the
   expect tab.has_text(css(".bath"), "This browser has no WebGPU")
 }
 
-// The number of tiles on each card that's showing among the chains.
-fn tiles_in_chains(tab: BrowserTab) -> List<Int> {
-  tab.texts(css(".verdict-chain .shape")).map(numbers_in).map(numbers => numbers[0] * numbers[1])
-}
-
-fn sizes_on_the_way(tab: BrowserTab) -> List<Int> {
-  tab.texts(css(".verdict-promising .shape")).map(text => numbers_in(text)[1])
+fn are_chains_sorted(tab: BrowserTab) -> Bool {
+  cards_in(tab, :chain).is_sorted_by(card => -card.tiles())
 }
 
 test "under the pointer, the cards keep their places while their figures go on changing" {
@@ -59,32 +46,32 @@ test "under the pointer, the cards keep their places while their figures go on c
   tab = open_page()
   wait(3s)
   tab.hover(css(".shelf"))
-  (sizes, figures) = (sizes_on_the_way(tab), tab.texts(css(".verdict-promising .shape")))
-  expect sizes[..3] == [2, 3, 4]
+  first_card = cards_in(tab, :promising)[0]
+  expect sizes_in(tab, :promising)[..3] == [2, 3, 4]
 
   wait(5s)
-  expect sizes_on_the_way(tab) == [2, 3, 4, 5]
-  expect tab.texts(css(".verdict-promising .shape"))[0] != figures[0]
+  expect sizes_in(tab, :promising) == [2, 3, 4, 5]
+  expect cards_in(tab, :promising)[0] != first_card
   expect_figures_to_add_up(tab)
 
   // Once the pointer has left, the cards with the most tiles come first again.
   tab.hover(css("h1"))
   wait(500ms)
-  expect sizes_on_the_way(tab) != [2, 3, 4, 5]
-  expect tiles_in_chains(tab).size == 7
-  expect tiles_in_chains(tab) == tiles_in_chains(tab).sorted().reversed()
+  expect sizes_in(tab, :promising) != [2, 3, 4, 5]
+  expect cards_in(tab, :chain).size == 7
+  expect are_chains_sorted(tab)
 }
 
 test "choosing a puzzle shows its target, and pours its first try" {
   tab = open_page()
   choose(tab, "Star")
   expect tab.texts(css(".goal h2")) == ["Star"]
-  expect tab.attribute(css(".goal .form-diamond"), "d")?.bytes.count(byte => byte == 'M') == 6
+  expect tiles_sketched(tab, ".goal", "diamond") == 6
   expect tab.texts(css(".shape")) == ["2400 × 1"]
 
   // The first try closes up in threes.
   wait(6s)
-  expect tab.texts(css(".verdict-dead_end .shape")).map(text => numbers_in(text)[1]) == [3]
+  expect sizes_in(tab, :dead_end) == [3]
   expect tab.texts(css(".yield p")) == ["0% of tiles in targets · goal 75%", call_to_change]
 }
 
@@ -121,11 +108,7 @@ test "mending the ring earns a star, and both outlast a reload" {
 
   tab.reload()
   expect tab.texts(css(".stars b")).join("") == "★" and tab.count(css(".kind")) == 1
-  expect tab.attribute("strong", "aria-pressed") == "true"
-}
-
-fn loose_tiles(tab: BrowserTab) -> Int {
-  tab.texts(css(".verdict-loose .tiles")).flat_map(numbers_in).sum()
+  expect is_on(tab, "strong")
 }
 
 test "the bath can be hurried, paused and boiled" {
@@ -225,15 +208,6 @@ test "a press in the bath changes what's picked only if it does nothing else" {
 
     expect tab.count(css(".caption")) == 0
   }
-}
-
-fn shelf_of(tab: BrowserTab) -> List<Text> {
-  tab.texts(css(".shelf :is(.total, .figures, .shape)"))
-}
-
-fn middle_of_bath(tab: BrowserTab) -> Vec {
-  box = tab.bounding_box(css("canvas"))
-  vec2(box.width, box.height) / 2.0
 }
 
 fn touch(tab: BrowserTab, finger: Int, at: Vec) {
@@ -565,10 +539,10 @@ test "the keyboard keeps its place among the chains, and they sort again when it
   }
 
   expect_figures_to_add_up(tab)
-  expect tiles_in_chains(tab) != tiles_in_chains(tab).sorted().reversed()
+  expect not are_chains_sorted(tab)
   tab.focus(css("canvas"))
   wait(500ms)
-  expect tiles_in_chains(tab) == tiles_in_chains(tab).sorted().reversed()
+  expect are_chains_sorted(tab)
 }
 
 // `card` selects the card that has the focus, by its section and its sketch, in any tab.
@@ -662,18 +636,10 @@ test "the cards are held once the pointer has left only if the keyboard is on th
   if visit == :click_then_key { tab.press("enter") }
   tab.hover(css("h1"))
   wait(3s)
-  is_sorted = tiles_in_chains(tab) == tiles_in_chains(tab).sorted().reversed()
-  expect is_sorted == (visit is :click | :tab_then_click)
+  expect are_chains_sorted(tab) == (visit is :click | :tab_then_click)
 }
 
 // ## Why a design fails
-
-const never_line = "This design can never make the target."
-
-// The numbers of tiles in the shapes that a section shows, from the least.
-fn sizes_in(tab: BrowserTab, verdict: Verdict) -> List<Int> {
-  tab.texts(css(".verdict-{verdict.name} .shape")).map(text => numbers_in(text)[1]).sorted()
-}
 
 test "the sun's first try only makes false starts, until a better design is poured" {
   set_time_limit(300s)
@@ -684,7 +650,7 @@ test "the sun's first try only makes false starts, until a better design is pour
   tab.click("Pause")
   headings = tab.texts(css(".shelf h3"))
   expect headings == ["False starts", "Dead ends", "Loose tiles"]
-  expect sizes_in(tab, :false_start) == [2, 3] and sizes_in(tab, :dead_end) == [4]
+  expect sizes_in(tab, :false_start).sorted() == [2, 3] and sizes_in(tab, :dead_end) == [4]
   expect tab.count(css(".endless")) == 0
   expect_figures_to_add_up(tab)
 
@@ -732,10 +698,6 @@ test "a rocket that can have either fin, but never both, is never on the way" {
   expect becomes_true(5s, () => not sizes_in(tab, :promising).is_empty())
 }
 
-fn endless_tiles(tab: BrowserTab) -> Int {
-  tab.texts(css(".endless-tiles")).flat_map(numbers_in).sum()
-}
-
 test "squares that run straight are all endless, and squares that curl up never are" {
   set_time_limit(300s)
   tab = open_with_design(:free, Design { kinds: [Kind(:square, [key(:red), none, lock(:red)])] })
@@ -753,7 +715,7 @@ test "squares that run straight are all endless, and squares that curl up never 
   tab.click("Pour this design")
   wait(5s)
   expect tab.count(css(".endless")) == 0 and endless_tiles(tab) == 0
-  expect sizes_in(tab, :chain) == [2, 3] and sizes_in(tab, :dead_end) == [4]
+  expect sizes_in(tab, :chain).sorted() == [2, 3] and sizes_in(tab, :dead_end) == [4]
   tab.click("Vines")
   expect tab.count(css(".verdict-loose .endless")) == 4
 }
@@ -780,7 +742,7 @@ test "the arcs of the ring's first try are endless, and its rings and dead ends 
   set_time_limit(120s)
   tab = open_page()
   wait(8s)
-  expect sizes_in(tab, :promising) == [2, 3, 4, 5]
+  expect sizes_in(tab, :promising).sorted() == [2, 3, 4, 5]
   expect tab.count(css(".verdict-promising .endless")) == 4
   expect tab.texts(css(".verdict-promising .endless-tiles")).flat_map(numbers_in)
     == tab.texts(css(".verdict-promising .tiles")).flat_map(numbers_in)
@@ -844,32 +806,6 @@ test "colors that run in a cycle are marked as endless from the start" {
 
 // ## A closer look
 
-// Each build as its figure, what it says and its tiles' numbers.
-fn builds(tab: BrowserTab) -> List<Text> { tab.texts(css(".build")) }
-
-fn build_figures(tab: BrowserTab) -> List<Int> { tab.texts(css(".build b")).flat_map(numbers_in) }
-
-fn build_at(place: Int) -> Text { css(".build:nth-child({place})") }
-
-fn picked_figures(tab: BrowserTab) -> List<Int> {
-  numbers_in(tab.texts(css(".shape[aria-pressed=true]"))[0])
-}
-
-// Picks the card in this section whose sketch has so many of each form.
-fn pick_card(tab: BrowserTab, verdict: Verdict, forms: [(Str, Int)]) {
-  for place in 1..=tab.count(css(".verdict-{verdict.name} .shape")) {
-    card = ".verdict-{verdict.name} .shape:nth-child({place})"
-    size = numbers_in(tab.texts(css(card))[0])[1]
-    if size == forms.sum(form => form.1) and forms.all(((form, count)) => {
-      tab.attribute(css("{card} .form-{form}"), "d")?.bytes.count(byte => byte == 'M') == count
-    }) {
-      return tab.click(css(card))
-    }
-  }
-
-  panic("there's no such card")
-}
-
 test "a loose card's builds say what will come of each kind, to a screen reader too" {
   tab = open_page()
   tab.click("Pause")
@@ -907,8 +843,8 @@ fn pick_mixed_card_of_four(tab: BrowserTab) {
   for _ in 0..25 {
     wait(400ms)
     unfold(tab, ".verdict-promising")
-    cards = tab.texts(css(".verdict-promising .shape")).map(numbers_in)
-    at = cards.find_where(figures => figures is [_, 4, _]) else continue
+    cards = cards_in(tab, :promising)
+    at = cards.find_where(card => card.size == 4 and card.can_finish is not none) else continue
     return tab.fire_event(css(".verdict-promising .shape:nth-child({at + 1})"), "click")
   }
 
@@ -922,13 +858,14 @@ test "a hexagon with three rays has a build that can be finished, and one that c
   var verdicts = Set<Text>()
   for _ in 0..60 {
     unfold(tab, ".verdict-promising")
-    (said, on_card) = (builds(tab), picked_figures(tab))
+    (said, card) = (builds(tab), picked_card(tab))
     open = said.filter(text => text.contains("Can be finished"))
     closed = said.filter(text => text.contains("Can't grow"))
     expect open.all(text => numbers_in(text)[1..].sorted() == [1, 3, 3, 3])
     expect closed.map(text => numbers_in(text)[1..].sorted()) == [[2, 3, 3, 3]]
-    expect said.size == open.size + 1 and build_figures(tab).sum() == on_card[0]
-    expect on_card[1..] == [4] + open.map(text => numbers_in(text)[0])
+    expect said.size == open.size + 1 and build_figures(tab).sum() == card.copies
+    expect card.size == 4 and open.size <= 1
+    expect card.can_finish == open.first().map(text => numbers_in(text)[0])
     section = if open.is_empty() { "dead_end" } else { "promising" }
     expect tab.count(css(".verdict-{section} [aria-pressed=true]")) == 1
     verdicts.add(section)
@@ -949,7 +886,7 @@ test "each of the rocket's fins makes a build, and a sun's hexagon has one howev
   tab.click("Pause")
   pick_card(tab, :promising, [("square", 1), ("triangle", 1)])
   expect tab.texts(css(".build .facts span")) == ["Can be finished", "Can be finished"]
-  expect build_figures(tab).sum() == picked_figures(tab)[0]
+  expect build_figures(tab).sum() == picked_card(tab).copies
   names = [1, 2].map(place => tab.name_of(build_at(place)))
   for edge in [2, 4] {
     expect names.count(name => name.ends_with("; 1 red lock on edge {edge} of tile 2.")) == 1
@@ -958,7 +895,7 @@ test "each of the rocket's fins makes a build, and a sun's hexagon has one howev
   for (place, pressed) in [(1, [true, false]), (2, [false, true]), (2, [false, false])] {
     tab.press_in(build_at(place), "enter")
     wait(500ms)
-    expect [1, 2].map(at => tab.attribute(build_at(at), "aria-pressed") == "true") == pressed
+    expect [1, 2].map(at => is_on(tab, build_at(at))) == pressed
   }
 
   tab.click("Fast forward")
@@ -969,7 +906,7 @@ test "each of the rocket's fins makes a build, and a sun's hexagon has one howev
   expect tab.count(css(".verdict-promising .shape")) == 12
   for place in 1..=12 {
     tab.click(css(".verdict-promising .shape:nth-child({place})"))
-    expect build_figures(tab) == picked_figures(tab)[..1]
+    expect build_figures(tab) == [picked_card(tab).copies]
   }
 
   pick_card(tab, :finished, [("hexagon", 1), ("triangle", 6)])
@@ -1054,7 +991,7 @@ test "builds keep their places under the pointer or the keyboard, while their fi
   )
   expect becomes_true(10s, () => build_figures(tab).any(copies => copies < 100))
   expect build_numbers(tab) == if stay is :click | :on_shelf { "421" } else { "142" }
-  expect build_figures(tab).sum() == picked_figures(tab)[0]
+  expect build_figures(tab).sum() == picked_card(tab).copies
 
   tab.hover(css("h1"))
   tab.focus(css("canvas"))
@@ -1086,13 +1023,6 @@ test "if the closer look goes from under the keyboard, a card gets the focus" {
   expect tab.is_focused(css(".build"))
   expect becomes_true(30s, () => tab.count(css(".closer-look")) == 0)
   expect tab.is_focused(css(".verdict-loose .shape"))
-}
-
-fn is_within(box: BoundingBox, outer: BoundingBox) -> Bool {
-  box.x >= outer.x - 1.0
-    and box.y >= outer.y - 1.0
-    and box.x + box.width <= outer.x + outer.width + 1.0
-    and box.y + box.height <= outer.y + outer.height + 1.0
 }
 
 test "the ladder's five loose builds go by the poured design, and Tab brings each into sight" {
@@ -1166,7 +1096,7 @@ test "a large build keeps its keys and locks readable, and leaves out its number
   tab.click("Pause")
   wait(500ms)
   tab.click(css(".verdict-clump .shape:first-child"))
-  expect picked_figures(tab)[1] > 20 and tab.count(css(".build text")) == 0
+  expect picked_card(tab).size > 20 and tab.count(css(".build text")) == 0
   [_, _, edges, _] =
     tab.attribute(css(".build svg"), "viewBox")?.split(' ').list() else panic("it has four")
   expect tab.bounding_box(css(".build svg")).width / (edges.to_float() else panic("it's a number"))
@@ -1175,13 +1105,6 @@ test "a large build keeps its keys and locks readable, and leaves out its number
 }
 
 // ## Stars and saved progress
-
-// Each target's stars, from the ring to the ladder.
-fn stars(tab: BrowserTab) -> List<Int> {
-  tab.texts(css(".stars")).map(text => text.replace("☆", "").char_count())
-}
-
-fn star_marks(tab: BrowserTab) -> List<Text> { tab.texts(css(".stars")) }
 
 test "every solution earns its puzzle three helped stars in a full pour" {
   set_time_limit(720s)
@@ -1211,12 +1134,6 @@ test "no first try yields enough for a star in half a minute of a full pour" {
   expect loose_tiles(tab) < 1200 and stars(tab) == [0; 8]
   expect tab.is_visible(call_to_change) == (puzzle != :free)
 }
-
-fn yield_shown(tab: BrowserTab) -> Int {
-  tab.texts(css(".yield p b"))[0].replace("%", "").to_int() else panic("it's a number")
-}
-
-const call_to_change = "Change the design to earn stars."
 
 test "the ring's first try earns no star however well it does, and a mended design does" {
   set_time_limit(300s)
@@ -1248,11 +1165,6 @@ test "the ring's first try earns no star however well it does, and a mended desi
   expect not tab.is_visible(call_to_change)
   tab.click("Pour this design")
   expect tab.is_visible(call_to_change) and stars(tab) == [1, 0, 0, 0, 0, 0, 0, 0]
-}
-
-fn has_best_yield(tab: BrowserTab) -> Bool {
-  saved = tab.stored(:local, "progress") else return false
-  json.parse(saved).at("best_percents").at("ring").has_value()
 }
 
 type WayBack = undo | start_over | by_hand | other_tab | reload | not_at_all
@@ -1301,7 +1213,7 @@ test "leaving a puzzle with a high yield earns the next one nothing" {
   pour_solution(tab, "Pinwheel")
   wait(4s)
   expect stars(tab) == [0, 0, 0, 2, 0, 0, 0, 0]
-  finished = tab.texts(css(".verdict-finished .tiles")).flat_map(numbers_in).sum()
+  finished = total_of(tab, ".verdict-finished .tiles")
   expect tab.texts(css(".yield p b")) == ["{finished / 24}%"]
 
   // Picking a shape makes a report due at the very next frame.
@@ -1333,11 +1245,6 @@ test "saved progress brings back the designs and the stars" {
 const afresh_message = "Your saved game couldn't be read, so the game starts afresh."
 const rest_kept_message = "Part of your saved game couldn't be read. The rest was kept."
 
-// Each one's text, without its × button.
-fn messages(tab: BrowserTab) -> List<Text> {
-  tab.texts(css(".toast")).map(text => text.replace(" ×", ""))
-}
-
 // Checks that she's told, saves a change to the ring's design, and checks that the damaged text can
 // still be had.
 fn expect_to_be_set_aside(tab: BrowserTab, damaged: Str, under: Str) {
@@ -1347,14 +1254,13 @@ fn expect_to_be_set_aside(tab: BrowserTab, damaged: Str, under: Str) {
   tab.click("strong")
   tab.reload()
   expect stars(tab) == earned and messages(tab).is_empty()
-  expect tab.attribute("strong", "aria-pressed") == "true" and tab.stored(:local, under) == damaged
+  expect is_on(tab, "strong") and tab.stored(:local, under) == damaged
 }
 
 test "a save that can't be read at all starts a new game, and is set aside at the next save" {
   damaged = each("[]", saved_progress.replace(`24}}`, "2"))
   tab = open_page(saved: damaged)
-  expect stars(tab) == [0; 8]
-    and tab.texts(css(".shape")) == ["1920 × 1 ∞", "320 × 1 ∞", "160 × 1 ∞"]
+  expect stars(tab) == [0; 8] and tab.texts(css(".shape")) == fresh_ring_cards
   expect_to_be_set_aside(tab, damaged, "progress.unread")
 }
 
@@ -1448,7 +1354,7 @@ test "a damaged design gives way to the first try, and is set aside at the next 
   damaged = saved_progress.replace(good, bad)
   tab = open_page(saved: damaged)
   expect stars(tab) == [1, 3, 0, 0, 0, 0, 0, 2]
-  expect tab.texts(css(".shape")) == ["1920 × 1 ∞", "320 × 1 ∞", "160 × 1 ∞"]
+  expect tab.texts(css(".shape")) == fresh_ring_cards
   expect_to_be_set_aside(tab, damaged, "progress.replaced")
 }
 
@@ -1497,22 +1403,6 @@ test "tabs that play at the same time keep each other's stars" {
 }
 
 // ## Helped stars
-
-// The chosen puzzle's stars in the row, for a screen reader, and on the track.
-fn expect_stars(tab: BrowserTab, marks: Str, spoken: Str) {
-  chosen = css("[aria-selected=true] .stars")
-  expect tab.texts(chosen) == [marks] and tab.name_of(chosen) == spoken
-  expect tab.texts(css(".track .earned")).join("") == marks.replace("☆", "")
-}
-
-fn play_until(tab: BrowserTab, percent: Int) {
-  for _ in 0..190 {
-    if yield_shown(tab) >= percent { return }
-    wait(400ms)
-  }
-
-  panic("the yield stays lower")
-}
 
 test "an older save's stars stay her own, and those that she earns after a solution are helped" {
   set_time_limit(300s)
@@ -1622,25 +1512,7 @@ test "a damaged mark counts as none, and costs no other entry" {
 
 // ## Trying a change
 
-const try_button = "Try in this bath"
 const new_pour_line = "This change needs a new pour."
-
-fn cards_in(tab: BrowserTab, verdict: Verdict) -> List<Text> {
-  tab.texts(css(".verdict-{verdict.name} .shape"))
-}
-
-fn copies_in(tab: BrowserTab, verdict: Verdict) -> Int {
-  cards_in(tab, verdict).sum(card => numbers_in(card)[0])
-}
-
-// The outline of the chart's band for this section, which has a point for each report.
-fn band(tab: BrowserTab, verdict: Verdict) -> Text {
-  tab.attribute(css(".trend .verdict-{verdict.name}"), "d") else panic("it has a band")
-}
-
-fn points_in(path: Str) -> Int { path.bytes.count(byte => byte == 'L') }
-
-fn is_on(tab: BrowserTab, button: Str) -> Bool { tab.attribute(button, "aria-pressed") == "true" }
 
 test "giving the paused sun its missing locks puts its false starts and dead ends on the way" {
   set_time_limit(300s)
@@ -1659,8 +1531,10 @@ test "giving the paused sun its missing locks puts its false starts and dead end
   tab.click(try_button)
   for _ in 0..2 {
     expect is_on(tab, "Pause") and not tab.is_visible(never_line)
-    expect sizes_in(tab, :promising) == [2, 3, 4]
-    expect cards_in(tab, :promising).sorted() == joined.sorted() and cards_in(tab, :loose) == loose
+    expect sizes_in(tab, :promising).sorted() == [2, 3, 4]
+    expect cards_in(tab, :promising).sorted_by(card => card.text)
+      == joined.sorted_by(card => card.text)
+    expect cards_in(tab, :loose) == loose
     expect tab.is_disabled(try_button) and tab.texts(css(".pour")) == ["Pour again"]
     wait(1s)
   }
@@ -1682,11 +1556,11 @@ test "the sun's dead ends grow into three stars of her own, and the chart goes o
   expect copies_in(tab, :dead_end) > 300 and tab.is_visible("45 °C")
   add_missing_locks(tab)
   tab.click("Fast forward")
-  chart = Verdict.all.map(verdict => band(tab, verdict))
+  (chart, points) = (chart_of(tab), points_in_chart(tab))
   tab.click(try_button)
-  expect Verdict.all.map(verdict => band(tab, verdict)) == chart and is_on(tab, "Fast forward")
+  expect chart_of(tab) == chart and is_on(tab, "Fast forward")
   wait(450ms)
-  expect points_in(band(tab, :loose)) == points_in(chart[0]) + 1
+  expect points_in_chart(tab) == points + 1
   expect becomes_true(44s, () => stars(tab).has(3))
   expect_stars(tab, "★★★", "3 of 3 stars")
 }
@@ -1732,7 +1606,7 @@ test "patches that are tried inside an open ring mark the shelf at once, and nev
   expect tab.count(css(".verdict-loose .endless")) == 3 and endless_tiles(tab) > 2200
   wait(5s)
   unfold(tab, ".verdict-chain")
-  expect cards_in(tab, :chain).has("1 × 35")
+  expect cards_in(tab, :chain).any(card => card.text == "1 × 35")
 }
 
 test "glue that's made weak lets its pairs melt, and glue that's made strong brings them back" {

@@ -4,6 +4,8 @@ import test_tabs { BrowserTab, css, open_blank_tab, wait }
 import ../rules/design { Design }
 import ../rules/point { Vec }
 import ../rules/puzzles { Puzzle }
+import ../rules/report { Verdict }
+import ./reading { cards_in, tiles_sketched, yield_shown }
 
 // ## Opening the page
 
@@ -73,7 +75,28 @@ pub fn picked_at(tab: BrowserTab, pixel: Vec) -> List<Text> {
   tab.texts(css(".caption b"))
 }
 
+pub fn play_until(tab: BrowserTab, percent: Int) {
+  for _ in 0..190 {
+    if yield_shown(tab) >= percent { return }
+    wait(400ms)
+  }
+
+  panic("the yield stays lower")
+}
+
 // ## The shelf
+
+// Picks the card in this section whose sketch has so many of each form.
+pub fn pick_card(tab: BrowserTab, verdict: Verdict, forms: [(Str, Int)]) {
+  for at, card in cards_in(tab, verdict) {
+    selector = ".verdict-{verdict.name} .shape:nth-child({at + 1})"
+    is_wanted = card.size == forms.sum(form => form.1)
+      and forms.all(((form, count)) => tiles_sketched(tab, selector, form) == count)
+    if is_wanted { return tab.click(css(selector)) }
+  }
+
+  panic("there's no such card")
+}
 
 pub fn unfold(tab: BrowserTab, section: Str) {
   while tab.count(css("{section} .rest")) == 1 { tab.fire_event(css("{section} .rest"), "click") }
