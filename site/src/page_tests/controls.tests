@@ -1,9 +1,28 @@
 // Choosing a puzzle, pouring and working the bath, in any window and by keyboard too.
-import test_tabs { css, wait }
+import test_tabs { BrowserTab, css, wait }
 import ./driving { choose, open_page, pour_solution }
-import ./reading { call_to_change, loose_tiles, sizes_in, tiles_sketched }
+import ./reading {
+  call_to_change, chart_of, is_on, loose_tiles, picked_card, points_in_chart, shelf_of, sizes_in,
+  tiles_sketched,
+}
 
 with test_tabs
+
+// Pauses a bath in which every control has been changed, and picks a card that's on the way.
+fn open_with_a_card_picked() -> BrowserTab {
+  tab = open_page()
+  tab.type("Heat", "30")
+  tab.click("Melt a spot")
+  tab.click("Fast forward")
+  wait(3s)
+  tab.click("Pause")
+  tab.click(css(".verdict-promising .shape:first-child"))
+
+  // The pointer has held the cards since before the last report, and they sort once it leaves.
+  tab.hover(css("h1"))
+  wait(500ms)
+  tab
+}
 
 // ## Puzzles, heat and pace
 
@@ -31,6 +50,23 @@ test "free play has no goal, and each recipe brings its own heat" {
   expect tab.is_visible("Add a tile")
 }
 
+test "choosing a puzzle sets the usual heat, unless its design is exactly a recipe" {
+  tab = open_page()
+  choose(tab, "Free play")
+  tab.click("Lace")
+  expect tab.is_visible("60 °C")
+  tab.type("Heat", "10")
+  choose(tab, "Ring")
+  expect tab.is_visible("45 °C")
+  choose(tab, "Free play")
+  expect tab.is_visible("60 °C")
+
+  tab.click("More of tile 1")
+  choose(tab, "Ring")
+  choose(tab, "Free play")
+  expect tab.is_visible("45 °C")
+}
+
 test "the bath can be hurried, paused and boiled" {
   tab = open_page()
   tab.click("Fast forward")
@@ -42,6 +78,29 @@ test "the bath can be hurried, paused and boiled" {
   tab.click("Pause")
   wait(1s)
   expect loose_tiles(tab) > 2200
+}
+
+test "choosing the puzzle that she's on changes nothing" {
+  set_time_limit(120s)
+  tab = open_with_a_card_picked()
+  (shelf, chart, card) = (shelf_of(tab), chart_of(tab), picked_card(tab))
+  choose(tab, "Ring")
+  wait(5s)
+  expect is_on(tab, "Pause") and shelf_of(tab) == shelf and chart_of(tab) == chart
+  expect picked_card(tab) == card and tab.count(css(".caption, .closer-look")) == 2
+
+  tab.click(css(".shape[aria-pressed=true]"))
+  expect tab.count(css(".caption, .closer-look")) == 0
+}
+
+test "pouring again starts afresh and unpauses, and keeps the heat, the pace and the tool" {
+  set_time_limit(120s)
+  tab = open_with_a_card_picked()
+  tab.click("Pour again")
+  expect tab.is_visible("2,400 tiles in 3 shapes") and points_in_chart(tab) == 1
+  expect tab.count(css(".shape[aria-pressed=true], .caption, .closer-look")) == 0
+  expect not is_on(tab, "Pause") and tab.is_visible("30 °C")
+  expect is_on(tab, "Fast forward") and is_on(tab, "Melt a spot")
 }
 
 // ## Reaching the controls

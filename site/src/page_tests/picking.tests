@@ -83,6 +83,21 @@ test "a tap picks what a tile is part of now, however lately it has joined" {
   expect at_once.any(caption => caption.any(text => text.ends_with("tiles")))
 }
 
+test "a pick outlasts a change of the view, and a click outside the dish ends it" {
+  set_time_limit(120s)
+  tab = open_page()
+  tab.resize(1280, 720)
+  wait(1500ms)
+  tab.click("Pause")
+  tab.click("160 copies of 1 tile, endless")
+  wait(3s)
+  tab.click("Show all")
+  wait(3s)
+  expect picked_card(tab).text == "160 × 1 ∞" and tab.count(css(".closer-look")) == 1
+  expect picked_at(tab, vec2(4.0, 150.0)).is_empty()
+  expect tab.count(css(".shape[aria-pressed=true], .closer-look")) == 0
+}
+
 // ## A closer look
 
 test "a loose card's builds say what will come of each kind, to a screen reader too" {

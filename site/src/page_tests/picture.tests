@@ -2,13 +2,12 @@
 import math { tau }
 import test_tabs { BrowserTab, TestColor, css, wait }
 import vectors { vec2 }
-import ../rules/patch { key, lock }
 import ../rules/point { Vec, heading }
 import ./driving {
   add_missing_locks, choose, open_over_a_triangle, open_page, pick_card, picked_at, pour_solution,
   zoom_all_the_way_in,
 }
-import ./reading { build_at, builds, middle_of_bath, try_button }
+import ./reading { build_at, middle_of_bath, try_button }
 
 with test_tabs
 

@@ -2,7 +2,6 @@
 import random { Rng }
 import test_tabs { BrowserTab, css, wait }
 import vectors { vec2 }
-import ../rules/patch { key }
 import ../rules/point { Vec }
 import ./driving { open_over_a_triangle, open_page, pour_solution }
 import ./reading { copies_in, middle_of_bath, shelf_of }

@@ -1,4 +1,4 @@
-// What the shelf says: its figures, its verdicts, and what's endless.
+// What the shelf says: its figures, its chart, its verdicts, and what's endless.
 import test_tabs { becomes_true, css, wait }
 import ../rules/design { Design, Kind }
 import ../rules/patch { key, lock }
@@ -8,7 +8,7 @@ import ../rules/samples { color_cycle }
 import ./driving { add_missing_locks, choose, open_page, open_with_design, pour_solution, unfold }
 import ./reading {
   endless_tiles, expect_figures_to_add_up, fresh_ring_cards, is_within, never_line, numbers_in,
-  sizes_in,
+  points_in_chart, sizes_in,
 }
 
 with test_tabs
@@ -36,6 +36,19 @@ test "the shelf starts with loose tiles, and its cards add up to the pour as the
   tab.click(css(".verdict-chain .rest"))
   expect tab.count(css(".verdict-chain .shape")) > 20
   expect tab.has_text(css(".bath"), "This browser has no WebGPU")
+}
+
+test "the chart gains no point while the bath is paused, and keeps the last 150" {
+  set_time_limit(300s)
+  tab = open_page()
+  tab.click("Pause")
+  wait(5s)
+  expect points_in_chart(tab) == 1
+  tab.click("Pause")
+  wait(80s)
+  expect points_in_chart(tab) == 150
+  wait(5s)
+  expect points_in_chart(tab) == 150
 }
 
 // ## Why a design fails

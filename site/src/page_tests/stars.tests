@@ -1,6 +1,5 @@
 // Which designs earn stars, and whether those are her own or helped.
 import test_tabs { BrowserTab, becomes_true, css, wait }
-import ../rules/patch { key, lock }
 import ../rules/puzzles { Puzzle }
 import ./driving { choose, open_page, play_until, pour_solution }
 import ./reading {
@@ -21,6 +20,20 @@ fn solve_the_star(tab: BrowserTab) {
 }
 
 // ## Earning stars
+
+// This is the example in README.md.
+test "hexagons alone earn the ring a star at a yield of 25%, and three at 75%" {
+  set_time_limit(300s)
+  tab = open_page()
+  for control in ["Remove tile 3", "Remove tile 2", "Pour this design"] { tab.click(control) }
+  expect tab.texts(css(".shape")) == ["2400 × 1"] and tab.is_visible("45 °C")
+  tab.click("Fast forward")
+  expect_stars(tab, "☆☆☆", "0 of 3 stars")
+  play_until(tab, 25)
+  expect_stars(tab, "★☆☆", "1 of 3 stars")
+  play_until(tab, 75)
+  expect_stars(tab, "★★★", "3 of 3 stars")
+}
 
 test "mending the ring earns a star, and both outlast a reload" {
   tab = open_page()

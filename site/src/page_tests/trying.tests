@@ -1,7 +1,7 @@
 // Trying a change in the bath that she already has.
-import test_tabs { BoundingBox, becomes_true, css, wait }
+import test_tabs { BoundingBox, BrowserTab, becomes_true, css, wait }
 import ../rules/design { Design, Kind }
-import ../rules/patch { key, lock }
+import ../rules/patch { Glue, key, lock }
 import ../rules/puzzles { Puzzle }
 import ../rules/samples { wide_ring }
 import ./driving {
@@ -17,6 +17,20 @@ import ./reading {
 with test_tabs
 
 const new_pour_line = "This change needs a new pour."
+
+// Each dot's heat and glue, from the left.
+fn dots_on_scale(tab: BrowserTab) -> List<(Int, Text)> {
+  var dots = List<(Int, Text)>()
+  for celsius in [55, 75, 95] {
+    for glue in Glue.all {
+      dot = css(".melts[style*='left: {celsius}%'] .glue-{glue.name}")
+      dots.grow_by(tab.count(dot), (celsius, glue.name))
+    }
+  }
+
+  expect dots.size == tab.count(css(".melts i"))
+  dots
+}
 
 test "giving the paused sun its missing locks puts its false starts and dead ends on the way" {
   set_time_limit(300s)
@@ -131,6 +145,20 @@ test "glue that's made weak lets its pairs melt, and glue that's made strong bri
   tab.click(try_button)
   wait(20s)
   expect copies_in(tab, :dead_end) > 700
+}
+
+test "the dots on the heat's scale go by the glues that the tiles in the bath have" {
+  tab = open_page()
+  expect dots_on_scale(tab) == [(75, "red")]
+  tab.click("strong")
+  expect dots_on_scale(tab) == [(75, "red")]
+  tab.click(try_button)
+  expect dots_on_scale(tab) == [(95, "red")]
+
+  for control in ["blue glue", "weak", try_button] { tab.click(control) }
+  expect tab.is_disabled(try_button) and dots_on_scale(tab) == [(95, "red")]
+  for control in ["Edge 2 of tile 1: bare", try_button] { tab.click(control) }
+  expect dots_on_scale(tab) == [(55, "blue"), (95, "red")]
 }
 
 test "a design that's tried counts as the poured one, and Undo changes only the workbench" {

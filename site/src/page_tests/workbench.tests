@@ -1,8 +1,7 @@
 // Editing a design, and going back to an earlier one.
 import test_tabs { BrowserTab, css }
-import ../rules/patch { key, lock }
 import ./driving { choose, open_page, pour_solution }
-import ./reading { is_within }
+import ./reading { is_on, is_within }
 
 with test_tabs
 
@@ -54,6 +53,24 @@ test "a design only reaches the bath when it's poured, and then by its shares" {
   expect tab.texts(css(".shape")) != ["1200 × 1 ∞", "800 × 1", "400 × 1 ∞"]
   tab.click("Pour this design")
   expect tab.texts(css(".shape")) == ["1200 × 1 ∞", "800 × 1", "400 × 1 ∞"]
+}
+
+test "a share stays between 1 and 12 parts, and the last tile can't be removed" {
+  tab = open_page()
+  expect tab.texts(css(".share span")) == ["12 parts", "2 parts", "1 part"]
+  expect tab.is_disabled("More of tile 1") and tab.is_enabled("Less of tile 1")
+  expect tab.is_disabled("Less of tile 3") and tab.is_enabled("More of tile 3")
+  tab.click("Remove tile 3")
+  expect tab.count(css(".remove")) == 2
+  tab.click("Remove tile 2")
+  expect tab.count(css(".kind")) == 1 and tab.count(css(".remove")) == 0
+}
+
+test "the glue in hand starts as the first that the puzzle's design uses" {
+  tab = open_page()
+  expect is_on(tab, "red glue")
+  choose(tab, "Sun")
+  expect is_on(tab, "green glue") and not is_on(tab, "red glue")
 }
 
 test "the workbench numbers its tiles, clear of every button" {
