@@ -98,12 +98,3 @@ fn group(copies: [Assembly], kinds: [Size], pieces: [Piece], memory: Memory) -> 
   groups = copies.group_by(tiles => layout_of(tiles, kinds, pieces, memory.forecast.design))
   groups.map((layout, alike) => Build { layout, outlook: memory.outlook(layout), copies: alike })
 }
-
-// Keeps the builds where they were, so that they don't dodge a pointer or the focus.
-pub fn keep_order_of(edit builds: List<Build>, earlier: [Build]) {
-  claim is_permutation(builds, old builds)
-
-  var places = Map<Layout, Int>()
-  for place, build in earlier { places[build.layout] = place }
-  builds.sort_by(build => places.get(build.layout) else places.size)
-}

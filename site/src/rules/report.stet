@@ -4,6 +4,7 @@ import ./builds { Build, Forecast, Memory, are_builds_of, builds_count_their_cop
 import ./design { Design }
 import ./joins { Joins, site_at }
 import ./layout { Layout }
+import ./order
 import ./piece { Piece }
 import ./shape { Shape }
 import ./shelf { are_copies_of }
@@ -244,14 +245,11 @@ fn join_count(tile: Size, joins: Joins) -> Int {
   joins.partners[site_at(tile, 0)..site_at(tile + 1, 0)].count(partner => partner is not none)
 }
 
-// Keeps the cards where an earlier report had them, so that they don't dodge a pointer or the
-// focus.
+// Keeps the cards where an earlier report had them.
 pub fn Report.keep_order_of(edit self, earlier: Report) {
   claim @is_reordering_of(old self)
 
   for at, edit section in @sections {
-    var places = Map<Shape, Int>()
-    for place, card in earlier.sections[at].cards { places[card.shape] = place }
-    section.cards.sort_by(card => places.get(card.shape) else places.size)
+    order.keep(edit section.cards, earlier.sections[at].cards, card => card.shape)
   }
 }

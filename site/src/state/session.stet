@@ -5,6 +5,7 @@ import ../lab { Lab }
 import ../rules/builds { Build }
 import ../rules/design { Design }
 import ../rules/layout { Layout }
+import ../rules/order
 import ../rules/puzzles { Puzzle }
 import ../rules/recipes { Recipe }
 import ../rules/report { Card, Report }
@@ -12,7 +13,7 @@ import ../rules/shape { Shape }
 import ../views/words
 import ./controls
 import ./screen
-import ./shelf_focus
+import ./holding
 import ./workbench
 
 pub const tile_count = 2400
@@ -26,7 +27,6 @@ pub var latest = Report {}
 pub var is_hopeless = false
 
 var seconds_until_report = 0.0
-var is_pointer_on_shelf = false
 
 // The number of tiles in each section, for each recent report.
 pub var trend = List<List<Int>>()
@@ -37,7 +37,6 @@ pub live picked_card = @latest.card_for(@picked)
 
 // That shape's builds, in the order in which they're shown.
 pub var picked_builds = List<Build>()
-var is_pointer_on_builds = false
 
 // If she has chosen one of those, only its copies are lit, for as long as any lasts.
 pub var chosen: Layout? = none
@@ -82,15 +81,12 @@ pub fn open(puzzle: Puzzle) {
   pour()
 }
 
-pub fn set_pointer_on_shelf(is_on: Bool) { @is_pointer_on_shelf = is_on }
-pub fn set_pointer_on_builds(is_on: Bool) { @is_pointer_on_builds = is_on }
-
 pub fn pick(card: Card?) {
   @picked = card?.shape
   @picked_builds = card?.builds else []
 
   // A closer look that goes from under the pointer never hears it leave.
-  @is_pointer_on_builds = false
+  holding.hear_pointer_leave(:closer_look)
   choose(none)
 }
 
@@ -174,10 +170,10 @@ fn report(edit bath: Lab) {
 
 fn take_stock(edit bath: Lab) {
   var fresh = bath.take_stock(@picked, @chosen)
-  if @is_pointer_on_shelf or shelf_focus.is_on_shelf() { fresh.keep_order_of(@latest) }
-  shelf_focus.keep_place()
+  if holding.is_held(:shelf) { fresh.keep_order_of(@latest) }
+  holding.keep_place()
   if @picked_card is some(card) {
-    shelf_focus.keep_place_in_builds(card.verdict, @latest.index_of(card))
+    holding.keep_place_in_builds(card.verdict, @latest.index_of(card))
   }
 
   @latest = fresh
@@ -194,8 +190,8 @@ fn follow_picked() {
 
   if card.build_for(@chosen) is none { @chosen = none }
   var fresh = copy card.builds
-  if @is_pointer_on_builds or shelf_focus.is_on_builds() {
-    builds.keep_order_of(edit fresh, @picked_builds)
+  if holding.is_held(:closer_look) {
+    order.keep(edit fresh, @picked_builds, build => build.layout)
   }
 
   @picked_builds = fresh

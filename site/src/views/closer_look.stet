@@ -1,25 +1,15 @@
 // The builds of the shape that's picked.
-import page
 import ../rules/layout { Layout }
 import ../rules/report { Card }
 import ../state/screen
 import ../state/session
-import ../state/shelf_focus
 import ../state/workbench
 import ./build_drawing { BuildDrawing }
+import ./held_panel { HeldPanel }
 import ./words
 
 pub view CloserLook(card: Card) {
-  <section
-    id="closer-look"
-    class="closer-look"
-    aria-label="A closer look"
-    on.pointerenter={session.set_pointer_on_builds(true)}
-    on.pointerleave={session.set_pointer_on_builds(false)}
-    on.focusin={shelf_focus.set_by_keyboard(page.exists(".build:focus-visible"))}
-    on.pointerdown={shelf_focus.set_by_keyboard(false)}
-    on.keydown={shelf_focus.hear_key(event)}
-  >
+  <HeldPanel panel={:closer_look} id="closer-look" class="closer-look" aria-label="A closer look">
     <header>
       <h2>"A closer look"</h2>
       <p class="count">{card.builds.size.with_noun("build", "builds")}</p>
@@ -35,7 +25,7 @@ pub view CloserLook(card: Card) {
     </div>
     used_up = card.kinds_used_up(session.poured)
     if not used_up.is_empty() { <p class="used-up">{words.none_left(used_up)}</p> }
-  </section>
+  </HeldPanel>
 }
 
 view BuildButton(layout: Layout, copies: Size, prospects: [Text]) {

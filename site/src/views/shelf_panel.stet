@@ -1,9 +1,9 @@
 // The live shelf.
-import page
 import ../rules/report { Card, Section }
 import ../state/screen
 import ../state/session
-import ../state/shelf_focus { Place }
+import ../state/holding { Place }
+import ./held_panel { HeldPanel }
 import ./sketch { Sketch }
 import ./trend { Trend }
 import ./words
@@ -14,15 +14,7 @@ const cards_per_press = 40
 pub view ShelfPanel() {
   live shape_count = session.latest.sections.sum(section => section.cards.size)
 
-  <aside
-    class="panel shelf"
-    aria-label="Shelf"
-    on.pointerenter={session.set_pointer_on_shelf(true)}
-    on.pointerleave={session.set_pointer_on_shelf(false)}
-    on.focusin={shelf_focus.set_by_keyboard(page.exists(".shelf :focus-visible"))}
-    on.pointerdown={shelf_focus.set_by_keyboard(false)}
-    on.keydown={shelf_focus.hear_key(event)}
-  >
+  <HeldPanel panel={:shelf} class="panel shelf" role="complementary" aria-label="Shelf">
     <header>
       <h2>"Shelf"</h2>
       <p class="total">
@@ -37,20 +29,20 @@ pub view ShelfPanel() {
     for section in session.latest.sections {
       if not section.cards.is_empty() { <Row section={section}/> }
     }
-  </aside>
+  </HeldPanel>
 }
 
 view Row(section: Section) {
   var room = cards_at_first
 
   fn make_room(cards: Int) {
-    shelf_focus.keep_place()
+    holding.keep_place()
     @room = cards
   }
 
   // The button for the rest takes the last place, unless the keyboard is on the card that's there.
   last_place = Place { verdict: section.verdict, index: @room - 1, is_card: true }
-  is_last_folded = section.cards.size > @room and shelf_focus.place != last_place
+  is_last_folded = section.cards.size > @room and holding.place != last_place
   shown = if is_last_folded { @room - 1 } else { min(section.cards.size, @room) }
   rest = section.cards[shown..]
 

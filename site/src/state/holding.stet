@@ -1,24 +1,48 @@
-// The keyboard's place on the shelf or in the closer look. The browser knows where the focus is, so
+// While the pointer or the keyboard's focus is on a panel, its cards or builds keep their order. If
+// the one that has the focus goes, a nearby one gets it. The browser knows where the focus is, so
 // this asks it.
+import page
 import ../rules/report { Verdict }
 
-// `index` counts the section's cards that come before the focused button.
-pub data Place { verdict: Verdict, index: Size, is_card: Bool }
+// The columns are CSS selectors, for all that can have the focus, and for what shows that it has.
+pub table Panel | controls: Str                    | lit_by_keyboard: Str {
+  shelf         | ".shelf :is(button, [tabindex])" | ".shelf :focus-visible"
+  closer_look   | ".build"                         | ".build:focus-visible"
+}
+
+// ## Whether a panel is held
+
+var under_pointer = Set<Panel>()
 
 // A click gives a card the focus too, but that isn't the keyboard's.
 var is_by_keyboard = false
 
-// Where the keyboard was when the cards last changed.
-pub var place: Place? = none
+pub fn is_held(panel: Panel) -> Bool {
+  @under_pointer.has(panel) or focus_among(panel.controls) is not none
+}
 
-pub fn set_by_keyboard(is_on: Bool) { @is_by_keyboard = is_on }
+pub fn hear_pointer_enter(panel: Panel) { @under_pointer.add(panel) }
+pub fn hear_pointer_leave(panel: Panel) { @under_pointer.swap_remove(panel) }
+pub fn hear_click() { @is_by_keyboard = false }
+pub fn hear_focus(panel: Panel) { @is_by_keyboard = page.exists(panel.lit_by_keyboard) }
 
 pub fn hear_key(event: KeyEvent) {
   if not (event.alt or event.ctrl or event.meta) { @is_by_keyboard = true }
 }
 
-pub fn is_on_shelf() -> Bool { focus_among(".shelf :is(button, [tabindex])") is not none }
-pub fn is_on_builds() -> Bool { focus_among(".build") is not none }
+// Which of the elements that match has the keyboard's focus.
+fn focus_among(selector: Str) -> Size? {
+  if not @is_by_keyboard { return none }
+  Window.find(selector, "class").find_where(((_, has_focus)) => has_focus)
+}
+
+// ## Passing the focus on
+
+// `index` counts the section's cards that come before the focused button.
+pub data Place { verdict: Verdict, index: Size, is_card: Bool }
+
+// Where the keyboard was when the cards last changed.
+pub var place: Place? = none
 
 // Call this when the cards change. If that removes the focused button, a nearby card gets the
 // focus.
@@ -52,11 +76,6 @@ fn focus_near(wanted: Verdict, index: Size) {
 }
 
 fn within(verdict: Verdict, selector: Str) -> Text { ".shelf .verdict-{verdict.name} {selector}" }
-
-fn focus_among(selector: Str) -> Size? {
-  if not @is_by_keyboard { return none }
-  Window.find(selector, "class").find_where(((_, has_focus)) => has_focus)
-}
 
 fn place_in(verdict: Verdict) -> Place? {
   _ = try focus_among(within(verdict, "button"))
