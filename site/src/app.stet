@@ -8,7 +8,7 @@ import ./views/closer_look { CloserLook }
 import ./views/editor { Editor }
 import ./views/goal { Goal, PuzzleTabs }
 import ./views/shelf_panel { ShelfPanel }
-import ./state/session
+import ./state/picked
 import ./state/workbench
 
 const config = site.Config { wasm: ["site/src/lab"] }
@@ -26,7 +26,7 @@ view Page() {
       </aside>
       <BathView/>
       <ShelfPanel/>
-      if session.picked_card is some(card) { <CloserLook key={card.shape} card={card}/> }
+      if picked.card is some(card) { <CloserLook key={card.shape} card={card}/> }
     </tabs.Panel>
     <toasts.ToastList/>
     <tooltips.Tooltips/>

@@ -111,16 +111,16 @@ pub fn Progress.mark_seen(edit self, puzzle: Puzzle) {
   @own_stars_when_seen[puzzle.name] = @own_stars(puzzle)
 }
 
-pub fn Progress.is_new_best(self, puzzle: Puzzle, poured: Design, percent: Int) -> Bool {
-  percent > @best_percent(puzzle) and poured != puzzle.first_try()
+pub fn Progress.is_new_best(self, puzzle: Puzzle, in_bath: Design, percent: Int) -> Bool {
+  percent > @best_percent(puzzle) and in_bath != puzzle.first_try()
 }
 
 // This is the only way to earn a star. Returns true if it earns a new one.
-pub fn Progress.record(edit self, puzzle: Puzzle, poured: Design, percent: Int) -> Bool {
+pub fn Progress.record(edit self, puzzle: Puzzle, in_bath: Design, percent: Int) -> Bool {
   require 0 <= percent <= 100
 
   // A first try changes nothing, and any other design's yield counts.
-  claim if poured == puzzle.first_try() {
+  claim if in_bath == puzzle.first_try() {
     identical(self, old self)
   } else {
     @best_percent(puzzle) == max(old @best_percent(puzzle), percent)
@@ -145,7 +145,7 @@ pub fn Progress.record(edit self, puzzle: Puzzle, poured: Design, percent: Int) 
     not old @has_seen(each_puzzle) or @own_stars(each_puzzle) == old @own_stars(each_puzzle)
   }
 
-  if not @is_new_best(puzzle, poured, percent) { return false }
+  if not @is_new_best(puzzle, in_bath, percent) { return false }
   had = @stars(puzzle)
 
   // A mark mustn't go on counting stars that were lost to damage, or they'd come back as her own.

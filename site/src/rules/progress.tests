@@ -62,14 +62,14 @@ test "a star is helped just if its puzzle's solution had been seen" (plays: List
       :undo => progress.undo(puzzle)
       :reload => progress = read_progress(json.encode(progress)) else panic("it's sound")
       :reach(number) => {
-        (poured, percent, had) = (progress.design(puzzle), Int(number) % 101, stars.size)
-        while poured != puzzle.first_try()
+        (in_bath, percent, had) = (progress.design(puzzle), Int(number) % 101, stars.size)
+        while in_bath != puzzle.first_try()
             and stars.size < 3
             and 3 * percent >= (stars.size + 1) * puzzle.goal {
           stars.push(seen.has(puzzle))
         }
 
-        expect progress.record(puzzle, poured, percent) == (stars.size > had)
+        expect progress.record(puzzle, in_bath, percent) == (stars.size > had)
       }
     }
 

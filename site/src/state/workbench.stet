@@ -4,6 +4,7 @@ import widgets/toasts
 import ../rules/design { Design }
 import ../rules/progress { Progress, Reading, Stars, how_much_is_read, read_progress }
 import ../rules/puzzles { Puzzle }
+import ../views/words
 
 const save_key = "progress"
 
@@ -42,13 +43,16 @@ pub fn mark_seen() {
 
 pub fn stars(of: Puzzle) -> Stars { @progress.value.tally(of) }
 
-// Returns true if this yield earns a new star.
-pub fn record_yield(poured: Design, percent: Int) -> Bool {
+// Records a yield, and tells her if it earns a new star.
+pub fn award_stars(in_bath: Design, percent: Int) {
   played = @puzzle
-  if not @progress.value.is_new_best(played, poured, percent) { return false }
+  if not @progress.value.is_new_best(played, in_bath, percent) { return }
 
   // Another tab may have saved a better yield or a mark, which this one hasn't heard of yet.
-  @progress.change(it => it.record(played, poured, percent))
+  has_new_star = @progress.change(it => it.record(played, in_bath, percent))
+  if has_new_star {
+    toasts.show(words.new_star(played, stars(played), percent), kind: :success)
+  }
 }
 
 // Checks the save as the page opens, and after each of this tab's changes until it's whole.

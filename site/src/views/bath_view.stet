@@ -8,6 +8,7 @@ import extra/zoomable/buttons
 import ../rules/point { Vec }
 import ../rules/report { Card }
 import ../state/controls
+import ../state/picked
 import ../state/screen
 import ../state/session
 import ./sketch { Sketch }
@@ -90,7 +91,7 @@ pub view BathView() {
         on.zoom={screen.zoom(value)}
       />
     </div>
-    if session.picked_card is some(card) { <Caption card={card}/> }
+    if picked.card is some(card) { <Caption card={card}/> }
     <Toolbar/>
     if screen.has_gpu == false {
       <p class="no-gpu">
@@ -104,7 +105,7 @@ view Caption(card: Card) {
   <div class="caption verdict-{card.verdict.name}">
     <Sketch shape={card.shape}/>
     <p><b>{words.tally(card)}</b><span>{card.verdict.meaning}</span></p>
-    <button class="icon ghost" aria-label="Light everything" on.click={session.pick(none)}>
+    <button class="icon ghost" aria-label="Light everything" on.click={picked.pick(none)}>
       <Icon name={icons.x}/>
     </button>
   </div>

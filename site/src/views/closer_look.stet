@@ -1,6 +1,7 @@
 // The builds of the shape that's picked.
 import ../rules/layout { Layout }
 import ../rules/report { Card }
+import ../state/picked
 import ../state/screen
 import ../state/session
 import ../state/workbench
@@ -15,7 +16,7 @@ pub view CloserLook(card: Card) {
       <p class="count">{card.builds.size.with_noun("build", "builds")}</p>
     </header>
     <div class="builds">
-      for build in session.picked_builds {
+      for build in picked.builds {
         <BuildButton
           layout={build.layout}
           copies={build.copies.size}
@@ -23,7 +24,7 @@ pub view CloserLook(card: Card) {
         />
       }
     </div>
-    used_up = card.kinds_used_up(session.poured)
+    used_up = card.kinds_used_up(session.design_in_bath)
     if not used_up.is_empty() { <p class="used-up">{words.none_left(used_up)}</p> }
   </HeldPanel>
 }
@@ -31,13 +32,13 @@ pub view CloserLook(card: Card) {
 view BuildButton(layout: Layout, copies: Size, prospects: [Text]) {
   // Each report brings a new copy of the same layout, which mustn't redraw a whole crystal.
   live steady = layout
-  live makeup = words.makeup(@steady, session.poured)
-  live is_chosen = session.chosen == layout
+  live makeup = words.makeup(@steady, session.design_in_bath)
+  live is_chosen = picked.chosen == layout
 
   fn toggle() {
-    if @is_chosen { return session.choose(none) }
-    session.choose(layout)
-    screen.look_at(session.picked_card?.build_for(layout)?.copies else [])
+    if @is_chosen { return picked.choose(none) }
+    picked.choose(layout)
+    screen.look_at(picked.card?.build_for(layout)?.copies else [])
   }
 
   figure = copies.with_noun("copy", "copies")
@@ -52,6 +53,6 @@ view BuildButton(layout: Layout, copies: Size, prospects: [Text]) {
       <b>{figure}</b>
       for prospect in prospects { <span>{prospect}</span> }
     </span>
-    <BuildDrawing layout={@steady} design={session.poured}/>
+    <BuildDrawing layout={@steady} design={session.design_in_bath}/>
   </button>
 }

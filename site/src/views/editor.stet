@@ -34,7 +34,7 @@ pub view Editor() {
     >
       <Icon name={icons.undo_2}/>
     </button>
-    is_new = workbench.draft != session.poured
+    is_new = workbench.draft != session.design_in_bath
     // With `disabled`, pressing this would lose the focus.
     <button
       class="try"

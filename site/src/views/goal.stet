@@ -1,6 +1,7 @@
 // The row of puzzles, and the card that shows the chosen one's target.
 import widgets/tabs
 import ../rules/puzzles { Puzzle }
+import ../state/reports
 import ../state/session
 import ../state/workbench
 import ./ideas { Hint, Recipes }
@@ -51,7 +52,7 @@ pub view Goal() {
 }
 
 view Yield() {
-  (percent, goal) = (session.latest.percent_finished(), workbench.puzzle.goal)
+  (percent, goal) = (reports.latest.percent_finished(), workbench.puzzle.goal)
   earned = workbench.stars(workbench.puzzle)
 
   <div class="yield">
@@ -70,7 +71,7 @@ view Yield() {
     </div>
     <p><b>"{percent}%"</b>" of tiles in targets · goal {goal}%"</p>
     <Hint/>
-    if session.poured == workbench.puzzle.first_try() {
+    if session.design_in_bath == workbench.puzzle.first_try() {
       <p class="first-try">"Change the design to earn stars."</p>
     }
   </div>

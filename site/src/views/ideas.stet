@@ -7,7 +7,7 @@ import ../state/session
 import ../state/workbench
 import ./words
 
-fn try_out(design: Design, celsius: Int = controls.usual_celsius) {
+fn adopt_and_pour(design: Design, celsius: Int = controls.usual_celsius) {
   workbench.adopt(design)
   controls.set_celsius(celsius)
   session.pour()
@@ -16,14 +16,14 @@ fn try_out(design: Design, celsius: Int = controls.usual_celsius) {
 pub view Hint() {
   var is_open = false
 
-  fn close_and_try(design: Design) {
+  fn close_and_pour(design: Design) {
     @is_open = false
-    try_out(design)
+    adopt_and_pour(design)
   }
 
   fn show(solution: Design) {
     workbench.mark_seen()
-    close_and_try(solution)
+    close_and_pour(solution)
   }
 
   <button class="link" on.click={@is_open = true}>"Hint"</button>
@@ -37,7 +37,7 @@ pub view Hint() {
         "undone. The stars that you already have stay your own."
       </p>
       <footer>
-        <button on.click={close_and_try(workbench.puzzle.first_try())}>"Start over"</button>
+        <button on.click={close_and_pour(workbench.puzzle.first_try())}>"Start over"</button>
         if workbench.puzzle.solution() is some(solution) {
           <button aria-describedby="solution-cost" on.click={show(solution)}>
             "Show me a solution"
@@ -52,11 +52,11 @@ pub view Hint() {
 pub view Recipes() {
   <div class="row recipes" role="group" aria-label="Recipes">
     for recipe in Recipe.all {
-      <button class="small" on.click={try_out(recipe.design(), recipe.celsius)}>
+      <button class="small" on.click={adopt_and_pour(recipe.design(), recipe.celsius)}>
         {recipe.title}
       </button>
     }
-    <button class="small" on.click={try_out(recipes.surprise(Random.below(1_000_000)))}>
+    <button class="small" on.click={adopt_and_pour(recipes.surprise(Random.below(1_000_000)))}>
       "Surprise me"
     </button>
   </div>

@@ -1,8 +1,10 @@
 // The live shelf.
 import ../rules/report { Card, Section }
+import ../state/holding { Place }
+import ../state/picked
+import ../state/reports
 import ../state/screen
 import ../state/session
-import ../state/holding { Place }
 import ./held_panel { HeldPanel }
 import ./sketch { Sketch }
 import ./trend { Trend }
@@ -12,13 +14,13 @@ const cards_at_first = 8
 const cards_per_press = 40
 
 pub view ShelfPanel() {
-  live shape_count = session.latest.sections.sum(section => section.cards.size)
+  live shape_count = reports.latest.sections.sum(section => section.cards.size)
 
   <HeldPanel panel={:shelf} class="panel shelf" role="complementary" aria-label="Shelf">
     <header>
       <h2>"Shelf"</h2>
       <p class="total">
-        "{session.latest.tiles().with_commas()} tiles in {@shape_count.with_noun("shape", "shapes")}"
+        "{reports.latest.tiles().with_commas()} tiles in {@shape_count.with_noun("shape", "shapes")}"
       </p>
     </header>
     if session.is_hopeless {
@@ -26,7 +28,7 @@ pub view ShelfPanel() {
     }
     <Trend/>
     <p class="may-miss">"A shape without ∞ may still be endless."</p>
-    for section in session.latest.sections {
+    for section in reports.latest.sections {
       if not section.cards.is_empty() { <Row section={section}/> }
     }
   </HeldPanel>
@@ -81,11 +83,11 @@ action show_closer_look() {
 }
 
 view ShapeCard(card: Card) {
-  live is_picked = session.picked == card.shape
+  live is_picked = picked.shape == card.shape
 
   fn toggle() {
-    if @is_picked { return session.pick(none) }
-    session.pick(card)
+    if @is_picked { return picked.pick(none) }
+    picked.pick(card)
     screen.look_at(card.copies)
     show_closer_look()
   }

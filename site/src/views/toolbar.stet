@@ -61,7 +61,8 @@ view Thermostat() {
           data-tip="Melts near {strength.melting_point} °C"
         >
           for glue in Glue.all {
-            if session.poured.uses_glue(glue) and session.poured.strength(glue) == strength {
+            if session.design_in_bath.uses_glue(glue)
+                and session.design_in_bath.strength(glue) == strength {
               <i class="glue-{glue.name}"></i>
             }
           }

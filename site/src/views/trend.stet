@@ -1,5 +1,6 @@
 // A chart of how the tiles have moved among the shelf's sections in the last minute.
 import ../rules/report { Verdict }
+import ../state/chart
 import ../state/session { tile_count }
 
 pub view Trend() {
@@ -14,7 +15,7 @@ pub view Trend() {
   >
     // Each band reaches down to the floor, and the earlier sections are drawn over it.
     for verdict in Verdict.all.reversed() {
-      <path class="verdict-{verdict.name}" d={band(session.trend, verdict)}/>
+      <path class="verdict-{verdict.name}" d={band(chart.points, verdict)}/>
     }
   </svg>
 }
