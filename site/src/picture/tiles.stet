@@ -90,16 +90,19 @@ pub fn Looks.color_at(self, tile: TileSprite, uv: Vec2, blur: F32) -> Rgba {
 }
 
 // The tile that's drawn at this point. Later ones are drawn on top.
-pub fn tile_at(point: Vec2, sprites: [TileSprite], design: Design) -> Size? {
+pub fn tile_drawn_at(point: Vec2, sprites: [TileSprite], design: Design) -> Size? {
   looks = design.kinds.map(kind_look)
   sprites.find_last_where(tile => opacity(tile) > 0 and looks[tile.kind].covers(tile, point))
 }
+
+// Blur only softens a surface's paint, so its outline is the same with any.
+const any_blur: F32 = 1
 
 fn KindLook.covers(self, tile: TileSprite, point: Vec2) -> Bool {
   Quad { center, across, down } = @quad(tile)
   offset = point - center
   at = vec2(offset.dot(across), offset.dot(down)) * (@reach() / across.length_squared())
-  @surface_at(at, 1).outline <= 0
+  @surface_at(at, any_blur).outline <= 0
 }
 
 fn opacity(tile: TileSprite) -> F32 { (1 - tile.height) * (1 - tile.dim * 0.9) }

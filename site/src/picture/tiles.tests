@@ -36,7 +36,7 @@ test "the tile at a point is the last of those that have it inside them" (seed: 
 
     // A tile is drawn a hair smaller than it is.
     if poses.any(pose => 0.0 < depth_in(pose, point) < 0.02) { continue }
-    expect tile_at(point.to_f32(), sprites, design)
+    expect tile_drawn_at(point.to_f32(), sprites, design)
       == poses.find_last_where(pose => depth_in(pose, point) > 0.0)
   }
 }
@@ -46,14 +46,14 @@ const upright = TileSprite { at: vec2(0, 0), facing: vec2(1, 0), kind: 0, height
 
 test "a key's knob is part of its tile, and a lock's notch shows the tile below" {
   sprites: List<TileSprite> = [TileSprite { ..upright, at: vec2(0, 0.6) }, upright]
-  expect tile_at(vec2(0, -0.65), sprites, key_and_lock) == 1
-  expect tile_at(vec2(0.3, -0.65), sprites, key_and_lock) is none
-  expect tile_at(vec2(0, 0.4), sprites, key_and_lock) == 0
-  expect tile_at(vec2(0.3, 0.4), sprites, key_and_lock) == 1
+  expect tile_drawn_at(vec2(0, -0.65), sprites, key_and_lock) == 1
+  expect tile_drawn_at(vec2(0.3, -0.65), sprites, key_and_lock) is none
+  expect tile_drawn_at(vec2(0, 0.4), sprites, key_and_lock) == 0
+  expect tile_drawn_at(vec2(0.3, 0.4), sprites, key_and_lock) == 1
 }
 
 test "a falling tile is as large as it's drawn, and isn't there until it shows" {
   (height, point, found) = each((0.0, 0.7, none), (0.5, 0.7, some(0)), (1.0, 0.0, none))
   sprite = TileSprite { ..upright, height: F32(height) }
-  expect tile_at(vec2(F32(point), 0), [sprite], key_and_lock) == found
+  expect tile_drawn_at(vec2(F32(point), 0), [sprite], key_and_lock) == found
 }

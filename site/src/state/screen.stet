@@ -13,11 +13,20 @@ import ../rules/assemblies { Assembly }
 import ../rules/design { Design }
 import ../rules/point { Vec }
 
+// A tap in open water goes to the nearest tile, if its center is within this many edges.
+const tap_reach = 1.2
+
+// A view that's aimed at an assembly is this many times as wide as it.
+const room_around = 1.2
+
 var canvas: HTMLCanvasElement? = none
 pub var has_gpu: Bool? = none
 pub var lens = Camera(0.0)
-var shown_tiles = List<TileSprite>()
-var shown_design: Design? = none
+
+// The last frame's tiles, and the design that they were drawn by.
+data Shown { tiles: List<TileSprite>, design: Design }
+
+var shown: Shown? = none
 
 pub fn attach(element: HTMLCanvasElement) { @canvas = element }
 
@@ -26,23 +35,24 @@ pub fn glide(seconds: F64) { @lens.glide(seconds) }
 pub fn zoom(scale: F64) { @lens.zoom(scale) }
 pub fn follow(motion: Motion, size: Vec) { @lens.follow(motion, size) }
 
-// In open water, a tile that's close by will do.
-pub fn tile_at(point: Vec) -> Size? {
-  if tiles.tile_at(point.to_f32(), @shown_tiles, try @shown_design) is some(tile) { return tile }
-  nearest = try @shown_tiles.find_min_by(tile => (tile.at.to_f64() - point).length())
-  if (place_of(nearest) - point).length() < 1.2 { nearest } else { none }
+// The tile that's drawn at this point, or failing that, one that's close by.
+pub fn tile_at_or_near(point: Vec) -> Size? {
+  last = try @shown
+  if tiles.tile_drawn_at(point.to_f32(), last.tiles, last.design) is some(tile) { return tile }
+  nearest = try last.tiles.find_min_by(tile => (tile.at.to_f64() - point).length())
+  if (last.place_of(nearest) - point).length() < tap_reach { nearest } else { none }
 }
 
 // Glides to whichever of these assemblies is nearest.
 pub fn look_at(assemblies: [Assembly]) {
-  if @shown_tiles.is_empty() { return }
+  last = @shown else return
   here = @lens.view.center
-  nearest = assemblies.min_by(assembly => (place_of(assembly[0]) - here).length()) else return
-  box = Bounds.of(nearest.map(tile => place_of(tile)))
-  @lens.aim(View { center: box.center(), span: max(box.size().length() * 1.2, usual_span) })
+  nearest = assemblies.min_by(assembly => (last.place_of(assembly[0]) - here).length()) else return
+  box = Bounds.of(nearest.map(tile => last.place_of(tile)))
+  @lens.aim(View { center: box.center(), span: max(box.size().length() * room_around, usual_span) })
 }
 
-fn place_of(tile: Size) -> Vec { @shown_tiles[tile].at.to_f64() }
+fn Shown.place_of(self, tile: Size) -> Vec { @tiles[tile].at.to_f64() }
 
 // A browser may take its GPU away, as after a long sleep, and then have none for a while.
 task find_gpu {
@@ -65,6 +75,5 @@ pub fn draw(take scene: Scene, design: Design) {
     picture.draw(canvas, frame, scene, Looks(design))
   }
 
-  @shown_tiles = take scene.tiles
-  @shown_design = design
+  @shown = Shown { tiles: take scene.tiles, design }
 }

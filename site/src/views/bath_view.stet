@@ -40,7 +40,9 @@ pub view BathView() {
 
   fn lift(event: PointerEvent) {
     may_pick = controls.lift(:pointer(event.id), event.time_stamp)
-    if @pointers.lift(event) and may_pick { session.pick_tile(screen.tile_at(point_under(event))) }
+    if @pointers.lift(event) and may_pick {
+      session.pick_tile(screen.tile_at_or_near(point_under(event)))
+    }
   }
 
   // Space holds the tool in the middle of the view.
