@@ -1,4 +1,5 @@
 // The pour that's in the bath now. It's stepped 60 times a second, and drawn on each frame.
+import ../bath/conditions { Conditions }
 import ../bath/pacing { Pacing }
 import ../lab { Lab }
 import ../rules/design { Design }
@@ -6,6 +7,7 @@ import ../rules/puzzles { Puzzle }
 import ../rules/recipes { Recipe }
 import ./chart
 import ./controls
+import ./hand
 import ./inbox
 import ./picked
 import ./reports
@@ -41,10 +43,6 @@ pub fn try_in_bath() {
   if not @can_try { return }
   inbox.leave_design(workbench.draft)
   Window.scroll_into_view("bath")
-}
-
-pub fn pick_tile(tile: Size?) {
-  if tile is some(tapped) { inbox.leave_tap(tapped) } else { picked.pick(none) }
 }
 
 pub fn open(puzzle: Puzzle) {
@@ -89,7 +87,7 @@ fn pick_shape_of(edit bath: Lab, tile: Size) {
 
 fn play_frame(edit bath: Lab, edit pacing: Pacing, now: F64) {
   (seconds, steps) = pacing.count_frame(now, controls.pace) else return
-  conditions = controls.next_conditions(now, seconds)
+  conditions = Conditions { celsius: F64(controls.celsius), hand: hand.move_tool(now, seconds) }
   bath.advance(steps, conditions)
   reports.keep_schedule(edit bath, seconds)
   screen.glide(seconds)

@@ -3,63 +3,22 @@ import browser
 import icons { Icon }
 import page
 import vectors { vec2 }
-import extra/gestures
 import extra/zoomable/buttons
 import ../rules/point { Vec }
 import ../rules/report { Card }
-import ../state/controls
+import ../state/hand
 import ../state/picked
 import ../state/screen
-import ../state/session
 import ./sketch { Sketch }
 import ./toolbar { Toolbar }
 import ./words
 
-fn size_of(event: PointerEvent) -> Vec { vec2(event.width, event.height) }
-
-fn point_under(event: PointerEvent) -> Vec {
-  screen.lens.point_under(vec2(event.x, event.y), size_of(event))
+fn size_of_bath() -> Vec {
+  box = page.rect("#bath") else panic("the bath has the focus")
+  vec2(box.width, box.height)
 }
 
 pub view BathView() {
-  var pointers = gestures.Pointers.new()
-
-  // Any button but the main one is the browser's.
-  fn press(event: PointerEvent) {
-    if event.button != 0 { return }
-    @pointers.press(event)
-    controls.land(:pointer(event.id), point_under(event), event.time_stamp)
-  }
-
-  fn drag(event: PointerEvent) {
-    motion = @pointers.move(event) else return
-    controls.move(:pointer(event.id), point_under(event), vec2(motion.dx, motion.dy))
-    is_pinch = controls.press.purpose == :pinch and motion.pointer_count > 1
-    if controls.tool is none or is_pinch { screen.follow(motion, size_of(event)) }
-  }
-
-  fn lift(event: PointerEvent) {
-    may_pick = controls.lift(:pointer(event.id), event.time_stamp)
-    if @pointers.lift(event) and may_pick {
-      session.pick_tile(screen.tile_at_or_near(point_under(event)))
-    }
-  }
-
-  // Space holds the tool in the middle of the view.
-  fn press_space(event: KeyEvent) {
-    if not event.repeat {
-      controls.land(:space, screen.lens.view.center, event.time_stamp)
-    }
-  }
-
-  fn move_by_key(event: KeyEvent) {
-    box = page.rect("#bath") else panic("the bath has the focus")
-    motion = gestures.key(event, box.width, box.height) else return
-    event.prevent_default()
-    screen.follow(motion, vec2(box.width, box.height))
-    controls.move(:space, screen.lens.view.center, vec2(motion.dx, motion.dy))
-  }
-
   <section id="bath" class="bath" aria-label="Bath">
     <canvas
       role="application"
@@ -67,21 +26,15 @@ pub view BathView() {
       aria-describedby="bath-keys"
       aria-label="A warm bath full of tiles, which jostle and snap together."
       on.mount={screen.attach(element)}
-      on.pointerdown={press(event)}
-      on.pointermove={drag(event)}
-      on.pointerup={lift(event)}
-      on.pointercancel={
-        @pointers.cancel(event)
-        controls.cancel(:pointer(event.id))
-      }
-      on.wheel.prevent={screen.follow(gestures.wheel(event, always_zooms: true), size_of(event))}
-      on.keydown={move_by_key(event)}
-      on.keydown.space.prevent={press_space(event)}
-      on.keyup={if event.key == " " { controls.cancel(:space) }}
-      on.blur={
-        controls.cancel(:space)
-        controls.put_tool_away()
-      }
+      on.pointerdown={hand.pointer_down(event)}
+      on.pointermove={hand.pointer_move(event)}
+      on.pointerup={hand.pointer_up(event)}
+      on.pointercancel={hand.pointer_cancel(event)}
+      on.wheel.prevent={hand.wheel(event)}
+      on.keydown={hand.move_by_key(event, size_of_bath())}
+      on.keydown.space.prevent={hand.space_down(event)}
+      on.keyup={if event.key == " " { hand.space_up() }}
+      on.blur={hand.lose_focus()}
     ></canvas>
     <p id="bath-keys" class="keys">
       "Arrows move the view. Hold Space to use the tool in its middle."
