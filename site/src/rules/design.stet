@@ -2,15 +2,13 @@
 import json { Json }
 import ./form { Form }
 import ./patch { Glue, Patch, key, lock }
+import ./point
 
 pub const most_kinds = 5
 pub const largest_share = 12
 
 // A place in a design's list of kinds.
 pub type KindIndex = Int where 0 <= it < most_kinds
-
-// A number of twelfths of a turn.
-pub type Period = Int where 1 <= it <= 12
 
 pub type Share = Int where 1 <= it <= largest_share
 
@@ -39,7 +37,7 @@ pub fn Kind.new(form: Form, patches: [Patch?] = [], share: Share = 1) -> Kind {
 }
 
 // The least turn that leaves the tile looking the same, with the same patches in the same places.
-pub fn Kind.period(self) -> Period {
+pub fn Kind.period(self) -> point.Period {
   for turn in 1..12 {
     if turn % @form.period != 0 { continue }
     edges = turn * @form.sides / 12

@@ -1,13 +1,11 @@
 // What the copies of one build have in common: which kind lies where, and which way its patches
-// point. It's made as a Shape is, so it's the same whichever way an assembly faces.
-import ./design { Design, KindIndex, Period, most_kinds }
+// point. Like a Shape, it's the same whichever way an assembly faces and wherever it is.
+import ./design { Design, KindIndex, most_kinds }
 import ./form { Edge }
+import ./outlines { Figure, Outline, far, is_within, least_view, moving_keeps_the_least_view }
 import ./patch { Patch }
 import ./piece { Move, Piece }
 import ./point { Point, Turn }
-import ./shape {
-  Outline, equal_by_items, far, is_within, measured_from_first, shifting_keeps_the_view,
-}
 
 part layout_proofs
 
@@ -17,7 +15,7 @@ pub data Tile { kind: KindIndex, piece: Piece }
 pub data Layout { outlines: List<Outline> }
 pub Layout is Ordered
 
-type Periods = [Period; most_kinds]
+type Periods = [point.Period; most_kinds]
 
 fn periods_in(design: Design) -> Periods {
   var periods: Periods = [12; most_kinds]
@@ -25,42 +23,27 @@ fn periods_in(design: Design) -> Periods {
   periods
 }
 
-fn outline(tile: Tile, periods: Periods, turn: Turn) -> Outline {
-  Outline {
-    center: tile.piece.center.turned(turn),
-    sort: tile.kind,
-    turn: (tile.piece.turn + turn) % 12 % periods[tile.kind],
+fn figure_of(tile: Tile, periods: Periods) -> Figure {
+  Figure {
+    center: tile.piece.center,
+    label: tile.kind,
+    turn: tile.piece.turn,
+    period: periods[tile.kind],
   }
 }
 
-fn seen_from(tiles: [Tile], periods: Periods, turn: Turn) -> List<Outline> {
-  measured_from_first(tiles.map(tile => outline(tile, periods, turn)).sorted())
+fn figures_of(tiles: [Tile], periods: Periods) -> List<Figure> {
+  tiles.map(tile => figure_of(tile, periods))
 }
 
 pub fn Layout.of(tiles: [Tile], design: Design) -> Layout {
-  Layout { outlines: least_view(tiles, periods_in(design)) }
-}
-
-fn least_view(tiles: [Tile], periods: Periods) -> List<Outline> {
-  claim is_least_view(result, tiles, periods)
-  claim every turn in 0..12 { seen_from(tiles, periods, turn) returns _ }
-
-  var least = seen_from(tiles, periods, 0)
-  for turn in 1..12 {
-    invariant any earlier in 0..turn { least == seen_from(tiles, periods, earlier) }
-    invariant every earlier in 0..turn { least <= seen_from(tiles, periods, earlier) }
-
-    seen = seen_from(tiles, periods, turn)
-    if seen < least { least = seen }
-  }
-
-  least
+  Layout { outlines: least_view(figures_of(tiles, periods_in(design))) }
 }
 
 pub fn Layout.tiles(self, design: Design) -> List<Tile> {
   @outlines.map(seen => Tile {
-    kind: seen.sort,
-    piece: Piece { form: design.kinds[seen.sort].form, center: seen.center, turn: seen.turn },
+    kind: seen.label,
+    piece: Piece { form: design.kinds[seen.label].form, center: seen.center, turn: seen.turn },
   })
 }
 

@@ -95,7 +95,9 @@ pub proof fn like_tiles_make_the_same_shape(ours: [Piece], theirs: [Piece]) {
   require every at, piece in ours { look_alike(piece, theirs[at]) }
   claim Shape.of(ours) == Shape.of(theirs)
 
-  prove every turn in 0..12 { seen_from(ours, turn) == seen_from(theirs, turn) } by {
+  prove every turn in 0..12 {
+    seen_from(ours.map(figure_of), turn) == seen_from(theirs.map(figure_of), turn)
+  } by {
     like_tiles_make_the_same_view(ours, theirs, turn)
   }
 
@@ -106,11 +108,16 @@ pub proof fn like_tiles_make_the_same_shape(ours: [Piece], theirs: [Piece]) {
 proof fn like_tiles_make_the_same_view(ours: [Piece], theirs: [Piece], turn: Turn) {
   require is_in_range(ours) and is_in_range(theirs) and ours.size == theirs.size
   require every at, piece in ours { look_alike(piece, theirs[at]) }
-  claim seen_from(ours, turn) == seen_from(theirs, turn)
+  claim seen_from(ours.map(figure_of), turn) == seen_from(theirs.map(figure_of), turn)
 
   prove every at in 0..ours.size { outline(ours[at], turn) == outline(theirs[at], turn) } by {
     outlines_tell_looks(ours[at], theirs[at], turn)
   }
+
+  equal_by_items(
+    ours.map(figure_of).map(figure => figure.outline(turn)),
+    theirs.map(figure_of).map(figure => figure.outline(turn)),
+  )
 }
 
 spec fn is_view(outlines: [Outline], pieces: [Piece], move: Move) -> Bool {

@@ -57,3 +57,6 @@ pub fn direction(turn: Turn) -> Vec { directions[turn] }
 
 // The unit vector at an angle in radians.
 pub fn heading(angle: F64) -> Vec { vectors.vec2(angle.cos(), angle.sin()) }
+
+// A number of twelfths of a turn.
+pub type Period = Int where 1 <= it <= 12
