@@ -4,7 +4,7 @@ import ./assemblies { Assembly }
 import ./design { Design }
 import ./endless { Strings }
 import ./finishing { Plan }
-import ./layout { Layout, Tile, free_sites }
+import ./layout { Layout, Tile, free_patches }
 import ./obstacles { Obstacles }
 import ./piece { Piece }
 import ./shape { Shape }
@@ -48,9 +48,9 @@ pub fn Forecast.outlook(self, layout: Layout) -> Outlook {
 // Whether some kind of tile matches one of the assembly's free patches, and has room to join it.
 fn is_open(tiles: [Tile], design: Design) -> Bool {
   obstacles = Obstacles.of(tiles)
-  for site in free_sites(tiles, design) {
-    for (form, its_edge) in design.partners_for(site.patch) {
-      landing = Pose.of(site.tile.piece.neighbor(site.edge, form, its_edge))
+  for placed in free_patches(tiles, design) {
+    for (form, its_edge) in design.partners_for(placed.patch) {
+      landing = Pose.of(placed.tile.piece.neighbor(placed.edge, form, its_edge))
       if not obstacles.block(landing) { return true }
     }
   }

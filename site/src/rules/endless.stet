@@ -4,7 +4,7 @@
 import ../bath/pose { Pose }
 import ./design { Design }
 import ./form { Edge }
-import ./layout { Site, Tile, free_sites }
+import ./layout { PlacedPatch, Tile, free_patches, lone_tile }
 import ./links { Link, Patches, each_patch, links_in, only }
 import ./obstacles { Obstacles, radius_of, touching_distance }
 import ./piece { Piece }
@@ -23,9 +23,9 @@ pub type Strings { design: Design, links: List<Link>, routes: Routes, is_endless
 pub fn Strings.new(design: Design) -> Strings {
   found = links_in(design)
   var strings = Strings { design, routes: Routes(found), links: found, is_endless_alone: [] }
-  for index, kind in design.kinds {
-    lone = [Tile { kind: index, piece: Piece { form: kind.form } }]
-    strings.is_endless_alone.push(strings.run_on(free_sites(lone, design), lone, Int.max_value()))
+  for kind in 0..design.kinds.size {
+    lone = lone_tile(kind, design)
+    strings.is_endless_alone.push(strings.run_on(free_patches(lone, design), lone, Int.max_value()))
   }
 
   strings
@@ -35,7 +35,7 @@ pub fn Strings.is_endless(self, tiles: [Tile]) -> Bool {
   if tiles is [lone] { return @is_endless_alone[lone.kind] }
 
   // A tile that leads nowhere in open water won't do better with others in the way.
-  starts = free_sites(tiles, @design).filter(site => @is_endless_alone[site.tile.kind])
+  starts = free_patches(tiles, @design).filter(start => @is_endless_alone[start.tile.kind])
   not starts.is_empty() and @run_on(starts, tiles, tries_per_tile * tiles.size)
 }
 
@@ -59,12 +59,12 @@ fn Search.try_to_lay(edit self, pose: Pose) -> Bool {
 }
 
 // Short strings are tried everywhere first.
-fn Strings.run_on(self, starts: [Site], tiles: [Tile], tries: Int) -> Bool {
+fn Strings.run_on(self, starts: [PlacedPatch], tiles: [Tile], tries: Int) -> Bool {
   var search = Search { obstacles: Obstacles.of(tiles), tries_left: tries }
   for length in 1..=longest_string {
-    for site in starts {
-      start = End { piece: site.tile.piece, edge: site.edge, patches: only(site.patch) }
-      if @lead_in(edit search, start, length) { return true }
+    for start in starts {
+      end = End { piece: start.tile.piece, edge: start.edge, patches: only(start.patch) }
+      if @lead_in(edit search, end, length) { return true }
       if search.tries_left == 0 { return false }
     }
   }

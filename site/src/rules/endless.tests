@@ -6,11 +6,11 @@ import ./patch { key, lock }
 import ./point { Point, steps_per_edge }
 import ./puzzles { Puzzle }
 import ./recipes { Recipe, surprise }
-import ./samples { grown, lone, newcomers, overlap, scatter_patches, wide_arc, wide_ring, within }
+import ./samples { grown, newcomers, overlap, scatter_patches, wide_arc, wide_ring, within }
 
 fn endless_kinds(design: Design) -> List<Bool> {
   strings = Strings(design)
-  List.filled_by(design.kinds.size, kind => strings.is_endless(lone(kind, design)))
+  List.filled_by(design.kinds.size, kind => strings.is_endless(lone_tile(kind, design)))
 }
 
 const straight = Kind(:square, [key(:red), none, lock(:red)])
@@ -95,7 +95,7 @@ test "no build of a first try or a recipe loses its mark, even with a fifth of t
   var rng = random.new(1)
   for round in 0..120 {
     tiles = Layout.of(grown(2 + round % 30, design, edit rng), design).tiles(design)
-    starts = free_sites(tiles, design)
+    starts = free_patches(tiles, design)
     is_endless = strings.run_on(starts, tiles, Int.max_value())
     expect strings.is_endless(tiles) == is_endless
     expect strings.run_on(starts, tiles, tries_per_tile * tiles.size / 5) == is_endless
@@ -106,7 +106,7 @@ test "a search that gives up at any point finds no way out of a room" {
   design = Design { kinds: bare_and_lock + bushy }
   (strings, room) = (Strings(design), squares(["##|##", "#   #", "#   #", "#   #", "#####"]))
   for tries in 0..300 {
-    expect not strings.run_on(free_sites(room, design), room, tries)
+    expect not strings.run_on(free_patches(room, design), room, tries)
   }
 }
 
@@ -181,6 +181,6 @@ test "a loose tile that takes a seventh to repeat is really endless" {
   set_time_limit(120s)
   design = surprise(each(7, 43))
   for kind, is_endless in endless_kinds(design) {
-    expect is_endless and model_finds(lone(kind, design), [], 7, design)
+    expect is_endless and model_finds(lone_tile(kind, design), [], 7, design)
   }
 }

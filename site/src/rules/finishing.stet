@@ -2,7 +2,7 @@
 // target never overlap. So it's enough to cut the target's loops open in every way, which leaves
 // trees, and to ask of each tree whether its missing branches can be grown.
 import ./design { Design }
-import ./layout { Tile }
+import ./layout { Tile, lone_tile }
 import ./patch { Patch }
 import ./piece { Move, Piece }
 import ./point { Turn }
@@ -149,8 +149,8 @@ fn Plan.can_fill(self, laid: [Tile?], tree: [Branch]) -> Bool {
 
 // Whether a single tile of some kind can be finished.
 pub fn Plan.can_start(self) -> Bool {
-  for index, kind in @design.kinds {
-    if @can_finish([Tile { kind: index, piece: Piece { form: kind.form } }]) { return true }
+  for kind in 0..@design.kinds.size {
+    if @can_finish(lone_tile(kind, @design)) { return true }
   }
 
   false

@@ -3,7 +3,7 @@ import ./design { Kind }
 import ./form { Form }
 import ./patch { key, lock }
 import ./puzzles { Puzzle }
-import ./samples { grown, lone, newcomers, overlap, scatter_patches }
+import ./samples { grown, newcomers, overlap, scatter_patches }
 
 fn target_of(puzzle: Puzzle) -> Shape { puzzle.target() else panic("it has one") }
 
@@ -15,7 +15,7 @@ test "four first tries can never make their targets, and every solution can" {
   for puzzle in with_targets {
     design = puzzle.solution() else panic("it has one")
     plan = Plan(design, target_of(puzzle))
-    for kind in 0..design.kinds.size { expect plan.can_finish(lone(kind, design)) }
+    for kind in 0..design.kinds.size { expect plan.can_finish(lone_tile(kind, design)) }
   }
 }
 
@@ -32,7 +32,8 @@ test "a rocket needs both fins on one engine" {
   expect not Plan(design, target_of(:rocket)).can_start()
   design.kinds[1].patches[3] = lock(:red)
   plan = Plan(design, target_of(:rocket))
-  expect [0, 1, 2, 3].map(kind => plan.can_finish(lone(kind, design))) == [true, true, false, true]
+  expect [0, 1, 2, 3].map(kind => plan.can_finish(lone_tile(kind, design)))
+    == [true, true, false, true]
 }
 
 test "a ring can be finished even if its loop has no last join" {
@@ -48,7 +49,7 @@ test "a ring can be finished even if its loop has no last join" {
   }
 
   plan = Plan(design, target_of(:ring))
-  for kind in 0..5 { expect plan.can_finish(lone(kind, design)) }
+  for kind in 0..5 { expect plan.can_finish(lone_tile(kind, design)) }
 }
 
 // The slow model adds one tile at a time, in every order, and knows nothing of seams or trees.

@@ -11,6 +11,11 @@ part layout_proofs
 
 pub data Tile { kind: KindIndex, piece: Piece }
 
+// An assembly that's just one tile of this kind.
+pub fn lone_tile(kind: KindIndex, design: Design) -> List<Tile> {
+  [Tile { kind, piece: Piece { form: design.kinds[kind].form } }]
+}
+
 // Make one with `Layout.of`. Its field is only public so that it can be copied out of Wasm.
 pub data Layout { outlines: List<Outline> }
 pub Layout is Ordered
@@ -47,18 +52,19 @@ pub fn Layout.tiles(self, design: Design) -> List<Tile> {
   })
 }
 
-// A patch, and where it is.
-pub data Site { tile: Tile, edge: Edge, patch: Patch }
+pub data PlacedPatch { tile: Tile, edge: Edge, patch: Patch }
+
+fn PlacedPatch.middle(self) -> Point { @tile.piece.middle(@edge) }
 
 // A patch that lies against its mate isn't free, even in the moment that their join is mending.
-pub fn free_sites(tiles: [Tile], design: Design) -> List<Site> {
-  var sites = List<Site>()
+pub fn free_patches(tiles: [Tile], design: Design) -> List<PlacedPatch> {
+  var all = List<PlacedPatch>()
   for tile in tiles {
     for edge, found in design.kinds[tile.kind].patches {
-      if found is some(patch) { sites.push(Site { tile, edge, patch }) }
+      if found is some(patch) { all.push(PlacedPatch { tile, edge, patch }) }
     }
   }
 
-  placed = Set.of(sites.map(site => (site.tile.piece.middle(site.edge), site.patch)))
-  sites.filter(site => not placed.has((site.tile.piece.middle(site.edge), site.patch.mate())))
+  present = Set.of(all.map(placed => (placed.middle(), placed.patch)))
+  all.filter(placed => not present.has((placed.middle(), placed.patch.mate())))
 }

@@ -54,6 +54,6 @@ test "two kinds that look alike have different layouts, in the order of their nu
 
 test "a patch is free unless it lies against its mate" {
   design = Design { kinds: [three_locks, ray] }
-  free = free_sites(hub_with([0, 1], design), design)
-  expect free.map(site => (site.tile.kind, site.edge)) == [(0, 2), (0, 4), (1, 0)]
+  free = free_patches(hub_with([0, 1], design), design)
+  expect free.map(placed => (placed.tile.kind, placed.edge)) == [(0, 2), (0, 4), (1, 0)]
 }

@@ -4,13 +4,8 @@ import tasks
 import ../bath/pose { Pose }
 import ./design { Design, Kind }
 import ./form { Form }
-import ./layout { Tile }
+import ./layout { Tile, lone_tile }
 import ./patch { Glue, Patch, key, lock }
-import ./piece { Piece }
-
-pub fn lone(kind: Size, design: Design) -> List<Tile> {
-  [Tile { kind, piece: Piece { form: design.kinds[kind].form } }]
-}
 
 pub fn overlap(one: Tile, other: Tile) -> Bool { Pose.of(one.piece).overlaps(Pose.of(other.piece)) }
 
@@ -33,7 +28,7 @@ pub fn newcomers(host: Tile, design: Design) -> List<Tile> {
 
 // Adds tiles at random to a single one, until there are this many or no more fit.
 pub fn grown(size: Size, design: Design, edit rng: Rng) -> List<Tile> {
-  var tiles = lone(rng.below(design.kinds.size), design)
+  var tiles = lone_tile(rng.below(design.kinds.size), design)
   while tiles.size < size {
     options = tiles.flat_map(host => newcomers(host, design))
     next = rng.choice(options.filter(one => not tiles.any(tile => overlap(one, tile)))) else break
@@ -90,7 +85,7 @@ pub fn wide_ring(has_green: Bool) -> Design {
 
 // So many tiles of one of those rings.
 pub fn wide_arc(size: Size) -> List<Tile> {
-  var tiles = lone(0, wide_ring(false))
+  var tiles = lone_tile(0, wide_ring(false))
   for at in 1..size {
     form = if at % 3 == 0 { Form.hexagon } else { Form.square }
     piece = tiles[at - 1].piece.neighbor(if at % 3 == 2 { 3 } else { 2 }, form)

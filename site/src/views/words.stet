@@ -1,7 +1,7 @@
 // What the page says about puzzles, stars and shapes.
 import ../rules/builds { Outlook }
 import ../rules/design { Design }
-import ../rules/layout { Layout, free_sites }
+import ../rules/layout { Layout, free_patches }
 import ../rules/progress { Stars }
 import ../rules/puzzles { Puzzle }
 import ../rules/report { Card, Verdict }
@@ -47,9 +47,9 @@ pub fn makeup(layout: Layout, design: Design) -> Text {
     "{alike.size.with_commas()} of tile {kind + 1}, a {design.kinds[kind].form.name}"
   })
 
-  free = free_sites(tiles, design)
-    .sorted_by(site => (site.tile.kind, site.edge))
-    .group_by(site => (site.tile.kind, site.edge, site.patch))
+  free = free_patches(tiles, design)
+    .sorted_by(placed => (placed.tile.kind, placed.edge))
+    .group_by(placed => (placed.tile.kind, placed.edge, placed.patch))
     .map((place, alike) => {
       (kind, edge, patch) = place
       name = "{patch.glue.name} {patch.role.name}"
