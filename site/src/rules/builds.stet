@@ -2,7 +2,7 @@
 import ../bath/pose { Pose }
 import ./assemblies { Assembly }
 import ./design { Design }
-import ./endless { Strings }
+import ./endless/endless { Strings }
 import ./finishing { Plan }
 import ./layout { Layout, Tile, free_patches }
 import ./obstacles { Obstacles }

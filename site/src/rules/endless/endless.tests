@@ -1,12 +1,13 @@
 import random
-import ./design { Kind }
-import ./form { Form }
-import ./layout { Layout }
-import ./patch { key, lock }
-import ./point { Point, steps_per_edge }
-import ./puzzles { Puzzle }
-import ./recipes { Recipe, surprise }
-import ./samples { grown, newcomers, overlap, scatter_patches, wide_arc, wide_ring, within }
+import ../design { Kind }
+import ../form { Form }
+import ../layout { Layout }
+import ../patch { key, lock }
+import ../piece { Piece }
+import ../point { Point, steps_per_edge }
+import ../puzzles { Puzzle }
+import ../recipes { Recipe, surprise }
+import ../samples { grown, newcomers, overlap, scatter_patches, wide_arc, wide_ring, within }
 
 fn endless_kinds(design: Design) -> List<Bool> {
   strings = Strings(design)
@@ -75,7 +76,7 @@ const bushy: List<Kind> = [
 ]
 
 // Trying every string in a room of this size would take minutes.
-test "a large room is soon seen to have no way out, even if its walls only touch at a corner" {
+test "the search gives up on a large room that's shut, and finds the door of one that's open" {
   strings = Strings(Design { kinds: bare_and_lock + bushy })
   walls = ["#||||||#"].list() + List.filled(6, "#      #")
   expect not strings.is_endless(squares(walls + [each("########", "####### ")]))
@@ -88,7 +89,7 @@ test "a ring that's open by a crack is soon judged, and one with a wide gap is e
   expect within(10ms, () => strings.is_endless(wide_arc(33)))
 }
 
-test "no build of a first try or a recipe loses its mark, even with a fifth of the tries" {
+test "no build of a first try or a recipe loses its mark, even with a fifth of the attempts" {
   set_time_limit(300s)
   design = each(Puzzle.all.map(one => one.first_try()) + Recipe.all.map(one => one.design()))
   strings = Strings(design)
@@ -96,17 +97,18 @@ test "no build of a first try or a recipe loses its mark, even with a fifth of t
   for round in 0..120 {
     tiles = Layout.of(grown(2 + round % 30, design, edit rng), design).tiles(design)
     starts = free_patches(tiles, design)
-    is_endless = strings.run_on(starts, tiles, Int.max_value())
+    is_endless = strings.finder.finds_endless_string(starts, tiles, Int.max_value())
     expect strings.is_endless(tiles) == is_endless
-    expect strings.run_on(starts, tiles, tries_per_tile * tiles.size / 5) == is_endless
+    expect strings.finder.finds_endless_string(starts, tiles, attempts_per_tile * tiles.size / 5)
+      == is_endless
   }
 }
 
 test "a search that gives up at any point finds no way out of a room" {
   design = Design { kinds: bare_and_lock + bushy }
   (strings, room) = (Strings(design), squares(["##|##", "#   #", "#   #", "#   #", "#####"]))
-  for tries in 0..300 {
-    expect not strings.run_on(free_patches(room, design), room, tries)
+  for attempts in 0..300 {
+    expect not strings.finder.finds_endless_string(free_patches(room, design), room, attempts)
   }
 }
 
