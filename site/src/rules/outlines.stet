@@ -39,6 +39,7 @@ pub fn least_view(figures: [Figure]) -> List<Outline> {
 
   var least = seen_from(figures, 0)
   for turn in 1..12 {
+    // It is one of the views so far, and no greater than any of them.
     invariant any earlier in 0..turn { least == seen_from(figures, earlier) }
     invariant every earlier in 0..turn { least <= seen_from(figures, earlier) }
 

@@ -42,7 +42,6 @@ pub proof fn moving_keeps_the_least_view(figures: [Figure], others: [Figure], mo
 
   prove every turn in 0..12 { theirs <= seen_from(figures, turn) } by {
     views_of_moved(figures, others, move, (turn + 12 - move.turn) % 12, turn)
-    prove theirs <= seen_from(others, (turn + 12 - move.turn) % 12)
   }
 
   least_is_a_view(ours, theirs, figures)
@@ -67,7 +66,6 @@ proof fn views_of_moved(figures: [Figure], others: [Figure], move: Move, turn: T
   theirs = others.map(figure => figure.outline(turn))
   outlines_of_moved(figures, move, turn, total, shift)
   shifting_keeps_the_view(ours, theirs, shift)
-  prove seen_from(figures, total) == measured_from_first(ours.sorted())
 }
 
 proof fn outlines_of_moved(figures: [Figure], move: Move, turn: Turn, total: Turn, shift: Point) {

@@ -15,7 +15,6 @@ pub proof fn moving_keeps_the_shape(pieces: [Piece], others: [Piece], move: Move
 
   moved = pieces.map(piece => piece.moved(move))
   prove moved.map(figure_of) == pieces.map(figure_of).map(figure => figure.moved(move))
-  permutation_map(others, moved, figure_of)
   moving_keeps_the_least_view(pieces.map(figure_of), others.map(figure_of), move)
 }
 
