@@ -8,7 +8,9 @@ import ./rules/patch { Patch, key, lock }
 import ./rules/point { Vec, direction }
 import ./rules/puzzles { Puzzle }
 import ./rules/report { Card, Verdict }
-import ./rules/samples { color_cycle, within }
+import ./rules/samples {
+  EditPicks, KindPicks, color_cycle, design_from, edited, often_bare, within,
+}
 
 // The corners of each tile.
 type Drawing = List<List<Vec>>
@@ -260,20 +262,13 @@ test "choosing a build lights just its copies, and the whole shape once they've 
   expect lab.lit_tiles(loose.shape, scarce).map(tile => lab.bath.kinds[tile]) == [1; 100]
 }
 
-// Bare edges are common, so that there are dead ends.
-const choices: List<Patch?> = [key(:red), lock(:red), none, none, key(:blue), lock(:blue), none]
-
 test "the shelf agrees with the model for any design and target" (
-  kinds: [(Form, [u8; 6]); 3],
+  kinds: [KindPicks; 3],
   puzzle: Puzzle,
   seed: Int,
 ) {
   set_time_limit(120s)
-  design = Design {
-    kinds: kinds[..].map(((form, picks)) => Kind(form, picks[..].map(pick => choices[pick % 7]))),
-  }
-
-  var lab = pour(design, puzzle.target(), 36, seed)
+  var lab = pour(design_from(kinds, often_bare), puzzle.target(), 36, seed)
   _ = lab.compare_after(6, 30.0)
   _ = lab.compare_after(1, 70.0)
 }
@@ -300,7 +295,7 @@ const small_puzzles: List<Puzzle> = [:ring, :star, :sun, :pinwheel, :rocket, :fr
 
 // Taking stock first leaves the old design's outlooks in the lab's memory.
 test "the shelf agrees with the model as soon as a change is tried, and afterward" (
-  edits: [(u8, u8, u8); 3],
+  edits: [EditPicks; 3],
   which: u8,
   seed: Int,
 ) {
@@ -309,11 +304,7 @@ test "the shelf agrees with the model as soon as a change is tried, and afterwar
   var design = puzzle.solution() else puzzle.first_try()
   var lab = pour(design, puzzle.target(), 36, seed)
   _ = lab.compare_after(6, 30.0)
-  for (index, edge, pick) in edits {
-    edit kind = design.kinds[index % design.kinds.size]
-    kind.patches[edge % kind.form.sides] = choices[pick % 7]
-  }
-
+  design = edited(design, edits, often_bare)
   lab.redesign(design)
   expect lab.is_hopeless() == pour(design, puzzle.target(), 1, seed).is_hopeless()
   _ = lab.compare_after(0, 30.0)

@@ -8,7 +8,6 @@ import ../rules/joins { Joins, are_mates, edge_of, tile_of }
 import ../rules/patch { Glue, Patch }
 import ../rules/piece { Move, Piece, docks, edges_meet, moving_keeps_edges_together }
 import ../rules/point { Vec, heading }
-import ../rules/shelf { Shelf }
 import ./bodies { Bodies }
 import ./conditions { Conditions }
 import ./grid { Grid }
@@ -165,8 +164,6 @@ pub fn Bath.step(edit self, water: Conditions) {
   @seek_partners(tiles)
   @melt(water)
 }
-
-pub fn Bath.shelf(self) -> Shelf { shelf.sort(@joins, @bodies.pieces) }
 
 fn Bath.place_of(self, site: Size) -> Vec { @bodies.poses[tile_of(site)].middle(edge_of(site)) }
 fn Bath.normal_of(self, site: Size) -> Vec { @bodies.poses[tile_of(site)].normal(edge_of(site)) }

@@ -1,15 +1,19 @@
 import vectors { vec2 }
 import ../rules/design { Kind }
-import ../rules/patch { Patch, key, lock }
+import ../rules/patch { key, lock }
 import ../rules/assemblies
 import ../rules/joins { site_at }
 import ../rules/point { direction }
 import ../rules/recipes { Recipe }
+import ../rules/samples { EditPicks, KindPicks, design_from, edited, mostly_sticky }
+import ../rules/shelf { Shelf }
 import ./conditions { Hand, Tool }
 
 fn Bath.run(edit self, seconds: Int, celsius: F64, hand: Hand? = none) {
   for _ in 0..seconds * 60 { @step(Conditions { celsius, hand }) }
 }
+
+fn Bath.shelf(self) -> Shelf { shelf.sort(@joins, @bodies.pieces) }
 
 fn Bath.join_count(self, glue: Glue) -> Int {
   @joins.partners.count(partner => partner is some(site) and @joins.patches[site] == key(glue))
@@ -187,16 +191,9 @@ test "a spoon sweeps tiles its way, and the wildest stirring keeps them in the d
   bath.check()
 }
 
-// Each number picks an edge's patch. There are only two glues, so that most designs have matches.
-fn kind_from(form: form.Form, picks: [u8]) -> Kind {
-  choices: List<Patch?> = [none, key(:red), lock(:red), key(:blue), lock(:blue)]
-  Kind(form, picks.map(pick => choices[pick % 5]))
-}
-
-test "any design stays sound at any heat" (kinds: [(form.Form, [u8; 6]); 3], seed: Int, heat: u8) {
+test "any design stays sound at any heat" (kinds: [KindPicks; 3], seed: Int, heat: u8) {
   set_time_limit(120s)
-  var bath =
-    Bath(Design { kinds: kinds[..].map(((form, picks)) => kind_from(form, picks)) }, 24, seed)
+  var bath = Bath(design_from(kinds, mostly_sticky), 24, seed)
   bath.run(7, F64(heat % 101))
   bath.check()
 }
@@ -263,20 +260,14 @@ test "new patches that lie against each other join once the bath moves on" {
 }
 
 test "a tangle stays sound through any changes of its patches" (
-  changes: [[(u8, u8, u8); 4]; 3],
+  changes: [[EditPicks; 4]; 3],
   seed: Int,
 ) {
   set_time_limit(120s)
   var bath = Bath(tangle(), 24, seed)
   bath.run(5, 30.0)
   for edits in changes {
-    var design = copy bath.design
-    for (index, edge, pick) in edits {
-      edit kind = design.kinds[index % 4]
-      kind.patches[edge % kind.form.sides] = kind_from(kind.form, [pick]).patches[0]
-    }
-
-    bath.redesign_and_check(design)
+    bath.redesign_and_check(edited(bath.design, edits, mostly_sticky))
     bath.run(1, 60.0)
     bath.check()
   }

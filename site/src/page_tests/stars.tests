@@ -1,6 +1,7 @@
 // Which designs earn stars, and whether those are her own or helped.
 import test_tabs { BrowserTab, becomes_true, css, wait }
 import ../rules/puzzles { Puzzle }
+import ../rules/samples { with_targets }
 import ./driving { choose, open_page, play_until, pour_solution }
 import ./reading {
   call_to_change, expect_stars, has_best_yield, is_on, loose_tiles, messages, star_marks, stars,
@@ -51,7 +52,7 @@ test "mending the ring earns a star, and both outlast a reload" {
 
 test "every solution earns its puzzle three helped stars in a full pour" {
   set_time_limit(720s)
-  puzzle = each(Puzzle.all.filter(other => other != :free))
+  puzzle = each(with_targets)
   tab = open_page()
   pour_solution(tab, puzzle.title)
   for _ in 0..75 {

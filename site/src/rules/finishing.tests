@@ -3,11 +3,9 @@ import ./design { Kind }
 import ./form { Form }
 import ./patch { key, lock }
 import ./puzzles { Puzzle }
-import ./samples { grown, newcomers, overlap, scatter_patches }
+import ./samples { grown, newcomers, overlap, scatter_patches, with_targets }
 
 fn target_of(puzzle: Puzzle) -> Shape { puzzle.target() else panic("it has one") }
-
-const with_targets = Puzzle.all.filter(puzzle => puzzle != :free)
 
 test "four first tries can never make their targets, and every solution can" {
   hopeless = with_targets.filter(one => not Plan(one.first_try(), target_of(one)).can_start())

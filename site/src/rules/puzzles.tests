@@ -1,7 +1,7 @@
 import ../bath/bath { Bath }
 import ../bath/conditions { Conditions }
-
-const with_targets = Puzzle.all.filter(puzzle => puzzle != :free)
+import ./samples { with_targets }
+import ./shelf
 
 // The most stars that a small pour earns within this time.
 fn stars_earned(puzzle: Puzzle, design: Design, seconds: Int) -> Int {
@@ -9,7 +9,7 @@ fn stars_earned(puzzle: Puzzle, design: Design, seconds: Int) -> Int {
   var bath = Bath(design, 456, 1), stars = 0
   for _ in 0..seconds {
     for _ in 0..60 { bath.step(Conditions { celsius: 45.0 }) }
-    copies = bath.shelf().get(target)?.size else 0
+    copies = shelf.sort(bath.joins, bath.bodies.pieces).get(target)?.size else 0
     stars = max(stars, puzzle.stars(copies * target.size() * 100 / 456))
     if stars == 3 { break }
   }

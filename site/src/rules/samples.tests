@@ -1,4 +1,4 @@
-// Designs and assemblies for the tests of what can become of a copy.
+// Designs and assemblies that the tests of several modules share.
 import random { Rng }
 import tasks
 import ../bath/pose { Pose }
@@ -6,6 +6,9 @@ import ./design { Design, Kind }
 import ./form { Form }
 import ./layout { Tile, lone_tile }
 import ./patch { Glue, Patch, key, lock }
+import ./puzzles { Puzzle }
+
+pub const with_targets = Puzzle.all.filter(puzzle => puzzle != :free)
 
 pub fn overlap(one: Tile, other: Tile) -> Bool { Pose.of(one.piece).overlaps(Pose.of(other.piece)) }
 
@@ -36,6 +39,38 @@ pub fn grown(size: Size, design: Design, edit rng: Rng) -> List<Tile> {
   }
 
   tiles
+}
+
+// What an edge of a generated design may have. There are only two glues, so that most designs have
+// matches. With more bare edges, they have dead ends too.
+pub const mostly_sticky: List<Patch?> = [none, key(:red), lock(:red), key(:blue), lock(:blue)]
+
+pub const often_bare: List<Patch?> = [
+  key(:red), lock(:red), none, none, key(:blue), lock(:blue), none,
+]
+
+// A form, and a number for each edge that picks its patch.
+pub type KindPicks = (Form, [u8; 6])
+
+pub fn design_from(kinds: [KindPicks], choices: [Patch?]) -> Design {
+  Design {
+    kinds: kinds.map(
+      ((form, picks)) => Kind(form, picks[..].map(pick => choices[pick % choices.size]))
+    ),
+  }
+}
+
+// Numbers that pick a kind, one of its edges, and a new patch for that.
+pub type EditPicks = (u8, u8, u8)
+
+pub fn edited(design: Design, edits: [EditPicks], choices: [Patch?]) -> Design {
+  var changed = copy design
+  for (index, edge, pick) in edits {
+    edit kind = changed.kinds[index % design.kinds.size]
+    kind.patches[edge % kind.form.sides] = choices[pick % choices.size]
+  }
+
+  changed
 }
 
 // Puts a random patch, in one of the first few glues, on this many random edges.
