@@ -1,5 +1,5 @@
 import ./design { Design, Kind }
-import ./patch { Patch, key, lock }
+import ./patch { key, lock }
 import ./puzzles { Puzzle }
 
 const link = Kind(:square, [key(:red), none, lock(:red)])
@@ -7,29 +7,54 @@ const bend = Kind(:square, [key(:red), lock(:red)])
 const hub = Kind(:triangle, [some(lock(:red)); 3])
 const cap = Kind(:diamond, [key(:red), lock(:blue)])
 
-// Each assembly is a middle tile, and the tiles on its locks.
-fn report_on(assemblies: [(Kind, List<Kind>)], target: Shape?) -> Report {
-  var kinds = List<Kind>(), pieces = List<Piece>(), pairs = List<(Size, Size)>()
-  for (middle, others) in assemblies {
-    (first, piece) = (kinds.size, Piece { form: middle.form })
-    kinds.push(middle)
-    pieces.push(piece)
-    for at, other in others {
-      edge = (middle.patches.find(lock(:red)) else 0) + at
-      pairs.push((site_at(first, edge), site_at(kinds.size, 0)))
-      kinds.push(other)
-      pieces.push(piece.neighbor(edge, other.form))
+// A tile that's laid by hand. It's loose, or else its first edge joins an edge of an earlier tile.
+data Laid { kind: Kind, host: (Size, Size)? = none }
+
+// The design has the tiles' kinds, and any that are `in_design` besides.
+fn report_on_tiles(tiles: [Laid], in_design: [Kind], target: Shape?) -> Report {
+  var joins =
+    Joins(tiles.flat_map(tile => List.filled_by(6, edge => try tile.kind.patches.get(edge))))
+  var pieces = List<Piece>(), kinds = in_design.list()
+  for at, tile in tiles {
+    kinds.push_unique(tile.kind)
+    if tile.host is some((host, edge)) {
+      pieces.push(pieces[host].neighbor(edge, tile.kind.form))
+      expect joins.join(site_at(host, edge), site_at(at, 0))
+    } else {
+      pieces.push(Piece { form: tile.kind.form })
     }
   }
 
-  patches: List<Patch?> =
-    kinds.flat_map(kind => List.filled_by(6, edge => try kind.patches.get(edge)))
-  var joins = Joins(patches)
-  for (one, other) in pairs { expect joins.join(one, other) }
-  var design = Design { kinds: [link] }
-  for kind in kinds { design.kinds.push_unique(kind) }
-  numbers: List<Size> = kinds.map(kind => design.kinds.find(kind) else panic("it was added"))
-  Report.of(joins, pieces, numbers, Memory(Forecast(design, target)))
+  numbers: List<Size> = tiles.map(tile => kinds.find(tile.kind) else panic("it was added"))
+  Report.of(joins, pieces, numbers, Memory(Forecast(Design { kinds }, target)))
+}
+
+// Each assembly is a middle tile, and the tiles on its locks.
+fn report_on(assemblies: [(Kind, List<Kind>)], target: Shape?) -> Report {
+  var tiles = List<Laid>()
+  for (middle, others) in assemblies {
+    (host, first_lock) = (tiles.size, middle.patches.find(lock(:red)) else 0)
+    tiles.push(Laid { kind: middle })
+    for at, kind in others { tiles.push(Laid { kind, host: (host, first_lock + at) }) }
+  }
+
+  report_on_tiles(tiles, [link], target)
+}
+
+// Four squares in a block, with one of the four joins missing.
+fn report_on_block(kind: Kind) -> Report {
+  report_on_tiles([Laid { kind }] + List.filled_by(3, at => Laid { kind, host: (at, 1) }), [], none)
+}
+
+// An arc of hexagons from the ring's first try. A triangle caps its key, and its lock is free.
+fn report_on_capped_arc(hexagons: Size) -> Report {
+  kinds = Puzzle.ring.first_try().kinds
+  arc = List.filled_by(hexagons, at => Laid {
+    kind: kinds[0],
+    host: (at, if at == 0 { 0 } else { 2 }),
+  })
+
+  report_on_tiles([Laid { kind: kinds[2] }] + arc, kinds, Puzzle.ring.target())
 }
 
 fn bar() -> Shape {
@@ -114,18 +139,6 @@ test "cards can keep an earlier order" {
   expect counts(report)[Int(Verdict.loose)] == [(1, 1), (1, 2)]
 }
 
-// Four squares in a block, with one of the four joins missing.
-fn report_on_block(kind: Kind) -> Report {
-  var pieces: List<Piece> = [Piece { form: :square }]
-  var joins = Joins(List.filled_by(24, site => try kind.patches.get(site % 6)))
-  for tile in 0..3 {
-    pieces.push(pieces[tile].neighbor(1, :square))
-    expect joins.join(site_at(tile, 1), site_at(tile + 1, 0))
-  }
-
-  Report.of(joins, pieces, [0; 4], Memory(Forecast(Design { kinds: [kind] }, none)))
-}
-
 test "a closed loop is a dead end even while one of its joins is mending" {
   expect counts(report_on_block(bend))[Int(Verdict.dead_end)] == [(4, 1)]
 }
@@ -133,22 +146,6 @@ test "a closed loop is a dead end even while one of its joins is mending" {
 test "a closed loop is a chain if a tile could join its side" {
   block = report_on_block(Kind(:square, [key(:red), lock(:red), lock(:red)]))
   expect verdicts(block) == [(Verdict.chain, 1)]
-}
-
-// An arc of hexagons from the ring's first try. A triangle caps its key, and its lock is free.
-fn report_on_capped_arc(hexagons: Size) -> Report {
-  design = Puzzle.ring.first_try()
-  numbers: List<Size> = List.filled_by(hexagons + 1, tile => if tile == 0 { 2 } else { 0 })
-  kinds = numbers.map(number => design.kinds[number])
-  var joins = Joins(kinds.flat_map(kind => List.filled_by(6, edge => try kind.patches.get(edge))))
-  var pieces: List<Piece> = [Piece { form: :triangle }]
-  for tile in 0..hexagons {
-    edge = if tile == 0 { 0 } else { 2 }
-    pieces.push(pieces[tile].neighbor(edge, :hexagon))
-    expect joins.join(site_at(tile, edge), site_at(tile + 1, 0))
-  }
-
-  Report.of(joins, pieces, numbers, Memory(Forecast(design, Puzzle.ring.target())))
 }
 
 test "an arc is a dead end once its cap leaves no room at its free lock" {
