@@ -26,8 +26,9 @@ test "steps keep up with the pace at any frame rate, but don't make up for a lon
   var pacing = Pacing(), taken = 0
   expect pacing.count_frame(0.0, pace) is none
   for frame in 1..=frames {
-    taken += (pacing.count_frame(F64(frame) * 1000.0 / F64(frames), pace)
-      else panic("it has begun")).1
+    now = F64(frame) * 1000.0 / F64(frames)
+    (_, more) = pacing.count_frame(now, pace) else panic("the clock has started")
+    taken += more
   }
 
   expect taken == steps

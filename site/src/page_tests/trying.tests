@@ -161,7 +161,7 @@ test "the dots on the heat's scale go by the glues that the tiles in the bath ha
   expect dots_on_scale(tab) == [(55, "blue"), (95, "red")]
 }
 
-test "a design that's tried counts as the poured one, and Undo changes only the workbench" {
+test "a design that's tried is then the one in the bath, and Undo changes only the workbench" {
   tab = open_page()
   tab.click("yellow glue")
   tab.click("strong")

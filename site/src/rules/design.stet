@@ -2,7 +2,7 @@
 import json { Json }
 import ./form { Form }
 import ./patch { Glue, Patch, key, lock }
-import ./point
+import ./point { Period }
 
 pub const most_kinds = 5
 pub const largest_share = 12
@@ -37,7 +37,7 @@ pub fn Kind.new(form: Form, patches: [Patch?] = [], share: Share = 1) -> Kind {
 }
 
 // The least turn that leaves the tile looking the same, with the same patches in the same places.
-pub fn Kind.period(self) -> point.Period {
+pub fn Kind.period(self) -> Period {
   for turn in 1..12 {
     if turn % @form.period != 0 { continue }
     edges = turn * @form.sides / 12

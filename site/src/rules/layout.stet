@@ -5,7 +5,7 @@ import ./form { Edge }
 import ./outlines { Figure, Outline, far, is_within, least_view, moving_keeps_the_least_view }
 import ./patch { Patch }
 import ./piece { Move, Piece }
-import ./point { Point, Turn }
+import ./point { Period, Point }
 
 part layout_proofs
 
@@ -20,7 +20,7 @@ pub fn lone_tile(kind: KindIndex, design: Design) -> List<Tile> {
 pub data Layout { outlines: List<Outline> }
 pub Layout is Ordered
 
-type Periods = [point.Period; most_kinds]
+type Periods = [Period; most_kinds]
 
 fn periods_in(design: Design) -> Periods {
   var periods: Periods = [12; most_kinds]

@@ -2,7 +2,7 @@ import ./design { Kind }
 import ./form { Form }
 import ./patch { key, lock }
 import ./piece { Move }
-import ./point { Point }
+import ./point { Point, Turn }
 import ./puzzles { Puzzle }
 
 const three_locks = Kind(:hexagon, [lock(:green), none, lock(:green), none, lock(:green)])

@@ -9,7 +9,7 @@ import ./point { Period, Point, Turn }
 
 part outlines_proofs
 
-// A tile as it lies. `period` is the least turn that leaves it looking the same.
+// A tile as it lies.
 pub data Figure { center: Point, label: Int, turn: Turn, period: Period }
 
 // A tile as it looks. Two that look the same are equal, even if one is turned.

@@ -9,6 +9,9 @@ pub type Vec = vectors.Vec2<F64>
 // Twelfths of a full turn, clockwise on the screen.
 pub type Turn = Int where 0 <= it < 12
 
+// The least turn that leaves something looking the same.
+pub type Period = Int where 1 <= it <= 12
+
 // With six steps to an edge, the centers of tiles and the middles of edges are whole numbers too.
 pub const steps_per_edge = 6
 
@@ -57,6 +60,3 @@ pub fn direction(turn: Turn) -> Vec { directions[turn] }
 
 // The unit vector at an angle in radians.
 pub fn heading(angle: F64) -> Vec { vectors.vec2(angle.cos(), angle.sin()) }
-
-// A number of twelfths of a turn.
-pub type Period = Int where 1 <= it <= 12
