@@ -52,7 +52,7 @@ On the shelf:
 - **A card's builds hold each of its copies exactly once,** and nothing else. No build is empty or listed twice. Holding cards or builds still changes only their order.
 - **Copies that differ only by rotation or position are the same build.** That unlike copies never share a build is only tested, and so is the case of a tile that has been turned on the spot.
 - **The shelf is judged by the design that's now in the bath,** and never by an answer that's out of date.
-- **Verdicts follow their table,** given what the page finds out about each copy, and so do a card's counts of the copies that can be finished and that are endless. The findings themselves are only tested: whether a copy can grow, can be finished, is endless, branches or is part of the target.
+- **Verdicts follow their table,** given what the page finds out about each copy, and so do a card's counts of the copies that can be finished and that are endless. The findings themselves are only tested: whether a copy can grow, can be finished, is endless, branches or is part of the target. So are a section's number of endless tiles, and the line about a design that can never work.
 
 For presses, stars and Undo:
 
@@ -74,7 +74,7 @@ Two things are checked as the game runs. A design that's loaded has to keep the 
 - **Whether a copy can be finished** agrees with a slow model that adds tiles in every order, for designs near each solution and for small generated targets.
 - **Whether a copy is endless** is compared with a slow model on 1,200 generated designs. The page finds all that the model finds with six tiles, and none that it can't find with seven. Generated builds of the starting designs and recipes get their marks with a fifth of the search's limit, and the work of judging a build stays in proportion to its tiles.
 - **The water** does what it should. Heat breaks weak glue before strong, the tools do what they say, and nothing leaves the dish, even when a full pour is stirred and boiled. The exact geometry agrees with trigonometry.
-- **The puzzles** can be solved. In a full pour, every solution earns three stars within five minutes of the bath's time, and no starting design yields enough for one in its first half minute. Each is run with one seed.
+- **The puzzles** can be solved. In a full pour, every solution earns three stars within five minutes of the bath's time, and no starting design yields enough for one in its first half minute. Each of those pours uses just one seed.
 - **The picture** has the dish, each form, keys and locks, gold, sparks and the tools' lights. It has only been run on a software GPU.
 
 ## The exact rules
@@ -154,7 +154,7 @@ The closer look is below the shelf. In a narrow window it's below the bath, and 
 
 In each section of the shelf, the cards with the most tiles come first. While the pointer or the keyboard's focus is on the shelf, the cards keep their order, and their figures go on changing. Builds are held in the same way in the closer look. The focus that a click leaves behind doesn't count, until a key is pressed there.
 
-The card that the keyboard is on is never folded into "more". If the card, button or build that it's on has to go, the focus passes to the one that takes its place, or else to the last in that section or closer look. If a whole section has gone, it passes to the next card on the shelf, or else to the last. If the closer look closes, it passes to the card that's now where the picked one was.
+The card that the keyboard is on is never folded into "more". If the card, button or build that it's on has to go, the focus passes to the card or build that takes its place, or else to the last in that section or closer look. If a whole section has gone, it passes to the next card on the shelf, or else to the last. If the closer look closes, it passes to the card that's now where the picked one was.
 
 ### Stars
 
@@ -182,22 +182,23 @@ Pouring or trying a design searches its loose tiles in full. For the slowest des
 
 It's all in site/src. A module's tests are beside it, and its claims are in it or in a file whose name ends in `_proofs` or `_specs`. The code calls a starting design a `first_try`.
 
-| Where | What's there |
+| Where | What it's for |
 |-|-|
-| rules/point, form, piece, patch, joins, assemblies | These have the exact geometry, and say which patch holds which. |
-| rules/outlines, shape, layout | `outlines` tells when two assemblies are alike. `shape` uses it for cards, and `layout` for builds. |
-| rules/finishing, obstacles, endless/ | These find out what can become of a build. endless/endless.stet says how that search's files fit together. |
-| rules/shelf, builds, report, order | These sort the bath into cards and builds, give the verdicts, and keep them in their places. |
-| rules/design, puzzles, recipes, progress, yields | These have designs, targets, stars, Undo and the save. |
-| rules/press | This decides what a press in the bath does. |
-| bath/ | This paces, jostles, collides, snaps and melts the tiles. |
-| lab.stet | This is one pour, which the page runs as Wasm. |
-| picture/ | This has the camera and the shaders. |
-| state/session, inbox | `session` runs the pour, and takes its frames, changes and taps from `inbox`. |
-| state/reports, picked, chart, holding | These have the shelf's latest report, what's picked, the chart, and what's held still. |
-| state/workbench, controls, hand, screen | These have the saved progress, the toolbar's settings, the press that's under way, and the canvas. |
-| app.stet, views/ | These have the markup. |
-| page_tests/ | These work the whole page, with a file for each subject. Their shared helpers are in driving.tests and reading.tests. |
+| rules/point, form, piece | Exact geometry |
+| rules/patch, joins, assemblies | Which patch holds which, and which tiles hold together |
+| rules/outlines, shape, layout | When two assemblies are alike, as shapes and as builds |
+| rules/finishing, obstacles, endless/ | What can become of a build. The top of endless.stet explains its folder |
+| rules/shelf, builds, report, order | Cards, builds, verdicts and their order |
+| rules/design, puzzles, recipes, progress, yields | Designs, targets, stars, Undo and the save |
+| rules/press | What a press in the bath does |
+| bath/ | Pacing, jostling, collisions, snapping and melting |
+| lab.stet | One pour, which the page runs as Wasm |
+| picture/ | The camera and the shaders |
+| state/session, inbox | Running the pour, and the frames, changes and taps that wait for it |
+| state/reports, picked, chart, holding | The latest report, what's picked, the chart, and what's held still |
+| state/workbench, controls, hand, screen | Saved progress, the toolbar, the press that's under way, and the canvas |
+| app.stet, views/ | The markup |
+| page_tests/ | Tests of the whole page, by subject. They share driving.tests and reading.tests |
 
 The page uses Stet's look, icons, tabs, dialog, toasts, tooltips, gestures and zoom buttons. It leaves these parts:
 
